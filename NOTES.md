@@ -1,0 +1,14 @@
+# Notes
+
+## Open questions
+- Should a cubby say "Bobby" for `Robert "Bobby" Hall`? For now it says "Robert", so that a note mistaken for a nickname never ends up on a cubby.
+- Should `MCDONALD` be given small letters? For now capitals count as spelling and are kept, since McDonald and Mcdonald can't be told apart.
+
+## Rules that must always hold
+1. Two children never get the same label unless their full names match.
+2. Children whose full names match are flagged, and nobody else is flagged for that.
+3. A label has no more of a surname than it takes to tell the child from every classmate.
+4. A name comes back spelled as it was pasted, with its accents, hyphens and capitals.
+5. `Family, Given` is read that way, whatever the rest of the list does.
+6. A child with one name is accepted.
+7. No line vanishes: each one that isn't blank comes back as a pupil or as a skipped line.
