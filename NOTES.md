@@ -12,3 +12,6 @@
 5. `Family, Given` is read that way, whatever the rest of the list does.
 6. A child with one name is accepted.
 7. No line vanishes: each one that isn't blank comes back as a pupil or as a skipped line.
+
+## Other rules
+- A label that would need more than 64 characters of a family name has the whole family name.

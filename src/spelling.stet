@@ -1,0 +1,33 @@
+// Looks at how words are written. Nothing here changes a name that's returned to the caller.
+
+import unicode
+
+// Returns a key that's the same for texts that a reader would take for the same name. It ignores
+// case, accents, periods, apostrophes and invisible characters, and takes a hyphen for a space.
+pub fn key(text: Str) -> Text {
+  var plain = ""
+  for c in unicode.nfkd(unicode.fold_full(unicode.nfkd(text))).chars {
+    if is_accent(c) or is_apostrophe(c) or c == '.' or unicode.is_default_ignorable(c) { continue }
+    plain.push_char(if is_dash(c) { ' ' } else { base_letter(c) })
+  }
+
+  unicode.words(plain).join(" ")
+}
+
+// Other combining marks, such as the vowels of Hindi and Thai, are as distinct as letters.
+fn is_accent(c: Char) -> Bool { c is '\u{300}'..='\u{36f}' }
+
+// Unicode doesn't take these apart into a letter and an accent.
+table base_letter(c: Char) -> Char {
+  'ı'  => 'i'
+  'ł'  => 'l'
+  'ø'  => 'o'
+  'đ'  => 'd'
+  else => c
+}
+
+pub fn is_apostrophe(c: Char) -> Bool { c is '\'' | '‘' | '’' | 'ʻ' | 'ʼ' | '`' }
+
+pub fn is_dash(c: Char) -> Bool { unicode.category(c) is :dash_punctuation }
+
+pub fn has_letter(text: Str) -> Bool { text.char_list().any(unicode.is_letter) }
