@@ -3,6 +3,7 @@
 
 import unicode
 import ./spelling { key }
+import ./unshared { first_unshared }
 
 // A child with one name has it in `given`.
 pub data Name { given: Text, middle: Text = "", family: Text = "", suffix: Text = "" }
@@ -38,6 +39,8 @@ fn abbreviations(family: Str) -> List<Text> {
 
 // Returns the labels that could stand for a child, shortest first.
 fn choices(name: Name) -> List<Text> {
+  claim result.size > 0 and result[result.size - 1] == name.full()
+
   var found: List<Text> = [name.given]
   for start in abbreviations(name.family) { found.push(join_parts([name.given, start])) }
   found.push(join_parts([name.given, name.family]))
@@ -48,35 +51,85 @@ fn choices(name: Name) -> List<Text> {
   found
 }
 
-// The positions of the first and last children who have some key.
-data Holders { first: Int, last: Int }
+fn choice_keys(name: Name) -> List<Text> {
+  claim result.size == choices(name).size
+  claim every at in 0..result.size { result[at] == key(choices(name)[at]) }
 
-fn index_holders(keys: [List<Text>]) -> Map<Text, Holders> {
-  var index = Map<Text, Holders>()
-  for child, own in keys {
-    for held in own {
-      first = index.get(held)?.first else child
-      index[held] = Holders { first, last: child }
+  choices(name).map(choice => key(choice))
+}
+
+fn full_key(name: Name) -> Text { key(name.full()) }
+
+// Returns the position of each child's label among that child's choices.
+fn choose(names: [Name]) -> List<Size> {
+  claim result.size == names.size
+  claim every a in 0..names.size { result[a] < choice_keys(names[a]).size }
+
+  // Every shorter choice could be taken for a classmate.
+  claim every a in 0..names.size {
+    every shorter in 0..result[a] {
+      any b in 0..names.size {
+        b != a and choice_keys(names[b]).has(choice_keys(names[a])[shorter])
+      }
     }
   }
 
-  index
+  // The chosen one couldn't, unless there's nothing longer.
+  claim every a in 0..names.size, b in 0..names.size {
+    if a != b and choice_keys(names[b]).has(choice_keys(names[a])[result[a]]) {
+      result[a] == choice_keys(names[a]).size - 1
+    }
+  }
+
+  keys = names.map(choice_keys)
+  positions = first_unshared(keys)
+  List.filled_by(names.size, child => positions[child] else (keys[child].size - 1))
 }
 
-fn is_shared(index: Map<Text, Holders>, held: Str) -> Bool {
-  index.get(held) is some(holders) and holders.first != holders.last
+fn label_texts(names: [Name]) -> List<Text> {
+  claim result.size == names.size
+  claim every a in 0..names.size { result[a] == choices(names[a])[choose(names)[a]] }
+  claim every a in 0..names.size, b in 0..names.size {
+    if key(result[a]) == key(result[b]) { full_key(names[a]) == full_key(names[b]) }
+  }
+
+  chosen = choose(names)
+  texts = List.filled_by(names.size, child => choices(names[child])[chosen[child]])
+  prove every a in 0..names.size { key(texts[a]) == choice_keys(names[a])[chosen[a]] }
+  prove every a in 0..names.size { choice_keys(names[a]).has(key(texts[a])) }
+  texts
+}
+
+fn find_namesakes(names: [Name]) -> List<Bool> {
+  claim result.size == names.size
+  claim every a in 0..names.size {
+    result[a] == any b in 0..names.size { b != a and full_key(names[a]) == full_key(names[b]) }
+  }
+
+  keys: List<List<Text>> = names.map(name => [full_key(name)])
+  prove every a in 0..names.size { keys[a].size == 1 and keys[a][0] == full_key(names[a]) }
+  first_unshared(keys).map(position => position is none)
 }
 
 // Returns a label for each name, in the same order.
 pub fn assign(names: [Name]) -> List<Label> {
-  options = names.map(choices)
-  keys = options.map(own => own.map(choice => key(choice)))
-  full_keys: List<List<Text>> = names.map(name => [key(name.full())])
-  index = index_holders(keys)
-  full_index = index_holders(full_keys)
+  claim result.size == names.size
 
-  List.filled_by(names.size, child => {
-    chosen = keys[child].find_where(held => not is_shared(index, held)) else (keys[child].size - 1)
-    Label { text: options[child][chosen], has_namesake: is_shared(full_index, full_keys[child][0]) }
-  })
+  // Labels only look alike if the full names do.
+  claim every a in 0..names.size, b in 0..names.size {
+    if key(result[a].text) == key(result[b].text) { full_key(names[a]) == full_key(names[b]) }
+  }
+
+  // Exactly the children whose full names match are flagged.
+  claim every a in 0..names.size {
+    result[a].has_namesake
+      == any b in 0..names.size { b != a and full_key(names[a]) == full_key(names[b]) }
+  }
+
+  // A label is the child's own, and is as short as `choose` says.
+  claim every a in 0..names.size { result[a].text == choices(names[a])[choose(names)[a]] }
+
+  texts = label_texts(names)
+  namesakes = find_namesakes(names)
+  List.filled_by(names.size, child => Label { text: texts[child], has_namesake: namesakes[child] })
 }

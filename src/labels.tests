@@ -1,5 +1,5 @@
 // Takes names as "given/family".
-fn texts(names: [Str]) -> List<Text> {
+fn labels_for(names: [Str]) -> List<Text> {
   assign(names.map(name => {
     (given, family) = name.cut('/')
     Name { given, family: family else "" }
@@ -7,30 +7,31 @@ fn texts(names: [Str]) -> List<Text> {
 }
 
 test "a label has only as much of the family name as it needs" {
-  expect texts([]) == []
-  expect texts(["Emma/Smith", "Liam/Smith"]) == ["Emma", "Liam"]
-  expect texts(["Emma/Smith", "Emma/Stone", "Emma/Jones"]) == ["Emma Sm.", "Emma St.", "Emma J."]
+  expect labels_for([]) == []
+  expect labels_for(["Emma/Smith", "Liam/Smith"]) == ["Emma", "Liam"]
+  expect labels_for(["Emma/Smith", "Emma/Stone", "Emma/Jones"])
+    == ["Emma Sm.", "Emma St.", "Emma J."]
 }
 
 test "labels differ by more than a period, a capital or an accent" {
-  expect texts(["Ann/Lee", "Ann/Leeson"]) == ["Ann Lee", "Ann Lees."]
-  expect texts(["EMMA/SMITH", "Emma/Stone"]) == ["EMMA SM.", "Emma St."]
-  expect texts(["José/Ávila", "Jose/Adams"]) == ["José Áv.", "Jose Ad."]
+  expect labels_for(["Ann/Lee", "Ann/Leeson"]) == ["Ann Lee", "Ann Lees."]
+  expect labels_for(["EMMA/SMITH", "Emma/Stone"]) == ["EMMA SM.", "Emma St."]
+  expect labels_for(["José/Ávila", "Jose/Adams"]) == ["José Áv.", "Jose Ad."]
 }
 
 test "an abbreviation ends at a letter, with its accent" {
-  expect texts(["Al/O'Neil", "Al/Owen"]) == ["Al O'N.", "Al Ow."]
-  expect texts(["Al/Ray-Fox", "Al/Ray-Lee", "Al/Ray"]) == ["Al Ray-F.", "Al Ray-L.", "Al Ray"]
-  expect texts(["Al/de la Cruz", "Al/Diaz"]) == ["Al de", "Al Di."]
-  expect texts(["Al/E\u{301}mond", "Al/ʻAkau"]) == ["Al E\u{301}.", "Al ʻA."]
+  expect labels_for(["Al/O'Neil", "Al/Owen"]) == ["Al O'N.", "Al Ow."]
+  expect labels_for(["Al/Ray-Fox", "Al/Ray-Lee", "Al/Ray"]) == ["Al Ray-F.", "Al Ray-L.", "Al Ray"]
+  expect labels_for(["Al/de la Cruz", "Al/Diaz"]) == ["Al de", "Al Di."]
+  expect labels_for(["Al/E\u{301}mond", "Al/ʻAkau"]) == ["Al E\u{301}.", "Al ʻA."]
 }
 
 test "a child with one name keeps it whole" {
-  expect texts([each("Sari", "/Sari"), "Sari/Putri"]) == ["Sari", "Sari P."]
+  expect labels_for([each("Sari", "/Sari"), "Sari/Putri"]) == ["Sari", "Sari P."]
 }
 
 test "an abbreviation isn't mistaken for a double given name" {
-  expect texts(["Mary Jo/Hall", "Mary/Jones", "Mary/James"])
+  expect labels_for(["Mary Jo/Hall", "Mary/Jones", "Mary/James"])
     == ["Mary Jo H.", "Mary Jon.", "Mary Ja."]
 }
 
@@ -52,8 +53,8 @@ test "matching names are written in full, and flagged" {
 
 test "family names that agree beyond the longest abbreviation are written whole" {
   start = "x".repeat(63)
-  expect texts(["A/{start}aaa", "A/{start}bbb"]) == ["A {start}a.", "A {start}b."]
-  expect texts(["A/{start}xaa", "A/{start}xbb"]) == ["A {start}xaa", "A {start}xbb"]
+  expect labels_for(["A/{start}aaa", "A/{start}bbb"]) == ["A {start}a.", "A {start}b."]
+  expect labels_for(["A/{start}xaa", "A/{start}xbb"]) == ["A {start}xaa", "A {start}xbb"]
 }
 
 // With so few letters, generated names often begin alike.
