@@ -31,3 +31,17 @@ pub fn is_apostrophe(c: Char) -> Bool { c is '\'' | '‘' | '’' | 'ʻ' | 'ʼ' 
 pub fn is_dash(c: Char) -> Bool { unicode.category(c) is :dash_punctuation }
 
 pub fn has_letter(text: Str) -> Bool { text.char_list().any(unicode.is_letter) }
+
+pub fn starts_with(text: Str, is_wanted: fn(Char) -> Bool) -> Bool {
+  text.bytes.decode_char(0) is some((c, _)) and is_wanted(c)
+}
+
+// Whitespace, and the invisible marks that mail programs leave around words. Joiners aren't among
+// them, since they're part of how some names are spelled.
+pub fn is_padding(c: Char) -> Bool {
+  c.is_space()
+    or c is '\u{feff}' | '\u{200b}' | '\u{200e}' | '\u{200f}'
+    or c is '\u{202a}'..='\u{202e}' | '\u{2066}'..='\u{2069}'
+}
+
+pub fn trim(text: Str) -> Str { unicode.trim_where(text, is_padding) }

@@ -1,0 +1,39 @@
+fn contents(text: Str) -> List<Str> { split(text).map(line => line.content) }
+
+test "numbering and bullets are taken off" {
+  marker = each(
+    "1. ",
+    "12)",
+    "(3) ",
+    "#4 ",
+    "5 - ",
+    "6\t",
+    "7.- ",
+    "٨. ",
+    "b) ",
+    "(iv) ",
+    "- ",
+    "• ",
+    "\u{f0b7}\t",
+    "> > 1. ",
+  )
+  source = "{marker}Ann Lee "
+  expect split(source) == [Line { number: 1, source, content: "Ann Lee", is_item: true }]
+}
+
+test "what only resembles numbering stays" {
+  source = each("3rd Grade", "2026-27 list", "A. Smith", "Xi Chen", "(Bo) Robert Hall")
+  expect split(source) == [Line { number: 1, source, content: source, is_item: false }]
+}
+
+test "a letter and a period are numbering only where the list runs a, b, c" {
+  expect contents("A. Jo Lee\nB. Al Fox\n\nC. Cy Ray") == ["Jo Lee", "Al Fox", "Cy Ray"]
+  expect contents("i. Jo\nii. Al\niii. Cy") == ["Jo", "Al", "Cy"]
+  expect contents("A. Lee\nB. Fox\nJ. Ray") == ["A. Lee", "B. Fox", "J. Ray"]
+}
+
+test "any line break will do, and blank lines are counted" {
+  end = each("\n", "\r\n", "\r", "\u{2028}")
+  text = "\u{feff}Ann{end}>\u{a0}{end}> Bo{end}"
+  expect split(text).map(line => "{line.number} {line.content}") == ["1 Ann", "3 Bo"]
+}
