@@ -45,3 +45,29 @@ pub fn is_padding(c: Char) -> Bool {
 }
 
 pub fn trim(text: Str) -> Str { unicode.trim_where(text, is_padding) }
+
+pub fn has_capital(text: Str) -> Bool { text.char_list().any(unicode.is_upper) }
+
+pub fn has_small_letter(text: Str) -> Bool { text.char_list().any(unicode.is_lower) }
+
+pub fn is_lowercase(text: Str) -> Bool { has_small_letter(text) and not has_capital(text) }
+
+// Only the last two letters are looked at, so that McDONALD counts and an initial doesn't.
+pub fn is_in_capitals(word: Str) -> Bool {
+  letters = word.char_list().filter(c => unicode.is_letter(c) and c != 'ß')
+  not word.has('.') and letters.size >= 2 and letters.last_items(2).all(unicode.is_upper)
+}
+
+// Rules out numbers, symbols and email addresses, but lets a mistyped name through.
+pub fn could_be_name(word: Str) -> Bool {
+  starts_with(unicode.trim_where(word, is_apostrophe), c => unicode.is_letter(c) or c == '\u{fffd}')
+    and not word.has('@')
+}
+
+pub fn is_name_character(c: Char) -> Bool {
+  unicode.is_letter(c)
+    or unicode.category(c) is :nonspacing_mark | :spacing_mark | :format
+    or is_apostrophe(c)
+    or is_dash(c)
+    or c is '.' | '·' | '・'
+}

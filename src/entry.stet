@@ -1,0 +1,145 @@
+// Separates the words of one child's name from the nickname and the notes around them.
+
+import unicode
+import ./concern { Concern }
+import ./spelling { could_be_name, has_capital, is_lowercase }
+import ./tokens { Token }
+import ./vocabulary { is_note_word, is_particle }
+
+// What divides a name's words in two, and how many of them come before it.
+pub type Divider = comma(Size) | column(Size)
+
+pub data Entry {
+  // In the order that they were written.
+  words: List<Text> = [],
+  divider: Divider? = none,
+  suffix: Text = "",
+  nickname: Text = "",
+  notes: List<Text> = [],
+  concerns: List<Concern> = [],
+}
+
+pub fn parse(content: Str) -> Entry {
+  var entry = Entry {}, asides = List<Token>()
+  var divider: Divider? = none
+  line = unquote_name(content)
+  for token in tokens.scan(line) {
+    match token.kind {
+      :comma => divider = :comma(entry.words.size)
+      :column => if divider is none { divider = :column(entry.words.size) }
+      :word if entry.takes_as_suffix(token.text) => entry.suffix = token.text
+      :word if entry.words.is_empty() and not could_be_name(token.text) => {
+        asides.push(token)
+        entry.concerns.push_unique(:unclear_note)
+      }
+      :word if entry.ends_before(token.text, divider) => {
+        asides.push(Token { ..token, kind: :remark, text: token.onward })
+        if not entry.clearly_ends_before(token.text, divider) {
+          entry.concerns.push_unique(:unclear_note)
+        }
+
+        break
+      }
+      :word => entry.add_word(token.text, divider.take())
+      else => asides.push(token)
+    }
+  }
+
+  for aside in asides { entry.add_aside(aside) }
+  if entry.words.pop() is some(last) { entry.words.push(without_full_stop(last)) }
+  entry
+}
+
+// Leaves the period of an initial or an abbreviation, as in "F.", "Ma." and "A.J."
+fn without_full_stop(word: Str) -> Str {
+  if word.strip_suffix(".") is some(stem)
+      and not stem.has('.')
+      and unicode.grapheme_count(stem) > 2 {
+    stem
+  } else {
+    word
+  }
+}
+
+// Spreadsheets and address books quote whole names, and those aren't nicknames.
+fn unquote_name(content: Str) -> Text {
+  has_bare_name =
+    tokens.scan(content).any(token => token.kind is :word and could_be_name(token.text))
+  if has_bare_name {
+    content
+  } else {
+    unicode.split_where(content, c => c is '"' | '“' | '”').join("")
+  }
+}
+
+fn Entry.takes_as_suffix(self, word: Str) -> Bool {
+  not @words.is_empty() and @suffix.is_empty() and vocabulary.is_suffix(word)
+}
+
+fn Entry.has_two_names(self) -> Bool {
+  @words.size >= 2 and @words[..@words.size - 1].any(word => not is_particle(word))
+}
+
+// Reports whether a note begins at `word`, which may have a divider just before it.
+fn Entry.ends_before(self, word: Str, divider: Divider?) -> Bool {
+  previous = @words.last() else return false
+  if not could_be_name(word) or (divider is not none and @divider is not none) { return true }
+
+  // It takes more to cut a name off at one word, since that would turn Anna New into Anna.
+  drops_capitals = is_lowercase(word) and not is_particle(word) and has_capital(previous)
+  (drops_capitals and is_note_word(word))
+    or ((drops_capitals or is_note_word(word)) and @has_two_names())
+}
+
+fn Entry.clearly_ends_before(self, word: Str, divider: Divider?) -> Bool {
+  is_set_off = divider is not none and (@divider is not none or is_note_word(word))
+  @words.size >= 2 and (is_set_off or word.has('@') or spelling.starts_with(word, unicode.is_digit))
+}
+
+fn Entry.add_word(edit self, word: Str, divider: Divider?) {
+  if not @words.is_empty() and @divider is none { @divider = divider }
+  if not word.char_list().all(spelling.is_name_character) { @concerns.push_unique(:odd_characters) }
+  @words.push(word)
+}
+
+fn Entry.add_aside(edit self, aside: Token) {
+  if aside.kind is :unclosed { @concerns.push_unique(:unclear_note) }
+  if aside.text.is_empty() { return }
+  if @nickname.is_empty() and nickname_in(aside) is some(nickname) {
+    @nickname = nickname
+    return
+  }
+
+  if resembles_name(aside.text) { @concerns.push_unique(:name_in_note) }
+  @notes.push(aside.text)
+}
+
+fn nickname_in(aside: Token) -> Text? {
+  (phrase, last) = unicode.split_suffix_where(aside.text, c => not c.is_space())
+  if vocabulary.introduces_nickname(spelling.trim(phrase))
+      and tokens.scan(last) is [only]
+      and not is_note_word(only.text) {
+    return only.text
+  }
+
+  is_nickname = match aside.kind {
+    :quoted => could_be_name(aside.text)
+    :parenthesized => phrase.is_empty() and resembles_name(last)
+    else => false
+  }
+
+  if is_nickname { aside.text } else { none }
+}
+
+// A single letter is more likely a code, such as M or F.
+pub fn resembles_name(text: Str) -> Bool {
+  words = unicode.words(text).map(word => unicode.trim_where(word, tokens.is_comma))
+  text.size > 1 and words.all(is_plain_name)
+}
+
+fn is_plain_name(word: Str) -> Bool {
+  could_be_name(word)
+    and word.char_list().all(spelling.is_name_character)
+    and not is_note_word(word)
+    and (is_particle(word) or not is_lowercase(word))
+}

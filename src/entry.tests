@@ -1,0 +1,66 @@
+fn ann_lee() -> Entry { Entry { words: ["Ann", "Lee"] } }
+
+test "a nickname is found in quotes, in parentheses, or after a phrase" {
+  line = each(
+    `Ann "Bo" Lee`,
+    "Ann (Bo) Lee",
+    "Ann Lee (Bo)",
+    "Ann Lee - goes by Bo",
+    `Ann Lee [a.k.a. "Bo"]`,
+    "Ann Lee, nickname: Bo",
+  )
+  expect parse(line) == Entry { ..ann_lee(), nickname: "Bo" }
+}
+
+test "a note is kept as it was written" {
+  note = each("new", "IEP", "Bus 4", "peanut allergy, severe", "3/4/2019", "lee@example.org")
+  line = each(
+    "Ann Lee ({note})",
+    "Ann Lee <{note}>",
+    "Ann Lee - {note}",
+    "Ann Lee, {note}",
+    "Ann Lee\t{note}",
+  )
+  expect parse(line) == Entry { ..ann_lee(), notes: [note] }
+}
+
+test "a line may have several notes" {
+  expect parse("(new) Ann Lee (Bo) (F) - bus 4")
+    == Entry { ..ann_lee(), nickname: "Bo", notes: ["new", "F", "bus 4"] }
+}
+
+test "a note that isn't set off is flagged" {
+  note = each("sits at the front", "IEP", "*", "& Bo Lee")
+  expect parse("Ann Lee {note}") == Entry { ..ann_lee(), notes: [note], concerns: [:unclear_note] }
+  expect parse(each("Ann Lee (3B", "3B Ann Lee"))
+    == Entry { ..ann_lee(), notes: ["3B"], concerns: [:unclear_note] }
+  expect parse(each("Ann and Bo Lee", "Ann 3B Lee")).concerns == [:unclear_note]
+}
+
+test "a note that may be a name is flagged" {
+  expect parse(each("Ann Lee - Fox", "Lee, Ann, Marie", "Ann Lee (Bo Fox)")).concerns
+    == [:name_in_note]
+}
+
+test "a name isn't mistaken for a note" {
+  line = each("Anna New", "Ann lee", "ann marie lee", "Ana de la Cruz", "Naomasa Ii", "王 小明")
+  expect parse(line) == Entry { words: line.words().map(word => "{word}") }
+}
+
+test "only a divider between two parts of the name counts" {
+  expect parse(each("Lee, Ann", "Lee,\tAnn,", `"Lee, Ann"`, `"Lee","Ann"`))
+    == Entry { words: ["Lee", "Ann"], divider: :comma(1) }
+  expect parse("Ann\t\tLee") == Entry { ..ann_lee(), divider: :column(1) }
+  expect parse(each("Ann Lee,", "Ann Lee;", "Ann Lee.", "| Ann Lee |")) == ann_lee()
+}
+
+test "a suffix is set apart, with or without a comma" {
+  expect parse(each("Ann Lee Jr.", "Ann Lee, Jr.")) == Entry { ..ann_lee(), suffix: "Jr." }
+  expect parse(each("Lee III, Bo", "Lee, III, Bo", "Lee, Bo, III"))
+    == Entry { words: ["Lee", "Bo"], divider: :comma(1), suffix: "III" }
+}
+
+test "a garbled name is kept, and flagged" {
+  word = each("Em1ly", "JosÃ©", "\u{fffd}mile", "Ann?")
+  expect parse("{word} Lee") == Entry { words: [word, "Lee"], concerns: [:odd_characters] }
+}
