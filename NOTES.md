@@ -15,3 +15,5 @@
 
 ## Other rules
 - A label that would need more than 64 characters of a family name has the whole family name.
+- Lines with capitals or a known family name at one end vote on the list's order. It's clear if it leads by two votes and has twice the other's. Failing that, it's family first if most names have a comma, and otherwise goes by the votes, with a tie going to given first.
+- Two capitals that end in J or have no vowel (AJ, KC) are a given name, and no sign of order. NG is a family name.

@@ -1,0 +1,53 @@
+// Finds the order in which a list mostly writes its names.
+
+import ./clues { KnownNames, Order }
+import ./entry { Entry }
+
+// How well the list bears its pattern out.
+pub type Support =
+  // Lines with capitals or known family names agree by a good margin.
+  | clear
+  // Most names are written "Family, Given", which says little about those that aren't.
+  | commas
+  // There's some sign of family names coming first, but it's slight or disputed.
+  | weak
+  // There's too little to go on, and nothing speaks against given names coming first.
+  | assumed
+
+pub data Pattern { order: Order, support: Support }
+
+pub fn infer(entries: [Entry], known: KnownNames) -> Pattern {
+  var tally = Tally {}
+  for line in entries {
+    if line.words.size < 2 { continue }
+    if line.divider is some(:comma(_)) {
+      tally.commas += 1
+      continue
+    }
+
+    match clues.find(line, known).order() {
+      some(:family_first) => tally.family_first += 1
+      some(:given_first) => tally.given_first += 1
+      none => tally.silent += 1
+    }
+  }
+
+  tally.pattern()
+}
+
+// Each name of two words or more is counted once.
+data Tally { commas: Int = 0, family_first: Int = 0, given_first: Int = 0, silent: Int = 0 }
+
+fn Tally.pattern(self) -> Pattern {
+  order: Order = if @family_first > @given_first { :family_first } else { :given_first }
+  most = max(@family_first, @given_first)
+  fewest = min(@family_first, @given_first)
+  if most - fewest >= max(2, fewest) { return Pattern { order, support: :clear } }
+
+  // A comma often marks the exception in a list, so a few of them mustn't turn the rest around.
+  if @commas > @family_first + @given_first + @silent {
+    return Pattern { order: :family_first, support: :commas }
+  }
+
+  Pattern { order, support: if @family_first > 0 { :weak } else { :assumed } }
+}
