@@ -1,0 +1,143 @@
+// Decides which of a name's words are the given name, and which the family name.
+
+import unicode
+import ./clues { Clues, KnownNames, Order }
+import ./concern { Concern }
+import ./entry { Entry }
+import ./labels { Name }
+import ./pattern { Pattern }
+import ./spelling
+import ./vocabulary { is_particle }
+
+// What settled a name's order. An earlier case outranks a later one.
+pub type Basis = one_name | comma | capitals | known_name | list_pattern
+
+pub data Reading { name: Name, order: Order, basis: Basis, concerns: List<Concern> }
+
+// The family name is `family_size` words, at the end of the name that `order` says.
+data Split { order: Order, family_size: Size, basis: Basis }
+
+pub fn read(line: Entry, known: KnownNames, usual: Pattern) -> Reading {
+  found = clues.find(line, known)
+  split = choose_split(line, found, usual)
+  var concerns = List<Concern>()
+  if order_concern(split, found, usual) is some(doubt) { concerns.push(doubt) }
+  if not is_size_certain(line, split, found, known, usual) { concerns.push(:uncertain_split) }
+  Reading { name: name_of(line.words, split), order: split.order, basis: split.basis, concerns }
+}
+
+fn choose_split(line: Entry, found: Clues, usual: Pattern) -> Split {
+  if line.words.size == 1 {
+    return Split { order: :given_first, family_size: 0, basis: :one_name }
+  }
+
+  if line.divider is some(:comma(before)) {
+    return Split { order: :family_first, family_size: before, basis: :comma }
+  }
+
+  order = found.order() else usual.order
+  basis: Basis = if found.capitals.order() is not none {
+    :capitals
+  } else if found.known.order() is not none {
+    :known_name
+  } else {
+    :list_pattern
+  }
+
+  Split { order, family_size: count_family_words(line, found, order), basis }
+}
+
+fn count_family_words(line: Entry, found: Clues, order: Order) -> Size {
+  if line.divider is some(:column(before)) {
+    return if order is :family_first { before } else { line.words.size - before }
+  }
+
+  if found.capitals.size_for(order) > 0 { return found.capitals.size_for(order) }
+
+  // With no clue, it's one word and the particles before it.
+  inner = line.words[1..line.words.size - 1]
+  match order {
+    :given_first => max(found.known.trailing, 1 + count_leading_particles(inner.reversed()))
+    :family_first if found.known.leading > 0 => found.known.leading
+    :family_first => 1 + count_leading_particles(line.words[..inner.size])
+  }
+}
+
+fn count_leading_particles(words: [Text]) -> Size {
+  words.find_where(word => not is_particle(word)) else words.size
+}
+
+fn Split.family_words(self, words: [Text]) -> [Text] {
+  if @order is :family_first { words[..@family_size] } else { words[words.size - @family_size..] }
+}
+
+fn Split.given_words(self, words: [Text]) -> [Text] {
+  if @order is :family_first { words[@family_size..] } else { words[..words.size - @family_size] }
+}
+
+fn name_of(words: [Text], split: Split) -> Name {
+  given = split.given_words(words)
+  middle_at = start_of_initials(given)
+  Name {
+    given: given[..middle_at].join(" "),
+    middle: given[middle_at..].join(" "),
+    family: split.family_words(words).join(" "),
+  }
+}
+
+// Only initials are taken for a middle name, since Mary Ann and Min Jun go by both their words.
+fn start_of_initials(given: [Text]) -> Size {
+  if given.find_last_where(word => not is_initial(word)) is some(last) {
+    last + 1
+  } else {
+    given.size
+  }
+}
+
+fn is_initial(word: Str) -> Bool {
+  word.size == 1 or (word.ends_with(".") and unicode.grapheme_count(word) == 2)
+}
+
+fn order_concern(split: Split, found: Clues, usual: Pattern) -> Concern? {
+  match split.basis {
+    :one_name | :comma => none
+    :capitals if found.known.order() is some(other) and other != split.order => :conflicting_clues
+    :capitals | :known_name if split.order != usual.order => :against_pattern
+    // Taylor Smith mustn't be quietly turned around because the school has a Taylor family.
+    :known_name if split.order is :family_first and usual.support is not :clear => :order_guessed
+    :list_pattern if usual.support is :weak | :commas => :order_guessed
+    :capitals | :known_name | :list_pattern => none
+  }
+}
+
+fn is_size_certain(
+  line: Entry,
+  split: Split,
+  found: Clues,
+  known: KnownNames,
+  usual: Pattern,
+) -> Bool {
+  if line.words.size <= 2 or found.capitals.size_for(split.order) == split.family_size {
+    return true
+  }
+
+  family = split.family_words(line.words)
+  given = split.given_words(line.words)
+  particles = family[..family.size - 1]
+
+  // Where commas are rare, "Ann Lee, Bo Fox" may be two children.
+  if split.basis is :comma {
+    return usual.support is :commas or particles.all(word => is_particle(word)) or known.has(family)
+  }
+
+  has_one_given_name = start_of_initials(given) == 1
+  if known.has(family) {
+    // García may be part of the family name in Juan García López, if both are known.
+    neighbor = if split.order is :family_first { given.first_items(1) } else { given.last_items(1) }
+    return has_one_given_name or not known.has(neighbor)
+  }
+
+  // A particle with a capital may be a name itself, as in An Van Tran.
+  has_one_given_name
+    and particles.all(word => spelling.is_lowercase(word) and spelling.has_capital(given[0]))
+}

@@ -1,0 +1,61 @@
+const given_first = Pattern { order: :given_first, support: :clear }
+const family_first = Pattern { order: :family_first, support: :clear }
+
+// Returns "given/middle/family", and then any concerns.
+fn shown(text: Str, usual: Pattern, known: [Text] = []) -> Text {
+  found = read(entry.parse(text), KnownNames(known), usual)
+  flags = found.concerns.map(doubt => " !{doubt.name}").join("")
+  "{found.name.given}/{found.name.middle}/{found.name.family}{flags}"
+}
+
+test "a line with no clue follows the list" {
+  expect shown("Sato Ken", given_first) == "Sato//Ken"
+  expect shown("Sato Ken", family_first) == "Ken//Sato"
+  expect shown("Sato Ken", Pattern { ..family_first, support: each(:weak, :commas) })
+    == "Ken//Sato !order_guessed"
+}
+
+test "a comma outranks the list, capitals and known names" (usual: Pattern) {
+  expect shown("Lee, TAYLOR", usual, ["Taylor"]) == "TAYLOR//Lee"
+  expect shown("de la Cruz, Mary Ann F.", usual) == "Mary Ann/F./de la Cruz"
+}
+
+test "a comma between two long halves is flagged where commas are rare" {
+  expect shown("Ann Lee, Bo Fox", given_first) == "Bo Fox//Ann Lee !uncertain_split"
+  expect shown("Paz Soto, Ana", Pattern { ..family_first, support: :commas }) == "Ana//Paz Soto"
+}
+
+test "one name is a given name" (usual: Pattern) {
+  expect shown("Sari", usual, ["Sari"]) == "Sari//"
+}
+
+test "a line's own clue wins, and a disagreement is flagged" {
+  expect shown("SATO Ken", given_first) == "Ken//SATO !against_pattern"
+  expect shown("Ken Sato", family_first, ["Sato"]) == "Ken//Sato !against_pattern"
+  expect shown("SATO Taylor", family_first, ["Taylor"]) == "Taylor//SATO !conflicting_clues"
+  expect shown("Taylor Smith", Pattern { ..family_first, support: :weak }, ["Taylor"])
+    == "Smith//Taylor !order_guessed"
+}
+
+test "particles go with the family name" {
+  expect shown("Ana de la Cruz", given_first, [each("Cruz", "Lee")]) == "Ana//de la Cruz"
+  expect shown("van der Berg Jan", family_first) == "Jan//van der Berg"
+  expect shown("Sean O Brien", given_first) == "Sean//O Brien !uncertain_split"
+  expect shown("Le Thi Mai", family_first) == "Thi Mai//Le !uncertain_split"
+  expect shown("Van Lee", given_first) == "Van//Lee"
+}
+
+test "a long name is flagged unless something shows where to split it" {
+  expect shown("Ana Paz Soto", given_first) == "Ana Paz//Soto !uncertain_split"
+  expect shown("Ana Paz Soto", given_first, ["Soto"]) == "Ana Paz//Soto"
+  expect shown("Ana Paz Soto", given_first, ["Soto", "Paz"]) == "Ana Paz//Soto !uncertain_split"
+  expect shown("Ana Paz Soto", given_first, ["Soto", "Paz Soto"]) == "Ana//Paz Soto"
+  expect shown("Ana PAZ SOTO", given_first) == "Ana//PAZ SOTO"
+  expect shown("Ana\tPaz Soto", given_first) == "Ana//Paz Soto !uncertain_split"
+}
+
+test "initials after a given name are the middle name" {
+  expect shown("John F. X Hall", given_first) == "John/F. X/Hall"
+  expect shown("Hall, J. R.", given_first) == "J. R.//Hall"
+  expect shown("Trần, Như Ý", given_first) == "Như Ý//Trần"
+}
