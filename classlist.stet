@@ -1,7 +1,61 @@
 // Turns a pasted class list into pupils' records and cubby labels.
 
+import ./src/clues { KnownNames, Order }
+import ./src/concern { Concern }
 import ./src/labels { Label, Name }
+import ./src/lines
+import ./src/pattern { Pattern }
+import ./src/reading { Basis, Reading }
+import ./src/sifting { Row, SkippedLine }
+
+pub data Pupil {
+  // Counts from 1, and includes blank lines.
+  line_number: Int,
+  // The text that this record was read from.
+  source: Text,
+  name: Name,
+  nickname: Text,
+  notes: List<Text>,
+  order: Order,
+  basis: Basis,
+  label: Text,
+  // The line needs a look unless this is empty.
+  concerns: List<Concern>,
+}
+
+pub data ClassList { pupils: List<Pupil>, skipped: List<SkippedLine>, pattern: Pattern }
+
+// Reads one class's list. Pupils and skipped lines are in the order that they were pasted.
+export fn read_list(text: Str, known_family_names: [Text]) -> ClassList {
+  known = KnownNames(known_family_names)
+  sifted = sifting.sift(lines.split(text))
+  rows = sifted.rows
+  usual = pattern.infer(rows.map(row => row.entry), known)
+  readings = rows.map(row => reading.read(row.entry, known, usual))
+  ClassList { pupils: label_pupils(rows, readings), skipped: sifted.skipped, pattern: usual }
+}
 
 // Returns a cubby label for each name, in the same order. Call it with the whole class after a
 // record has been corrected, or a child has joined or left.
 export fn label_names(names: [Name]) -> List<Label> { labels.assign(names) }
+
+fn label_pupils(rows: [Row], readings: [Reading]) -> List<Pupil> {
+  written = labels.assign(readings.map(each => each.name))
+  List.filled_by(rows.size, at => pupil(rows[at], readings[at], written[at]))
+}
+
+fn pupil(row: Row, found: Reading, label: Label) -> Pupil {
+  var concerns = row.entry.concerns + found.concerns
+  if label.has_namesake { concerns.push(:same_name) }
+  Pupil {
+    line_number: row.line_number,
+    source: row.source,
+    name: found.name,
+    nickname: row.entry.nickname,
+    notes: row.entry.notes,
+    order: found.order,
+    basis: found.basis,
+    label: label.text,
+    concerns,
+  }
+}

@@ -68,7 +68,7 @@ fn unquote_name(content: Str) -> Text {
   if has_bare_name {
     content
   } else {
-    unicode.split_where(content, c => c is '"' | '“' | '”').join("")
+    unicode.split_where(content, c => c is '"' | '“' | '”').join(" ")
   }
 }
 

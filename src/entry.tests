@@ -64,3 +64,8 @@ test "a garbled name is kept, and flagged" {
   word = each("Em1ly", "JosÃ©", "\u{fffd}mile", "Ann?")
   expect parse("{word} Lee") == Entry { words: [word, "Lee"], concerns: [:odd_characters] }
 }
+
+test "taking the quotes off a name doesn't run its words together" {
+  expect parse(`"Ann""Lee"`) == ann_lee()
+  expect parse(`"a”」`).words == ["a"]
+}

@@ -18,12 +18,14 @@ pub data Reading { name: Name, order: Order, basis: Basis, concerns: List<Concer
 data Split { order: Order, family_size: Size, basis: Basis }
 
 pub fn read(line: Entry, known: KnownNames, usual: Pattern) -> Reading {
+  require not line.words.is_empty()
+
   found = clues.find(line, known)
   split = choose_split(line, found, usual)
   var concerns = List<Concern>()
   if order_concern(split, found, usual) is some(doubt) { concerns.push(doubt) }
   if not is_size_certain(line, split, found, known, usual) { concerns.push(:uncertain_split) }
-  Reading { name: name_of(line.words, split), order: split.order, basis: split.basis, concerns }
+  Reading { name: name_of(line, split), order: split.order, basis: split.basis, concerns }
 }
 
 fn choose_split(line: Entry, found: Clues, usual: Pattern) -> Split {
@@ -75,13 +77,14 @@ fn Split.given_words(self, words: [Text]) -> [Text] {
   if @order is :family_first { words[@family_size..] } else { words[..words.size - @family_size] }
 }
 
-fn name_of(words: [Text], split: Split) -> Name {
-  given = split.given_words(words)
+fn name_of(line: Entry, split: Split) -> Name {
+  given = split.given_words(line.words)
   middle_at = start_of_initials(given)
   Name {
     given: given[..middle_at].join(" "),
     middle: given[middle_at..].join(" "),
-    family: split.family_words(words).join(" "),
+    family: split.family_words(line.words).join(" "),
+    suffix: line.suffix,
   }
 }
 

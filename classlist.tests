@@ -1,0 +1,158 @@
+import unicode
+
+// Shows each pupil as "given/family=label", and then any concerns.
+fn shown(text: Str, known: [Text] = []) -> List<Text> {
+  read_list(text, known).pupils.map(each => {
+    flags = each.concerns.map(doubt => " !{doubt.name}").join("")
+    "{each.name.given}/{each.name.family}={each.label}{flags}"
+  })
+}
+
+test "a line becomes a record" {
+  source = `2) Hall Jr., Robert F. "Bobby" - peanut allergy`
+  list = read_list("1)\n\n{source}", [])
+  expect list.skipped == [SkippedLine { line_number: 1, source: "1)" }]
+  expect list.pupils == [
+    Pupil {
+      line_number: 3,
+      source,
+      name: Name { given: "Robert", middle: "F.", family: "Hall", suffix: "Jr." },
+      nickname: "Bobby",
+      notes: ["peanut allergy"],
+      order: :family_first,
+      basis: :comma,
+      label: "Robert",
+      concerns: [],
+    },
+  ]
+}
+
+test "the same line is read differently in different lists" {
+  expect shown("Sato Ken\nLI Wei\nNguyễn An", ["Nguyen"])[0] == "Ken/Sato=Ken"
+  expect shown("Sato Ken\nWei LI\nAn Nguyễn", ["Nguyen"])[0] == "Sato/Ken=Sato"
+}
+
+test "a comma outranks the pattern, and leaves the other lines alone" {
+  expect shown("Emma Smith\nLiam Fox\nStone, Emma\nSari", ["Smith", "Fox"])
+    == ["Emma/Smith=Emma Sm.", "Liam/Fox=Liam", "Emma/Stone=Emma St.", "Sari/=Sari"]
+}
+
+test "matching names are flagged, however they were written" {
+  expect shown("Zoë Lee\nLEE, Zoe\u{308}")
+    == ["Zoë/Lee=Zoë Lee !same_name", "Zoe\u{308}/LEE=Zoe\u{308} LEE !same_name"]
+}
+
+const given_names: List<Text> = [
+  "Zoë",
+  "Jose\u{301}",
+  "Jean-Luc",
+  "ʻIolani",
+  "D'Arcy",
+  "Taylor",
+  "Søren",
+  "Дарья",
+]
+
+const family_names: List<Text> = [
+  "O’Neil", "Nguyễn", "de la Cruz", "Ray-Fox", "McCoy", "Li", "al-Amin", "Иванова",
+]
+
+type Pick = Int where 0 <= it < 8
+
+data Child { given: Pick, family: Pick?, has_comma: Bool, has_nickname: Bool, has_note: Bool }
+
+fn Child.name(self) -> Name {
+  Name {
+    given: given_names[@given],
+    family: if @family is some(at) { family_names[at] } else { "" },
+  }
+}
+
+fn Child.written(self, order: Order) -> Text {
+  given = @name().given + if @has_nickname { " “Bo”" } else { "" }
+  family = @name().family
+  name = if @has_comma {
+    "{family}, {given}"
+  } else if order is :family_first {
+    "{family} {given}"
+  } else {
+    "{given} {family}"
+  }
+
+  name + if @has_note { " - bus 4" } else { "" }
+}
+
+test "a class that's written out reads back the same" (
+  children: List<Child>,
+  order: Order,
+  is_numbered: Bool,
+) {
+  var text = ""
+  for at, child in children {
+    if is_numbered { text.add("{at + 1}. ") }
+    text.add("{child.written(order)}\r\n")
+  }
+
+  pupils = read_list(text, family_names).pupils
+  expect pupils.map(each => each.name) == children.map(child => child.name())
+  for at, child in children {
+    expect pupils[at].nickname == if child.has_nickname { "Bo" } else { "" }
+    expect pupils[at].notes.join("") == if child.has_note { "bus 4" } else { "" }
+  }
+}
+
+const scraps: List<Text> = [
+  "Zoë",
+  "LEE",
+  "de",
+  "Jr.",
+  "F.",
+  "new",
+  "Class",
+  "Thanks",
+  "the",
+  "王",
+  "7",
+  "@",
+  " ",
+  " ",
+  " ",
+  " ",
+  "\n",
+  "\t",
+  ",",
+  ";",
+  ":",
+  "-",
+  "(",
+  ")",
+  "\"",
+  "'",
+  "*",
+  "\u{200b}",
+]
+
+type Scrap = Int where 0 <= it < 28
+
+fn letters(text: Str) -> List<Char> { text.char_list().filter(unicode.is_letter).sorted() }
+
+test "no letter of a jumbled paste is lost, changed or repeated" (picks: List<Scrap>) {
+  text = picks.map(pick => scraps[pick]).join("")
+  list = read_list(text, ["Lee", "de Lee"])
+  var kept = list.skipped.map(line => line.source).join("")
+  for each in list.pupils {
+    expect not each.name.given.is_empty()
+    kept.add(each.name.full() + each.nickname + each.notes.join(""))
+  }
+
+  expect letters(kept) == letters(text)
+}
+
+test "any text can be read, and its names' words are in their lines" (
+  text: Text,
+  known: List<Text>,
+) {
+  for each in read_list(text, known).pupils {
+    expect each.name.full().split(' ').all(word => each.source.contains(word))
+  }
+}
