@@ -1,0 +1,98 @@
+package classlist
+
+import (
+	"errors"
+	"fmt"
+	"reflect"
+	"strings"
+	"sync"
+	"testing"
+)
+
+func expect[T any](t *testing.T, got T, err error, want T) {
+	t.Helper()
+	if err != nil || !reflect.DeepEqual(got, want) {
+		t.Errorf("got  %+v, %v\nwant %+v", got, err, want)
+	}
+}
+
+func TestEveryFieldArrives(t *testing.T) {
+	source := `Núñez-Ray Jr., José F. "Pepe" (new) *`
+	got, err := Read("---\n"+source+"\nAnn Lee\nSari", []string{"", "Lee"})
+	expect(t, got, err, List{
+		Pupils: []Pupil{
+			{
+				LineNumber: 2, Source: source, Name: Name{"José", "F.", "Núñez-Ray", "Jr."},
+				Nickname: "Pepe", Notes: []string{"new", "*"}, Order: FamilyFirst, Basis: Comma,
+				Label: "José", Concerns: []Concern{UnclearNote},
+			},
+			{LineNumber: 3, Source: "Ann Lee", Name: Name{Given: "Ann", Family: "Lee"}, Basis: KnownName, Label: "Ann"},
+			{LineNumber: 4, Source: "Sari", Name: Name{Given: "Sari"}, Basis: OneName, Label: "Sari"},
+		},
+		Skipped: []SkippedLine{{1, "---"}},
+		Pattern: Pattern{GivenFirst, Assumed},
+	})
+}
+
+func TestEmptyInput(t *testing.T) {
+	list, err := Read("", nil)
+	expect(t, list, err, List{Pattern: Pattern{GivenFirst, Assumed}})
+	labels, err := Labels(nil)
+	expect(t, labels, err, nil)
+}
+
+func TestRelabelingAfterACorrection(t *testing.T) {
+	names := []Name{{Given: "Ann", Family: "Lee"}, {Given: "Ann", Family: "Lee"}}
+	got, err := Labels(names)
+	expect(t, got, err, []Label{{"Ann Lee", true}, {"Ann Lee", true}})
+
+	names[1].Middle = "Rose"
+	got, err = Labels(names)
+	expect(t, got, err, []Label{{"Ann Lee", false}, {"Ann Rose Lee", false}})
+}
+
+func TestOtherEncodingsAreRefused(t *testing.T) {
+	_, inText := Read("Jos\xe9", nil)
+	_, inKnown := Read("Ann", []string{"Pe\xf1a"})
+	_, inName := Labels([]Name{{Family: "Pe\xf1a"}})
+	for _, err := range []error{inText, inKnown, inName} {
+		if !errors.Is(err, ErrInvalidUTF8) {
+			t.Errorf("got %v", err)
+		}
+	}
+}
+
+func TestCallsAtTheSameTime(t *testing.T) {
+	var group sync.WaitGroup
+	for letter := 'a'; letter <= 'p'; letter++ {
+		group.Add(1)
+		go func() {
+			defer group.Done()
+			family := fmt.Sprintf("Sat%c", letter)
+			for range 100 {
+				list, err := Read(family+" Ken\nLI Wei", []string{family})
+				expect(t, list.Pattern, err, Pattern{FamilyFirst, Clear})
+				expect(t, list.Pupils[0].Name, err, Name{Given: "Ken", Family: family})
+			}
+		}()
+	}
+	group.Wait()
+}
+
+func TestAWholeDistrictWithOneGivenName(t *testing.T) {
+	const count = 26 * 26 * 26
+	var text strings.Builder
+	var known []string
+	for i := range count {
+		known = append(known, fmt.Sprintf("Qu%c%c%cson", 'a'+i/676, 'a'+i/26%26, 'a'+i%26))
+		fmt.Fprintf(&text, "%d. %s Zoë (new)\n", i+1, known[i])
+	}
+
+	list, err := Read(text.String(), known)
+	expect(t, len(list.Pupils), err, count)
+	for i, pupil := range list.Pupils {
+		if pupil.Label != "Zoë "+known[i][:5]+"." || pupil.NeedsLook() {
+			t.Fatalf("got %+v", pupil)
+		}
+	}
+}

@@ -1,0 +1,3 @@
+module classlist
+
+go 1.22

@@ -1,0 +1,2 @@
+#include "lib/classlist_rt.c"
+#include "lib/classlist_try.c"

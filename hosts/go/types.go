@@ -1,0 +1,110 @@
+package classlist
+
+// #include "lib/classlist.h"
+import "C"
+
+// List is what was read from a paste, in the order that it was pasted.
+type List struct {
+	Pupils []Pupil
+	// Skipped has the lines that weren't taken for a child's. Show them, in case one was.
+	Skipped []SkippedLine
+	Pattern Pattern
+}
+
+// Pupil is one child's record.
+type Pupil struct {
+	LineNumber int    // Counts from 1, and includes blank lines.
+	Source     string // The text that this record was read from.
+	Name       Name
+	Nickname   string
+	Notes      []string
+	Order      Order
+	Basis      Basis
+	Label      string
+	Concerns   []Concern
+}
+
+// NeedsLook reports whether someone should check this record against its source.
+func (p Pupil) NeedsLook() bool { return len(p.Concerns) > 0 }
+
+// Name is spelled as it was pasted. A child with one name has it in Given.
+type Name struct{ Given, Middle, Family, Suffix string }
+
+// SkippedLine is a line that isn't blank, and gave no record.
+type SkippedLine struct {
+	LineNumber int
+	Source     string
+}
+
+// Label is what goes on a cubby.
+type Label struct {
+	Text        string
+	HasNamesake bool // A classmate has the same full name, so Text may not tell them apart.
+}
+
+// Pattern is the order in which a list mostly writes its names.
+type Pattern struct {
+	Order   Order
+	Support Support
+}
+
+// Order says which part of a name was written first.
+type Order uint8
+
+const (
+	GivenFirst  Order = C.classlist_Order_given_first
+	FamilyFirst Order = C.classlist_Order_family_first
+)
+
+// Support says how well a list bears its pattern out.
+type Support uint8
+
+const (
+	Clear   Support = C.classlist_Support_clear   // Capitals or known family names agree.
+	Commas  Support = C.classlist_Support_commas  // Most names are written "Family, Given".
+	Weak    Support = C.classlist_Support_weak    // The signs are slight or disputed.
+	Assumed Support = C.classlist_Support_assumed // There's too little to go on.
+)
+
+// Basis says what settled a name's order. An earlier one outranks a later one.
+type Basis uint8
+
+const (
+	OneName     Basis = C.classlist_Basis_one_name
+	Comma       Basis = C.classlist_Basis_comma
+	Capitals    Basis = C.classlist_Basis_capitals
+	KnownName   Basis = C.classlist_Basis_known_name
+	ListPattern Basis = C.classlist_Basis_list_pattern
+)
+
+// Concern says why a line needs a look.
+type Concern uint8
+
+const (
+	SameName         Concern = C.classlist_Concern_same_name
+	OrderGuessed     Concern = C.classlist_Concern_order_guessed
+	AgainstPattern   Concern = C.classlist_Concern_against_pattern
+	ConflictingClues Concern = C.classlist_Concern_conflicting_clues
+	UncertainSplit   Concern = C.classlist_Concern_uncertain_split
+	UnclearNote      Concern = C.classlist_Concern_unclear_note
+	NameInNote       Concern = C.classlist_Concern_name_in_note
+	OddCharacters    Concern = C.classlist_Concern_odd_characters
+	SharedLine       Concern = C.classlist_Concern_shared_line
+	MayNotBePupil    Concern = C.classlist_Concern_may_not_be_pupil
+)
+
+var concernMessages = [...]string{
+	SameName:         "a classmate has the same name",
+	OrderGuessed:     "the name order is a guess",
+	AgainstPattern:   "the name order differs from the list's",
+	ConflictingClues: "the capitals and a known family name disagree",
+	UncertainSplit:   "check which words are the family name",
+	UnclearNote:      "check where the name ends and the note begins",
+	NameInNote:       "a note looks like a name",
+	OddCharacters:    "the name has a digit or a symbol",
+	SharedLine:       "the line was read as several children",
+	MayNotBePupil:    "this may not be a pupil",
+}
+
+// String words the concern for the person who'll check the line.
+func (c Concern) String() string { return concernMessages[c] }
