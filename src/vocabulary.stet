@@ -3,7 +3,7 @@
 
 import ./spelling { key }
 
-fn word_set(words: Str) -> Set<Text> { Set.of(words.words().map(word => "{word}")) }
+pub fn word_set(words: Str) -> Set<Text> { Set.of(words.words().map(word => "{word}")) }
 
 const suffixes = word_set("jr sr jnr snr")
 

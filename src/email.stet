@@ -1,0 +1,71 @@
+// Recognizes the parts of an English email that get pasted along with a list.
+
+import unicode
+import ./entry { Entry }
+import ./spelling { key }
+import ./vocabulary { word_set }
+
+const header_names =
+  word_set("aide bcc cc date email fax from fwd phone re sent subject teacher tel to")
+
+const heading_words = word_set("""
+  boys children class classroom elementary family first forwarded full girls given grade
+  homeroom kids kindergarten last list message name names new office original primary pupil
+  pupils room roster school student students surname teacher total year
+  """)
+
+const openers = word_set("dear dr hello hey hi miss mr mrs ms mx")
+
+const closers = word_set("cheers regards sincerely thank thanks warmly wishes")
+
+const prose_words = word_set("""
+  are attached below for from has have here if is know of our please that the these this was with
+  wrote your
+  """)
+
+// Such as "Class List" or "Last Name, First Name".
+pub fn is_heading(words: [Text]) -> Bool { count_heading_words(words) >= min(words.size, 2) }
+
+pub fn count_heading_words(words: [Text]) -> Int {
+  words.count(word => heading_words.has(key(word)))
+}
+
+pub fn is_sign_off(content: Str) -> Bool {
+  words = unicode.split_where(content, c => c.is_space() or c is ',' | '!')
+  key(content) == "best," or words.first_items(2).any(word => closers.has(key(word)))
+}
+
+// Reports whether a line reads as a mail header, a greeting, an adult's name, a sentence or a
+// sign-off.
+pub fn is_correspondence(content: Str, parsed: Entry) -> Bool {
+  is_header(content)
+    or is_sign_off(content)
+    or addresses_adult(parsed)
+    or is_sentence(content, parsed)
+}
+
+fn is_header(content: Str) -> Bool {
+  content.cut(':') is (name, some(_)) and header_names.has(key(name))
+}
+
+// "Dear, Anna" is a child.
+fn addresses_adult(parsed: Entry) -> Bool {
+  if parsed.words.first_items(2).map(word => key(word.trim_suffix("!")))
+      is ["good", "morning" | "afternoon"] {
+    return true
+  }
+
+  parsed.words.first() is some(first)
+    and openers.has(key(first))
+    and parsed.divider is not some(:comma(1))
+}
+
+// Prose that follows a full name, or is set off by punctuation, is a note on a child.
+fn is_sentence(content: Str, parsed: Entry) -> Bool {
+  opening = unicode.split_prefix_where(
+    content,
+    c => c is not '(' | '[' | ',' | ':' | ';' | '\t' and not spelling.is_dash(c),
+  ).0
+  parsed.words.count(word => not spelling.is_lowercase(word)) < 2
+    and unicode.words(opening).any(word => prose_words.has(word))
+}

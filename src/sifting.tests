@@ -1,0 +1,52 @@
+// Shows each row's words, and then any concerns.
+fn shown(text: Str) -> List<Text> {
+  sift(lines.split(text)).rows.map(row => {
+    (row.entry.words + row.entry.concerns.map(doubt => "!{doubt.name}")).join(" ")
+  })
+}
+
+const around_a_list = """
+  From: Pat Jones <pat@example.org>
+  ---------- Forwarded message ---------
+  Hi Dana,
+  Good morning,
+  Here is the list for next year:
+  Mrs. Jones's class
+  3rd Grade
+  Last Name, First Name
+  24 students
+  =====
+  Thanks, Pat
+  Kind regards,
+  Sent from my phone
+  """
+
+test "the email around a list is skipped, and reported" {
+  source = each(around_a_list.lines())
+  expect sift(lines.split(source)) == Sifted { skipped: [SkippedLine { line_number: 1, source }] }
+}
+
+test "a child whose name is also a word isn't skipped" {
+  line = each(
+    "Dear, Anna",
+    "Best, George",
+    "Best",
+    "To Minh",
+    "The Anh",
+    "Will May",
+    "Sari - sits with Ann",
+    "Ann Lee (thanks for the form)",
+  )
+  expect sift(lines.split(line)).rows.map(row => row.entry.concerns) == [[]]
+}
+
+test "a doubtful line is kept, and flagged" {
+  expect shown("Anna List") == ["Anna List !may_not_be_pupil"]
+  expect shown("Sunflowers:") == ["Sunflowers !may_not_be_pupil"]
+  expect shown("1. Dear Anna") == ["Dear Anna !may_not_be_pupil"]
+}
+
+test "a name outside the list is flagged" {
+  text = each("1. Ann\n2. Bo\nPat Jones", "Thanks for waiting!\nAnn\nBo\nBest,\nPat Jones")
+  expect shown(text) == ["Ann", "Bo", "Pat Jones !may_not_be_pupil"]
+}
