@@ -18,3 +18,4 @@
 - Lines with capitals or a known family name at one end vote on the list's order. It's clear if it leads by two votes and has twice the other's. Failing that, it's family first if most names have a comma, and otherwise goes by the votes, with a tie going to given first.
 - Two capitals that end in J or have no vowel (AJ, KC) are a given name, and no sign of order. NG is a family name.
 - A line with a number or a bullet is skipped only if it has no name or is a heading. A name without one is flagged if two other names have one, or if it follows a sign-off.
+- A line is read as several children if it has two full names between semicolons, or three between commas. Each record's source is then just its part of the line.

@@ -44,7 +44,7 @@ pub fn is_correspondence(content: Str, parsed: Entry) -> Bool {
     or is_sentence(content, parsed)
 }
 
-fn is_header(content: Str) -> Bool {
+pub fn is_header(content: Str) -> Bool {
   content.cut(':') is (name, some(_)) and header_names.has(key(name))
 }
 

@@ -1,8 +1,11 @@
 // Sorts the lines of a paste into children and the rest.
 
+import unicode
 import ./email
 import ./entry { Entry }
 import ./lines { Line }
+import ./spelling
+import ./tokens
 
 pub data Row { line_number: Int, source: Text, entry: Entry }
 
@@ -16,8 +19,11 @@ pub fn sift(pasted: [Line]) -> Sifted {
   is_itemized = pasted.count(line => line.is_item and not is_skipped(line)) >= 2
   var sifted = Sifted {}, is_signed_off = false
   for line in pasted {
-    if is_skipped(line) {
-      sifted.skipped.push(SkippedLine { line_number: line.number, source: line.source })
+    if cut_heading(line) is some((heading, rest)) {
+      sifted.skip(line.number, heading)
+      sifted.add_children(rest, is_stray: true)
+    } else if is_skipped(line) {
+      sifted.skip(line.number, line.source)
       if email.is_sign_off(line.content) and not sifted.rows.is_empty() { is_signed_off = true }
     } else {
       sifted.add_children(line, is_stray: not line.is_item and (is_itemized or is_signed_off))
@@ -36,10 +42,51 @@ fn is_skipped(line: Line) -> Bool {
     or (not line.is_item and email.is_correspondence(line.content, parsed))
 }
 
+fn Sifted.skip(edit self, line_number: Int, source: Str) {
+  @skipped.push(SkippedLine { line_number, source })
+}
+
 fn Sifted.add_children(edit self, line: Line, is_stray: Bool) {
-  var child = entry.parse(line.content)
-  if is_stray or is_doubtful(line.content, child) { child.concerns.push(:may_not_be_pupil) }
-  @rows.push(Row { line_number: line.number, source: line.source, entry: child })
+  pieces = split_children(line.content)
+  is_shared = pieces.size > 1
+  for piece in pieces {
+    var child = entry.parse(piece)
+    if is_shared { child.concerns.push(:shared_line) }
+    if is_stray or is_doubtful(piece, child) { child.concerns.push(:may_not_be_pupil) }
+    source = if is_shared { piece } else { line.source }
+    @rows.push(Row { line_number: line.number, source, entry: child })
+  }
+}
+
+// One comma never separates children, since it means "Family, Given".
+fn split_children(content: Str) -> List<Str> {
+  by_semicolon = pieces_between(content, c => c == ';')
+  if by_semicolon.size >= 2 and by_semicolon.all(is_full_name) { return by_semicolon }
+  by_comma = pieces_between(content, tokens.is_comma)
+  if by_comma.size >= 3 and by_comma.all(is_full_name) { by_comma } else { [content] }
+}
+
+fn pieces_between(content: Str, is_separator: fn(Char) -> Bool) -> List<Str> {
+  pieces = unicode.split_where(content, is_separator)
+    .map(piece => spelling.trim(piece).trim_prefix("and "))
+  pieces.filter(piece => not piece.is_empty())
+}
+
+fn is_full_name(piece: Str) -> Bool {
+  parsed = entry.parse(piece)
+  parsed.words.size >= 2
+    and parsed.concerns.is_empty()
+    and entry.resembles_name(parsed.words.join(" "))
+}
+
+// Cuts a line such as "New student: Ann Lee" at its colon.
+fn cut_heading(line: Line) -> (Str, Line)? {
+  (heading, rest) = line.content.cut(':')
+  after = Line { ..line, content: spelling.trim(try rest) }
+  words = unicode.words(heading).map(word => "{word}")
+  is_heading =
+    not words.is_empty() and email.is_heading(words) and not email.is_header(line.content)
+  if is_heading and not is_skipped(after) { (heading, after) } else { none }
 }
 
 fn is_doubtful(content: Str, parsed: Entry) -> Bool {

@@ -50,3 +50,23 @@ test "a name outside the list is flagged" {
   text = each("1. Ann\n2. Bo\nPat Jones", "Thanks for waiting!\nAnn\nBo\nBest,\nPat Jones")
   expect shown(text) == ["Ann", "Bo", "Pat Jones !may_not_be_pupil"]
 }
+
+test "full names on one line are each read, and flagged" {
+  text = each("Ann Lee; Bo Fox; Cy Ray;", "Ann Lee, Bo Fox (new), and Cy Ray.")
+  expect shown(text) == ["Ann Lee !shared_line", "Bo Fox !shared_line", "Cy Ray !shared_line"]
+  expect sift(lines.split("Lee, Ann; Fox, Bo")).rows.map(row => row.source)
+    == ["Lee, Ann", "Fox, Bo"]
+}
+
+test "one child's line isn't taken for several" {
+  expect shown(
+    each("Paz Soto, Ana Luz", "Paz Soto, Ana Luz, Peanut Allergy", "Paz Soto Ana Luz; very shy")
+  ) == ["Paz Soto Ana Luz"]
+}
+
+test "a name after a heading is read, and flagged" {
+  text = "Teacher: Pat Jones\nNew student: Ann Lee"
+  expect shown(text) == ["Ann Lee !may_not_be_pupil"]
+  expect sift(lines.split(text)).skipped.map(line => line.source)
+    == ["Teacher: Pat Jones", "New student"]
+}
