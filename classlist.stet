@@ -2,11 +2,12 @@
 
 import ./src/clues { KnownNames, Order }
 import ./src/concern { Concern }
-import ./src/labels { Label, Name }
+import ./src/labels { Label, Name, full_key }
 import ./src/lines
 import ./src/pattern { Pattern }
 import ./src/reading { Basis, Reading }
 import ./src/sifting { Row, SkippedLine }
+import ./src/spelling { key }
 
 pub data Pupil {
   // Counts from 1, and includes blank lines.
@@ -27,6 +28,10 @@ pub data ClassList { pupils: List<Pupil>, skipped: List<SkippedLine>, pattern: P
 
 // Reads one class's list. Pupils and skipped lines are in the order that they were pasted.
 export fn read_list(text: Str, known_family_names: [Text]) -> ClassList {
+  claim labels_differ(result.pupils)
+  claim namesakes_are_flagged(result.pupils)
+  claim no_label_repeats_unflagged(result.pupils)
+
   known = KnownNames(known_family_names)
   sifted = sifting.sift(lines.split(text))
   rows = sifted.rows
@@ -39,12 +44,41 @@ export fn read_list(text: Str, known_family_names: [Text]) -> ClassList {
 // record has been corrected, or a child has joined or left.
 export fn label_names(names: [Name]) -> List<Label> { labels.assign(names) }
 
+// Two children's labels only look alike if their full names do.
+spec fn labels_differ(pupils: [Pupil]) -> Bool {
+  every a in pupils, b in pupils {
+    if key(a.label) == key(b.label) { full_key(a.name) == full_key(b.name) }
+  }
+}
+
+spec fn namesakes_are_flagged(pupils: [Pupil]) -> Bool {
+  every a in 0..pupils.size, b in 0..pupils.size {
+    if a != b and full_key(pupils[a].name) == full_key(pupils[b].name) {
+      pupils[a].concerns.has(:same_name)
+    }
+  }
+}
+
+// The harm itself, stated without the code's idea of which names match.
+spec fn no_label_repeats_unflagged(pupils: [Pupil]) -> Bool {
+  every a in 0..pupils.size, b in 0..pupils.size {
+    if a != b and pupils[a].label == pupils[b].label { pupils[a].concerns.has(:same_name) }
+  }
+}
+
 fn label_pupils(rows: [Row], readings: [Reading]) -> List<Pupil> {
+  claim labels_differ(result)
+  claim namesakes_are_flagged(result)
+  claim no_label_repeats_unflagged(result)
+
   written = labels.assign(readings.map(each => each.name))
   List.filled_by(rows.size, at => pupil(rows[at], readings[at], written[at]))
 }
 
 fn pupil(row: Row, found: Reading, label: Label) -> Pupil {
+  claim result.name == found.name and result.label == label.text
+  claim if label.has_namesake { result.concerns.has(:same_name) }
+
   var concerns = row.entry.concerns + found.concerns
   if label.has_namesake { concerns.push(:same_name) }
   Pupil {

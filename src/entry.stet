@@ -34,7 +34,7 @@ pub fn parse(content: Str) -> Entry {
       }
       :word if entry.ends_before(token.text, divider) => {
         asides.push(Token { ..token, kind: :remark, text: token.onward })
-        if not entry.clearly_ends_before(token.text, divider) {
+        if not entry.clearly_ends_before(token, divider) {
           entry.concerns.push_unique(:unclear_note)
         }
 
@@ -91,9 +91,19 @@ fn Entry.ends_before(self, word: Str, divider: Divider?) -> Bool {
     or ((drops_capitals or is_note_word(word)) and @has_two_names())
 }
 
-fn Entry.clearly_ends_before(self, word: Str, divider: Divider?) -> Bool {
-  is_set_off = divider is not none and (@divider is not none or is_note_word(word))
+fn Entry.clearly_ends_before(self, token: Token, divider: Divider?) -> Bool {
+  word = token.text
+  has_number = spelling.starts_with(spelling.trim(token.onward.trim_prefix(word)), unicode.is_digit)
+
+  // In "Paz Soto, New", the note could be a given name.
+  is_plain_note = is_note_word(word) and (is_lowercase(word) or @is_acronym(word) or has_number)
+  is_set_off = divider is not none and (@divider is not none or is_plain_note)
   @words.size >= 2 and (is_set_off or word.has('@') or spelling.starts_with(word, unicode.is_digit))
+}
+
+// Two capitals may be a nickname, such as AJ, and in a name that's all capitals nothing stands out.
+fn Entry.is_acronym(self, word: Str) -> Bool {
+  word.size > 2 and spelling.is_in_capitals(word) and @words.any(spelling.has_small_letter)
 }
 
 fn Entry.add_word(edit self, word: Str, divider: Divider?) {
@@ -105,16 +115,19 @@ fn Entry.add_word(edit self, word: Str, divider: Divider?) {
 fn Entry.add_aside(edit self, aside: Token) {
   if aside.kind is :unclosed { @concerns.push_unique(:unclear_note) }
   if aside.text.is_empty() { return }
-  if @nickname.is_empty() and nickname_in(aside) is some(nickname) {
+  if @nickname.is_empty() and @nickname_in(aside) is some(nickname) {
     @nickname = nickname
     return
   }
 
-  if resembles_name(aside.text) { @concerns.push_unique(:name_in_note) }
+  if resembles_name(aside.text) or has_full_name(aside.text) {
+    @concerns.push_unique(:name_in_note)
+  }
+
   @notes.push(aside.text)
 }
 
-fn nickname_in(aside: Token) -> Text? {
+fn Entry.nickname_in(self, aside: Token) -> Text? {
   (phrase, last) = unicode.split_suffix_where(aside.text, c => not c.is_space())
   if vocabulary.introduces_nickname(spelling.trim(phrase))
       and tokens.scan(last) is [only]
@@ -124,7 +137,7 @@ fn nickname_in(aside: Token) -> Text? {
 
   is_nickname = match aside.kind {
     :quoted => could_be_name(aside.text)
-    :parenthesized => phrase.is_empty() and resembles_name(last)
+    :parenthesized => phrase.is_empty() and resembles_name(last) and not @is_acronym(last)
     else => false
   }
 
@@ -135,6 +148,18 @@ fn nickname_in(aside: Token) -> Text? {
 pub fn resembles_name(text: Str) -> Bool {
   words = unicode.words(text).map(word => unicode.trim_where(word, tokens.is_comma))
   text.size > 1 and words.all(is_plain_name)
+}
+
+// A second child can end up in a note, as in "Ann Lee 2. Bo Fox".
+fn has_full_name(note: Str) -> Bool {
+  var run = 0
+  for word in unicode.words(note) {
+    bare = unicode.trim_where(word, unicode.is_punctuation_or_symbol)
+    if not is_plain_name(bare) { run = 0 } else if not is_lowercase(bare) { run += 1 }
+    if run == 2 { return true }
+  }
+
+  false
 }
 
 fn is_plain_name(word: Str) -> Bool {

@@ -30,11 +30,13 @@ test "a line may have several notes" {
 }
 
 test "a note that isn't set off is flagged" {
-  note = each("sits at the front", "IEP", "*", "& Bo Lee")
+  note = each("sits at the front", "IEP", "*")
   expect parse("Ann Lee {note}") == Entry { ..ann_lee(), notes: [note], concerns: [:unclear_note] }
   expect parse(each("Ann Lee (3B", "3B Ann Lee"))
     == Entry { ..ann_lee(), notes: ["3B"], concerns: [:unclear_note] }
-  expect parse(each("Ann and Bo Lee", "Ann 3B Lee")).concerns == [:unclear_note]
+  expect parse(each("Ann and Bo Lee", "Ann Lee & Bo Lee")).concerns
+    == [:unclear_note, :name_in_note]
+  expect parse("Ann 3B Lee").concerns == [:unclear_note]
 }
 
 test "a note that may be a name is flagged" {
@@ -68,4 +70,20 @@ test "a garbled name is kept, and flagged" {
 test "taking the quotes off a name doesn't run its words together" {
   expect parse(`"Ann""Lee"`) == ann_lee()
   expect parse(`"a”」`).words == ["a"]
+}
+
+test "a second child doesn't vanish into a note" {
+  line = each("Ann Lee 2. Bo de Paz", "Ann Lee\t2. Fox, Bo", "Ann Lee - Bo Fox - bus 4")
+  expect parse(line).concerns == [:name_in_note]
+}
+
+test "a given name after a comma doesn't vanish into a note" {
+  expect parse("Paz Soto, Sen").divider == :comma(2)
+  expect parse(each("Paz Soto, New", "PAZ SOTO, NEW")).concerns == [:unclear_note]
+}
+
+test "an acronym isn't a nickname" {
+  expect parse("Ann Lee (ASD)").notes == ["ASD"]
+  expect parse("Ann Lee (AJ)").nickname == "AJ"
+  expect parse("ANN LEE (ANNIE)").nickname == "ANNIE"
 }

@@ -58,7 +58,7 @@ fn choice_keys(name: Name) -> List<Text> {
   choices(name).map(choice => key(choice))
 }
 
-fn full_key(name: Name) -> Text { key(name.full()) }
+pub fn full_key(name: Name) -> Text { key(name.full()) }
 
 // Returns the position of each child's label among that child's choices.
 fn choose(names: [Name]) -> List<Size> {

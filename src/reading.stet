@@ -20,6 +20,23 @@ data Split { order: Order, family_size: Size, basis: Basis }
 pub fn read(line: Entry, known: KnownNames, usual: Pattern) -> Reading {
   require not line.words.is_empty()
 
+  // A comma decides, whatever the list's pattern and the known names are.
+  claim if line.divider is some(:comma(before)) {
+    result.order is :family_first
+      and is_made_of(result.name, line.words[before..], line.words[..before])
+  }
+
+  // One name is enough.
+  claim if line.words.size == 1 and line.divider is none {
+    result.name.given == line.words[0] and result.name.family == "" and result.concerns.is_empty()
+  }
+
+  // Every word ends up in one part of the name, as it was spelled.
+  claim any cut in 0..=line.words.size {
+    is_made_of(result.name, line.words[..cut], line.words[cut..])
+      or is_made_of(result.name, line.words[cut..], line.words[..cut])
+  }
+
   found = clues.find(line, known)
   split = choose_split(line, found, usual)
   var concerns = List<Concern>()
@@ -28,13 +45,19 @@ pub fn read(line: Entry, known: KnownNames, usual: Pattern) -> Reading {
   Reading { name: name_of(line, split), order: split.order, basis: split.basis, concerns }
 }
 
-fn choose_split(line: Entry, found: Clues, usual: Pattern) -> Split {
-  if line.words.size == 1 {
-    return Split { order: :given_first, family_size: 0, basis: :one_name }
+spec fn is_made_of(name: Name, given: [Text], family: [Text]) -> Bool {
+  name.family == family.join(" ") and any at in 0..=given.size {
+    name.given == given[..at].join(" ") and name.middle == given[at..].join(" ")
   }
+}
 
+fn choose_split(line: Entry, found: Clues, usual: Pattern) -> Split {
   if line.divider is some(:comma(before)) {
     return Split { order: :family_first, family_size: before, basis: :comma }
+  }
+
+  if line.words.size == 1 {
+    return Split { order: :given_first, family_size: 0, basis: :one_name }
   }
 
   order = found.order() else usual.order
@@ -78,6 +101,8 @@ fn Split.given_words(self, words: [Text]) -> [Text] {
 }
 
 fn name_of(line: Entry, split: Split) -> Name {
+  claim is_made_of(result, split.given_words(line.words), split.family_words(line.words))
+
   given = split.given_words(line.words)
   middle_at = start_of_initials(given)
   Name {
@@ -137,7 +162,7 @@ fn is_size_certain(
   if known.has(family) {
     // García may be part of the family name in Juan García López, if both are known.
     neighbor = if split.order is :family_first { given.first_items(1) } else { given.last_items(1) }
-    return has_one_given_name or not known.has(neighbor)
+    return has_one_given_name or (given.size == 2 and not known.has(neighbor))
   }
 
   // A particle with a capital may be a name itself, as in An Van Tran.

@@ -50,6 +50,7 @@ test "a long name is flagged unless something shows where to split it" {
   expect shown("Ana Paz Soto", given_first, ["Soto"]) == "Ana Paz//Soto"
   expect shown("Ana Paz Soto", given_first, ["Soto", "Paz"]) == "Ana Paz//Soto !uncertain_split"
   expect shown("Ana Paz Soto", given_first, ["Soto", "Paz Soto"]) == "Ana//Paz Soto"
+  expect shown("Ann Lee  Bo Fox", given_first, ["Fox"]) == "Ann Lee Bo//Fox !uncertain_split"
   expect shown("Ana PAZ SOTO", given_first) == "Ana//PAZ SOTO"
   expect shown("Ana\tPaz Soto", given_first) == "Ana//Paz Soto !uncertain_split"
 }

@@ -26,7 +26,7 @@ const note_words = word_set("""
   dad daycare diabetes diabetic dob eal ell epipen esl father female gifted girl glasses gluten goes
   grade halal has iep inhaler is kosher late leaving left lunch male medical meds mom mother moved
   moving mum needs new nickname nut nuts peanut peanuts pending pickup pm repeating returning room
-  sen sibling speech tbc tbd transfer transferred twin twins vegan vegetarian waitlist walks
+  sibling speech tbc tbd transfer transferred twin twins vegan vegetarian waitlist walks
   withdrawn withdrew
   """)
 
