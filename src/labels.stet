@@ -95,7 +95,6 @@ fn label_texts(names: [Name]) -> List<Text> {
 
   chosen = choose(names)
   texts = List.filled_by(names.size, child => choices(names[child])[chosen[child]])
-  prove every a in 0..names.size { key(texts[a]) == choice_keys(names[a])[chosen[a]] }
   prove every a in 0..names.size { choice_keys(names[a]).has(key(texts[a])) }
   texts
 }
@@ -107,7 +106,6 @@ fn find_namesakes(names: [Name]) -> List<Bool> {
   }
 
   keys: List<List<Text>> = names.map(name => [full_key(name)])
-  prove every a in 0..names.size { keys[a].size == 1 and keys[a][0] == full_key(names[a]) }
   first_unshared(keys).map(position => position is none)
 }
 

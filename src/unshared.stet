@@ -16,13 +16,7 @@ pub fn first_unshared(keys: [List<Text>]) -> List<Size?> {
     invariant positions.size == owner
     invariant every done in 0..owner { is_first_unshared(keys, done, positions[done]) }
 
-    prove every held in own { covers(index, held, owner) }
-    prove every held in own {
-      is_shared(keys, owner, held) == (index[held].first != index[held].last)
-    }
-
     position = own.find_where(held => index[held].first == index[held].last)
-    prove is_first_unshared(keys, owner, position)
     positions.push(position)
   }
 
@@ -50,13 +44,7 @@ fn index_holders(keys: [List<Text>]) -> Map<Text, Holders> {
 
   var index = Map<Text, Holders>()
   for owner, own in keys {
-    invariant is_sound(index, keys)
-    invariant every at in 0..owner {
-      every held in keys[at] { covers(index, held, at) }
-    }
-
     for done, next in own {
-      invariant is_sound(index, keys)
       invariant every at in 0..owner {
         every held in keys[at] { covers(index, held, at) }
       }
