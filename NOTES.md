@@ -3,6 +3,7 @@
 ## Open questions
 - Should a cubby say "Bobby" for `Robert "Bobby" Hall`? For now it says "Robert", so that a note mistaken for a nickname never ends up on a cubby.
 - Should `MCDONALD` be given small letters? For now capitals count as spelling and are kept, since McDonald and Mcdonald can't be told apart.
+- Should a known family name outrank the list's pattern, as a comma does? For now it does, and the line is flagged.
 
 ## Rules that must always hold
 1. Two children never get the same label unless their full names match.
