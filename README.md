@@ -71,7 +71,7 @@ Show the secretary the flagged lines, the skipped ones and `list.Pattern`. When 
 ## What's proved
 For every call that returns:
 - Two children's labels never match unless their full names do, and then both children are flagged. `Labels` flags nobody else.
-- Each label is one of that child's possible labels, and every earlier one of those matches one of a classmate's. That they're the right abbreviations, shortest first, is only tested, and so is which spellings match.
+- Each label from `Labels`, whose code `Read` shares, is one of that child's possible labels, and every earlier one of those matches one of a classmate's. That they're the right abbreviations, shortest first, is only tested, and so are how a full name is put together and which spellings match.
 - Once a line's name words have been found, each goes into just one of the given, middle and family names, spelled as it was. If a comma was found between them, the words before it are the family name, whatever the pattern. A single word is a given name. Finding the words and the comma is only tested.
 
 ## What's only tested
