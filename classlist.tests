@@ -156,3 +156,26 @@ test "any text can be read, and its names' words are in their lines" (
     expect each.name.full().split(' ').all(word => each.source.contains(word))
   }
 }
+
+test "two known family names don't quietly turn a class around" {
+  text = "Mason Brown\nHenry Fox\nEmma Stone\nLiam Webb\nAva Cole\nMia Chen"
+  known: List<Text> = ["Mason", "Henry", "Taylor"]
+  expect read_list(text, known).pattern == Pattern { order: :family_first, support: :weak }
+  expect shown(text, known) == [
+    "Brown/Mason=Brown !order_guessed",
+    "Fox/Henry=Fox !order_guessed",
+    "Stone/Emma=Stone !order_guessed",
+    "Webb/Liam=Webb !order_guessed",
+    "Cole/Ava=Cole !order_guessed",
+    "Chen/Mia=Chen !order_guessed",
+  ]
+}
+
+test "family first is clear from half of the names, or from capitals alone" {
+  list = each(
+    read_list("Sato Ken\nLi Wei\nMori Aoi\nTanaka Yui", ["Sato", "Li"]),
+    read_list("SATO Ken\nLI Wei\nNguyen An\nTanaka Yui\nKim Jisoo\nMori Aoi", []),
+  )
+  expect list.pattern == Pattern { order: :family_first, support: :clear }
+  expect list.pupils.all(child => child.concerns.is_empty())
+}
