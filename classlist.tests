@@ -179,3 +179,25 @@ test "family first is clear from half of the names, or from capitals alone" {
   expect list.pattern == Pattern { order: :family_first, support: :clear }
   expect list.pupils.all(child => child.concerns.is_empty())
 }
+
+// Which of a child's names the office has as some family's name.
+table Known | written: Str {
+  neither   | "Emma Stone"
+  given     | "Mason Stone"
+  family    | "Emma Taylor"
+  both      | "Mason Taylor"
+}
+
+test "a minority of known names never turns a child around unflagged" (
+  children: List<Known>,
+  newcomers: Pick,
+) {
+  // There are always more children whose given names aren't known than ones whose names are.
+  others = children.count(child => child is :given) + 1 + newcomers
+  text = children.map(child => "{child.written}\n").join("") + "Liam Webb\n".repeat(others)
+  for child in read_list(text, ["Mason", "Taylor"]).pupils {
+    expect child.order is :given_first
+      or child.concerns.has(:order_guessed)
+      or child.concerns.has(:against_pattern)
+  }
+}

@@ -17,6 +17,12 @@ pub type Support =
 pub data Pattern { order: Order, support: Support }
 
 pub fn infer(entries: [Entry], known: KnownNames) -> Pattern {
+  // A few known family names aren't enough to be sure that family names come first.
+  claim if result.order is :family_first and result.support is :clear {
+    entries.count(line => begins_with_capitals(line, known)) >= 2
+      or 2 * entries.count(line => votes_family_first(line, known)) >= entries.count(can_vote)
+  }
+
   var tally = Tally {}
   for line in entries {
     if line.words.size < 2 { continue }
@@ -33,6 +39,18 @@ pub fn infer(entries: [Entry], known: KnownNames) -> Pattern {
   }
 
   tally.pattern()
+}
+
+spec fn can_vote(line: Entry) -> Bool {
+  line.words.size >= 2 and line.divider is not some(:comma(_))
+}
+
+spec fn votes_family_first(line: Entry, known: KnownNames) -> Bool {
+  can_vote(line) and clues.find(line, known).order() is some(:family_first)
+}
+
+spec fn begins_with_capitals(line: Entry, known: KnownNames) -> Bool {
+  can_vote(line) and clues.find(line, known).capitals.order() is some(:family_first)
 }
 
 // Each name of two words or more is counted once.
