@@ -13,10 +13,11 @@
 5. `Family, Given` is read that way, whatever the rest of the list does.
 6. A child with one name is accepted.
 7. No line vanishes: each one that isn't blank comes back as a pupil or as a skipped line.
+8. A few known family names never turn a long list around without flags.
 
 ## Other rules
 - A label that would need more than 64 characters of a family name has the whole family name.
-- Lines with capitals or a known family name at one end vote on the list's order. It's clear if it leads by two votes and has twice the other's. Failing that, it's family first if most names have a comma, and otherwise goes by the votes, with a tie going to given first.
+- Lines with capitals or a known family name at one end vote on the list's order. An order is clear if it leads by two votes and has twice the other's. Family first also needs the votes of at least half of the names that have two or more words and no comma, or else that same margin with only its votes from capitals. Failing that, it's family first if most names have a comma, and otherwise goes by the votes, with a tie going to given first.
 - Two capitals that end in J or have no vowel (AJ, KC) are a given name, and no sign of order. NG is a family name.
 - A line with a number or a bullet is skipped only if it has no name or is a heading. A name without one is flagged if two other names have one, or if it follows a sign-off.
 - A line is read as several children if it has two full names between semicolons, or three between commas. Each record's source is then just its part of the line.

@@ -64,6 +64,7 @@ Show the secretary the flagged lines, the skipped ones and `list.Pattern`. When 
 
 ## How it reads a list
 - **Order.** A comma (`Stone, Emma`) decides first, then a family name in capitals (`SATO Ken`), then a known family name at one end, and then the pattern that those clues show across the list. A line is flagged if it goes against the pattern without a comma, or rests on a doubtful pattern. With no clues at all, given names come first, and the pattern is marked `Assumed` in place of a flag on every line.
+- **Family names first.** That pattern is only clear if capitals alone show it, or if at least half of the names with two or more words and no comma do. The text can't show that Mason is a given name in `Mason Brown`. So if half of those names begin with a known family name, as two in a list of four may, the list can still be read backwards with no flag.
 - **Parts.** Particles (`de la`, `van`) go with the family name, and middle initials and `Jr.` are set apart. `Ana Paz Soto` is flagged unless something shows where to split it.
 - **Nicknames and notes.** A nickname is in quotes, after "goes by", or one capitalized word in parentheses. Other asides are notes. The words that it knows are English, and few: `(Vegetarian)` is a note, but `(Spanish)` is taken for a nickname.
 - **Labels.** A label is the given name, then as many letters of the family name as it takes, and the full name as a last resort. Labels and names *match* if they differ only in case, accents, periods, apostrophes or hyphens, so José and Jose each get some of a surname.
@@ -73,6 +74,7 @@ For every call that returns:
 - Two children's labels never match unless their full names do, and then both children are flagged. `Labels` flags nobody else.
 - Each label from `Labels`, whose code `Read` shares, is one of that child's possible labels, and every earlier one of those matches one of a classmate's. That they're the right abbreviations, shortest first, is only tested, and so are how a full name is put together and which spellings match.
 - Once a line's name words have been found, each goes into just one of the given, middle and family names, spelled as it was. If a comma was found between them, the words before it are the family name, whatever the pattern. A single word is a given name. Finding the words and the comma is only tested.
+- The pattern is only called clearly family first if two names begin with a family name in capitals, or at least half of the names with two or more words and no comma point that way. Finding those clues, and flagging the lines of a pattern that isn't clear, are only tested.
 
 ## What's only tested
-All the rest: numbering, nicknames, notes, the pattern, the other flags, the Go side, that no line is lost, and that no input causes a panic. A panic would reach Go as an error.
+All the rest: numbering, nicknames, notes, the rest of the pattern, the other flags, the Go side, that no line is lost, and that no input causes a panic. A panic would reach Go as an error.

@@ -5,7 +5,8 @@ import ./entry { Entry }
 
 // How well the list bears its pattern out.
 pub type Support =
-  // Lines with capitals or known family names agree by a good margin.
+  // Lines with capitals or known family names agree by a good margin. For family first, it takes
+  // more than a few known names.
   | clear
   // Most names are written "Family, Given", which says little about those that aren't.
   | commas
@@ -24,14 +25,21 @@ pub fn infer(entries: [Entry], known: KnownNames) -> Pattern {
   }
 
   var tally = Tally {}
-  for line in entries {
+  for at, line in entries {
+    invariant tally.family_first + tally.given_first + tally.silent == entries[..at].count(can_vote)
+    invariant tally.family_first == entries[..at].count(each => votes_family_first(each, known))
+    invariant tally.family_first_by_capitals
+      == entries[..at].count(each => begins_with_capitals(each, known))
+
     if line.words.size < 2 { continue }
     if line.divider is some(:comma(_)) {
       tally.commas += 1
       continue
     }
 
-    match clues.find(line, known).order() {
+    found = clues.find(line, known)
+    if found.capitals.order() is some(:family_first) { tally.family_first_by_capitals += 1 }
+    match found.order() {
       some(:family_first) => tally.family_first += 1
       some(:given_first) => tally.given_first += 1
       none => tally.silent += 1
@@ -54,18 +62,34 @@ spec fn begins_with_capitals(line: Entry, known: KnownNames) -> Bool {
 }
 
 // Each name of two words or more is counted once.
-data Tally { commas: Int = 0, family_first: Int = 0, given_first: Int = 0, silent: Int = 0 }
+data Tally {
+  commas: Int = 0,
+  family_first: Int = 0,
+  given_first: Int = 0,
+  silent: Int = 0,
+  // These are among those in `family_first`.
+  family_first_by_capitals: Int = 0,
+}
+
+fn meets_margin(votes: Int, against: Int) -> Bool { votes - against >= max(2, against) }
+
+fn Tally.without_commas(self) -> Int { @family_first + @given_first + @silent }
+
+fn Tally.is_clear(self, order: Order) -> Bool {
+  match order {
+    :given_first => meets_margin(@given_first, @family_first)
+    // In any class, a few given names such as Mason are also some family's name.
+    :family_first => meets_margin(@family_first_by_capitals, @given_first)
+      or (meets_margin(@family_first, @given_first) and 2 * @family_first >= @without_commas())
+  }
+}
 
 fn Tally.pattern(self) -> Pattern {
   order: Order = if @family_first > @given_first { :family_first } else { :given_first }
-  most = max(@family_first, @given_first)
-  fewest = min(@family_first, @given_first)
-  if most - fewest >= max(2, fewest) { return Pattern { order, support: :clear } }
+  if @is_clear(order) { return Pattern { order, support: :clear } }
 
   // A comma often marks the exception in a list, so a few of them mustn't turn the rest around.
-  if @commas > @family_first + @given_first + @silent {
-    return Pattern { order: :family_first, support: :commas }
-  }
+  if @commas > @without_commas() { return Pattern { order: :family_first, support: :commas } }
 
   Pattern { order, support: if @family_first > 0 { :weak } else { :assumed } }
 }

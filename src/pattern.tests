@@ -33,3 +33,21 @@ test "commas set the pattern only where most names have one" {
   expect inferred("Lee, Ann/Fox, Bo/Sato Ken/Sari") == (:family_first, :commas)
   expect inferred("Lee, Ann/Ken Sato", ["Lee"]) == (:given_first, :assumed)
 }
+
+test "known names make family first clear only if half of the names vote for it" {
+  half = "Sato Ken/Sato Yui/LI Wei/" + "Mori Aoi/".repeat(3)
+  expect inferred(half + each("", "Sari", "Lee, Ann"), ["Sato"]) == (:family_first, :clear)
+  expect inferred(half + each("Mori Aoi", "Ken Sato"), ["Sato"]) == (:family_first, :weak)
+  expect inferred(half + "Mori Aoi/" + "Lee, Ann/".repeat(8), ["Sato"]) == (:family_first, :commas)
+}
+
+test "a few capitals are enough, if they meet the margin against every other vote" {
+  silent = "Mori Aoi/".repeat(9)
+  expect inferred(silent + "LI Wei/SATO Yui", ["Sato"]) == (:family_first, :clear)
+  expect inferred(silent + "LI Wei/LI Na/Sato Yui/Ken Sato", ["Sato"]) == (:family_first, :weak)
+  expect inferred(silent + "LI Wei/LI Na/SATO Yui/Ken Sato", ["Sato"]) == (:family_first, :clear)
+}
+
+test "a few known names are enough for given first" {
+  expect inferred("Ken Sato/Yui Sato/" + "Aoi Mori/".repeat(9), ["Sato"]) == (:given_first, :clear)
+}
