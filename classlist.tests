@@ -201,3 +201,17 @@ test "a minority of known names never turns a child around unflagged" (
       or child.concerns.has(:against_pattern)
   }
 }
+
+test "De La goes with the family name, and La and Le alone don't" {
+  expect shown("Sofia De La Cruz\nSofia Diaz\nJOSÉ DE LA ROSA\nAnh Le Tran\nLa Toya Smith") == [
+    "Sofia/De La Cruz=Sofia De !uncertain_split",
+    "Sofia/Diaz=Sofia Di.",
+    "JOSÉ/DE LA ROSA=JOSÉ !uncertain_split",
+    "Anh Le/Tran=Anh Le !uncertain_split",
+    "La Toya/Smith=La Toya !uncertain_split",
+  ]
+}
+
+test "De La goes with a family name that comes first" {
+  expect shown("De La Cruz Sofia\nLI Wei\nSATO Ken")[0] == "Sofia/De La Cruz=Sofia !uncertain_split"
+}
