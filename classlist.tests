@@ -215,3 +215,34 @@ test "De La goes with the family name, and La and Le alone don't" {
 test "De La goes with a family name that comes first" {
   expect shown("De La Cruz Sofia\nLI Wei\nSATO Ken")[0] == "Sofia/De La Cruz=Sofia !uncertain_split"
 }
+
+test "de la is read just as de los is, in any capitals and anywhere in a name" {
+  de = each("de", "De", "DE")
+  (la, los) = each(("la", "los"), ("La", "Los"), ("LA", "LOS"))
+  for rest in ["", "\nLI Wei\nSATO Ken", "\nLee, Ann\nFox, Bo"] {
+    for shape in [
+      "Ana _ Cruz",
+      "Ana Luz _ Cruz",
+      "ANA _ CRUZ",
+      "Ana _ CRUZ",
+      "Ana Paz _ Cruz Jr. (new)",
+      "_ Cruz",
+      "_ Cruz Ana",
+      "_ CRUZ Ana",
+      "_ Cruz, Ana",
+      "_ Cruz, New",
+      "_ Cruz ana",
+      "Ana\t_ Cruz",
+      "Ana Luz _",
+      "Ana _ Cruz RSP",
+      "Ann Lee, Ana _ Cruz, Bo Fox",
+    ] {
+      known: List<Text> = ["Cruz"]
+      for names in [known[..0], known[..]] {
+        with_los = shown(shape.replace("_", "{de} {los}") + rest, names)
+        expect shown(shape.replace("_", "{de} {la}") + rest, names)
+          == with_los.map(child => child.replace(" {los}", " {la}").replace("/{los}", "/{la}"))
+      }
+    }
+  }
+}
