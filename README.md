@@ -65,7 +65,7 @@ Show the secretary the flagged lines, the skipped ones and `list.Pattern`. When 
 ## How it reads a list
 - **Order.** A comma (`Stone, Emma`) decides first, then a family name in capitals (`SATO Ken`), then a known family name at one end, and then the pattern that those clues show across the list. A line is flagged if it goes against the pattern without a comma, or rests on a doubtful pattern. With no clues at all, given names come first, and the pattern is marked `Assumed` in place of a flag on every line.
 - **Family names first.** That pattern is only clear if capitals alone show it, or if at least half of the names with two or more words and no comma do. The text can't show that Mason is a given name in `Mason Brown`. So if half of those names begin with a known family name, as two in a list of four may, the list can still be read backwards with no flag.
-- **Parts.** Particles (`de la`, `van`) go with the family name, and middle initials and `Jr.` are set apart. `Ana Paz Soto` is flagged unless something shows where to split it.
+- **Parts.** Particles (`de la`, `van`) go with the family name, and middle initials and `Jr.` are set apart. With a capital, `La` is only a particle straight after `de`, as in `Sofia De La Cruz`, and `Le` never is. `Ana Paz Soto` is flagged unless something shows where to split it.
 - **Nicknames and notes.** A nickname is in quotes, after "goes by", or one capitalized word in parentheses. Other asides are notes. The words that it knows are English, and few: `(Vegetarian)` is a note, but `(Spanish)` is taken for a nickname.
 - **Labels.** A label is the given name, then as many letters of the family name as it takes, and the full name as a last resort. Labels and names *match* if they differ only in case, accents, periods, apostrophes or hyphens, so José and Jose each get some of a surname.
 

@@ -241,7 +241,7 @@ test "de la is read just as de los is, in any capitals and anywhere in a name" {
       for names in [known[..0], known[..]] {
         with_los = shown(shape.replace("_", "{de} {los}") + rest, names)
         expect shown(shape.replace("_", "{de} {la}") + rest, names)
-          == with_los.map(child => child.replace(" {los}", " {la}").replace("/{los}", "/{la}"))
+          == with_los.map(child => child.replace(los, la))
       }
     }
   }

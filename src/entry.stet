@@ -76,8 +76,20 @@ fn Entry.takes_as_suffix(self, word: Str) -> Bool {
   not @words.is_empty() and @suffix.is_empty() and vocabulary.is_suffix(word)
 }
 
-fn Entry.has_two_names(self) -> Bool {
-  @words.size >= 2 and @words[..@words.size - 1].any(word => not is_particle(word))
+pub fn Entry.is_particle_at(self, at: Size) -> Bool {
+  follows_divider = @divider is some(:comma(before) | :column(before)) and before == at
+  is_particle(@words[at])
+    or (at > 0 and not follows_divider and vocabulary.is_de_la(@words[at - 1], @words[at]))
+}
+
+fn Entry.has_two_names(self) -> Bool { @count_leading_particles() < @words.size - 1 }
+
+pub fn Entry.count_leading_particles(self) -> Size {
+  for at in 0..@words.size {
+    if not @is_particle_at(at) { return at }
+  }
+
+  @words.size
 }
 
 // Reports whether a note begins at `word`, which may have a divider just before it.

@@ -7,7 +7,6 @@ import ./entry { Entry }
 import ./labels { Name }
 import ./pattern { Pattern }
 import ./spelling
-import ./vocabulary { is_particle }
 
 // What settled a name's order. An earlier case outranks a later one.
 pub type Basis = one_name | comma | capitals | known_name | list_pattern
@@ -80,16 +79,19 @@ fn count_family_words(line: Entry, found: Clues, order: Order) -> Size {
   if found.capitals.size_for(order) > 0 { return found.capitals.size_for(order) }
 
   // With no clue, it's one word and the particles before it.
-  inner = line.words[1..line.words.size - 1]
   match order {
-    :given_first => max(found.known.trailing, 1 + count_leading_particles(inner.reversed()))
+    :given_first => max(found.known.trailing, 1 + count_particles_before_last(line))
     :family_first if found.known.leading > 0 => found.known.leading
-    :family_first => 1 + count_leading_particles(line.words[..inner.size])
+    :family_first => 1 + min(line.count_leading_particles(), line.words.size - 2)
   }
 }
 
-fn count_leading_particles(words: [Text]) -> Size {
-  words.find_where(word => not is_particle(word)) else words.size
+// The first word isn't counted, since that would leave no given name.
+fn count_particles_before_last(line: Entry) -> Size {
+  last = line.words.size - 1
+  var start = last
+  while start > 1 and line.is_particle_at(start - 1) { start -= 1 }
+  last - start
 }
 
 fn Split.family_words(self, words: [Text]) -> [Text] {
@@ -155,7 +157,9 @@ fn is_size_certain(
 
   // Where commas are rare, "Ann Lee, Bo Fox" may be two children.
   if split.basis is :comma {
-    return usual.support is :commas or particles.all(word => is_particle(word)) or known.has(family)
+    return usual.support is :commas
+      or line.count_leading_particles() >= particles.size
+      or known.has(family)
   }
 
   has_one_given_name = start_of_initials(given) == 1

@@ -60,3 +60,11 @@ test "initials after a given name are the middle name" {
   expect shown("Hall, J. R.", given_first) == "J. R.//Hall"
   expect shown("Trần, Như Ý", given_first) == "Như Ý//Trần"
 }
+
+test "La is a name unless it comes straight after de" {
+  expect shown("Ana La Cruz", given_first) == "Ana La//Cruz !uncertain_split"
+  expect shown("Ana De Le Cruz", given_first) == "Ana De Le//Cruz !uncertain_split"
+  expect shown("Ana Van La Cruz", given_first) == "Ana Van La//Cruz !uncertain_split"
+  expect shown("La De Cruz Ana", family_first) == "De Cruz Ana//La !uncertain_split"
+  expect shown("De, La Toya sits here", given_first) == "La Toya//De"
+}
