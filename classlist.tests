@@ -246,3 +246,17 @@ test "de la is read just as de los is, in any capitals and anywhere in a name" {
     }
   }
 }
+
+test "a school code at the end of a name is flagged" {
+  text = "Emma Smith\nLiam Stone\nNoah Lee RSP\nPark, Ava GATE\nMary Ann JONES\nBo Fox III"
+  expect shown(text, ["Jones"]) == [
+    "Emma/Smith=Emma",
+    "Liam/Stone=Liam",
+    "Noah Lee/RSP=Noah Lee !unclear_note",
+    "Ava GATE/Park=Ava GATE !unclear_note",
+    "Mary Ann/JONES=Mary Ann",
+    "Bo/Fox=Bo",
+  ]
+  expect shown("Mary Ann JONES\nLiam STONE\nEmma SMITH")
+    == ["Mary Ann/JONES=Mary Ann", "Liam/STONE=Liam", "Emma/SMITH=Emma"]
+}
