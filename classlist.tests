@@ -260,3 +260,41 @@ test "a school code at the end of a name is flagged" {
   expect shown("Mary Ann JONES\nLiam STONE\nEmma SMITH")
     == ["Mary Ann/JONES=Mary Ann", "Liam/STONE=Liam", "Emma/SMITH=Emma"]
 }
+
+const codes: List<Text> = ["RSP", "GATE", "TK", "EL.", "SDC RSP", "ELD2", "IEP", "ÉLÈ"]
+
+data Coded { given: Pick, family: Pick, code: Pick?, has_comma: Bool, has_suffix: Bool }
+
+test "a code only gets into a name with a flag, and a plain name doesn't get that flag" (
+  children: List<Coded>,
+  order: Order,
+  knows_families: Bool,
+) {
+  var text = ""
+  for child in children {
+    plain = Child {
+      given: child.given,
+      family: child.family,
+      has_comma: child.has_comma,
+      has_nickname: false,
+      has_note: false,
+    }
+
+    text.add(plain.written(order))
+    if child.has_suffix { text.add(" III") }
+    if child.code is some(at) { text.add(" {codes[at]}") }
+    text.add("\n")
+  }
+
+  // Where most names end in capitals, those are taken for family names.
+  text.add("Sari\n".repeat(children.count(child => child.code is not none)))
+  pupils = read_list(text, if knows_families { family_names } else { [] }).pupils
+  for at, child in children {
+    is_flagged = pupils[at].concerns.has(:unclear_note)
+    if child.code is some(code) {
+      expect is_flagged or not pupils[at].name.full().contains(codes[code])
+    } else {
+      expect not is_flagged
+    }
+  }
+}
