@@ -1,6 +1,7 @@
 // Turns a pasted class list into pupils' records and cubby labels.
 
 import ./src/clues { KnownNames, Order }
+import ./src/codes
 import ./src/concern { Concern }
 import ./src/labels { Label, Name, full_key }
 import ./src/lines
@@ -35,8 +36,10 @@ export fn read_list(text: Str, known_family_names: [Text]) -> ClassList {
   known = KnownNames(known_family_names)
   sifted = sifting.sift(lines.split(text))
   rows = sifted.rows
-  usual = pattern.infer(rows.map(row => row.entry), known)
-  readings = rows.map(row => reading.read(row.entry, known, usual))
+  entries = rows.map(row => row.entry)
+  usual = pattern.infer(entries, known)
+  var readings = entries.map(line => reading.read(line, known, usual))
+  codes.flag(entries, edit readings, known)
   ClassList { pupils: label_pupils(rows, readings), skipped: sifted.skipped, pattern: usual }
 }
 
@@ -79,7 +82,8 @@ fn pupil(row: Row, found: Reading, label: Label) -> Pupil {
   claim result.name == found.name and result.label == label.text
   claim if label.has_namesake { result.concerns.has(:same_name) }
 
-  var concerns = row.entry.concerns + found.concerns
+  var concerns = row.entry.concerns
+  for doubt in found.concerns { concerns.push_unique(doubt) }
   if label.has_namesake { concerns.push(:same_name) }
   Pupil {
     line_number: row.line_number,

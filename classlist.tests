@@ -261,7 +261,7 @@ test "a school code at the end of a name is flagged" {
     == ["Mary Ann/JONES=Mary Ann", "Liam/STONE=Liam", "Emma/SMITH=Emma"]
 }
 
-const codes: List<Text> = ["RSP", "GATE", "TK", "EL.", "SDC RSP", "ELD2", "IEP", "ÉLÈ"]
+const school_codes: List<Text> = ["RSP", "GATE", "TK", "EL.", "SDC RSP", "ELD2", "IEP", "ÉLÈ"]
 
 data Coded { given: Pick, family: Pick, code: Pick?, has_comma: Bool, has_suffix: Bool }
 
@@ -282,7 +282,7 @@ test "a code only gets into a name with a flag, and a plain name doesn't get tha
 
     text.add(plain.written(order))
     if child.has_suffix { text.add(" III") }
-    if child.code is some(at) { text.add(" {codes[at]}") }
+    if child.code is some(at) { text.add(" {school_codes[at]}") }
     text.add("\n")
   }
 
@@ -292,9 +292,51 @@ test "a code only gets into a name with a flag, and a plain name doesn't get tha
   for at, child in children {
     is_flagged = pupils[at].concerns.has(:unclear_note)
     if child.code is some(code) {
-      expect is_flagged or not pupils[at].name.full().contains(codes[code])
+      expect is_flagged or not pupils[at].name.full().contains(school_codes[code])
     } else {
       expect not is_flagged
     }
   }
+}
+
+// Returns how often the first child is flagged for where the name ends.
+fn code_flags(text: Str, known: [Text] = []) -> Int {
+  read_list(text, known).pupils[0].concerns.count(doubt => doubt is :unclear_note)
+}
+
+test "capitals are doubted after two words that have small letters and aren't particles" {
+  expect code_flags(
+    each(
+      "Noah Lee RSP",
+      "Noah Lee RSP Jr.",
+      "Noah Lee RSP sits here",
+      "Ana De La Cruz RSP",
+      "Ana La CRUZ",
+    )
+  ) == 1
+  expect code_flags(
+    each(
+      "Noah LEE",
+      "NOAH LEE RSP",
+      "Noah F. LEE",
+      "Ana De La CRUZ",
+      "Ana van der BERG",
+      "Noah Lee F",
+      "Lee, Noah J.R.",
+      "Bo Fox Jr. III",
+    )
+  ) == 0
+}
+
+test "a known family name in capitals is only spared without a comma" {
+  expect code_flags(each("Mary Ann JONES", "Mary Ann\tJONES"), ["Jones"]) == 0
+  expect code_flags(each("Park, Ava JONES", "Mary Jones RSP"), ["Jones"]) == 1
+}
+
+test "capitals are spared where more than half of the other family names stand out" {
+  other = each("Liam STONE", "STONE Liam", "STONE, Liam", "Liam Jon STONE")
+  plain = each("Bo Fox", "BO FOX", "Sari", "Fox, Bo GATE")
+  expect code_flags("Mary Ann JONES\n{other}\n{plain}") == 1
+  expect code_flags("Mary Ann JONES\n{other}\n{other}\n{plain}") == 0
+  expect code_flags("Park, Ava GATE\n{other}\n{other}\n{plain}") == 1
 }

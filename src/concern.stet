@@ -10,7 +10,7 @@ pub type Concern =
   | conflicting_clues
   // It isn't clear how many of the words are the family name.
   | uncertain_split
-  // A note wasn't clearly set off, so part of the name may be in it.
+  // A note wasn't clearly set off, so part of the name may be in it, or it may be in the name.
   | unclear_note
   // A note looks like a name.
   | name_in_note

@@ -11,7 +11,14 @@ import ./spelling
 // What settled a name's order. An earlier case outranks a later one.
 pub type Basis = one_name | comma | capitals | known_name | list_pattern
 
-pub data Reading { name: Name, order: Order, basis: Basis, concerns: List<Concern> }
+pub data Reading {
+  name: Name,
+  order: Order,
+  basis: Basis,
+  // The family name is in capitals, and the rest of the name isn't.
+  family_stands_out: Bool,
+  concerns: List<Concern>,
+}
 
 // The family name is `family_size` words, at the end of the name that `order` says.
 data Split { order: Order, family_size: Size, basis: Basis }
@@ -41,7 +48,13 @@ pub fn read(line: Entry, known: KnownNames, usual: Pattern) -> Reading {
   var concerns = List<Concern>()
   if order_concern(split, found, usual) is some(doubt) { concerns.push(doubt) }
   if not is_size_certain(line, split, found, known, usual) { concerns.push(:uncertain_split) }
-  Reading { name: name_of(line, split), order: split.order, basis: split.basis, concerns }
+  Reading {
+    name: name_of(line, split),
+    order: split.order,
+    basis: split.basis,
+    family_stands_out: split.is_marked_by_capitals(found),
+    concerns,
+  }
 }
 
 spec fn is_made_of(name: Name, given: [Text], family: [Text]) -> Bool {
@@ -102,6 +115,10 @@ fn Split.given_words(self, words: [Text]) -> [Text] {
   if @order is :family_first { words[@family_size..] } else { words[..words.size - @family_size] }
 }
 
+fn Split.is_marked_by_capitals(self, found: Clues) -> Bool {
+  @family_size > 0 and found.capitals.size_for(@order) == @family_size
+}
+
 fn name_of(line: Entry, split: Split) -> Name {
   claim is_made_of(result, split.given_words(line.words), split.family_words(line.words))
 
@@ -147,9 +164,7 @@ fn is_size_certain(
   known: KnownNames,
   usual: Pattern,
 ) -> Bool {
-  if line.words.size <= 2 or found.capitals.size_for(split.order) == split.family_size {
-    return true
-  }
+  if line.words.size <= 2 or split.is_marked_by_capitals(found) { return true }
 
   family = split.family_words(line.words)
   given = split.given_words(line.words)

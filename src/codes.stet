@@ -1,0 +1,35 @@
+// Flags the names that may end in one of the school's private codes. "Noah Lee RSP" can't be told
+// from "Mary Ann JONES", so the reading is left as it is.
+
+import ./clues { KnownNames }
+import ./entry { Entry }
+import ./reading { Reading }
+import ./spelling
+import ./vocabulary
+
+// There's a reading for each entry, in the same order.
+pub fn flag(entries: [Entry], edit readings: List<Reading>, known: KnownNames) {
+  in_capitals = readings.count(each => each.family_stands_out)
+  for at, line in entries {
+    code = possible_code(line) else continue
+    others_in_capitals = in_capitals - if readings[at].family_stands_out { 1 } else { 0 }
+    is_family_name = line.divider is not some(:comma(_))
+      and (known.has([code]) or 2 * others_in_capitals > entries.size - 1)
+    if not is_family_name { readings[at].concerns.push(:unclear_note) }
+  }
+}
+
+// Returns the last word if it's in capitals, and the name would be whole without it.
+fn possible_code(line: Entry) -> Text? {
+  last = try line.words.last()
+  if not spelling.is_in_capitals(last.trim_suffix(".")) or vocabulary.is_suffix(last) {
+    return none
+  }
+
+  var plain_words = 0
+  for at, word in line.words[..line.words.size - 1] {
+    if spelling.has_small_letter(word) and not line.is_particle_at(at) { plain_words += 1 }
+  }
+
+  if plain_words >= 2 { last } else { none }
+}
