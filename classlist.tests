@@ -340,3 +340,25 @@ test "capitals are spared where more than half of the other family names stand o
   expect code_flags("Mary Ann JONES\n{other}\n{other}\n{plain}") == 0
   expect code_flags("Park, Ava GATE\n{other}\n{other}\n{plain}") == 1
 }
+
+test "children on one line are read despite an \"and\" or a single name" {
+  expect shown("Emma Smith, Liam Stone, Sari, Ava Brown and Noah Lee") == [
+    "Emma/Smith=Emma !shared_line",
+    "Liam/Stone=Liam !shared_line",
+    "Sari/=Sari !shared_line",
+    "Ava/Brown=Ava !shared_line",
+    "Noah/Lee=Noah !shared_line",
+  ]
+  line = each(
+    "Emma Smith, Liam Stone, Ava Brown and Noah Lee",
+    "Emma Smith, Liam Stone, Sari, Ava Brown",
+  )
+  expect shown(line).size == 4
+}
+
+test "an \"and\" after just one comma begins a note" {
+  [child] = read_list("García López, Juan Carlos and Ana Sofía", []).pupils else panic("one record")
+  expect child.name == Name { given: "Juan Carlos", family: "García López" }
+  expect child.notes == ["and Ana Sofía"]
+  expect child.concerns == [:unclear_note, :name_in_note]
+}
