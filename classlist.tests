@@ -362,3 +362,39 @@ test "an \"and\" after just one comma begins a note" {
   expect child.notes == ["and Ana Sofía"]
   expect child.concerns == [:unclear_note, :name_in_note]
 }
+
+const remarks: List<Text> = [
+  "", "", "", " (new)", " “Bo”", " Jr.", " (nuts and eggs)", " - mom & dad",
+]
+
+data Listed { given: Pick, family: Pick?, remark: Pick }
+
+fn Listed.written(self) -> Text {
+  family = if @family is some(at) { " {family_names[at]}" } else { "" }
+  "{given_names[@given]}{family}{remarks[@remark]}"
+}
+
+test "a class on one line has the children that it has on a line each" (
+  before: List<Listed>,
+  last: Listed,
+  turn: Pick,
+) {
+  // Three full names are enough, wherever they stand.
+  names = before.map(child => child.written()) + ["Ann Lee", "Bo Fox", "Cy Ray"]
+  cut = turn % names.size
+  others = names[cut..] + names[..cut]
+  apart = read_list("{others.join("\n")}\n{last.written()}", []).pupils
+  for joint in [", ", " and ", ", and ", " & ", ", & ", " AND "] {
+    // In "Ann Lee - sits with Bo and Cy", Cy is part of the note.
+    if others[others.size - 1].contains(" - ") and last.family is none and not joint.has(',') {
+      continue
+    }
+
+    together = read_list("{others.join(", ")}{joint}{last.written()}", []).pupils
+    expect together == apart.map(child => Pupil {
+      ..child,
+      line_number: 1,
+      concerns: [Concern.shared_line] + child.concerns,
+    })
+  }
+}
