@@ -5,7 +5,8 @@ import ./email
 import ./entry { Entry }
 import ./lines { Line }
 import ./spelling
-import ./tokens
+import ./tokens { Token }
+import ./vocabulary
 
 pub data Row { line_number: Int, source: Text, entry: Entry }
 
@@ -62,8 +63,44 @@ fn Sifted.add_children(edit self, line: Line, is_stray: Bool) {
 fn split_children(content: Str) -> List<Str> {
   by_semicolon = pieces_between(content, c => c == ';')
   if by_semicolon.size >= 2 and by_semicolon.all(is_full_name) { return by_semicolon }
+  if content.char_list().count(tokens.is_comma) < 2 { return [content] }
+
+  // This is tried first, since the "and" in "Cy Ray - sits with Ann and Bo" is part of a note.
   by_comma = pieces_between(content, tokens.is_comma)
-  if by_comma.size >= 3 and by_comma.all(is_full_name) { by_comma } else { [content] }
+  if are_children(by_comma) { return by_comma }
+  if split_last_at_and(by_comma) is some(pieces) and are_children(pieces) {
+    pieces
+  } else {
+    [content]
+  }
+}
+
+fn are_children(pieces: [Str]) -> Bool {
+  others = pieces.filter(piece => not is_full_name(piece))
+  pieces.size - others.size >= 3 and others.all(is_single_name)
+}
+
+fn split_last_at_and(pieces: [Str]) -> List<Str>? {
+  last = try pieces.last()
+  joint = try find_and(last)
+  before = spelling.trim(last[..last.size - joint.onward.size])
+  var found: List<Str> = copy pieces[..pieces.size - 1]
+  if not before.is_empty() { found.push(before) }
+  found.push(spelling.trim(joint.onward[joint.text.size..]))
+  found
+}
+
+// Passes over an "and" in brackets or quotes. A note after a dash has nothing to close it, so its
+// last "and" may begin the next child.
+fn find_and(piece: Str) -> Token? {
+  found = tokens.scan(piece)
+  if found.first_where(is_and) is some(joint) { return joint }
+  remark = try found.first_where(token => token.kind is :remark)
+  tokens.scan(remark.text).filter(is_and).last()
+}
+
+fn is_and(token: Token) -> Bool {
+  token.kind is :word and token.text.lower_ascii() is "and" | "&"
 }
 
 fn pieces_between(content: Str, is_separator: fn(Char) -> Bool) -> List<Str> {
@@ -77,6 +114,16 @@ fn is_full_name(piece: Str) -> Bool {
   parsed.words.size >= 2
     and parsed.concerns.is_empty()
     and entry.resembles_name(parsed.words.join(" "))
+}
+
+// A note, a particle, a suffix or an initial may stand between commas too.
+fn is_single_name(piece: Str) -> Bool {
+  parsed = entry.parse(piece)
+  parsed.words is [word]
+    and parsed.concerns.is_empty()
+    and entry.resembles_name(word.trim_suffix("."))
+    and not spelling.is_lowercase(word)
+    and not vocabulary.is_suffix(word)
 }
 
 // Cuts a line such as "New student: Ann Lee" at its colon.

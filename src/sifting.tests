@@ -70,3 +70,27 @@ test "a name after a heading is read, and flagged" {
   expect sift(lines.split(text)).skipped.map(line => line.source)
     == ["Teacher: Pat Jones", "New student"]
 }
+
+test "an \"and\" in a note doesn't separate children" {
+  note = each("(Mom and Grandma)", "- nuts & eggs", "- sits with Ann and Bo")
+  expect shown("Ann Lee, Bo Fox, Cy Ray {note}")
+    == ["Ann Lee !shared_line", "Bo Fox !shared_line", "Cy Ray !shared_line"]
+}
+
+test "a word that isn't a name doesn't become a child" {
+  word = each("IEP", "New", "shy", "van", "Jr.", "III", "F", "F.", "3B", "(Bo)")
+  expect shown(each("Ann Lee, Bo Fox, {word}, Cy Ray", "Ann Lee, Bo Fox, Cy Ray and {word}")).size
+    == 1
+}
+
+test "it takes two commas and three full names to separate children" {
+  line = each(
+    "Ann Lee, Bo Fox and Cy Ray",
+    "Ann Lee, Bo Fox, Sari and Cy",
+    "Lee, Ann, Fox, Bo",
+    "Ann Lee and Di Paz, Bo Fox, Cy Ray",
+    "Ann Lee, Bo Fox, Cy Ray and",
+  )
+  expect shown(line).size == 1
+  expect shown("Ann Lee, Bo Fox and Cy Ray,").size == 3
+}
