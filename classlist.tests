@@ -398,3 +398,12 @@ test "a class on one line has the children that it has on a line each" (
     })
   }
 }
+
+test "a mail program's footer isn't a pupil" {
+  text = "Emma Smith\nLiam Stone\nSent from my iPhone\nGet Outlook for iOS"
+  expect shown(text) == ["Emma/Smith=Emma", "Liam/Stone=Liam"]
+  expect read_list(text, []).skipped == [
+    SkippedLine { line_number: 3, source: "Sent from my iPhone" },
+    SkippedLine { line_number: 4, source: "Get Outlook for iOS" },
+  ]
+}
