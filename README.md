@@ -69,6 +69,7 @@ Show the secretary the flagged lines, the skipped ones and `list.Pattern`. When 
 - **Nicknames and notes.** A nickname is in quotes, after "goes by", or one capitalized word in parentheses. Other asides are notes. The words that it knows are English, and few: `(Vegetarian)` is a note, but `(Spanish)` is taken for a nickname.
 - **School codes.** `Noah Lee RSP` can't be told from `Mary Ann JONES`, so a code stays in the name. A name is flagged if it ends in a word of two or more capitals, other than a suffix, after at least two words that have small letters and aren't particles. Without a comma, it's spared if that word is a known family name, or if more than half of the other names have a family name that stands out in capitals. So a code can still get by without this flag: in `Sari RSP`, `NOAH LEE RSP` or `PARK, Ava GATE`, after a name such as Al that's also a particle, or in a list where most names end in capitals, even if those are all codes.
 - **Several children on a line.** `Emma Smith, Liam Stone, Sari and Ava Brown` gives four, each flagged. It takes two commas and three full names, and any other piece has to be a single name.
+- **Mail footers.** A line with no number or bullet is skipped if it begins with the words "Sent from" or "Get Outlook for", in any case.
 - **Labels.** A label is the given name, then as many letters of the family name as it takes, and the full name as a last resort. Labels and names *match* if they differ only in case, accents, periods, apostrophes or hyphens, so José and Jose each get some of a surname.
 
 ## What's proved

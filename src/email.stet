@@ -48,6 +48,14 @@ pub fn is_header(content: Str) -> Bool {
   content.cut(':') is (name, some(_)) and header_names.has(key(name))
 }
 
+// What a mail program adds, such as "Sent from my iPhone". "Sent, From" doesn't begin that way.
+pub fn is_footer(content: Str) -> Bool {
+  opening =
+    unicode.split_prefix_where(content, c => c.is_space() or spelling.is_name_character(c)).0
+  unicode.words(opening).first_items(3).map(word => key(word)) is ["sent", "from", ..]
+    | ["get", "outlook", "for"]
+}
+
 // "Dear, Anna" is a child.
 fn addresses_adult(parsed: Entry) -> Bool {
   if parsed.words.first_items(2).map(word => key(word.trim_suffix("!")))

@@ -20,7 +20,9 @@ pub fn sift(pasted: [Line]) -> Sifted {
   is_itemized = pasted.count(line => line.is_item and not is_skipped(line)) >= 2
   var sifted = Sifted {}, is_signed_off = false
   for line in pasted {
-    if cut_heading(line) is some((heading, rest)) {
+    if not line.is_item and email.is_footer(line.content) {
+      sifted.skip(line.number, line.source)
+    } else if cut_heading(line) is some((heading, rest)) {
       sifted.skip(line.number, heading)
       sifted.add_children(rest, is_stray: true)
     } else if is_skipped(line) {

@@ -94,3 +94,15 @@ test "it takes two commas and three full names to separate children" {
   expect shown(line).size == 1
   expect shown("Ann Lee, Bo Fox and Cy Ray,").size == 3
 }
+
+test "a line is only a footer if it has no number or bullet, and begins with those very words" {
+  line = each(
+    "1. Sent from my iPhone",
+    "- Get Outlook for iOS",
+    "Sent Fromm",
+    "Sent, From",
+    "Get Outlook Ford",
+    "Ann Lee - sent from Room 4",
+  )
+  expect shown(line).size == 1
+}
