@@ -1,9 +1,7 @@
 # Notes
 
 ## Open questions
-- Should a cubby say "Bobby" for `Robert "Bobby" Hall`? For now it says "Robert", so that a note mistaken for a nickname never ends up on a cubby.
-- Should `MCDONALD` be given small letters? For now capitals count as spelling and are kept, since McDonald and Mcdonald can't be told apart.
-- Should a known family name outrank the list's pattern, as a comma does? For now it does, and the line is flagged.
+- Should `Ana De Los SANTOS` and `Sofia De La CRUZ` keep their particles in the family name? For now, capitals that stand out only take particles in small letters with them, as `An Van TRAN` needs. So those cubbies say "Ana De Los" and "Sofia De La", with no flag.
 
 ## Rules that must always hold
 1. Two children never get the same label unless their full names match.
@@ -16,6 +14,7 @@
 8. A few known family names never turn a long list around without flags.
 
 ## Other rules
+- A label uses the given name and never the nickname, so `Robert "Bobby" Hall` is "Robert".
 - A label that would need more than 64 characters of a family name has the whole family name.
 - Lines with capitals or a known family name at one end vote on the list's order. An order is clear if it leads by two votes and has twice the other's. Family first also needs the votes of at least half of the names that have two or more words and no comma, or else that same margin with only its votes from capitals. Failing that, it's family first if most names have a comma, and otherwise goes by the votes, with a tie going to given first.
 - Two capitals that end in J or have no vowel (AJ, KC) are a given name, and no sign of order. NG is a family name.
