@@ -442,3 +442,82 @@ test "a footer is skipped whole whatever follows it, and changes nothing else" (
   expect read_list("{class}\n{source}", [])
     == ClassList { ..read_list(class, []), skipped: [SkippedLine { line_number: 3, source }] }
 }
+
+const long_given_names: List<Text> = [
+  "Ana", "Mary Ann", "Min Jun", "John F.", "J. Robert", "Ana Luz M.", "La Toya", "Taylor", "An Van",
+  "María de Jesús", "Al", "Jean-Luc",
+]
+
+// Several of these are also a part of another, or a child's given name.
+const long_family_names: List<Text> = [
+  "Soto", "Paz Soto", "Paz", "Cruz", "de la Cruz", "De La Cruz", "De Los Santos", "Van", "Van Dyke",
+  "van der Berg", "Ortega y Gasset", "Soto de Paz", "St. John", "O Brien", "Taylor", "Ray-Fox",
+]
+
+type LongGiven = Int where 0 <= it < 12
+type LongFamily = Int where 0 <= it < 16
+type FewFamilies = List<LongFamily> where it.size <= 3
+
+type Casing = as_spelled | all_capitals | all_small
+
+data LongName { given: LongGiven, family: LongFamily, order: Order, casing: Casing }
+
+// Returns the given name and the family name, as they're typed.
+fn LongName.parts(self) -> (Text, Text) {
+  given = long_given_names[@given]
+  family = long_family_names[@family]
+  match @casing {
+    :as_spelled => (given, family)
+    :all_capitals => (unicode.upper(given), unicode.upper(family))
+    :all_small => (unicode.lower(given), unicode.lower(family))
+  }
+}
+
+fn LongName.written(self) -> Text {
+  (given, family) = @parts()
+  if @order is :family_first { "{family} {given}" } else { "{given} {family}" }
+}
+
+// Returns the names of three or more words that get the wrong family name, and no flag for that.
+fn quietly_misread(names: [LongName], others: Str, known: [Text]) -> List<Text> {
+  pupils = read_list(names.map(name => "{name.written()}\n").join("") + others, known).pupils
+  var found = List<Text>()
+  for at, name in names {
+    line = name.written()
+    words = line.words().list()
+
+    // Nothing tells "Soto J. Robert" from "John F. Soto", so its order rests on the list's, just as
+    // that of "Soto Robert" does.
+    is_two_names = words is [_, _] | [_, "J." | "j.", _]
+    if not is_two_names
+        and pupils[at].name.family != name.parts().1
+        and not pupils[at].concerns.has(:uncertain_split) {
+      found.push(line)
+    }
+  }
+
+  found
+}
+
+test "a long name that's split wrongly is flagged, in any class" (
+  names: List<LongName>,
+  known: FewFamilies,
+) {
+  expect quietly_misread(names, "", known.map(at => long_family_names[at])) == []
+}
+
+test "a long name that's split wrongly is flagged, even where the pattern is clear" {
+  family: LongFamily = each(0..16)
+  var names = List<LongName>()
+  for given in 0..12 {
+    for order in Order.all {
+      for casing in Casing.all { names.push(LongName { given, family, order, casing }) }
+    }
+  }
+
+  // These outvote the rest, so that no name is flagged just because the order is in doubt.
+  others = each("Wei LI\n", "LI Wei\n").repeat(2 * names.size)
+  words = long_family_names[family].words().list()
+  known = each("", long_family_names[family][..], words[0], words[words.size - 1], "Taylor")
+  expect quietly_misread(names, others, [known]) == []
+}

@@ -177,14 +177,25 @@ fn is_size_certain(
       or known.has(family)
   }
 
+  if line.divider is none and follows_particle(line, split) { return false }
+
+  // A known name may be just a part of this child's, as López is in Juan García López.
   has_one_given_name = start_of_initials(given) == 1
   if known.has(family) {
-    // García may be part of the family name in Juan García López, if both are known.
     neighbor = if split.order is :family_first { given.first_items(1) } else { given.last_items(1) }
-    return has_one_given_name or (given.size == 2 and not known.has(neighbor))
+    return has_one_given_name
+      or (line.divider is some(:column(_)) and given.size == 2 and not known.has(neighbor))
   }
 
   // A particle with a capital may be a name itself, as in An Van Tran.
   has_one_given_name
     and particles.all(word => spelling.is_lowercase(word) and spelling.has_capital(given[0]))
+}
+
+// Reports whether the word before the family name may belong to it, as in "sean o brien".
+fn follows_particle(line: Entry, split: Split) -> Bool {
+  before = line.words.size - split.family_size - 1
+  split.order is :given_first
+    and before > 0
+    and (line.is_particle_at(before) or line.words[before] == "o")
 }

@@ -41,13 +41,16 @@ test "particles go with the family name" {
   expect shown("Ana de la Cruz", given_first, [each("Cruz", "Lee")]) == "Ana//de la Cruz"
   expect shown("van der Berg Jan", family_first) == "Jan//van der Berg"
   expect shown("Sean O Brien", given_first) == "Sean//O Brien !uncertain_split"
+  expect shown("ana o brien", given_first) == "ana/o/brien !uncertain_split"
   expect shown("Le Thi Mai", family_first) == "Thi Mai//Le !uncertain_split"
   expect shown("Van Lee", given_first) == "Van//Lee"
 }
 
 test "a long name is flagged unless something shows where to split it" {
   expect shown("Ana Paz Soto", given_first) == "Ana Paz//Soto !uncertain_split"
-  expect shown("Ana Paz Soto", given_first, ["Soto"]) == "Ana Paz//Soto"
+  expect shown("Ana Paz Soto", given_first, ["Soto"]) == "Ana Paz//Soto !uncertain_split"
+  expect shown("Paz Soto Ana", family_first, ["Paz"]) == "Soto Ana//Paz !uncertain_split"
+  expect shown("Ana Paz\tSoto", given_first, ["Soto"]) == "Ana Paz//Soto"
   expect shown("Ana Paz Soto", given_first, ["Soto", "Paz"]) == "Ana Paz//Soto !uncertain_split"
   expect shown("Ana Paz Soto", given_first, ["Soto", "Paz Soto"]) == "Ana//Paz Soto"
   expect shown("Ann Lee  Bo Fox", given_first, ["Fox"]) == "Ann Lee Bo//Fox !uncertain_split"
