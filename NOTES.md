@@ -2,7 +2,7 @@
 
 ## Open questions
 - Is a flag on every `Mary Ann Smith` worth it, even when Smith is a known family name? For now it gets one, since it can't be told from `Juan García López` when only López is known, which would get the cubby "Juan García" unseen.
-- Should `Ana De Los SANTOS` and `Sofia De La CRUZ` keep their particles in the family name? For now, capitals that stand out only take particles in small letters with them, as `An Van TRAN` needs. So those cubbies say "Ana De Los" and "Sofia De La", with no flag.
+- Should `Ana De Los SANTOS` and `Sofia De La CRUZ` keep their particles in the family name? For now, capitals that stand out only take particles in small letters with them, as `An Van TRAN` needs. So those cubbies say "Ana De Los" and "Sofia De La", and all three names are flagged.
 
 ## Rules that must always hold
 1. Two children never get the same label unless their full names match.

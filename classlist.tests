@@ -458,7 +458,7 @@ type LongGiven = Int where 0 <= it < 12
 type LongFamily = Int where 0 <= it < 16
 type FewFamilies = List<LongFamily> where it.size <= 3
 
-type Casing = as_spelled | all_capitals | all_small
+type Casing = as_spelled | family_in_capitals | all_capitals | all_small
 
 data LongName { given: LongGiven, family: LongFamily, order: Order, casing: Casing }
 
@@ -468,6 +468,7 @@ fn LongName.parts(self) -> (Text, Text) {
   family = long_family_names[@family]
   match @casing {
     :as_spelled => (given, family)
+    :family_in_capitals => (given, unicode.upper(family))
     :all_capitals => (unicode.upper(given), unicode.upper(family))
     :all_small => (unicode.lower(given), unicode.lower(family))
   }

@@ -69,7 +69,7 @@ fn capitalized_run(words: [Text]) -> Size {
 }
 
 // LI and NG are family names in capitals, but AJ and KC are given names.
-fn is_stressed(word: Str) -> Bool {
+pub fn is_stressed(word: Str) -> Bool {
   has_vowel = word.bytes.any(letter => "AEIOUY".has(letter))
   is_initials = word.size == 2 and word != "NG" and (word.ends_with("J") or not has_vowel)
   is_in_capitals(word) and not is_initials

@@ -164,11 +164,17 @@ fn is_size_certain(
   known: KnownNames,
   usual: Pattern,
 ) -> Bool {
-  if line.words.size <= 2 or split.is_marked_by_capitals(found) { return true }
+  if line.words.size <= 2 { return true }
+  if line.divider is none and follows_particle(line, split) { return false }
 
   family = split.family_words(line.words)
   given = split.given_words(line.words)
   particles = family[..family.size - 1]
+
+  // The capitals that were counted stop at the Y in José ORTEGA Y GASSET.
+  if split.is_marked_by_capitals(found) {
+    return line.divider is not none or not given.any(clues.is_stressed)
+  }
 
   // Where commas are rare, "Ann Lee, Bo Fox" may be two children.
   if split.basis is :comma {
@@ -176,8 +182,6 @@ fn is_size_certain(
       or line.count_leading_particles() >= particles.size
       or known.has(family)
   }
-
-  if line.divider is none and follows_particle(line, split) { return false }
 
   // A known name may be just a part of this child's, as López is in Juan García López.
   has_one_given_name = start_of_initials(given) == 1

@@ -71,3 +71,19 @@ test "La is a name unless it comes straight after de" {
   expect shown("La De Cruz Ana", family_first) == "De Cruz Ana//La !uncertain_split"
   expect shown("De, La Toya sits here", given_first) == "La Toya//De"
 }
+
+test "capitals that may mark only a part of the family name are flagged" {
+  expect shown("José ORTEGA Y GASSET", given_first) == "José ORTEGA/Y/GASSET !uncertain_split"
+  expect shown("SOTO De PAZ Ana", family_first) == "De PAZ Ana//SOTO !uncertain_split"
+  expect shown("Sean O BRIEN", given_first) == "Sean/O/BRIEN !uncertain_split"
+  expect shown("Ann ST. JOHN", given_first) == "Ann ST.//JOHN !uncertain_split"
+  expect shown("Sofia De La CRUZ", given_first) == "Sofia De La//CRUZ !uncertain_split"
+  expect shown("An Van TRAN", given_first) == "An Van//TRAN !uncertain_split"
+}
+
+test "capitals that mark the whole family name aren't flagged" {
+  expect shown("An Van\tTRAN", given_first) == "An Van//TRAN"
+  expect shown("TRAN Van An", family_first) == "Van An//TRAN"
+  expect shown("Al PAZ SOTO", given_first) == "Al//PAZ SOTO"
+  expect shown("Mary AJ F. HALL", given_first) == "Mary AJ/F./HALL"
+}
