@@ -31,7 +31,9 @@ pub data ClassList { pupils: List<Pupil>, skipped: List<SkippedLine>, pattern: P
 export fn read_list(text: Str, known_family_names: [Text]) -> ClassList {
   claim labels_differ(result.pupils)
   claim namesakes_are_flagged(result.pupils)
+  claim only_namesakes_are_flagged(result.pupils)
   claim no_label_repeats_unflagged(result.pupils)
+  claim labels_are_shortest(result.pupils)
 
   known = KnownNames(known_family_names)
   sifted = sifting.sift(lines.split(text))
@@ -62,6 +64,18 @@ spec fn namesakes_are_flagged(pupils: [Pupil]) -> Bool {
   }
 }
 
+spec fn only_namesakes_are_flagged(pupils: [Pupil]) -> Bool {
+  every a in 0..pupils.size {
+    if pupils[a].concerns.has(:same_name) { labels.has_namesake(names_of(pupils), a) }
+  }
+}
+
+spec fn labels_are_shortest(pupils: [Pupil]) -> Bool {
+  every a in 0..pupils.size { labels.is_shortest(names_of(pupils), a, pupils[a].label) }
+}
+
+spec fn names_of(pupils: [Pupil]) -> [Name] { pupils.map(each => each.name) }
+
 // The harm itself, stated without the code's idea of which names match.
 spec fn no_label_repeats_unflagged(pupils: [Pupil]) -> Bool {
   every a in 0..pupils.size, b in 0..pupils.size {
@@ -70,20 +84,43 @@ spec fn no_label_repeats_unflagged(pupils: [Pupil]) -> Bool {
 }
 
 fn label_pupils(rows: [Row], readings: [Reading]) -> List<Pupil> {
+  proved require readings.size == rows.size
+  proved require every row in rows { not row.entry.concerns.has(:same_name) }
+  proved require every found in readings { not found.concerns.has(:same_name) }
+
   claim labels_differ(result)
   claim namesakes_are_flagged(result)
+  claim only_namesakes_are_flagged(result)
   claim no_label_repeats_unflagged(result)
+  claim labels_are_shortest(result)
 
-  written = labels.assign(readings.map(each => each.name))
-  List.filled_by(rows.size, at => pupil(rows[at], readings[at], written[at]))
+  names = readings.map(each => each.name)
+  written = labels.assign(names)
+  pupils = List.filled_by(rows.size, at => pupil(rows[at], readings[at], written[at]))
+  prove names_of(pupils) == names
+  pupils
 }
 
 fn pupil(row: Row, found: Reading, label: Label) -> Pupil {
   claim result.name == found.name and result.label == label.text
-  claim if label.has_namesake { result.concerns.has(:same_name) }
+
+  // Every flag reaches the caller, and none is made up.
+  claim every doubt: Concern {
+    result.concerns.has(doubt)
+      == (row.entry.concerns.has(doubt)
+        or found.concerns.has(doubt)
+        or (doubt is :same_name and label.has_namesake))
+  }
 
   var concerns = row.entry.concerns
-  for doubt in found.concerns { concerns.push_unique(doubt) }
+  for at, doubt in found.concerns {
+    invariant every each: Concern {
+      concerns.has(each) == (row.entry.concerns.has(each) or found.concerns[..at].has(each))
+    }
+
+    concerns.push_unique(doubt)
+  }
+
   if label.has_namesake { concerns.push(:same_name) }
   Pupil {
     line_number: row.line_number,

@@ -2,6 +2,7 @@
 // from "Mary Ann JONES", so the reading is left as it is.
 
 import ./clues { KnownNames }
+import ./concern { Concern }
 import ./entry { Entry }
 import ./reading { Reading }
 import ./spelling
@@ -9,14 +10,30 @@ import ./vocabulary
 
 // There's a reading for each entry, in the same order.
 pub fn flag(entries: [Entry], edit readings: List<Reading>, known: KnownNames) {
+  claim readings.size == (old readings).size
+  claim every at in 0..readings.size { is_kept((old readings)[at], readings[at]) }
+
   in_capitals = readings.count(each => each.family_stands_out)
   for at, line in entries {
+    invariant readings.size == (old readings).size
+    invariant every each in 0..readings.size { is_kept((old readings)[each], readings[each]) }
+
     code = possible_code(line) else continue
     others_in_capitals = in_capitals - if readings[at].family_stands_out { 1 } else { 0 }
     is_family_name = line.divider is not some(:comma(_))
       and (known.has([code]) or 2 * others_in_capitals > entries.size - 1)
     if not is_family_name { readings[at].concerns.push(:unclear_note) }
   }
+}
+
+// Nothing that the caller sees has changed, apart from this module's flag.
+spec fn is_kept(before: Reading, after: Reading) -> Bool {
+  after.name == before.name
+    and after.order == before.order
+    and after.basis == before.basis
+    and every doubt: Concern {
+      doubt is :unclear_note or after.concerns.has(doubt) == before.concerns.has(doubt)
+    }
 }
 
 // Returns the last word if it's in capitals, and the name would be whole without it.

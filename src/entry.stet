@@ -20,6 +20,8 @@ pub data Entry {
 }
 
 pub fn parse(content: Str) -> Entry {
+  claim not result.concerns.has(:same_name)
+
   var entry = Entry {}, asides = List<Token>()
   var divider: Divider? = none
   line = unquote_name(content)

@@ -60,6 +60,23 @@ fn choice_keys(name: Name) -> List<Text> {
 
 pub fn full_key(name: Name) -> Text { key(name.full()) }
 
+// The text is one of this child's possible labels, and each shorter one could be a classmate's.
+pub spec fn is_shortest(names: [Name], child: Int, text: Str) -> Bool {
+  name = names.get(child) else return false
+  any at in 0..choices(name).size {
+    text == choices(name)[at] and every shorter in 0..at {
+      any other in 0..names.size {
+        other != child and choice_keys(names[other]).has(choice_keys(name)[shorter])
+      }
+    }
+  }
+}
+
+pub spec fn has_namesake(names: [Name], child: Int) -> Bool {
+  name = names.get(child) else return false
+  any other in 0..names.size { other != child and full_key(name) == full_key(names[other]) }
+}
+
 // Returns the position of each child's label among that child's choices.
 fn choose(names: [Name]) -> List<Size> {
   claim result.size == names.size
@@ -88,7 +105,7 @@ fn choose(names: [Name]) -> List<Size> {
 
 fn label_texts(names: [Name]) -> List<Text> {
   claim result.size == names.size
-  claim every a in 0..names.size { result[a] == choices(names[a])[choose(names)[a]] }
+  claim every a in 0..names.size { is_shortest(names, a, result[a]) }
   claim every a in 0..names.size, b in 0..names.size {
     if key(result[a]) == key(result[b]) { full_key(names[a]) == full_key(names[b]) }
   }
@@ -101,9 +118,7 @@ fn label_texts(names: [Name]) -> List<Text> {
 
 fn find_namesakes(names: [Name]) -> List<Bool> {
   claim result.size == names.size
-  claim every a in 0..names.size {
-    result[a] == any b in 0..names.size { b != a and full_key(names[a]) == full_key(names[b]) }
-  }
+  claim every a in 0..names.size { result[a] == has_namesake(names, a) }
 
   keys: List<List<Text>> = names.map(name => [full_key(name)])
   first_unshared(keys).map(position => position is none)
@@ -119,13 +134,9 @@ pub fn assign(names: [Name]) -> List<Label> {
   }
 
   // Exactly the children whose full names match are flagged.
-  claim every a in 0..names.size {
-    result[a].has_namesake
-      == any b in 0..names.size { b != a and full_key(names[a]) == full_key(names[b]) }
-  }
+  claim every a in 0..names.size { result[a].has_namesake == has_namesake(names, a) }
 
-  // A label is the child's own, and is as short as `choose` says.
-  claim every a in 0..names.size { result[a].text == choices(names[a])[choose(names)[a]] }
+  claim every a in 0..names.size { is_shortest(names, a, result[a].text) }
 
   texts = label_texts(names)
   namesakes = find_namesakes(names)

@@ -43,6 +43,8 @@ pub fn read(line: Entry, known: KnownNames, usual: Pattern) -> Reading {
       or is_made_of(result.name, line.words[cut..], line.words[..cut])
   }
 
+  claim not result.concerns.has(:same_name)
+
   found = clues.find(line, known)
   split = choose_split(line, found, usual)
   var concerns = List<Concern>()

@@ -16,10 +16,14 @@ pub data SkippedLine { line_number: Int, source: Text }
 pub data Sifted { rows: List<Row> = [], skipped: List<SkippedLine> = [] }
 
 pub fn sift(pasted: [Line]) -> Sifted {
+  claim result.flags_no_namesake()
+
   // In a list with numbers or bullets, a name without one may be a title or a signature.
   is_itemized = pasted.count(line => line.is_item and not is_skipped(line)) >= 2
   var sifted = Sifted {}, is_signed_off = false
   for line in pasted {
+    invariant sifted.flags_no_namesake()
+
     if not line.is_item and email.is_footer(line.content) {
       sifted.skip(line.number, line.source)
     } else if cut_heading(line) is some((heading, rest)) {
@@ -36,6 +40,11 @@ pub fn sift(pasted: [Line]) -> Sifted {
   sifted
 }
 
+// That flag is left to the labels.
+pub spec fn Sifted.flags_no_namesake(self) -> Bool {
+  every row in @rows { not row.entry.concerns.has(:same_name) }
+}
+
 // A number or a bullet is enough to keep a doubtful line, since a lost child costs more than a
 // flag.
 fn is_skipped(line: Line) -> Bool {
@@ -50,6 +59,8 @@ fn Sifted.skip(edit self, line_number: Int, source: Str) {
 }
 
 fn Sifted.add_children(edit self, line: Line, is_stray: Bool) {
+  claim if (old self).flags_no_namesake() { @flags_no_namesake() }
+
   pieces = split_children(line.content)
   is_shared = pieces.size > 1
   for piece in pieces {
