@@ -3,6 +3,7 @@
 import ./src/clues { KnownNames, Order }
 import ./src/codes
 import ./src/concern { Concern }
+import ./src/entry { Entry }
 import ./src/labels { Label, Name, full_key }
 import ./src/lines
 import ./src/pattern { Pattern }
@@ -35,6 +36,12 @@ export fn read_list(text: Str, known_family_names: [Text]) -> ClassList {
   claim no_label_repeats_unflagged(result.pupils)
   claim labels_are_shortest(result.pupils)
 
+  claim every each in result.pupils {
+    reading.flags_doubtful_order(each.order, each.basis, each.concerns, result.pattern)
+  }
+
+  claim few_known_names_turn_nobody(result.pupils)
+
   known = KnownNames(known_family_names)
   sifted = sifting.sift(lines.split(text))
   rows = sifted.rows
@@ -42,7 +49,9 @@ export fn read_list(text: Str, known_family_names: [Text]) -> ClassList {
   usual = pattern.infer(entries, known)
   var readings = entries.map(line => reading.read(line, known, usual))
   codes.flag(entries, edit readings, known)
-  ClassList { pupils: label_pupils(rows, readings), skipped: sifted.skipped, pattern: usual }
+  pupils = label_pupils(rows, readings)
+  proof votes_show_in_pupils(entries, known, pupils)
+  ClassList { pupils, skipped: sifted.skipped, pattern: usual }
 }
 
 // Returns a cubby label for each name, in the same order. Call it with the whole class after a
@@ -83,6 +92,46 @@ spec fn no_label_repeats_unflagged(pupils: [Pupil]) -> Bool {
   }
 }
 
+// Without a comma or capitals, a name is only read family first with no flag on its order if two
+// other lines show that order by capitals, or half of the lines that could show it do.
+spec fn few_known_names_turn_nobody(pupils: [Pupil]) -> Bool {
+  every child in pupils {
+    is_flagged =
+      child.concerns.any(doubt => doubt is :order_guessed | :against_pattern | :conflicting_clues)
+    if child.order is :family_first and child.basis is not :comma | :capitals and not is_flagged {
+      pupils.count(begins_with_capitals) >= 2
+        or 2 * pupils.count(shows_family_first) >= pupils.count(could_show_order)
+    }
+  }
+}
+
+spec fn could_show_order(child: Pupil) -> Bool { child.basis is not :one_name | :comma }
+
+spec fn shows_family_first(child: Pupil) -> Bool {
+  child.order is :family_first and child.basis is :capitals | :known_name
+}
+
+spec fn begins_with_capitals(child: Pupil) -> Bool {
+  child.order is :family_first and child.basis is :capitals
+}
+
+proof fn votes_show_in_pupils(entries: [Entry], known: KnownNames, pupils: [Pupil]) {
+  require entries.size == pupils.size
+  require every at in 0..pupils.size {
+    reading.shows_vote(pupils[at].order, pupils[at].basis, entries[at], known)
+  }
+
+  claim pupils.count(could_show_order) == entries.count(pattern.can_vote)
+  claim pupils.count(shows_family_first)
+    == entries.count(line => pattern.votes_family_first(line, known))
+  claim pupils.count(begins_with_capitals)
+    == entries.count(line => pattern.begins_with_capitals(line, known))
+
+  if pupils.size > 0 {
+    votes_show_in_pupils(entries[..pupils.size - 1], known, pupils[..pupils.size - 1])
+  }
+}
+
 fn label_pupils(rows: [Row], readings: [Reading]) -> List<Pupil> {
   proved require readings.size == rows.size
   proved require every row in rows { not row.entry.concerns.has(:same_name) }
@@ -93,6 +142,8 @@ fn label_pupils(rows: [Row], readings: [Reading]) -> List<Pupil> {
   claim only_namesakes_are_flagged(result)
   claim no_label_repeats_unflagged(result)
   claim labels_are_shortest(result)
+  claim result.size == rows.size
+  claim every at in 0..rows.size { is_record_of(result[at], rows[at], readings[at]) }
 
   names = readings.map(each => each.name)
   written = labels.assign(names)
@@ -101,16 +152,23 @@ fn label_pupils(rows: [Row], readings: [Reading]) -> List<Pupil> {
   pupils
 }
 
-fn pupil(row: Row, found: Reading, label: Label) -> Pupil {
-  claim result.name == found.name and result.label == label.text
+// All that was read reaches the caller, and only the labels add a flag.
+spec fn is_record_of(child: Pupil, row: Row, found: Reading) -> Bool {
+  child.line_number == row.line_number
+    and child.source == row.source
+    and child.name == found.name
+    and child.order == found.order
+    and child.basis == found.basis
+    and every doubt: Concern {
+      doubt is :same_name
+        or child.concerns.has(doubt) == (row.entry.concerns.has(doubt) or found.concerns.has(doubt))
+    }
+}
 
-  // Every flag reaches the caller, and none is made up.
-  claim every doubt: Concern {
-    result.concerns.has(doubt)
-      == (row.entry.concerns.has(doubt)
-        or found.concerns.has(doubt)
-        or (doubt is :same_name and label.has_namesake))
-  }
+fn pupil(row: Row, found: Reading, label: Label) -> Pupil {
+  claim is_record_of(result, row, found) and result.label == label.text
+  claim result.concerns.has(:same_name)
+    == (label.has_namesake or row.entry.concerns.has(:same_name) or found.concerns.has(:same_name))
 
   var concerns = row.entry.concerns
   for at, doubt in found.concerns {

@@ -24,6 +24,9 @@ pub fn infer(entries: [Entry], known: KnownNames) -> Pattern {
       or 2 * entries.count(line => votes_family_first(line, known)) >= entries.count(can_vote)
   }
 
+  // An assumed pattern brings no flags, so it mustn't turn anyone around.
+  claim if result.support is :assumed { result.order is :given_first }
+
   var tally = Tally {}
   for at, line in entries {
     invariant tally.family_first + tally.given_first + tally.silent == entries[..at].count(can_vote)
@@ -49,15 +52,15 @@ pub fn infer(entries: [Entry], known: KnownNames) -> Pattern {
   tally.pattern()
 }
 
-spec fn can_vote(line: Entry) -> Bool {
+pub spec fn can_vote(line: Entry) -> Bool {
   line.words.size >= 2 and line.divider is not some(:comma(_))
 }
 
-spec fn votes_family_first(line: Entry, known: KnownNames) -> Bool {
+pub spec fn votes_family_first(line: Entry, known: KnownNames) -> Bool {
   can_vote(line) and clues.find(line, known).order() is some(:family_first)
 }
 
-spec fn begins_with_capitals(line: Entry, known: KnownNames) -> Bool {
+pub spec fn begins_with_capitals(line: Entry, known: KnownNames) -> Bool {
   can_vote(line) and clues.find(line, known).capitals.order() is some(:family_first)
 }
 

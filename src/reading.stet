@@ -43,6 +43,8 @@ pub fn read(line: Entry, known: KnownNames, usual: Pattern) -> Reading {
       or is_made_of(result.name, line.words[cut..], line.words[..cut])
   }
 
+  claim flags_doubtful_order(result.order, result.basis, result.concerns, usual)
+  claim shows_vote(result.order, result.basis, line, known)
   claim not result.concerns.has(:same_name)
 
   found = clues.find(line, known)
@@ -63,6 +65,34 @@ spec fn is_made_of(name: Name, given: [Text], family: [Text]) -> Bool {
   name.family == family.join(" ") and any at in 0..=given.size {
     name.given == given[..at].join(" ") and name.middle == given[at..].join(" ")
   }
+}
+
+// A line is flagged if it rests on a doubtful pattern, goes against the pattern without a comma, or
+// is turned around by a known name that the list doesn't bear out.
+pub spec fn flags_doubtful_order(
+  order: Order,
+  basis: Basis,
+  concerns: [Concern],
+  usual: Pattern,
+) -> Bool {
+  match basis {
+    :one_name => order is :given_first
+    :comma => order is :family_first
+    :list_pattern =>
+      order == usual.order and (usual.support is :clear | :assumed or concerns.has(:order_guessed))
+    :capitals | :known_name if order != usual.order =>
+      concerns.has(:against_pattern) or concerns.has(:conflicting_clues)
+    :capitals => true
+    :known_name => order is :given_first or usual.support is :clear or concerns.has(:order_guessed)
+  }
+}
+
+// A record's order and basis say how its line voted on the pattern.
+pub spec fn shows_vote(order: Order, basis: Basis, line: Entry, known: KnownNames) -> Bool {
+  pattern.can_vote(line) == (basis is not :one_name | :comma)
+    and pattern.votes_family_first(line, known)
+      == (order is :family_first and basis is :capitals | :known_name)
+    and pattern.begins_with_capitals(line, known) == (order is :family_first and basis is :capitals)
 }
 
 fn choose_split(line: Entry, found: Clues, usual: Pattern) -> Split {
