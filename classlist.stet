@@ -42,6 +42,13 @@ export fn read_list(text: Str, known_family_names: [Text]) -> ClassList {
 
   claim few_known_names_turn_nobody(result.pupils)
 
+  // No line vanishes.
+  claim every at, source in lines.sources_in(text) {
+    lines.is_blank(source)
+      or (any child in result.pupils { child.line_number == at + 1 })
+      or any line in result.skipped { line.line_number == at + 1 }
+  }
+
   known = KnownNames(known_family_names)
   sifted = sifting.sift(lines.split(text))
   rows = sifted.rows

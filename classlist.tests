@@ -522,3 +522,33 @@ test "a long name that's split wrongly is flagged, even where the pattern is cle
   known = each("", long_family_names[family][..], words[0], words[words.size - 1], "Taylor")
   expect quietly_misread(names, others, [known]) == []
 }
+
+const line_breaks: List<Text> = [
+  "\n",
+  "\r\n",
+  "\r",
+  "\u{b}",
+  "\u{c}",
+  "\u{85}",
+  "\u{2028}",
+  "\u{2029}",
+]
+
+test "just the lines that aren't blank come back, in order and with their own numbers" (
+  pasted: List<(List<Scrap>, Pick)>,
+) {
+  // A space begins each line, so that a CR and the next line's LF aren't one break.
+  sources = pasted.map(line => " " + line.0.map(pick => scraps[pick].replace("\n", ">")).join(""))
+  var text = "", written = List<Int>()
+  for at, source in sources {
+    text.add(source + line_breaks[pasted[at].1])
+    if source.char_list().any(c => c is not ' ' | '\t' | '>' | '\u{200b}') { written.push(at + 1) }
+  }
+
+  list = read_list(text, [])
+  read = list.pupils.map(child => (child.line_number, child.source))
+  skipped = list.skipped.map(line => (line.line_number, line.source))
+  expect read.map(line => line.0).is_sorted() and skipped.is_sorted()
+  expect Set.of((read + skipped).map(line => line.0)) == Set.of(written)
+  expect (read + skipped).all(((number, source)) => sources[number - 1].contains(source))
+}

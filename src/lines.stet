@@ -1,6 +1,7 @@
 // Splits pasted text into lines, and takes off their numbering, bullets and email quote marks.
 
 import unicode
+import ./cutting { has_only }
 import ./spelling { is_dash, is_padding, trim }
 
 pub data Line {
@@ -12,13 +13,25 @@ pub data Line {
   is_item: Bool,
 }
 
+// Returns every line of the text, including the blank ones.
+pub fn sources_in(text: Str) -> List<Str> {
+  text.lines().flat_map(line => cutting.split(line, is_line_break))
+}
+
+// A line is blank if it has only spaces, invisible marks and an email's quote marks.
+pub spec fn is_blank(source: Str) -> Bool { has_only(source, c => c == '>' or is_padding(c)) }
+
 // Returns the lines that aren't blank.
 pub fn split(text: Str) -> List<Line> {
-  sources = text.lines().flat_map(line => unicode.split_where(line, is_line_break))
+  claim are_lines_of(result, sources_in(text))
+
+  sources = sources_in(text)
   is_lettered = has_lettered_run(sources.map(unquote).filter(line => not line.is_empty()))
 
   var found = List<Line>()
   for at, source in sources {
+    invariant are_lines_of(found, sources[..at])
+
     line = unquote(source)
     if line.is_empty() { continue }
     unbulleted = skip(line, c => is_bullet(c) or is_padding(c))
@@ -28,6 +41,16 @@ pub fn split(text: Str) -> List<Line> {
   }
 
   found
+}
+
+// Each line has its source's number, and no source is left out unless it's blank.
+pub spec fn are_lines_of(found: [Line], sources: [Str]) -> Bool {
+  (every line in found {
+    1 <= line.number <= sources.size and line.source == sources[line.number - 1]
+  })
+    and every at in 0..sources.size {
+      is_blank(sources[at]) or any line in found { line.number == at + 1 }
+    }
 }
 
 fn is_line_break(c: Char) -> Bool {
@@ -41,11 +64,15 @@ fn is_bullet(c: Char) -> Bool {
     or unicode.category(c) is :other_symbol | :private_use
 }
 
-fn skip(text: Str, is_skipped: fn(Char) -> Bool) -> Str {
-  unicode.split_prefix_where(text, is_skipped).1
-}
+fn skip(text: Str, is_skipped: fn(Char) -> Bool) -> Str { cutting.cut_start(text, is_skipped).1 }
 
-fn unquote(line: Str) -> Str { trim(skip(line, c => c == '>' or is_padding(c))) }
+fn unquote(line: Str) -> Str {
+  claim if result.is_empty() { is_blank(line) }
+
+  (marks, rest) = cutting.cut_start(line, c => c == '>' or is_padding(c))
+  proof cutting.chars_of_parts(line, marks, rest)
+  trim(rest)
+}
 
 // Accepts "1.", "1)", "(1)", "#1", "1 -" and a bare "1", but not "3rd" or "2026-27".
 fn after_number(line: Str) -> Str? {

@@ -17,12 +17,14 @@ pub data Sifted { rows: List<Row> = [], skipped: List<SkippedLine> = [] }
 
 pub fn sift(pasted: [Line]) -> Sifted {
   claim result.flags_no_namesake()
+  claim every line in pasted { result.has_line(line.number) }
 
   // In a list with numbers or bullets, a name without one may be a title or a signature.
   is_itemized = pasted.count(line => line.is_item and not is_skipped(line)) >= 2
   var sifted = Sifted {}, is_signed_off = false
-  for line in pasted {
+  for at, line in pasted {
     invariant sifted.flags_no_namesake()
+    invariant every done in pasted[..at] { sifted.has_line(done.number) }
 
     if not line.is_item and email.is_footer(line.content) {
       sifted.skip(line.number, line.source)
@@ -38,6 +40,11 @@ pub fn sift(pasted: [Line]) -> Sifted {
   }
 
   sifted
+}
+
+pub spec fn Sifted.has_line(self, number: Int) -> Bool {
+  (any row in @rows { row.line_number == number })
+    or any line in @skipped { line.line_number == number }
 }
 
 // That flag is left to the labels.
@@ -60,10 +67,15 @@ fn Sifted.skip(edit self, line_number: Int, source: Str) {
 
 fn Sifted.add_children(edit self, line: Line, is_stray: Bool) {
   claim if (old self).flags_no_namesake() { @flags_no_namesake() }
+  claim @skipped == old @skipped and (old @rows).is_prefix_of(@rows)
+  claim @rows.get((old @rows).size) is some(row) and row.line_number == line.number
 
   pieces = split_children(line.content)
   is_shared = pieces.size > 1
-  for piece in pieces {
+  for at, piece in pieces {
+    invariant (old @rows).is_prefix_of(@rows) and @rows.size == (old @rows).size + at
+    invariant every row in @rows[(old @rows).size..] { row.line_number == line.number }
+
     var child = entry.parse(piece)
     if is_shared { child.concerns.push(:shared_line) }
     if is_stray or is_doubtful(piece, child) { child.concerns.push(:may_not_be_pupil) }
@@ -74,6 +86,8 @@ fn Sifted.add_children(edit self, line: Line, is_stray: Bool) {
 
 // One comma never separates children, since it means "Family, Given".
 fn split_children(content: Str) -> List<Str> {
+  claim result.size > 0
+
   by_semicolon = pieces_between(content, c => c == ';')
   if by_semicolon.size >= 2 and by_semicolon.all(is_full_name) { return by_semicolon }
   if content.char_list().count(tokens.is_comma) < 2 { return [content] }

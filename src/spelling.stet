@@ -1,6 +1,7 @@
 // Looks at how words are written. Nothing here changes a name that's returned to the caller.
 
 import unicode
+import ./cutting
 
 // Returns a key that's the same for texts that a reader would take for the same name. It ignores
 // case, accents, periods, apostrophes and invisible characters, and takes a hyphen for a space.
@@ -44,7 +45,7 @@ pub fn is_padding(c: Char) -> Bool {
     or c is '\u{202a}'..='\u{202e}' | '\u{2066}'..='\u{2069}'
 }
 
-pub fn trim(text: Str) -> Str { unicode.trim_where(text, is_padding) }
+pub fn trim(text: Str) -> Str { cutting.trim(text, is_padding) }
 
 pub fn has_capital(text: Str) -> Bool { text.char_list().any(unicode.is_upper) }
 
