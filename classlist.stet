@@ -3,6 +3,7 @@
 import ./src/clues { KnownNames, Order }
 import ./src/codes
 import ./src/concern { Concern }
+import ./src/cutting { is_in }
 import ./src/entry { Entry }
 import ./src/labels { Label, Name, full_key }
 import ./src/lines
@@ -41,6 +42,14 @@ export fn read_list(text: Str, known_family_names: [Text]) -> ClassList {
   }
 
   claim few_known_names_turn_nobody(result.pupils)
+
+  // A record is from the line that it says, and its name is spelled as it is there.
+  claim every child in result.pupils {
+    lines.sources_in(text).get(child.line_number - 1) is some(source)
+      and is_in(child.source, source)
+  }
+
+  claim every child in result.pupils { is_spelled_as_in(child.name, child.source) }
 
   // No line vanishes.
   claim every at, source in lines.sources_in(text) {
@@ -96,6 +105,19 @@ spec fn names_of(pupils: [Pupil]) -> [Name] { pupils.map(each => each.name) }
 spec fn no_label_repeats_unflagged(pupils: [Pupil]) -> Bool {
   every a in 0..pupils.size, b in 0..pupils.size {
     if a != b and pupils[a].label == pupils[b].label { pupils[a].concerns.has(:same_name) }
+  }
+}
+
+spec fn is_spelled_as_in(name: Name, source: Str) -> Bool {
+  has_words_of(name.given, source)
+    and has_words_of(name.middle, source)
+    and has_words_of(name.family, source)
+    and is_in(name.suffix, source)
+}
+
+spec fn has_words_of(part: Str, source: Str) -> Bool {
+  any words: List<Text> {
+    part == words.join(" ") and every word in words { is_in(word, source) }
   }
 }
 

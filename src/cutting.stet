@@ -24,6 +24,26 @@ pub spec fn has_only(text: [u8], is_wanted: fn(Char) -> Bool) -> Bool {
   }
 }
 
+// The part is in the text, byte for byte.
+pub spec fn is_in(part: [u8], text: [u8]) -> Bool {
+  opaque
+
+  text.contains(part)
+}
+
+pub proof fn parts_nest(inner: [u8], part: [u8], text: [u8]) {
+  about is_in(inner, part), is_in(part, text)
+  claim if is_in(inner, part) and is_in(part, text) { is_in(inner, text) }
+}
+
+pub proof fn ends_are_parts(part: [u8], text: [u8]) {
+  about is_in(part, text)
+  claim if part.size <= text.size
+      and (part == text[..part.size] or part == text[text.size - part.size..]) {
+    is_in(part, text)
+  }
+}
+
 // Joining two texts doesn't change their characters.
 pub proof fn chars_of_parts(text: [u8], start: [u8], rest: [u8]) {
   require text == start + rest, is_utf8(start)
@@ -62,6 +82,7 @@ pub inline fn cut_start(text: Str, is_wanted: fn(Char) -> Bool) -> (Str, Str) {
     if char_at(text, at) is some(c) { is_wanted(c) }
   }
 
+  claim is_in(result.0, text) and is_in(result.1, text)
   claim result.1.is_empty() or (char_at(text, result.0.size) is some(c) and not is_wanted(c))
 
   var size = 0
@@ -80,6 +101,7 @@ pub inline fn cut_start(text: Str, is_wanted: fn(Char) -> Bool) -> (Str, Str) {
 // Returns the text without the longest end whose characters are all unwanted.
 pub inline fn trim_end(text: Str, is_unwanted: fn(Char) -> Bool) -> Str {
   claim result.size <= text.size and result == text[..result.size]
+  claim is_in(result, text)
   claim every at in result.size..text.size {
     if char_at(text, at) is some(c) { is_unwanted(c) }
   }
@@ -100,7 +122,7 @@ pub inline fn trim_end(text: Str, is_unwanted: fn(Char) -> Bool) -> Str {
 }
 
 pub inline fn trim(text: Str, is_unwanted: fn(Char) -> Bool) -> Str {
-  claim text.contains(result)
+  claim is_in(result, text)
   claim if char_at(text, 0) is some(first) and not is_unwanted(first) {
     0 < result.size <= text.size
       and result == text[..result.size]
@@ -114,13 +136,13 @@ pub inline fn trim(text: Str, is_unwanted: fn(Char) -> Bool) -> Str {
 
 // Returns the parts between the separators, including the empty ones.
 pub inline fn split(text: Str, is_separator: fn(Char) -> Bool) -> List<Str> {
-  claim every part in result { text.contains(part) }
+  claim every part in result { is_in(part, text) }
   claim is_cut_into(text, result, is_separator)
 
   var parts = List<Str>(), rest = text
   loop {
-    invariant rest.size <= text.size and rest == text[text.size - rest.size..]
-    invariant every part in parts { text.contains(part) }
+    invariant is_in(rest, text)
+    invariant every part in parts { is_in(part, text) }
     invariant every more: Parts {
       if is_cut_into(rest, more.items, is_separator) {
         is_cut_into(text, parts + more.items, is_separator)
@@ -151,6 +173,7 @@ pub inline fn split(text: Str, is_separator: fn(Char) -> Bool) -> List<Str> {
       prove before + longer.items == parts + more.items
     }
 
+    prove is_in(onward, after)
     rest = onward
   }
 }
@@ -168,3 +191,34 @@ pub spec fn is_cut_into(text: [u8], parts: [[u8]], is_separator: fn(Char) -> Boo
 }
 
 spec data Parts { items: List<Text> }
+
+// Joining some parts of a text with spaces makes no word that the text doesn't have.
+pub proof fn spaces_make_no_word(word: [u8], parts: [[u8]], text: [u8]) {
+  require every part in parts { is_in(part, text) }
+  require is_in(word, parts.join(" ")), not word.has(' ')
+
+  claim is_in(word, text)
+
+  if parts.size < 2 { return }
+  earlier = parts[..parts.size - 1]
+  word_is_on_one_side(word, earlier.join(" "), parts[parts.size - 1])
+  if is_in(word, earlier.join(" ")) { spaces_make_no_word(word, earlier, text) }
+}
+
+proof fn word_is_on_one_side(word: [u8], left: [u8], right: [u8]) {
+  require is_in(word, left + " " + right), not word.has(' ')
+
+  claim is_in(word, left) or is_in(word, right)
+
+  text = left + " " + right
+  unfold is_in(word, text)
+  unfold is_in(word, left)
+  unfold is_in(word, right)
+  prove every at in 0..=text.size {
+    if appears_at(text, word, at) {
+      appears_at(left, word, at) or appears_at(right, word, at - left.size - 1)
+    }
+  } by {
+    prove if at <= left.size < at + word.size { word[left.size - at] == ' ' }
+  }
+}

@@ -2,6 +2,7 @@
 
 import unicode
 import ./concern { Concern }
+import ./cutting { is_in }
 import ./spelling { could_be_name, has_capital, is_lowercase }
 import ./tokens { Token }
 import ./vocabulary { is_note_word, is_particle }
@@ -19,13 +20,20 @@ pub data Entry {
   concerns: List<Concern> = [],
 }
 
+pub spec fn Entry.is_spelled_as_in(self, text: Str) -> Bool {
+  is_in(@suffix, text) and every word in @words { is_in(word, text) }
+}
+
 pub fn parse(content: Str) -> Entry {
+  claim result.is_spelled_as_in(content)
   claim not result.concerns.has(:same_name)
 
   var entry = Entry {}, asides = List<Token>()
   var divider: Divider? = none
   line = unquote_name(content)
   for token in tokens.scan(line) {
+    invariant entry.is_spelled_as_in(content)
+
     match token.kind {
       :comma => divider = :comma(entry.words.size)
       :column => if divider is none { divider = :column(entry.words.size) }
@@ -54,6 +62,8 @@ pub fn parse(content: Str) -> Entry {
 
 // Leaves the period of an initial or an abbreviation, as in "F.", "Ma." and "A.J."
 fn without_full_stop(word: Str) -> Str {
+  claim is_in(result, word)
+
   if word.strip_suffix(".") is some(stem)
       and not stem.has('.')
       and unicode.grapheme_count(stem) > 2 {
@@ -65,13 +75,23 @@ fn without_full_stop(word: Str) -> Str {
 
 // Spreadsheets and address books quote whole names, and those aren't nicknames.
 fn unquote_name(content: Str) -> Text {
+  claim every word: Text {
+    if is_in(word, result) and not word.has(' ') { is_in(word, content) }
+  }
+
   has_bare_name =
     tokens.scan(content).any(token => token.kind is :word and could_be_name(token.text))
-  if has_bare_name {
-    content
-  } else {
-    unicode.split_where(content, c => c is '"' | '“' | '”').join(" ")
+  if has_bare_name { return content }
+
+  pieces = cutting.split(content, c => c is '"' | '“' | '”')
+  joined = pieces.join(" ")
+  prove every word: Text {
+    if is_in(word, joined) and not word.has(' ') { is_in(word, content) }
+  } by {
+    cutting.spaces_make_no_word(word, pieces, content)
   }
+
+  joined
 }
 
 fn Entry.takes_as_suffix(self, word: Str) -> Bool {
@@ -127,6 +147,9 @@ fn Entry.add_word(edit self, word: Str, divider: Divider?) {
 }
 
 fn Entry.add_aside(edit self, aside: Token) {
+  claim @words == old @words and @divider == old @divider and @suffix == old @suffix
+  claim @concerns.has(:same_name) == (old @concerns).has(:same_name)
+
   if aside.kind is :unclosed { @concerns.push_unique(:unclear_note) }
   if aside.text.is_empty() { return }
   if @nickname.is_empty() and @nickname_in(aside) is some(nickname) {

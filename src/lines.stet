@@ -1,7 +1,7 @@
 // Splits pasted text into lines, and takes off their numbering, bullets and email quote marks.
 
 import unicode
-import ./cutting { has_only }
+import ./cutting { has_only, is_in }
 import ./spelling { is_dash, is_padding, trim }
 
 pub data Line {
@@ -46,7 +46,9 @@ pub fn split(text: Str) -> List<Line> {
 // Each line has its source's number, and no source is left out unless it's blank.
 pub spec fn are_lines_of(found: [Line], sources: [Str]) -> Bool {
   (every line in found {
-    1 <= line.number <= sources.size and line.source == sources[line.number - 1]
+    1 <= line.number <= sources.size
+      and line.source == sources[line.number - 1]
+      and is_in(line.content, line.source)
   })
     and every at in 0..sources.size {
       is_blank(sources[at]) or any line in found { line.number == at + 1 }
@@ -68,6 +70,7 @@ fn skip(text: Str, is_skipped: fn(Char) -> Bool) -> Str { cutting.cut_start(text
 
 fn unquote(line: Str) -> Str {
   claim if result.is_empty() { is_blank(line) }
+  claim is_in(result, line)
 
   (marks, rest) = cutting.cut_start(line, c => c == '>' or is_padding(c))
   proof cutting.chars_of_parts(line, marks, rest)
@@ -76,8 +79,9 @@ fn unquote(line: Str) -> Str {
 
 // Accepts "1.", "1)", "(1)", "#1", "1 -" and a bare "1", but not "3rd" or "2026-27".
 fn after_number(line: Str) -> Str? {
-  (digits, rest) =
-    unicode.split_prefix_where(skip(line, c => c is '(' | '[' | '#' | ' '), unicode.is_digit)
+  claim if result is some(content) { is_in(content, line) }
+
+  (digits, rest) = cutting.cut_start(skip(line, c => c is '(' | '[' | '#' | ' '), unicode.is_digit)
   after = skip(rest, c => c is '.' | ')' | ']' | ':' | ',' | '．' | '、' or is_dash(c))
   if digits.is_empty() or spelling.starts_with(after, unicode.is_digit) { return none }
   content = skip(after, c => is_padding(c) or is_dash(c))
@@ -86,8 +90,9 @@ fn after_number(line: Str) -> Str? {
 
 // Accepts "a)", "(b)" and "iv)". "A." could be an initial, so it only counts in a lettered list.
 fn after_letter(line: Str, is_lettered: Bool) -> Str? {
-  (letters, rest) =
-    unicode.split_prefix_where(line.trim_prefix("("), c => c is 'a'..='z' | 'A'..='Z')
+  claim if result is some(content) { is_in(content, line) }
+
+  (letters, rest) = cutting.cut_start(line.trim_prefix("("), c => c is 'a'..='z' | 'A'..='Z')
   is_roman = letters.bytes.all(b => b.lower_ascii() is 'i' | 'v' | 'x')
   if letters.is_empty() or (letters.size > 1 and not is_roman) { return none }
   if is_lettered and rest.starts_with(".") {

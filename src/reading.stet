@@ -43,6 +43,7 @@ pub fn read(line: Entry, known: KnownNames, usual: Pattern) -> Reading {
       or is_made_of(result.name, line.words[cut..], line.words[..cut])
   }
 
+  claim result.name.suffix == line.suffix
   claim flags_doubtful_order(result.order, result.basis, result.concerns, usual)
   claim shows_vote(result.order, result.basis, line, known)
   claim not result.concerns.has(:same_name)
@@ -61,7 +62,7 @@ pub fn read(line: Entry, known: KnownNames, usual: Pattern) -> Reading {
   }
 }
 
-spec fn is_made_of(name: Name, given: [Text], family: [Text]) -> Bool {
+pub spec fn is_made_of(name: Name, given: [Text], family: [Text]) -> Bool {
   name.family == family.join(" ") and any at in 0..=given.size {
     name.given == given[..at].join(" ") and name.middle == given[at..].join(" ")
   }

@@ -1,6 +1,7 @@
 // Sorts the lines of a paste into children and the rest.
 
 import unicode
+import ./cutting { is_in }
 import ./email
 import ./entry { Entry }
 import ./lines { Line }
@@ -16,14 +17,22 @@ pub data SkippedLine { line_number: Int, source: Text }
 pub data Sifted { rows: List<Row> = [], skipped: List<SkippedLine> = [] }
 
 pub fn sift(pasted: [Line]) -> Sifted {
-  claim result.flags_no_namesake()
+  proved require every line in pasted { is_in(line.content, line.source) }
+
+  claim every row in result.rows {
+    any line in pasted { row.is_from(line) }
+  }
+
   claim every line in pasted { result.has_line(line.number) }
 
   // In a list with numbers or bullets, a name without one may be a title or a signature.
   is_itemized = pasted.count(line => line.is_item and not is_skipped(line)) >= 2
   var sifted = Sifted {}, is_signed_off = false
   for at, line in pasted {
-    invariant sifted.flags_no_namesake()
+    invariant every row in sifted.rows {
+      any each in pasted { row.is_from(each) }
+    }
+
     invariant every done in pasted[..at] { sifted.has_line(done.number) }
 
     if not line.is_item and email.is_footer(line.content) {
@@ -47,9 +56,11 @@ pub spec fn Sifted.has_line(self, number: Int) -> Bool {
     or any line in @skipped { line.line_number == number }
 }
 
-// That flag is left to the labels.
-pub spec fn Sifted.flags_no_namesake(self) -> Bool {
-  every row in @rows { not row.entry.concerns.has(:same_name) }
+pub spec fn Row.is_from(self, line: Line) -> Bool {
+  @line_number == line.number
+    and is_in(@source, line.source)
+    and @entry.is_spelled_as_in(@source)
+    and not @entry.concerns.has(:same_name)
 }
 
 // A number or a bullet is enough to keep a doubtful line, since a lost child costs more than a
@@ -66,15 +77,17 @@ fn Sifted.skip(edit self, line_number: Int, source: Str) {
 }
 
 fn Sifted.add_children(edit self, line: Line, is_stray: Bool) {
-  claim if (old self).flags_no_namesake() { @flags_no_namesake() }
+  proved require is_in(line.content, line.source)
+
   claim @skipped == old @skipped and (old @rows).is_prefix_of(@rows)
   claim @rows.get((old @rows).size) is some(row) and row.line_number == line.number
+  claim every at in (old @rows).size..@rows.size { @rows[at].is_from(line) }
 
   pieces = split_children(line.content)
   is_shared = pieces.size > 1
   for at, piece in pieces {
     invariant (old @rows).is_prefix_of(@rows) and @rows.size == (old @rows).size + at
-    invariant every row in @rows[(old @rows).size..] { row.line_number == line.number }
+    invariant every added in (old @rows).size..@rows.size { @rows[added].is_from(line) }
 
     var child = entry.parse(piece)
     if is_shared { child.concerns.push(:shared_line) }
@@ -87,6 +100,7 @@ fn Sifted.add_children(edit self, line: Line, is_stray: Bool) {
 // One comma never separates children, since it means "Family, Given".
 fn split_children(content: Str) -> List<Str> {
   claim result.size > 0
+  claim every piece in result { is_in(piece, content) }
 
   by_semicolon = pieces_between(content, c => c == ';')
   if by_semicolon.size >= 2 and by_semicolon.all(is_full_name) { return by_semicolon }
@@ -108,6 +122,12 @@ fn are_children(pieces: [Str]) -> Bool {
 }
 
 fn split_last_at_and(pieces: [Str]) -> List<Str>? {
+  claim if result is some(all) {
+    every each in all {
+      any piece in pieces { is_in(each, piece) }
+    }
+  }
+
   last = try pieces.last()
   joint = try find_and(last)
   before = spelling.trim(last[..last.size - joint.onward.size])
@@ -120,6 +140,8 @@ fn split_last_at_and(pieces: [Str]) -> List<Str>? {
 // Passes over an "and" in brackets or quotes. A note after a dash has nothing to close it, so its
 // last "and" may begin the next child.
 fn find_and(piece: Str) -> Token? {
+  claim if result is some(joint) { is_in(joint.onward, piece) }
+
   found = tokens.scan(piece)
   if found.first_where(is_and) is some(joint) { return joint }
   remark = try found.first_where(token => token.kind is :remark)
@@ -131,9 +153,16 @@ fn is_and(token: Token) -> Bool {
 }
 
 fn pieces_between(content: Str, is_separator: fn(Char) -> Bool) -> List<Str> {
-  pieces = unicode.split_where(content, is_separator)
-    .map(piece => spelling.trim(piece).trim_prefix("and "))
+  claim every piece in result { is_in(piece, content) }
+
+  pieces = cutting.split(content, is_separator).map(trim_piece)
   pieces.filter(piece => not piece.is_empty())
+}
+
+fn trim_piece(piece: Str) -> Str {
+  claim is_in(result, piece)
+
+  spelling.trim(piece).trim_prefix("and ")
 }
 
 fn is_full_name(piece: Str) -> Bool {
@@ -155,6 +184,12 @@ fn is_single_name(piece: Str) -> Bool {
 
 // Cuts a line such as "New student: Ann Lee" at its colon.
 fn cut_heading(line: Line) -> (Str, Line)? {
+  claim if result is some((_, named)) {
+    named.number == line.number
+      and named.source == line.source
+      and is_in(named.content, line.content)
+  }
+
   (heading, rest) = line.content.cut(':')
   after = Line { ..line, content: spelling.trim(try rest) }
   words = unicode.words(heading).map(word => "{word}")

@@ -1,6 +1,7 @@
 // Cuts a line into words, separators, and the asides that its punctuation sets off.
 
 import unicode
+import ./cutting { cut_start, is_in, trim_end }
 import ./spelling { is_dash, is_padding, trim }
 
 pub type Kind =
@@ -24,12 +25,21 @@ pub data Token {
   onward: Str,
 }
 
+pub spec fn Token.is_from(self, line: Str) -> Bool {
+  is_in(@text, line) and is_in(@onward, line) and (@kind is not :word or not @text.has(' '))
+}
+
 pub fn scan(line: Str) -> List<Token> {
+  claim every token in result { token.is_from(line) }
+
   var found = List<Token>(), rest = trim(line)
-  while rest.bytes.decode_char(0) is some((first, _)) {
+  while cutting.read_char(rest, 0) is some(first) {
+    invariant is_in(rest, line)
+    invariant every token in found { token.is_from(line) }
+
     (kind, text, after) = cut_token(rest, first)
     found.push(Token { kind, text: trim(text), onward: rest })
-    rest = unicode.split_prefix_where(after, c => c != '\t' and is_padding(c)).1
+    rest = cut_start(after, c => c != '\t' and is_padding(c)).1
   }
 
   found
@@ -37,6 +47,9 @@ pub fn scan(line: Str) -> List<Token> {
 
 // Returns the kind and text of the token at the start of `line`, and what follows it.
 fn cut_token(line: Str, first: Char) -> (Kind, Str, Str) {
+  claim is_in(result.1, line) and is_in(result.2, line)
+  claim if result.0 is :word { not result.1.has(' ') }
+
   after = line[first.utf8_size()..]
   match first {
     '\t' | '|' => (:column, "", after)
@@ -44,12 +57,15 @@ fn cut_token(line: Str, first: Char) -> (Kind, Str, Str) {
     '[' | '{' | '<' => cut_aside(:bracketed, after, "[\{<", "]}>")
     '"' | '“' | '”' | '„' | '«' | '「' => cut_aside(:quoted, after, "", `"“”»」`)
     c if is_comma(c) => (:comma, "", after)
-    c if begins_remark(c) => (:remark, unicode.split_prefix_where(after, begins_remark).1, "")
+    c if begins_remark(c) => (:remark, cut_start(after, begins_remark).1, "")
     else => cut_word(line)
   }
 }
 
 fn cut_aside(kind: Kind, text: Str, openers: Str, closers: Str) -> (Kind, Str, Str) {
+  claim result.0 == kind or result.0 is :unclosed
+  claim is_in(result.1, text) and is_in(result.2, text)
+
   opening = openers.char_list()
   closing = closers.char_list()
   var depth = 1
@@ -63,17 +79,20 @@ fn cut_aside(kind: Kind, text: Str, openers: Str, closers: Str) -> (Kind, Str, S
 }
 
 fn cut_word(line: Str) -> (Kind, Str, Str) {
-  run = unicode.split_prefix_where(line, c => not ends_word(c)).0.cut_text("--").0
+  claim is_in(result.1, line) and is_in(result.2, line)
+  claim if result.0 is :word { not result.1.has(' ') }
+
+  run = cut_start(line, c => not ends_word(c)).0.cut_text("--").0
 
   // A dash or a footnote's mark at the end of a word belongs to what follows.
-  bare = unicode.split_suffix_where(run, c => is_dash(c) or c is '*' | '†').0
+  bare = trim_end(run, c => is_dash(c) or c is '*' | '†')
   word = if bare.is_empty() { run } else { bare }
   after = line[word.size..]
 
   // A single quote at just one end is part of the name, as in 'Alisi and Ala'.
-  (opening, inside) = unicode.split_prefix_where(word, is_single_quote)
-  (quoted, closing) = unicode.split_suffix_where(inside, is_single_quote)
-  if opening.is_empty() or closing.is_empty() {
+  (opening, inside) = cut_start(word, is_single_quote)
+  quoted = trim_end(inside, is_single_quote)
+  if opening.is_empty() or quoted.size == inside.size {
     (:word, word, after)
   } else {
     (:quoted, quoted, after)
