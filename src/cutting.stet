@@ -18,6 +18,15 @@ pub spec fn char_at(text: [u8], at: Int) -> Char? {
   }
 }
 
+pub spec fn last_char(text: [u8]) -> Char? {
+  opaque
+
+  char_at(text, text.size - 1)
+    else char_at(text, text.size - 2)
+    else char_at(text, text.size - 3)
+    else char_at(text, text.size - 4)
+}
+
 pub spec fn has_only(text: [u8], is_wanted: fn(Char) -> Bool) -> Bool {
   every at in 0..text.size {
     if char_at(text, at) is some(c) { is_wanted(c) }
@@ -51,6 +60,7 @@ pub proof fn chars_of_parts(text: [u8], start: [u8], rest: [u8]) {
   claim every at in 0..start.size { char_at(text, at) == char_at(start, at) }
   claim every at in 0..rest.size { char_at(rest, at) == char_at(text, start.size + at) }
   claim every at in start.size..text.size { char_at(text, at) == char_at(rest, at - start.size) }
+  claim last_char(rest) is none or last_char(text) == last_char(rest)
 }
 
 // One character ends where the next begins.
@@ -106,6 +116,8 @@ pub inline fn trim_end(text: Str, is_unwanted: fn(Char) -> Bool) -> Str {
     if char_at(text, at) is some(c) { is_unwanted(c) }
   }
 
+  claim if last_char(text) is some(c) and not is_unwanted(c) { result == text }
+
   var size = text.size
   for start in reverse 0..text.size {
     invariant start <= size <= text.size
@@ -124,11 +136,8 @@ pub inline fn trim_end(text: Str, is_unwanted: fn(Char) -> Bool) -> Str {
 pub inline fn trim(text: Str, is_unwanted: fn(Char) -> Bool) -> Str {
   claim is_in(result, text)
   claim if char_at(text, 0) is some(first) and not is_unwanted(first) {
-    0 < result.size <= text.size
-      and result == text[..result.size]
-      and every at in result.size..text.size {
-        if char_at(text, at) is some(c) { is_unwanted(c) }
-      }
+    result.size > 0
+      and if last_char(text) is some(last) and not is_unwanted(last) { result == text }
   }
 
   trim_end(cut_start(text, is_unwanted).1, is_unwanted)

@@ -2,6 +2,7 @@
 
 import unicode
 import ./cutting
+import ./plain
 
 // Returns a key that's the same for texts that a reader would take for the same name. It ignores
 // case, accents, periods, apostrophes and invisible characters, and takes a hyphen for a space.
@@ -45,7 +46,13 @@ pub fn is_padding(c: Char) -> Bool {
     or c is '\u{202a}'..='\u{202e}' | '\u{2066}'..='\u{2069}'
 }
 
-pub fn trim(text: Str) -> Str { cutting.trim(text, is_padding) }
+pub fn trim(text: Str) -> Str {
+  claim cutting.is_in(result, text)
+  claim if cutting.char_at(text, 0) is some(first) and not is_padding(first) { result.size > 0 }
+  claim if plain.has_letters_at_ends(text) { result == text }
+
+  cutting.trim(text, is_padding)
+}
 
 pub fn has_capital(text: Str) -> Bool { text.char_list().any(unicode.is_upper) }
 
