@@ -3,6 +3,7 @@
 import unicode
 import ./concern { Concern }
 import ./cutting { is_in }
+import ./plain { Typed }
 import ./spelling { could_be_name, has_capital, is_lowercase }
 import ./tokens { Token }
 import ./vocabulary { is_note_word, is_particle }
@@ -24,15 +25,37 @@ pub spec fn Entry.is_spelled_as_in(self, text: Str) -> Bool {
   is_in(@suffix, text) and every word in @words { is_in(word, text) }
 }
 
+pub spec fn Entry.is_just(self, typed: Typed) -> Bool {
+  @words == typed.words and @suffix == "" and @divider == comma_if(typed.comma > 0, typed.comma)
+}
+
+spec fn comma_if(is_there: Bool, before: Size) -> Divider? {
+  if is_there { :comma(before) } else { none }
+}
+
 pub fn parse(content: Str) -> Entry {
+  claim every typed: Typed {
+    if typed.is_name() and content == typed.text() { result.is_just(typed) }
+  }
+
   claim result.is_spelled_as_in(content)
   claim not result.concerns.has(:same_name)
 
   var entry = Entry {}, asides = List<Token>()
   var divider: Divider? = none
   line = unquote_name(content)
-  for token in tokens.scan(line) {
+  for at, token in tokens.scan(line) {
     invariant entry.is_spelled_as_in(content)
+    invariant not entry.concerns.has(:same_name)
+    invariant every typed: Typed {
+      if typed.is_name() and content == typed.text() {
+        typed.words_before(at) <= typed.words.size
+          and entry.words == typed.words[..typed.words_before(at)]
+          and entry.suffix == ""
+          and divider == comma_if(typed.is_comma(at - 1), typed.comma)
+          and entry.divider == comma_if(0 < typed.comma < at - 1, typed.comma)
+      }
+    }
 
     match token.kind {
       :comma => divider = :comma(entry.words.size)
@@ -63,6 +86,7 @@ pub fn parse(content: Str) -> Entry {
 // Leaves the period of an initial or an abbreviation, as in "F.", "Ma." and "A.J."
 fn without_full_stop(word: Str) -> Str {
   claim is_in(result, word)
+  claim if plain.is_word(word) { result == word }
 
   if word.strip_suffix(".") is some(stem)
       and not stem.has('.')
@@ -77,6 +101,10 @@ fn without_full_stop(word: Str) -> Str {
 fn unquote_name(content: Str) -> Text {
   claim every word: Text {
     if is_in(word, result) and not word.has(' ') { is_in(word, content) }
+  }
+
+  claim every typed: Typed {
+    if typed.is_plain() and content == typed.text() { result == content }
   }
 
   has_bare_name =
@@ -116,6 +144,12 @@ pub fn Entry.count_leading_particles(self) -> Size {
 
 // Reports whether a note begins at `word`, which may have a divider just before it.
 fn Entry.ends_before(self, word: Str, divider: Divider?) -> Bool {
+  claim if could_be_name(word)
+      and plain.is_name_word(word)
+      and (divider is none or @divider is none) {
+    not result
+  }
+
   previous = @words.last() else return false
   if not could_be_name(word) or (divider is not none and @divider is not none) { return true }
 

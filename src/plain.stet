@@ -3,6 +3,8 @@
 
 import unicode
 import ./cutting { char_at, chars_of_parts, has_only, last_char }
+import ./spelling { is_lowercase }
+import ./vocabulary { is_note_word, is_particle, is_suffix }
 
 pub data Typed {
   words: List<Text>,
@@ -24,9 +26,22 @@ pub spec fn Typed.is_plain(self) -> Bool {
   @comma < @words.size and every word in @words { is_word(word) }
 }
 
+pub spec fn Typed.is_name(self) -> Bool {
+  @is_plain() and every word in @words { is_name_word(word) }
+}
+
+// It couldn't be a suffix, or begin a note.
+pub spec fn is_name_word(word: Str) -> Bool {
+  not is_suffix(word) and not is_note_word(word) and (not is_lowercase(word) or is_particle(word))
+}
+
 // Letters of any script and their accents, with apostrophes and single hyphens between them.
 pub spec fn is_word(text: [u8]) -> Bool {
   opaque
+
+  claim if result {
+    has_letters_at_ends(text) and every byte in text { byte is not '.' | '@' }
+  }
 
   has_letters_at_ends(text)
     and has_only(text, is_word_character)

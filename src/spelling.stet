@@ -35,7 +35,7 @@ pub fn is_dash(c: Char) -> Bool { unicode.category(c) is :dash_punctuation }
 pub fn has_letter(text: Str) -> Bool { text.char_list().any(unicode.is_letter) }
 
 pub fn starts_with(text: Str, is_wanted: fn(Char) -> Bool) -> Bool {
-  text.bytes.decode_char(0) is some((c, _)) and is_wanted(c)
+  cutting.read_char(text, 0) is some(c) and is_wanted(c)
 }
 
 // Whitespace, and the invisible marks that mail programs leave around words. Joiners aren't among
@@ -68,7 +68,9 @@ pub fn is_in_capitals(word: Str) -> Bool {
 
 // Rules out numbers, symbols and email addresses, but lets a mistyped name through.
 pub fn could_be_name(word: Str) -> Bool {
-  starts_with(unicode.trim_where(word, is_apostrophe), c => unicode.is_letter(c) or c == '\u{fffd}')
+  claim if plain.is_word(word) { result }
+
+  starts_with(cutting.trim(word, is_apostrophe), c => unicode.is_letter(c) or c == '\u{fffd}')
     and not word.has('@')
 }
 
