@@ -4,12 +4,14 @@ import ./src/clues { KnownNames, Order }
 import ./src/codes
 import ./src/concern { Concern }
 import ./src/cutting { is_in }
+import ./src/email
 import ./src/entry { Entry }
 import ./src/labels { Label, Name, full_key }
 import ./src/lines
 import ./src/pattern { Pattern }
-import ./src/reading { Basis, Reading }
-import ./src/sifting { Row, SkippedLine }
+import ./src/plain { Typed }
+import ./src/reading { Basis, Reading, is_read_as_typed }
+import ./src/sifting { Row, Sifted, SkippedLine }
 import ./src/spelling { key }
 
 pub data Pupil {
@@ -51,15 +53,26 @@ export fn read_list(text: Str, known_family_names: [Text]) -> ClassList {
 
   claim every child in result.pupils { is_spelled_as_in(child.name, child.source) }
 
+  // A plainly typed name is read as it was typed, whatever the other lines and the known names are.
+  claim every at, source in lines.sources_in(text) {
+    every typed: Typed {
+      if is_just_name(source, typed) {
+        any child in result.pupils {
+          child.line_number == at + 1 and is_read_as_typed(child.name, typed)
+        }
+      }
+    }
+  }
+
   // No line vanishes.
   claim every at, source in lines.sources_in(text) {
     lines.is_blank(source)
       or (any child in result.pupils { child.line_number == at + 1 })
-      or any line in result.skipped { line.line_number == at + 1 }
+      or any line in result.skipped { line.line_number == at + 1 and line.source == source }
   }
 
   known = KnownNames(known_family_names)
-  sifted = sifting.sift(lines.split(text))
+  sifted = find_rows(text)
   rows = sifted.rows
   entries = rows.map(row => row.entry)
   usual = pattern.infer(entries, known)
@@ -106,6 +119,19 @@ spec fn no_label_repeats_unflagged(pupils: [Pupil]) -> Bool {
   every a in 0..pupils.size, b in 0..pupils.size {
     if a != b and pupils[a].label == pupils[b].label { pupils[a].concerns.has(:same_name) }
   }
+}
+
+spec fn is_just_name(source: Str, typed: Typed) -> Bool {
+  opaque
+
+  claim if result { typed.is_plain() and not lines.is_blank(source) } by {
+    plain.line_is_plain(typed, source)
+  }
+
+  typed.is_name()
+    and typed.is_on(source)
+    and not email.is_heading(typed.words)
+    and not (source == typed.text() and sifting.reads_as_email(source))
 }
 
 spec fn is_spelled_as_in(name: Name, source: Str) -> Bool {
@@ -159,6 +185,31 @@ proof fn votes_show_in_pupils(entries: [Entry], known: KnownNames, pupils: [Pupi
   if pupils.size > 0 {
     votes_show_in_pupils(entries[..pupils.size - 1], known, pupils[..pupils.size - 1])
   }
+}
+
+fn find_rows(text: Str) -> Sifted {
+  claim every row in result.rows {
+    lines.sources_in(text).get(row.line_number - 1) is some(source)
+      and is_in(row.source, source)
+      and row.entry.is_spelled_as_in(row.source)
+      and not row.entry.concerns.has(:same_name)
+  }
+
+  claim every at, source in lines.sources_in(text) {
+    lines.is_blank(source)
+      or (any row in result.rows { row.line_number == at + 1 })
+      or any line in result.skipped { line.line_number == at + 1 and line.source == source }
+  }
+
+  claim every at, source in lines.sources_in(text) {
+    every typed: Typed {
+      if is_just_name(source, typed) {
+        any row in result.rows { row.line_number == at + 1 and row.entry.is_just(typed) }
+      }
+    }
+  }
+
+  sifting.sift(lines.split(text))
 }
 
 fn label_pupils(rows: [Row], readings: [Reading]) -> List<Pupil> {

@@ -552,3 +552,31 @@ test "just the lines that aren't blank come back, in order and with their own nu
   expect Set.of((read + skipped).map(line => line.0)) == Set.of(written)
   expect (read + skipped).all(((number, source)) => sources[number - 1].contains(source))
 }
+
+const markers: List<Text> = ["", "", "7. ", "12) ", "- ", "> (3) ", "•\t", "\u{200e}b) "]
+
+test "a comma decides and one name is enough, whatever else was pasted" (
+  child: Child,
+  marker: Pick,
+  around: (List<Scrap>, List<Scrap>),
+  known: List<Pick>,
+) {
+  before = around.0.map(pick => scraps[pick]).join("")
+  after = around.1.map(pick => scraps[pick]).join("")
+  line =
+    markers[marker] + Child { ..child, has_comma: child.family is not none }.written(:given_first)
+  number = before.count("\n") + 2
+  for others in ["", "Wei LI\nKen SATO", "LI Wei\nSATO Ken", "a. Ann\nb. Bo\nc. Cy"] {
+    list = read_list("{before}\n{line}\n{after}\n{others}", known.map(pick => given_names[pick]))
+    expect list.pupils.filter(each => each.line_number == number).map(each => each.name)
+      == [child.name()]
+  }
+}
+
+test "the claim about plainly typed names covers ordinary ones" {
+  marker = each("", "7. ", "12) ", "- ")
+  name = each("Sari", "王", "कुमार", "O’Neil, Jose\u{301}", "de la Cruz, Zoë-Mae", "Mary Ann D'ARCY")
+  words = name.words().map(word => "{word.trim_suffix(",")}")
+  comma = if name.cut(',') is (family, some(_)) { family.words().count() } else { 0 }
+  claim is_just_name(marker + name, Typed { words, comma })
+}

@@ -187,6 +187,31 @@ pub inline fn split(text: Str, is_separator: fn(Char) -> Bool) -> List<Str> {
   }
 }
 
+pub inline fn has_two(text: Str, is_wanted: fn(Char) -> Bool) -> Bool {
+  claim result == any a in 0..text.size, b in 0..text.size {
+    a < b and is_at(text, a, is_wanted) and is_at(text, b, is_wanted)
+  }
+
+  var has_one = false
+  for at in 0..text.size {
+    invariant has_one == any a in 0..at { is_at(text, a, is_wanted) }
+    invariant not any a in 0..at, b in 0..at {
+      a < b and is_at(text, a, is_wanted) and is_at(text, b, is_wanted)
+    }
+
+    if read_char(text, at) is some(c) and is_wanted(c) {
+      if has_one { return true }
+      has_one = true
+    }
+  }
+
+  false
+}
+
+spec fn is_at(text: [u8], at: Int, is_wanted: fn(Char) -> Bool) -> Bool {
+  char_at(text, at) is some(c) and is_wanted(c)
+}
+
 // The text is just these parts, with one separator between each two and none inside them.
 pub spec fn is_cut_into(text: [u8], parts: [[u8]], is_separator: fn(Char) -> Bool) -> Bool {
   decreases parts.size

@@ -1,7 +1,8 @@
 // Splits pasted text into lines, and takes off their numbering, bullets and email quote marks.
 
 import unicode
-import ./cutting { has_only, is_in }
+import ./cutting { char_at, has_only, is_in }
+import ./plain { Typed }
 import ./spelling { is_dash, is_padding, trim }
 
 pub data Line {
@@ -32,12 +33,7 @@ pub fn split(text: Str) -> List<Line> {
   for at, source in sources {
     invariant are_lines_of(found, sources[..at])
 
-    line = unquote(source)
-    if line.is_empty() { continue }
-    unbulleted = skip(line, c => is_bullet(c) or is_padding(c))
-    content =
-      trim(after_number(unbulleted) else after_letter(unbulleted, is_lettered) else unbulleted)
-    found.push(Line { number: at + 1, source, content, is_item: content.size < line.size })
+    if read_line(at + 1, source, is_lettered) is some(line) { found.push(line) }
   }
 
   found
@@ -45,14 +41,47 @@ pub fn split(text: Str) -> List<Line> {
 
 // Each line has its source's number, and no source is left out unless it's blank.
 pub spec fn are_lines_of(found: [Line], sources: [Str]) -> Bool {
-  (every line in found {
-    1 <= line.number <= sources.size
-      and line.source == sources[line.number - 1]
-      and is_in(line.content, line.source)
-  })
-    and every at in 0..sources.size {
-      is_blank(sources[at]) or any line in found { line.number == at + 1 }
+  are_sound = every line in found {
+    sources.get(line.number - 1) is some(source) and line.source == source and line.keeps_name()
+  }
+
+  are_sound and every at in 0..sources.size {
+    is_blank(sources[at]) or any line in found { line.number == at + 1 }
+  }
+}
+
+pub spec fn Line.keeps_name(self) -> Bool {
+  is_in(@content, @source) and every typed: Typed {
+    if typed.is_plain() and typed.is_on(@source) {
+      @content == typed.text() and @is_item == (@source != @content)
     }
+  }
+}
+
+fn read_line(number: Int, source: Str, is_lettered: Bool) -> Line? {
+  claim if result is some(line) {
+    line.number == number and line.source == source and line.keeps_name()
+  } else {
+    is_blank(source)
+  }
+
+  line = unquote(source)
+  if line.is_empty() { return none }
+  unbulleted = after_bullet(line)
+  content =
+    trim(after_number(unbulleted) else after_letter(unbulleted, is_lettered) else unbulleted)
+  prove every typed: Typed {
+    if typed.is_plain() and typed.is_on(source) { line == source and content == typed.text() }
+  } by {
+    plain.line_is_plain(typed, source)
+    plain.text_has_no_punctuation(typed, 0)
+    prove line == source
+    if source.size == typed.text().size { prove source == typed.text() }
+    prove unbulleted
+      == if source.size > typed.text().size + 2 { source.bytes } else { typed.text() }
+  }
+
+  Line { number, source, content, is_item: content.size < line.size }
 }
 
 fn is_line_break(c: Char) -> Bool {
@@ -71,26 +100,71 @@ fn skip(text: Str, is_skipped: fn(Char) -> Bool) -> Str { cutting.cut_start(text
 fn unquote(line: Str) -> Str {
   claim if result.is_empty() { is_blank(line) }
   claim is_in(result, line)
+  claim if spelling.is_trimmed(line) and not line.starts_with(">") { result == line }
 
   (marks, rest) = cutting.cut_start(line, c => c == '>' or is_padding(c))
   proof cutting.chars_of_parts(line, marks, rest)
   trim(rest)
 }
 
+fn after_bullet(line: Str) -> Str {
+  claim is_in(result, line)
+  claim if plain.has_letters_at_ends(line) or line.get(0) is some('0'..='9') { result == line }
+  claim if line.starts_with("- ") and plain.has_letters_at_ends(line.bytes[2..]) {
+    result == line.bytes[2..]
+  }
+
+  rest = skip(line, c => is_bullet(c) or is_padding(c))
+  proof if line.starts_with("- ") and plain.has_letters_at_ends(line.bytes[2..]) {
+    cutting.chars_of_parts(line, "- ", line.bytes[2..])
+    prove char_at(line, 0) == '-' and char_at(line, 1) == ' '
+    prove is_bullet('-')
+    prove char_at(line, 2) is some(c)
+      and plain.is_letter(c)
+      and not is_bullet(c)
+      and not is_padding(c)
+    prove rest.size == line.size - 2
+  }
+
+  rest
+}
+
 // Accepts "1.", "1)", "(1)", "#1", "1 -" and a bare "1", but not "3rd" or "2026-27".
 fn after_number(line: Str) -> Str? {
   claim if result is some(content) { is_in(content, line) }
+  claim if plain.has_letters_at_ends(line) { result is none }
+  claim every size in 3..line.size {
+    if plain.is_marker(line.bytes[..size]) and plain.has_letters_at_ends(line.bytes[size..]) {
+      result is some(content) and content == line.bytes[size..]
+    }
+  }
 
   (digits, rest) = cutting.cut_start(skip(line, c => c is '(' | '[' | '#' | ' '), unicode.is_digit)
   after = skip(rest, c => c is '.' | ')' | ']' | ':' | ',' | '．' | '、' or is_dash(c))
   if digits.is_empty() or spelling.starts_with(after, unicode.is_digit) { return none }
   content = skip(after, c => is_padding(c) or is_dash(c))
+  prove every size in 3..line.size {
+    if plain.is_marker(line.bytes[..size]) and plain.has_letters_at_ends(line.bytes[size..]) {
+      content == line.bytes[size..]
+    }
+  } by {
+    prove rest == line.bytes[size - 2..]
+    prove after == line.bytes[size - 1..]
+    cutting.chars_of_parts(after, " ", line.bytes[size..])
+    prove char_at(after, 1) is some(c)
+      and plain.is_letter(c)
+      and not is_dash(c)
+      and not is_padding(c)
+    prove content.size == after.size - 1
+  }
+
   if content.size < rest.size { content } else { none }
 }
 
 // Accepts "a)", "(b)" and "iv)". "A." could be an initial, so it only counts in a lettered list.
 fn after_letter(line: Str, is_lettered: Bool) -> Str? {
   claim if result is some(content) { is_in(content, line) }
+  claim result is none or line.has('.') or line.has(')')
 
   (letters, rest) = cutting.cut_start(line.trim_prefix("("), c => c is 'a'..='z' | 'A'..='Z')
   is_roman = letters.bytes.all(b => b.lower_ascii() is 'i' | 'v' | 'x')

@@ -22,6 +22,22 @@ pub spec fn Typed.text_from(self, at: Int) -> [u8] {
   word.bytes + ((if at + 1 == @comma { ", " } else { " " }).bytes + @text_from(at + 1))
 }
 
+// The line is just this name, by itself or after a marker.
+pub spec fn Typed.is_on(self, line: [u8]) -> Bool {
+  size = line.size - @text().size
+  size >= 0 and line[size..] == @text() and (size == 0 or is_marker(line[..size]))
+}
+
+// Such as "- ", "7. " or "12) ".
+pub spec fn is_marker(text: [u8]) -> Bool {
+  digits = text.size - 2
+  text == "- "
+    or (digits > 0
+      and text[digits] is '.' | ')'
+      and text[digits + 1] == ' '
+      and every at in 0..digits { text[at] is '0'..='9' })
+}
+
 pub spec fn Typed.is_plain(self) -> Bool {
   @comma < @words.size and every word in @words { is_word(word) }
 }
@@ -40,7 +56,8 @@ pub spec fn is_word(text: [u8]) -> Bool {
   opaque
 
   claim if result {
-    has_letters_at_ends(text) and every byte in text { byte is not '.' | '@' }
+    has_letters_at_ends(text)
+      and every byte in text { byte is not '.' | '@' | ')' | ':' | ';' | ',' }
   }
 
   has_letters_at_ends(text)
@@ -136,4 +153,33 @@ pub proof fn token_begins_onward(typed: Typed, token: Int) {
   if at + 1 < typed.words.size { text_is_plain(typed, at + 1) }
   unfold is_word(typed.words[at])
   chars_of_parts(line, typed.words[at], line[typed.words[at].size..])
+}
+
+pub proof fn text_has_no_punctuation(typed: Typed, at: Int) {
+  require typed.is_plain(), 0 <= at < typed.words.size
+  decreases typed.words.size - at
+
+  spec text = typed.text_from(at)
+  claim every byte in text { byte is not '.' | ')' | ':' | ';' }
+  claim if at >= typed.comma { not text.has(',') }
+  claim every a in 0..text.size, b in 0..text.size {
+    if text[a] == ',' and text[b] == ',' { a == b }
+  }
+
+  if at + 1 < typed.words.size { text_has_no_punctuation(typed, at + 1) }
+}
+
+pub proof fn line_is_plain(typed: Typed, line: Str) {
+  require typed.is_plain(), typed.is_on(line)
+
+  claim has_letters_at_ends(typed.text())
+  claim spelling.is_trimmed(line) and not line.starts_with(">")
+
+  text_is_plain(typed, 0)
+  chars_of_parts(line, line.bytes[..line.size - typed.text().size], typed.text())
+  if line.size == typed.text().size {
+    prove line == typed.text()
+  } else {
+    prove line[0] is '-' | '0'..='9'
+  }
 }

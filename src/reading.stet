@@ -6,6 +6,7 @@ import ./concern { Concern }
 import ./entry { Entry }
 import ./labels { Name }
 import ./pattern { Pattern }
+import ./plain { Typed }
 import ./spelling
 
 // What settled a name's order. An earlier case outranks a later one.
@@ -34,13 +35,20 @@ pub fn read(line: Entry, known: KnownNames, usual: Pattern) -> Reading {
 
   // One name is enough.
   claim if line.words.size == 1 and line.divider is none {
-    result.name.given == line.words[0] and result.name.family == "" and result.concerns.is_empty()
+    result.name.given == line.words[0]
+      and result.name.middle == ""
+      and result.name.family == ""
+      and result.concerns.is_empty()
   }
 
   // Every word ends up in one part of the name, as it was spelled.
   claim any cut in 0..=line.words.size {
     is_made_of(result.name, line.words[..cut], line.words[cut..])
       or is_made_of(result.name, line.words[cut..], line.words[..cut])
+  }
+
+  claim every typed: Typed {
+    if typed.is_plain() and line.is_just(typed) { is_read_as_typed(result.name, typed) }
   }
 
   claim result.name.suffix == line.suffix
@@ -62,9 +70,27 @@ pub fn read(line: Entry, known: KnownNames, usual: Pattern) -> Reading {
   }
 }
 
-pub spec fn is_made_of(name: Name, given: [Text], family: [Text]) -> Bool {
-  name.family == family.join(" ") and any at in 0..=given.size {
-    name.given == given[..at].join(" ") and name.middle == given[at..].join(" ")
+// Only initials go to the middle name, and never the first word.
+spec fn is_made_of(name: Name, given: [Text], family: [Text]) -> Bool {
+  name.family == family.join(" ") and any at in min(1, given.size)..=given.size {
+    name.given == given[..at].join(" ")
+      and name.middle == given[at..].join(" ")
+      and every word in given[at..] { is_initial(word) }
+  }
+}
+
+// One word is a given name, and the words before a comma are the family name.
+pub spec fn is_read_as_typed(name: Name, typed: Typed) -> Bool {
+  opaque
+
+  words = typed.words
+  if words is [only] { return name == Name { given: only } }
+  name.suffix == "" and any cut in 0..=words.size {
+    if typed.comma > 0 {
+      cut == typed.comma and is_made_of(name, words[cut..], words[..cut])
+    } else {
+      is_made_of(name, words[cut..], words[..cut]) or is_made_of(name, words[..cut], words[cut..])
+    }
   }
 }
 

@@ -5,6 +5,7 @@ import ./cutting { is_in }
 import ./email
 import ./entry { Entry }
 import ./lines { Line }
+import ./plain { Typed }
 import ./spelling
 import ./tokens { Token }
 import ./vocabulary
@@ -23,7 +24,7 @@ pub fn sift(pasted: [Line]) -> Sifted {
     any line in pasted { row.is_from(line) }
   }
 
-  claim every line in pasted { result.has_line(line.number) }
+  claim every line in pasted { result.has_line(line) }
 
   // In a list with numbers or bullets, a name without one may be a title or a signature.
   is_itemized = pasted.count(line => line.is_item and not is_skipped(line)) >= 2
@@ -33,7 +34,7 @@ pub fn sift(pasted: [Line]) -> Sifted {
       any each in pasted { row.is_from(each) }
     }
 
-    invariant every done in pasted[..at] { sifted.has_line(done.number) }
+    invariant every done in pasted[..at] { sifted.has_line(done) }
 
     if not line.is_item and email.is_footer(line.content) {
       sifted.skip(line.number, line.source)
@@ -51,9 +52,24 @@ pub fn sift(pasted: [Line]) -> Sifted {
   sifted
 }
 
-pub spec fn Sifted.has_line(self, number: Int) -> Bool {
-  (any row in @rows { row.line_number == number })
-    or any line in @skipped { line.line_number == number }
+pub spec fn Sifted.has_line(self, line: Line) -> Bool {
+  (any row in @rows { row.line_number == line.number })
+    or (may_be_skipped(line) and any each in @skipped {
+      each.line_number == line.number and each.source == line.source
+    })
+}
+
+// A plainly typed name is only skipped if it reads as a heading, or as a part of the email.
+pub spec fn may_be_skipped(line: Line) -> Bool {
+  every typed: Typed {
+    if typed.is_name() and line.content == typed.text() {
+      email.is_heading(typed.words) or (not line.is_item and reads_as_email(line.content))
+    }
+  }
+}
+
+pub spec fn reads_as_email(content: Str) -> Bool {
+  email.is_footer(content) or email.is_correspondence(content, entry.parse(content))
 }
 
 pub spec fn Row.is_from(self, line: Line) -> Bool {
@@ -61,6 +77,9 @@ pub spec fn Row.is_from(self, line: Line) -> Bool {
     and is_in(@source, line.source)
     and @entry.is_spelled_as_in(@source)
     and not @entry.concerns.has(:same_name)
+    and every typed: Typed {
+      if typed.is_name() and line.content == typed.text() { @entry.is_just(typed) }
+    }
 }
 
 // A number or a bullet is enough to keep a doubtful line, since a lost child costs more than a
@@ -100,11 +119,21 @@ fn Sifted.add_children(edit self, line: Line, is_stray: Bool) {
 // One comma never separates children, since it means "Family, Given".
 fn split_children(content: Str) -> List<Str> {
   claim result.size > 0
+  claim every typed: Typed {
+    if typed.is_plain() and content == typed.text() { result == [content] }
+  } by {
+    plain.text_is_plain(typed, 0)
+    plain.text_has_no_punctuation(typed, 0)
+    prove every at in 0..content.size {
+      if cutting.char_at(content, at) is some(c) and tokens.is_comma(c) { content[at] == ',' }
+    }
+  }
+
   claim every piece in result { is_in(piece, content) }
 
   by_semicolon = pieces_between(content, c => c == ';')
   if by_semicolon.size >= 2 and by_semicolon.all(is_full_name) { return by_semicolon }
-  if content.char_list().count(tokens.is_comma) < 2 { return [content] }
+  if not cutting.has_two(content, tokens.is_comma) { return [content] }
 
   // This is tried first, since the "and" in "Cy Ray - sits with Ann and Bo" is part of a note.
   by_comma = pieces_between(content, tokens.is_comma)
@@ -154,6 +183,7 @@ fn is_and(token: Token) -> Bool {
 
 fn pieces_between(content: Str, is_separator: fn(Char) -> Bool) -> List<Str> {
   claim every piece in result { is_in(piece, content) }
+  claim if cutting.has_only(content, c => not is_separator(c)) { result.size <= 1 }
 
   pieces = cutting.split(content, is_separator).map(trim_piece)
   pieces.filter(piece => not piece.is_empty())
@@ -188,6 +218,12 @@ fn cut_heading(line: Line) -> (Str, Line)? {
     named.number == line.number
       and named.source == line.source
       and is_in(named.content, line.content)
+  }
+
+  claim every typed: Typed {
+    if typed.is_plain() and line.content == typed.text() { result is none }
+  } by {
+    plain.text_has_no_punctuation(typed, 0)
   }
 
   (heading, rest) = line.content.cut(':')

@@ -46,10 +46,17 @@ pub fn is_padding(c: Char) -> Bool {
     or c is '\u{202a}'..='\u{202e}' | '\u{2066}'..='\u{2069}'
 }
 
+pub spec fn is_trimmed(text: Str) -> Bool {
+  cutting.char_at(text, 0) is some(first)
+    and not is_padding(first)
+    and cutting.last_char(text) is some(last)
+    and not is_padding(last)
+}
+
 pub fn trim(text: Str) -> Str {
   claim cutting.is_in(result, text)
   claim if cutting.char_at(text, 0) is some(first) and not is_padding(first) { result.size > 0 }
-  claim if plain.has_letters_at_ends(text) { result == text }
+  claim if is_trimmed(text) or plain.has_letters_at_ends(text) { result == text }
 
   cutting.trim(text, is_padding)
 }

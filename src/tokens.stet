@@ -218,7 +218,11 @@ fn ends_word(c: Char) -> Bool {
   c.is_space() or is_comma(c) or c is '|' | '(' | '（' | '[' | '{' | '<' | ':' | ';' | '—'
 }
 
-pub fn is_comma(c: Char) -> Bool { c is ',' | '，' | '،' | '、' }
+pub fn is_comma(c: Char) -> Bool {
+  claim if plain.is_word_character(c) { not result }
+
+  c is ',' | '，' | '،' | '、'
+}
 
 fn begins_remark(c: Char) -> Bool { c is ':' | ';' or is_dash(c) }
 
