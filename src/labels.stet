@@ -18,37 +18,103 @@ pub data Label {
 // every abbreviation of a pasted run of junk would take quadratic memory.
 const longest_abbreviation = 64
 
-pub fn Name.full(self) -> Text { join_parts([@given, @middle, @family, @suffix]) }
+pub fn Name.full(self) -> Text {
+  claim result == spaced(spaced(spaced(@given, @middle), @family), @suffix)
 
-fn join_parts(parts: [Text]) -> Text { parts.filter(part => not part.is_empty()).join(" ") }
+  join_parts(join_parts(join_parts(@given, @middle), @family), @suffix)
+}
 
-// Returns "O.", "O'N.", "O'Ne." and "O'Nei." for O'Neil.
-fn abbreviations(family: Str) -> List<Text> {
-  characters = unicode.graphemes(unicode.first_graphemes(family, longest_abbreviation + 1)).list()
-  var found = List<Text>(), start = ""
-  for at, character in characters {
-    next = characters.get(at + 1) else break
-    start.add(character)
-    if spelling.has_letter(key(character)) {
-      found.push(if next == " " { start } else { "{start}." })
+spec fn spaced(first: [u8], second: [u8]) -> [u8] {
+  if first.size == 0 { second } else if second.size == 0 { first } else { first + " " + second }
+}
+
+fn join_parts(take first: Text, second: Str) -> Text {
+  claim result == spaced(first, second)
+
+  var joined = first
+  if not joined.is_empty() and not second.is_empty() { joined.push(' ') }
+  joined.add(second)
+  joined
+}
+
+// Returns the sizes in bytes that a family name may be cut to, which for O'Neil leave O, O'N, O'Ne
+// and O'Nei.
+fn cut_sizes(family: Str) -> List<Size> {
+  claim every size in result { 0 < size < family.size and family.is_boundary(size) }
+  claim every at in 1..result.size { result[at - 1] < result[at] }
+
+  // Where the name begins in ASCII, none of its letters is passed over.
+  claim every size in 1..min(family.size, 65) {
+    if ends_at_ascii_letter(family, size) { result.has(size) }
+  }
+
+  var found = List<Size>(), size = 0
+  for count in 0..longest_abbreviation {
+    invariant count <= size <= family.size and family.is_boundary(size)
+    invariant every each in found {
+      0 < each <= size and each < family.size and family.is_boundary(each)
     }
+
+    invariant every at in 1..found.size { found[at - 1] < found[at] }
+    invariant every each in 1..=size {
+      if ends_at_ascii_letter(family, each) { found.has(each) }
+    }
+
+    character = first_character(family[size..])
+    size += character.size
+    if size == family.size { break }
+    if character[0].is_letter() or spelling.has_letter(key(character)) { found.push(size) }
   }
 
   found
 }
 
+spec fn ends_at_ascii_letter(family: Str, size: Int) -> Bool {
+  0 < size < family.size
+    and family[size - 1].is_letter()
+    and every at in 0..=size { family[at] is ' '..='~' }
+}
+
+// A letter's accents are part of it.
+fn first_character(text: Str) -> Str {
+  claim text.starts_with(result)
+    and text.is_boundary(result.size)
+    and result.is_empty() == text.is_empty()
+  claim if text.size > 1 and text[0] is ' '..='~' and text[1] is ' '..='~' { result.size == 1 }
+
+  unicode.first_graphemes(text, 1)
+}
+
+// A whole word needs no period, as in "Sofia De".
+fn abbreviate(family: Str, size: Size) -> Text {
+  claim size <= family.size
+    and (result == family.bytes[..size] or result == family.bytes[..size] + ".")
+
+  if first_character(family[size..]) == " " { family[..size] } else { "{family[..size]}." }
+}
+
 // Returns the labels that could stand for a child, shortest first.
 fn choices(name: Name) -> List<Text> {
   claim result.size > 0 and result[result.size - 1] == name.full()
-
-  var found: List<Text> = [name.given]
-  for start in abbreviations(name.family) { found.push(join_parts([name.given, start])) }
-  found.push(join_parts([name.given, name.family]))
+  claim if name.given.is_blank() {
+    result.size == 1
+  } else {
+    sizes = cut_sizes(name.family)
+    result.size == sizes.size + 3
+      and result[0] == name.given
+      and result[sizes.size + 1] == spaced(name.given, name.family)
+      and every at, size in sizes {
+        start = name.given.bytes + " " + name.family.bytes[..size]
+        result[at + 1] == start or result[at + 1] == start + "."
+      }
+  }
 
   // A roster may keep a child's only name as the family name, and that isn't to be shortened.
-  if name.given.is_blank() { found.clear() }
-  found.push(name.full())
-  found
+  if name.given.is_blank() { return [name.full()] }
+
+  shortened =
+    cut_sizes(name.family).map(size => join_parts(name.given, abbreviate(name.family, size)))
+  [name.given] + shortened + [join_parts(name.given, name.family), name.full()]
 }
 
 fn choice_keys(name: Name) -> List<Text> {
