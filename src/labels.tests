@@ -51,6 +51,11 @@ test "matching names are written in full, and flagged" {
   ]
 }
 
+test "an accent that's typed for an apostrophe doesn't hide a namesake" {
+  names = ["O'Brien", "O´Brien"].map(family => Name { given: "Ann", family })
+  expect assign(names).all(label => label.has_namesake)
+}
+
 test "family names that agree beyond the longest abbreviation are written whole" {
   start = "x".repeat(63)
   expect labels_for(["A/{start}aaa", "A/{start}bbb"]) == ["A {start}a.", "A {start}b."]
@@ -81,4 +86,131 @@ test "labels match a plain model" (children: List<(Letter, List<Letter>)>) {
     expect label.text == "{name.given} {name.family.first_bytes(needed)}{period}".trim()
     expect label.has_namesake == (names.count(other => other == name) > 1)
   }
+}
+
+// One character as a reader sees it, and what's left of it when names are compared.
+table Glyph   | written: Str      | plain: Str {
+  o           | "o"               | "o"
+  capital_o   | "O"               | "o"
+  accented    | "ó"               | "o"
+  combined    | "O\u{302}\u{303}" | "o"
+  slashed     | "Ø"               | "o"
+  s           | "s"               | "s"
+  sharp_s     | "ß"               | "ss"
+  han         | "王"              | "王"
+  space       | " "               | " "
+  hyphen      | "-"               | " "
+  en_dash     | "–"               | " "
+  apostrophe  | "’"               | ""
+  okina       | "ʻ"               | ""
+  period      | "."               | ""
+  soft_hyphen | "\u{ad}"          | ""
+}
+
+// The double names end as a family name may begin.
+table Given    | written: Str | plain: Str {
+  single       | "Zoe"        | "zoe"
+  accented     | "ZOË"        | "zoe"
+  double       | "Zoe Os"     | "zoe os"
+  hyphenated   | "Zoé-Ós"     | "zoe os"
+  with_initial | "Zoe S."     | "zoe s"
+  missing      | ""           | ""
+}
+
+// A middle initial or a suffix.
+table Extra    | written: Str | plain: Str {
+  initial      | "O."         | "o"
+  bare_initial | "S"          | "s"
+  junior       | "Jr."        | "jr"
+  bare_junior  | "JR"         | "jr"
+}
+
+type Glyphs = List<Glyph> where it.size <= 5
+
+data Drawn { given: Given, middle: Extra? = none, family: Glyphs, suffix: Extra? = none }
+
+type Class = List<Drawn> where it.size <= 12
+
+fn spell(glyphs: [Glyph]) -> Text { glyphs.map(glyph => glyph.written).join("") }
+
+fn flatten(glyphs: [Glyph]) -> Text { glyphs.map(glyph => glyph.plain).join("") }
+
+fn Drawn.name(self) -> Name {
+  Name {
+    given: @given.written,
+    middle: @middle?.written else "",
+    family: spell(@family),
+    suffix: @suffix?.written else "",
+  }
+}
+
+data Form { written: Text, plain: Text }
+
+fn form(written: [Text], plain: Str) -> Form {
+  Form {
+    written: written.filter(part => part != "").join(" "),
+    plain: plain.words().list().join(" "),
+  }
+}
+
+fn Drawn.in_full(self) -> Form {
+  name = @name()
+  form(
+    [name.given, name.middle, name.family, name.suffix],
+    "{@given.plain} {@middle?.plain else ""} {flatten(@family)} {@suffix?.plain else ""}",
+  )
+}
+
+// Returns every label that a reader could take for this child's, shortest first.
+fn Drawn.forms(self) -> List<Form> {
+  if @given is :missing { return [@in_full()] }
+  var forms = List<Form>()
+  for size in 0..=@family.size {
+    is_cut = 0 < size < @family.size
+    if is_cut and @family[size - 1].plain.is_blank() { continue }
+    period = if is_cut and @family[size] is not :space { "." } else { "" }
+    start = @family[..size]
+    forms.push(form([@given.written, spell(start) + period], "{@given.plain} {flatten(start)}"))
+  }
+
+  forms + [@in_full()]
+}
+
+// This calls none of the code that it checks, not even `key`.
+fn model_labels(class: [Drawn]) -> List<Label> {
+  List.filled_by(class.size, at => {
+    full = class[at].in_full()
+    others = class[..at] + class[at + 1..]
+    taken = others.flat_map(other => other.forms().map(each => each.plain))
+    own = class[at].forms().filter(each => not taken.has(each.plain)) + [full]
+    Label {
+      text: own[0].written,
+      has_namesake: others.any(other => other.in_full().plain == full.plain),
+    }
+  })
+}
+
+test "labels match a model that has accents, punctuation, double names, initials and suffixes" (
+  class: Class,
+) {
+  expect assign(class.map(child => child.name())) == model_labels(class)
+}
+
+test "labels match that model for classmates who differ in one character" (
+  child: Drawn,
+  start: Glyphs,
+) {
+  for glyph in Glyph.all {
+    kept = start.first_items(2)
+    rest = child.family.first_items(2)
+    class = [
+      Drawn { ..child, family: kept + [Glyph.o] + rest },
+      Drawn { ..child, family: kept + [glyph] + rest },
+    ]
+    expect assign(class.map(each => each.name())) == model_labels(class)
+  }
+}
+
+test "a key is just what that model leaves of a name" (glyphs: List<Glyph>) {
+  expect key(spell(glyphs)) == flatten(glyphs).words().list().join(" ")
 }

@@ -7,13 +7,20 @@ import ./plain
 // Returns a key that's the same for texts that a reader would take for the same name. It ignores
 // case, accents, periods, apostrophes and invisible characters, and takes a hyphen for a space.
 pub fn key(text: Str) -> Text {
-  var plain = ""
-  for c in unicode.nfkd(unicode.fold_full(unicode.nfkd(text))).chars {
-    if is_accent(c) or is_apostrophe(c) or c == '.' or unicode.is_default_ignorable(c) { continue }
-    plain.push_char(if is_dash(c) { ' ' } else { base_letter(c) })
+  // O´Brien has an accent for an apostrophe, and NFKD would put a space in its place.
+  decomposed = if text.contains("´") {
+    unicode.nfkd(text.replace("´", "'"))
+  } else {
+    unicode.nfkd(text)
   }
 
-  unicode.words(plain).join(" ")
+  var bare = ""
+  for c in unicode.nfkd(unicode.fold_full(decomposed)).chars {
+    if is_accent(c) or is_apostrophe(c) or c == '.' or unicode.is_default_ignorable(c) { continue }
+    bare.push_char(if is_dash(c) { ' ' } else { base_letter(c) })
+  }
+
+  unicode.words(bare).join(" ")
 }
 
 // Other combining marks, such as the vowels of Hindi and Thai, are as distinct as letters.

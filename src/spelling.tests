@@ -12,3 +12,30 @@ test "different names have different keys" {
   expect key("Sara") != key("Sarah")
   expect key("कुमार") != key("कमार")
 }
+
+test "a letter's key is that of its plain form, whatever its case or accent" {
+  (base, forms) = each(
+    ("a", "ÁàâãäåăąạẶ"),
+    ("c", "ÇćČ"),
+    ("d", "Đđď"),
+    ("e", "ÉèêëěęỄ"),
+    ("i", "Íìîïİı"),
+    ("l", "Łłľ"),
+    ("n", "Ññń"),
+    ("o", "ÓôõöØøőơ"),
+    ("s", "Śšşș"),
+    ("u", "ÚüůűƯ"),
+    ("z", "Žźż"),
+    ("σ", "Σς"),
+  )
+  for c in forms.chars { expect key("{c}") == base }
+}
+
+test "no two of the plain letters and digits share a key" {
+  text = "abcdefghijklmnopqrstuvwxyz 0123456789"
+  expect key(text) == text and key(text.upper_ascii()) == text
+}
+
+test "any apostrophe is ignored" {
+  expect key("O{each("'", "‘", "’", "ʻ", "ʼ", "`", "´")}Brien") == "obrien"
+}
