@@ -251,13 +251,7 @@ fn pupil(row: Row, found: Reading, label: Label) -> Pupil {
     == (label.has_namesake or row.entry.concerns.has(:same_name) or found.concerns.has(:same_name))
 
   var concerns = row.entry.concerns
-  for at, doubt in found.concerns {
-    invariant every each: Concern {
-      concerns.has(each) == (row.entry.concerns.has(each) or found.concerns[..at].has(each))
-    }
-
-    concerns.push_unique(doubt)
-  }
+  for doubt in found.concerns { concerns.push_unique(doubt) }
 
   if label.has_namesake { concerns.push(:same_name) }
   Pupil {

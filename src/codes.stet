@@ -15,9 +15,6 @@ pub fn flag(entries: [Entry], edit readings: List<Reading>, known: KnownNames) {
 
   in_capitals = readings.count(each => each.family_stands_out)
   for at, line in entries {
-    invariant readings.size == (old readings).size
-    invariant every each in 0..readings.size { is_kept((old readings)[each], readings[each]) }
-
     code = possible_code(line) else continue
     others_in_capitals = in_capitals - if readings[at].family_stands_out { 1 } else { 0 }
     is_family_name = line.divider is not some(:comma(_))

@@ -96,14 +96,7 @@ pub inline fn cut_start(text: Str, is_wanted: fn(Char) -> Bool) -> (Str, Str) {
   claim result.1.is_empty() or (char_at(text, result.0.size) is some(c) and not is_wanted(c))
 
   var size = 0
-  while read_char(text, size) is some(next) and is_wanted(next) {
-    invariant 0 <= size <= text.size and text.is_boundary(size)
-    invariant every at in 0..size {
-      if char_at(text, at) is some(c) { is_wanted(c) }
-    }
-
-    size += next.utf8_size()
-  }
+  while read_char(text, size) is some(next) and is_wanted(next) { size += next.utf8_size() }
 
   (text[..size], text[size..])
 }
@@ -120,7 +113,6 @@ pub inline fn trim_end(text: Str, is_unwanted: fn(Char) -> Bool) -> Str {
 
   var size = text.size
   for start in reverse 0..text.size {
-    invariant start <= size <= text.size
     invariant every at in start..text.size {
       if char_at(text, at) is some(c) { is_unwanted(c) }
     }
@@ -152,6 +144,8 @@ pub inline fn split(text: Str, is_separator: fn(Char) -> Bool) -> List<Str> {
   loop {
     invariant is_in(rest, text)
     invariant every part in parts { is_in(part, text) }
+
+    // However the rest is cut, the parts so far lead up to it.
     invariant every more: Parts {
       if is_cut_into(rest, more.items, is_separator) {
         is_cut_into(text, parts + more.items, is_separator)
@@ -195,9 +189,6 @@ pub inline fn has_two(text: Str, is_wanted: fn(Char) -> Bool) -> Bool {
   var has_one = false
   for at in 0..text.size {
     invariant has_one == any a in 0..at { is_at(text, a, is_wanted) }
-    invariant not any a in 0..at, b in 0..at {
-      a < b and is_at(text, a, is_wanted) and is_at(text, b, is_wanted)
-    }
 
     if read_char(text, at) is some(c) and is_wanted(c) {
       if has_one { return true }
@@ -243,16 +234,4 @@ proof fn word_is_on_one_side(word: [u8], left: [u8], right: [u8]) {
   require is_in(word, left + " " + right), not word.has(' ')
 
   claim is_in(word, left) or is_in(word, right)
-
-  text = left + " " + right
-  unfold is_in(word, text)
-  unfold is_in(word, left)
-  unfold is_in(word, right)
-  prove every at in 0..=text.size {
-    if appears_at(text, word, at) {
-      appears_at(left, word, at) or appears_at(right, word, at - left.size - 1)
-    }
-  } by {
-    prove if at <= left.size < at + word.size { word[left.size - at] == ' ' }
-  }
 }

@@ -45,8 +45,9 @@ pub fn parse(content: Str) -> Entry {
   var divider: Divider? = none
   line = unquote_name(content)
   for at, token in tokens.scan(line) {
-    invariant entry.is_spelled_as_in(content)
     invariant not entry.concerns.has(:same_name)
+
+    // A comma waits in `divider` until the next word has been added.
     invariant every typed: Typed {
       if typed.is_name() and content == typed.text() {
         typed.words_before(at) <= typed.words.size

@@ -55,7 +55,6 @@ fn cut_sizes(family: Str) -> List<Size> {
       0 < each <= size and each < family.size and family.is_boundary(each)
     }
 
-    invariant every at in 1..found.size { found[at - 1] < found[at] }
     invariant every each in 1..=size {
       if ends_at_ascii_letter(family, each) { found.has(each) }
     }

@@ -31,8 +31,6 @@ pub fn split(text: Str) -> List<Line> {
 
   var found = List<Line>()
   for at, source in sources {
-    invariant are_lines_of(found, sources[..at])
-
     if read_line(at + 1, source, is_lettered) is some(line) { found.push(line) }
   }
 
@@ -75,6 +73,8 @@ fn read_line(number: Int, source: Str, is_lettered: Bool) -> Line? {
   } by {
     plain.line_is_plain(typed, source)
     plain.text_has_no_punctuation(typed, 0)
+
+    // Only a marker can have been taken off so far, and a number is still there.
     prove line == source
     if source.size == typed.text().size { prove source == typed.text() }
     prove unbulleted
@@ -117,8 +117,6 @@ fn after_bullet(line: Str) -> Str {
   rest = skip(line, c => is_bullet(c) or is_padding(c))
   proof if line.starts_with("- ") and plain.has_letters_at_ends(line.bytes[2..]) {
     cutting.chars_of_parts(line, "- ", line.bytes[2..])
-    prove char_at(line, 0) == '-' and char_at(line, 1) == ' '
-    prove is_bullet('-')
     prove char_at(line, 2) is some(c)
       and plain.is_letter(c)
       and not is_bullet(c)

@@ -147,11 +147,9 @@ pub proof fn token_begins_onward(typed: Typed, token: Int) {
   }
 
   at = typed.words_before(token)
-  prove at < typed.words.size
   text_is_plain(typed, at)
   if typed.is_comma(token) { return }
   if at + 1 < typed.words.size { text_is_plain(typed, at + 1) }
-  unfold is_word(typed.words[at])
   chars_of_parts(line, typed.words[at], line[typed.words[at].size..])
 }
 

@@ -30,10 +30,6 @@ pub fn sift(pasted: [Line]) -> Sifted {
   is_itemized = pasted.count(line => line.is_item and not is_skipped(line)) >= 2
   var sifted = Sifted {}, is_signed_off = false
   for at, line in pasted {
-    invariant every row in sifted.rows {
-      any each in pasted { row.is_from(each) }
-    }
-
     invariant every done in pasted[..at] { sifted.has_line(done) }
 
     if not line.is_item and email.is_footer(line.content) {
@@ -104,8 +100,7 @@ fn Sifted.add_children(edit self, line: Line, is_stray: Bool) {
 
   pieces = split_children(line.content)
   is_shared = pieces.size > 1
-  for at, piece in pieces {
-    invariant (old @rows).is_prefix_of(@rows) and @rows.size == (old @rows).size + at
+  for piece in pieces {
     invariant every added in (old @rows).size..@rows.size { @rows[added].is_from(line) }
 
     var child = entry.parse(piece)
@@ -124,9 +119,6 @@ fn split_children(content: Str) -> List<Str> {
   } by {
     plain.text_is_plain(typed, 0)
     plain.text_has_no_punctuation(typed, 0)
-    prove every at in 0..content.size {
-      if cutting.char_at(content, at) is some(c) and tokens.is_comma(c) { content[at] == ',' }
-    }
   }
 
   claim every piece in result { is_in(piece, content) }

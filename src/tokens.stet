@@ -52,7 +52,6 @@ pub fn scan(line: Str) -> List<Token> {
 
   while cutting.read_char(rest, 0) is some(first) {
     invariant is_in(rest, line)
-    invariant every token in found { token.is_from(line) }
     invariant every typed: Typed {
       if typed.is_plain() and line == typed.text() {
         found.size <= typed.count_tokens()
@@ -97,7 +96,6 @@ fn next_token(line: Str, first: Char) -> (Token, Str) {
     }
   } by {
     plain.token_begins_onward(typed, at)
-    cases typed.is_comma(at)
   }
 
   (token, rest)
@@ -189,14 +187,8 @@ fn first_word(line: Str) -> Str {
   prove every whole: Text {
     if plain.begins_with_word(line, whole) { run == whole }
   } by {
-    unfold plain.is_word(whole)
     cutting.chars_of_parts(line, whole, line.bytes[whole.size..])
     prove start.size <= whole.size
-    if start.size < whole.size {
-      prove cutting.char_at(whole, start.size) is some(c) and plain.is_word_character(c)
-    }
-
-    prove start == whole
   }
 
   bare = trim_end(run, is_trailing_mark)
