@@ -43,6 +43,10 @@ export fn read_list(text: Str, known_family_names: [Text]) -> ClassList {
     reading.flags_doubtful_order(each.order, each.basis, each.concerns, result.pattern)
   }
 
+  claim if result.pattern == Pattern { order: :family_first, support: :clear } {
+    bear_out_family_first(result.pupils)
+  }
+
   claim few_known_names_turn_nobody(result.pupils)
 
   // A record is from the line that it says, and its name is spelled as it is there.
@@ -85,7 +89,12 @@ export fn read_list(text: Str, known_family_names: [Text]) -> ClassList {
 
 // Returns a cubby label for each name, in the same order. Call it with the whole class after a
 // record has been corrected, or a child has joined or left.
-export fn label_names(names: [Name]) -> List<Label> { labels.assign(names) }
+export fn label_names(names: [Name]) -> List<Label> {
+  // So all that `assign` claims holds for the caller.
+  claim result == labels.assign(names)
+
+  labels.assign(names)
+}
 
 // Two children's labels only look alike if their full names do.
 spec fn labels_differ(pupils: [Pupil]) -> Bool {
@@ -147,17 +156,21 @@ spec fn has_words_of(part: Str, source: Str) -> Bool {
   }
 }
 
-// Without a comma or capitals, a name is only read family first with no flag on its order if two
-// other lines show that order by capitals, or half of the lines that could show it do.
+// Without a comma or capitals, a name is only read family first with no flag on its order if the
+// class bears that out.
 spec fn few_known_names_turn_nobody(pupils: [Pupil]) -> Bool {
   every child in pupils {
     is_flagged =
       child.concerns.any(doubt => doubt is :order_guessed | :against_pattern | :conflicting_clues)
     if child.order is :family_first and child.basis is not :comma | :capitals and not is_flagged {
-      pupils.count(begins_with_capitals) >= 2
-        or 2 * pupils.count(shows_family_first) >= pupils.count(could_show_order)
+      bear_out_family_first(pupils)
     }
   }
+}
+
+spec fn bear_out_family_first(pupils: [Pupil]) -> Bool {
+  pupils.count(begins_with_capitals) >= 2
+    or 2 * pupils.count(shows_family_first) >= pupils.count(could_show_order)
 }
 
 spec fn could_show_order(child: Pupil) -> Bool { child.basis is not :one_name | :comma }

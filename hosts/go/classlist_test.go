@@ -34,6 +34,19 @@ func TestEveryFieldArrives(t *testing.T) {
 	})
 }
 
+func TestADoubtfulPatternArrivesFlagged(t *testing.T) {
+	list, err := Read("Mason Brown\nHenry Fox\nEmma Stone\nLiam Webb\nAna Paz Soto", []string{"Mason", "Henry"})
+	expect(t, list.Pattern, err, Pattern{FamilyFirst, Weak})
+
+	var got [][]Concern
+	for _, pupil := range list.Pupils {
+		expect(t, pupil.NeedsLook(), nil, true)
+		got = append(got, pupil.Concerns)
+	}
+	guessed := []Concern{OrderGuessed}
+	expect(t, got, nil, [][]Concern{guessed, guessed, guessed, guessed, {OrderGuessed, UncertainSplit}})
+}
+
 func TestEmptyInput(t *testing.T) {
 	list, err := Read("", nil)
 	expect(t, list, err, List{Pattern: Pattern{GivenFirst, Assumed}})
