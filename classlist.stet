@@ -90,8 +90,15 @@ export fn read_list(text: Str, known_family_names: [Text]) -> ClassList {
 // Returns a cubby label for each name, in the same order. Call it with the whole class after a
 // record has been corrected, or a child has joined or left.
 export fn label_names(names: [Name]) -> List<Label> {
-  // So all that `assign` claims holds for the caller.
-  claim result == labels.assign(names)
+  claim result.size == names.size
+  claim every a in 0..names.size, b in 0..names.size {
+    if key(result[a].text) == key(result[b].text) { full_key(names[a]) == full_key(names[b]) }
+  }
+
+  claim every at, label in result {
+    label.has_namesake == labels.has_namesake(names, at)
+      and labels.is_shortest(names, at, label.text)
+  }
 
   labels.assign(names)
 }
