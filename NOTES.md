@@ -3,6 +3,7 @@
 ## Open questions
 - Is a flag on every `Mary Ann Smith` worth it, even when Smith is a known family name? For now it gets one, since it can't be told from `Juan García López` when only López is known, which would get the cubby "Juan García" unseen.
 - Should `Ana De Los SANTOS` and `Sofia De La CRUZ` keep their particles in the family name? For now, capitals that stand out only take particles in small letters with them, as `An Van TRAN` needs. So those cubbies say "Ana De Los" and "Sofia De La", and all three names are flagged.
+- Does rule 8 also cover a long list with family names first? The rule for given first was to stay as it is. So if two names in it begin with capitals, and four end in a given name that's a known family name, it's clearly given first, and only those two are flagged.
 
 ## Rules that must always hold
 1. Two children never get the same label unless their full names match.
@@ -16,6 +17,7 @@
 
 ## Other rules
 - A label uses the given name and never the nickname, so `Robert "Bobby" Hall` is "Robert".
+- When names are compared, `´` counts as an apostrophe, so `O´Brien` matches `O'Brien`.
 - A label that would need more than 64 characters of a family name has the whole family name.
 - Lines with capitals or a known family name at one end vote on the list's order. An order is clear if it leads by two votes and has twice the other's. Family first also needs the votes of at least half of the names that have two or more words and no comma, or else that same margin with only its votes from capitals. Failing that, it's family first if most names have a comma, and otherwise goes by the votes, with a tie going to given first.
 - Two capitals that end in J or have no vowel (AJ, KC) are a given name, and no sign of order. NG is a family name.

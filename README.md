@@ -73,11 +73,20 @@ Show the secretary the flagged lines, the skipped ones and `list.Pattern`. When 
 - **Labels.** A label is the given name, then as many letters of the family name as it takes, and the full name as a last resort. Labels and names *match* if they differ only in case, accents, periods, apostrophes or hyphens, so José and Jose each get some of a surname.
 
 ## What's proved
-For every call that returns:
-- Two children's labels never match unless their full names do, and then both children are flagged. `Labels` flags nobody else.
-- Each label from `Labels`, whose code `Read` shares, is one of that child's possible labels, and every earlier one of those matches one of a classmate's. That they're the right abbreviations, shortest first, is only tested, and so are how a full name is put together and which spellings match.
-- Once a line's name words have been found, each goes into just one of the given, middle and family names, spelled as it was. If a comma was found between them, the words before it are the family name, whatever the pattern. A single word is a given name. Finding the words and the comma is only tested.
-- The pattern is only called clearly family first if two names begin with a family name in capitals, or at least half of the names with two or more words and no comma point that way. Finding those clues, and flagging the lines of a pattern that isn't clear, are only tested.
+These hold for every call that returns, from the Stet library's arguments to its result. The claims are at the top of [classlist.stet](classlist.stet).
+
+- **Labels differ.** From `Read` and from `Labels`, two children's labels never match unless their full names do. Those children are flagged as having the same name, and nobody else is. A full name is the given, middle and family names and the suffix, with spaces between. Which spellings match is only tested.
+- **Labels are short.** A child's possible labels are the given name, that with a longer and longer start of the family name, that with all of it, and the full name. With no given name, there's just the full name. The child gets one of them, and every earlier one matches a possible label of a classmate's. A family name in printable ASCII can be cut after each letter in its first 64 characters. Where other names are cut, and when a period follows, are only tested.
+- **Spelling is kept.** Each word of a name, and its suffix, is in the record's source byte for byte, and that's in the pasted line with the record's number. That no word is cut short or left out is proved for plain lines, and only tested for the others.
+- **A plain line gives a pupil with just its words,** whatever the other lines and the known names are. In `Family, Given`, the words before the comma are the family name, and the rest are the given name and any middle initials. A single word is a given name.
+- **No line vanishes.** Each line with more than spaces, invisible marks and `>` gives a pupil with its number, or comes back whole as a skipped line. Where the text breaks into lines is only tested, and so is that a line's notes, and each child on a shared line, are kept.
+- **A doubtful order is flagged.** A name is flagged if it rests on a pattern that's `Weak` or `Commas`, or if it has two or more words and no comma, and goes against the pattern. Without a comma or capitals of its own, a name is only read family first with no flag if that pattern is clear. That takes two names that begin with a family name in capitals, or the votes of at least half of the names with two or more words and no comma. Finding capitals and known names in a line is only tested.
+
+A *plain line* is a name and nothing else, such as `12. de la Cruz, Zoë-Mae`, by itself or after a marker like `7. `, `7) ` or `- `. It has single spaces and at most one comma. Its words are letters of any script with their accents, and may have hyphens and apostrophes inside. None is a suffix or a note word, or is all in small letters without being a particle, and the line doesn't read as a heading or, with no marker, as a part of the email. Recognizing those words and lines is only tested.
 
 ## What's only tested
-All the rest: numbering, nicknames, notes, the rest of the pattern, the other flags, the Go side, that no line is lost, and that no input causes a panic. A panic would reach Go as an error.
+- Which spellings match, and labels with accents, punctuation, double given names, initials and suffixes. They're compared with a model that shares no code with the library.
+- That a name of three or more words is flagged if it's split wrongly. Such names are drawn in either order and in four kinds of capitals, with few family names known. Some can't be caught: `Soto J. Robert` looks like `John F. Soto` in a list with given names first, and `Mary Grace Lee` gets the family name Grace Lee if that's a known one.
+- Lines that aren't plain: other numbering, initials with periods, nicknames, notes and shared lines.
+- The rest of the pattern, the other flags and the Go side.
+- That no input causes a panic. Indexes and slices that aren't proved safe are checked at run time, and a panic would reach Go as an error.
