@@ -580,3 +580,10 @@ test "the claim about plainly typed names covers ordinary ones" {
   comma = if name.cut(',') is (family, some(_)) { family.words().count() } else { 0 }
   claim is_just_name(marker + name, Typed { words, comma })
 }
+
+test "a signature doesn't turn a class around" {
+  class = "1. Emma Smith\n2. Liam Stone"
+  signature = each("Pat Jones\nESL Coordinator\nPTA Secretary", "Pat Jones\nLincoln Elementary")
+  expect shown("{class}\nThanks,\n{signature}", ["Lincoln"])[..2]
+    == ["Emma/Smith=Emma", "Liam/Stone=Liam"]
+}
