@@ -587,3 +587,33 @@ test "a signature doesn't turn a class around" {
   expect shown("{class}\nThanks,\n{signature}", ["Lincoln"])[..2]
     == ["Emma/Smith=Emma", "Liam/Stone=Liam"]
 }
+
+const signature_lines: List<Text> = [
+  "Pat Jones",
+  "Pat JONES",
+  "Jones, Pat",
+  "ESL Coordinator",
+  "PTA Secretary",
+  "Li Academy",
+  "Principal Li",
+  "Springfield, Oregon",
+]
+
+type FewPicks = List<Pick> where it.size <= 8
+
+test "the lines outside a list have no say in how its names are read" (
+  children: List<(LongName, Bool)>,
+  signature: FewPicks,
+) {
+  names = children.map(((name, has_comma)) => if has_comma {
+    "{name.parts().1}, {name.parts().0}"
+  } else {
+    name.written()
+  })
+
+  class = (names + ["Bo Fox", "Sari"]).map(name => "- {name}\n").join("")
+  alone = read_list(class, ["Li"])
+  signed = read_list(class + signature.map(pick => signature_lines[pick]).join("\n"), ["Li"])
+  expect signed.pattern == alone.pattern
+  for at, child in alone.pupils { expect signed.pupils[at].name == child.name }
+}
