@@ -79,11 +79,17 @@ export fn read_list(text: Str, known_family_names: [Text]) -> ClassList {
   sifted = find_rows(text)
   rows = sifted.rows
   entries = rows.map(row => row.entry)
-  usual = pattern.infer(entries, known)
+  usual = pattern.infer(pattern.voters(entries), known)
   var readings = entries.map(line => reading.read(line, known, usual))
   codes.flag(entries, edit readings, known)
   pupils = label_pupils(rows, readings)
   proof votes_show_in_pupils(entries, known, pupils)
+  proof sure_lines_show_in_pupils(entries, known, pupils)
+  proof votes_show_in_pupils(
+    entries.filter(pattern.is_surely_pupil),
+    known,
+    pupils.filter(is_surely_pupil),
+  )
   ClassList { pupils, skipped: sifted.skipped, pattern: usual }
 }
 
@@ -175,10 +181,15 @@ spec fn few_known_names_turn_nobody(pupils: [Pupil]) -> Bool {
   }
 }
 
+// A line that may not be a pupil doesn't count, unless they're all like that.
 spec fn bear_out_family_first(pupils: [Pupil]) -> Bool {
-  pupils.count(begins_with_capitals) >= 2
-    or 2 * pupils.count(shows_family_first) >= pupils.count(could_show_order)
+  sure = pupils.filter(is_surely_pupil)
+  class = if sure.is_empty() { pupils } else { sure[..] }
+  class.count(begins_with_capitals) >= 2
+    or 2 * class.count(shows_family_first) >= class.count(could_show_order)
 }
+
+spec fn is_surely_pupil(child: Pupil) -> Bool { not child.concerns.has(:may_not_be_pupil) }
 
 spec fn could_show_order(child: Pupil) -> Bool { child.basis is not :one_name | :comma }
 
@@ -190,11 +201,25 @@ spec fn begins_with_capitals(child: Pupil) -> Bool {
   child.order is :family_first and child.basis is :capitals
 }
 
-proof fn votes_show_in_pupils(entries: [Entry], known: KnownNames, pupils: [Pupil]) {
-  require entries.size == pupils.size
-  require every at in 0..pupils.size {
+spec fn show_votes(entries: [Entry], known: KnownNames, pupils: [Pupil]) -> Bool {
+  entries.size == pupils.size and every at in 0..pupils.size {
     reading.shows_vote(pupils[at].order, pupils[at].basis, entries[at], known)
+      and is_surely_pupil(pupils[at]) == pattern.is_surely_pupil(entries[at])
   }
+}
+
+proof fn sure_lines_show_in_pupils(entries: [Entry], known: KnownNames, pupils: [Pupil]) {
+  require show_votes(entries, known, pupils)
+
+  claim show_votes(entries.filter(pattern.is_surely_pupil), known, pupils.filter(is_surely_pupil))
+
+  if pupils.size > 0 {
+    sure_lines_show_in_pupils(entries[..pupils.size - 1], known, pupils[..pupils.size - 1])
+  }
+}
+
+proof fn votes_show_in_pupils(entries: [Entry], known: KnownNames, pupils: [Pupil]) {
+  require show_votes(entries, known, pupils)
 
   claim pupils.count(could_show_order) == entries.count(pattern.can_vote)
   claim pupils.count(shows_family_first)

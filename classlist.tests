@@ -617,3 +617,8 @@ test "the lines outside a list have no say in how its names are read" (
   expect signed.pattern == alone.pattern
   for at, child in alone.pupils { expect signed.pupils[at].name == child.name }
 }
+
+test "a list whose names all follow headings still has a pattern" {
+  list = read_list("Boys: SATO Ken, LI Wei, Mori Haru\nGirls: Kim Jisoo", [])
+  expect list.pattern == Pattern { order: :family_first, support: :clear }
+}

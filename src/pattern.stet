@@ -17,6 +17,15 @@ pub type Support =
 
 pub data Pattern { order: Order, support: Support }
 
+// A title or a signature, such as "ESL Coordinator", says nothing about how the list writes names.
+// But if every line is in doubt, as after "Boys:" and "Girls:", then those lines are the list.
+pub fn voters(entries: [Entry]) -> List<Entry> {
+  sure = entries.filter(is_surely_pupil)
+  if sure.is_empty() { entries } else { sure }
+}
+
+pub fn is_surely_pupil(line: Entry) -> Bool { not line.concerns.has(:may_not_be_pupil) }
+
 pub fn infer(entries: [Entry], known: KnownNames) -> Pattern {
   // A few known family names aren't enough to be sure that family names come first.
   claim if result.order is :family_first and result.support is :clear {

@@ -54,7 +54,7 @@ pub fn read(line: Entry, known: KnownNames, usual: Pattern) -> Reading {
   claim result.name.suffix == line.suffix
   claim flags_doubtful_order(result.order, result.basis, result.concerns, usual)
   claim shows_vote(result.order, result.basis, line, known)
-  claim not result.concerns.has(:same_name)
+  claim not result.concerns.has(:same_name) and not result.concerns.has(:may_not_be_pupil)
 
   found = clues.find(line, known)
   split = choose_split(line, found, usual)
