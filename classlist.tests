@@ -622,3 +622,9 @@ test "a list whose names all follow headings still has a pattern" {
   list = read_list("Boys: SATO Ken, LI Wei, Mori Haru\nGirls: Kim Jisoo", [])
   expect list.pattern == Pattern { order: :family_first, support: :clear }
 }
+
+test "a note in capitals before a name isn't a family name" {
+  note = each("IEP", "NEW", "NEW!")
+  expect shown("{note} Emma Smith\nELL Liam Stone\nAva Cole")
+    == ["Emma/Smith=Emma !unclear_note", "Liam/Stone=Liam !unclear_note", "Ava/Cole=Ava"]
+}
