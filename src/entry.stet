@@ -44,7 +44,9 @@ pub fn parse(content: Str) -> Entry {
   var entry = Entry {}, asides = List<Token>()
   var divider: Divider? = none
   line = unquote_name(content)
-  for at, token in tokens.scan(line) {
+  found = tokens.scan(line)
+  allows_tags = has_name_in_small_letters(found)
+  for at, token in found {
     invariant not entry.concerns.has(:same_name)
 
     // A comma waits in `divider` until the next word has been added.
@@ -62,7 +64,7 @@ pub fn parse(content: Str) -> Entry {
       :comma => divider = :comma(entry.words.size)
       :column => if divider is none { divider = :column(entry.words.size) }
       :word if entry.takes_as_suffix(token.text) => entry.suffix = token.text
-      :word if entry.words.is_empty() and not could_be_name(token.text) => {
+      :word if entry.words.is_empty() and precedes_name(found, at, allows_tags) => {
         asides.push(token)
         entry.concerns.push_unique(:unclear_note)
       }
@@ -82,6 +84,20 @@ pub fn parse(content: Str) -> Entry {
   for aside in asides { entry.add_aside(aside) }
   if entry.words.pop() is some(last) { entry.words.push(without_full_stop(last)) }
   entry
+}
+
+// Reports whether the line has a full name, from which a word in capitals would stand out.
+fn has_name_in_small_letters(line: [Token]) -> Bool {
+  names = line.filter(token => token.kind is :word and is_plain_name(token.text))
+  names.size >= 2 and names.any(token => spelling.has_small_letter(token.text))
+}
+
+// IEP is a tag in "IEP Ann Lee", but the comma in "MALE, John Paul" makes MALE a family name.
+fn precedes_name(line: [Token], at: Size, allows_tags: Bool) -> Bool {
+  word = line[at].text
+  has_comma = line.get(at + 1)?.kind is some(:comma)
+  is_tag = allows_tags and spelling.is_in_capitals(word) and is_note_word(word) and not has_comma
+  is_tag or not could_be_name(word)
 }
 
 // Leaves the period of an initial or an abbreviation, as in "F.", "Ma." and "A.J."

@@ -49,6 +49,10 @@ test "a name isn't mistaken for a note" {
   expect parse(line) == Entry { words: line.words().map(word => "{word}") }
 }
 
+test "a note word in capitals is a family name before a comma or a single name" {
+  expect parse(each("MALE, John Paul", "MALE John")).words[0] == "MALE"
+}
+
 test "only a divider between two parts of the name counts" {
   expect parse(each("Lee, Ann", "Lee,\tAnn,", `"Lee, Ann"`, `"Lee","Ann"`))
     == Entry { words: ["Lee", "Ann"], divider: :comma(1) }

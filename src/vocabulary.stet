@@ -36,7 +36,7 @@ const note_words = word_set("""
   withdrawn withdrew
   """)
 
-pub fn is_note_word(word: Str) -> Bool { note_words.has(key(word)) }
+pub fn is_note_word(word: Str) -> Bool { note_words.has(key(word.trim_suffix("!"))) }
 
 const nickname_phrases: List<Text> = ["aka", "called", "goes by", "known as", "nickname"]
 
