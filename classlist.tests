@@ -655,3 +655,8 @@ test "a known note in capitals changes nobody's name, at either end of a full na
       == read_list(bare, known).pupils.map(each => each.name)
   }
 }
+
+test "a heading that puts family names first isn't ignored" {
+  expect shown("Last Name\tFirst Name\nSmith\tEmma\nStone\tLiam")
+    == ["Emma/Smith=Emma !order_guessed", "Liam/Stone=Liam !order_guessed"]
+}
