@@ -660,3 +660,29 @@ test "a heading that puts family names first isn't ignored" {
   expect shown("Last Name\tFirst Name\nSmith\tEmma\nStone\tLiam")
     == ["Emma/Smith=Emma !order_guessed", "Liam/Stone=Liam !order_guessed"]
 }
+
+const family_headings: List<Text> = [
+  "Last Name", "LAST", "Surname", "Family name", "LastName", "Student Last Name",
+]
+
+const given_headings: List<Text> = [
+  "First Name", "FIRST", "Forename", "Given name", "FirstName", "Student First Name",
+]
+
+type Heading = Int where 0 <= it < 6
+
+test "a class is read in the order that its heading gives, whichever names are known" (
+  children: List<Known>,
+  headings: (Heading, Heading),
+) {
+  (family, given) = (family_headings[headings.0], given_headings[headings.1])
+  rows = children.map(child => child.written.words().list().reversed().join("\t") + "\n").join("")
+  for shape in ["{family}\t{given}", "#\t{family}, {given}\tDOB", "Room 12 ({family} / {given})"] {
+    // A known name at one end still outranks the list, but then the line is flagged.
+    for child in read_list("{shape}\n{rows}Webb\tLiam", ["Mason", "Taylor"]).pupils {
+      expect child.order is :family_first or child.concerns.has(:against_pattern)
+    }
+  }
+
+  expect shown("{given}\t{family}\nLiam\tWebb") == ["Liam/Webb=Liam"]
+}
