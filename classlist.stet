@@ -79,14 +79,14 @@ export fn read_list(text: Str, known_family_names: [Text]) -> ClassList {
   sifted = find_rows(text)
   rows = sifted.rows
   entries = rows.map(row => row.entry)
-  usual = pattern.infer(pattern.voters(entries), known)
+  usual = pattern.infer(pattern.voters(entries), known, sifted.has_family_first_heading())
   var readings = entries.map(line => reading.read(line, known, usual))
   codes.flag(entries, edit readings, known)
   pupils = label_pupils(rows, readings)
   proof votes_show_in_pupils(entries, known, pupils)
   proof sure_lines_show_in_pupils(entries, known, pupils)
   proof votes_show_in_pupils(
-    entries.filter(pattern.is_surely_pupil),
+    entries.filter(Entry.is_surely_pupil),
     known,
     pupils.filter(is_surely_pupil),
   )
@@ -204,14 +204,14 @@ spec fn begins_with_capitals(child: Pupil) -> Bool {
 spec fn show_votes(entries: [Entry], known: KnownNames, pupils: [Pupil]) -> Bool {
   entries.size == pupils.size and every at in 0..pupils.size {
     reading.shows_vote(pupils[at].order, pupils[at].basis, entries[at], known)
-      and is_surely_pupil(pupils[at]) == pattern.is_surely_pupil(entries[at])
+      and is_surely_pupil(pupils[at]) == entries[at].is_surely_pupil()
   }
 }
 
 proof fn sure_lines_show_in_pupils(entries: [Entry], known: KnownNames, pupils: [Pupil]) {
   require show_votes(entries, known, pupils)
 
-  claim show_votes(entries.filter(pattern.is_surely_pupil), known, pupils.filter(is_surely_pupil))
+  claim show_votes(entries.filter(Entry.is_surely_pupil), known, pupils.filter(is_surely_pupil))
 
   if pupils.size > 0 {
     sure_lines_show_in_pupils(entries[..pupils.size - 1], known, pupils[..pupils.size - 1])

@@ -686,3 +686,10 @@ test "a class is read in the order that its heading gives, whichever names are k
 
   expect shown("{given}\t{family}\nLiam\tWebb") == ["Liam/Webb=Liam"]
 }
+
+test "a line is only a heading for the order if it names both parts, side by side" {
+  expect shown("ID\tLast\tFirst\nSmith\tEmma")[1] == "Emma/Smith=Emma !order_guessed"
+  line =
+    each("Here is last year's first grade", "First Name, Last Name, First Language", "Last Name")
+  expect shown("{line}\nEmma Smith") == ["Emma/Smith=Emma"]
+}

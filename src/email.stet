@@ -9,10 +9,14 @@ const header_names =
   word_set("aide bcc cc date email fax from fwd phone re sent subject teacher tel to")
 
 const heading_words = word_set("""
-  boys children class classroom elementary family first forwarded full girls given grade
-  homeroom kids kindergarten last list message name names new office original primary pupil
-  pupils room roster school student students surname teacher total year
+  boys children class classroom elementary family first firstname forename forwarded full girls
+  given grade homeroom kids kindergarten last lastname list message name names new office original
+  primary pupil pupils room roster school student students surname teacher total year
   """)
+
+const family_headings = word_set("family last lastname surname")
+
+const given_headings = word_set("first firstname forename given")
 
 const openers = word_set("dear dr hello hey hi miss mr mrs ms mx")
 
@@ -28,6 +32,17 @@ pub fn is_heading(words: [Text]) -> Bool { count_heading_words(words) >= min(wor
 
 pub fn count_heading_words(words: [Text]) -> Int {
   words.count(word => heading_words.has(key(word)))
+}
+
+// "Last Name, First Name" does, but "last year's first grade" doesn't.
+pub fn puts_family_first(heading: Str) -> Bool {
+  words = unicode
+    .split_where(heading, c => not unicode.is_letter(c))
+    .map(word => word.lower_ascii())
+    .filter(word => word is not "" | "name" | "names" | "pupil" | "student" | "s")
+  at = words.find_where(word => family_headings.has(word) or given_headings.has(word))
+    else return false
+  family_headings.has(words[at]) and words.get(at + 1) is some(next) and given_headings.has(next)
 }
 
 pub fn is_sign_off(content: Str) -> Bool {

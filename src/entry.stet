@@ -21,6 +21,8 @@ pub data Entry {
   concerns: List<Concern> = [],
 }
 
+pub fn Entry.is_surely_pupil(self) -> Bool { not @concerns.has(:may_not_be_pupil) }
+
 pub spec fn Entry.is_spelled_as_in(self, text: Str) -> Bool {
   is_in(@suffix, text) and every word in @words { is_in(word, text) }
 }

@@ -20,13 +20,15 @@ pub data Pattern { order: Order, support: Support }
 // A title or a signature, such as "ESL Coordinator", says nothing about how the list writes names.
 // But if every line is in doubt, as after "Boys:" and "Girls:", then those lines are the list.
 pub fn voters(entries: [Entry]) -> List<Entry> {
-  sure = entries.filter(is_surely_pupil)
+  sure = entries.filter(Entry.is_surely_pupil)
   if sure.is_empty() { entries } else { sure }
 }
 
-pub fn is_surely_pupil(line: Entry) -> Bool { not line.concerns.has(:may_not_be_pupil) }
-
-pub fn infer(entries: [Entry], known: KnownNames) -> Pattern {
+pub fn infer(
+  entries: [Entry],
+  known: KnownNames,
+  has_family_first_heading: Bool = false,
+) -> Pattern {
   // A few known family names aren't enough to be sure that family names come first.
   claim if result.order is :family_first and result.support is :clear {
     entries.count(line => begins_with_capitals(line, known)) >= 2
@@ -58,7 +60,7 @@ pub fn infer(entries: [Entry], known: KnownNames) -> Pattern {
     }
   }
 
-  tally.pattern()
+  tally.pattern(has_family_first_heading)
 }
 
 pub spec fn can_vote(line: Entry) -> Bool {
@@ -96,12 +98,21 @@ fn Tally.is_clear(self, order: Order) -> Bool {
   }
 }
 
-fn Tally.pattern(self) -> Pattern {
-  order: Order = if @family_first > @given_first { :family_first } else { :given_first }
+// A heading sets the order, but only the names can make it clear.
+fn Tally.pattern(self, has_family_first_heading: Bool) -> Pattern {
+  order: Order = if has_family_first_heading or @family_first > @given_first {
+    :family_first
+  } else {
+    :given_first
+  }
+
   if @is_clear(order) { return Pattern { order, support: :clear } }
 
   // A comma often marks the exception in a list, so a few of them mustn't turn the rest around.
   if @commas > @without_commas() { return Pattern { order: :family_first, support: :commas } }
 
-  Pattern { order, support: if @family_first > 0 { :weak } else { :assumed } }
+  Pattern {
+    order,
+    support: if has_family_first_heading or @family_first > 0 { :weak } else { :assumed },
+  }
 }

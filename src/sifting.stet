@@ -48,6 +48,12 @@ pub fn sift(pasted: [Line]) -> Sifted {
   sifted
 }
 
+// A heading such as "ID | Last | First" isn't skipped, but it's in doubt.
+pub fn Sifted.has_family_first_heading(self) -> Bool {
+  @skipped.any(line => email.puts_family_first(line.source))
+    or @rows.any(row => not row.entry.is_surely_pupil() and email.puts_family_first(row.source))
+}
+
 pub spec fn Sifted.has_line(self, line: Line) -> Bool {
   (any row in @rows { row.line_number == line.number })
     or (may_be_skipped(line) and any each in @skipped {
