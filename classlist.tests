@@ -693,3 +693,8 @@ test "a line is only a heading for the order if it names both parts, side by sid
     each("Here is last year's first grade", "First Name, Last Name, First Language", "Last Name")
   expect shown("{line}\nEmma Smith") == ["Emma/Smith=Emma"]
 }
+
+test "a child called J.R. isn't taken for a junior" {
+  given = each("J.R.", "JR", "S.R.")
+  expect shown("Smith, {given}") == ["{given}/Smith={given}"]
+}
