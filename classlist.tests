@@ -698,3 +698,24 @@ test "a child called J.R. isn't taken for a junior" {
   given = each("J.R.", "JR", "S.R.")
   expect shown("Smith, {given}") == ["{given}/Smith={given}"]
 }
+
+test "any two initials are a given name, whatever word they spell" {
+  first = Char(u8(each(65..=90)))
+  for code in 65..=90 {
+    second = Char(u8(code))
+    dotted = "{first}.{second}."
+    expect read_list("{dotted} Smith", []).pupils.map(each => each.name)
+      == [Name { given: dotted, family: "Smith" }]
+
+    for given in [dotted, "{first}{second}"] {
+      if given is "II" | "IV" { continue }
+      for family in ["Smith", "de la Cruz", "Paz Soto"] {
+        child = read_list("{family}, {given} (new)\nFox, Bo", []).pupils[0]
+
+        // "Paz Soto, JR" is written just as "John Smith, JR" is.
+        expect child.name == Name { given, family }
+          or (family == "Paz Soto" and not child.concerns.is_empty())
+      }
+    }
+  }
+}
