@@ -80,6 +80,7 @@ fn addresses_adult(parsed: Entry) -> Bool {
 
   parsed.words.first() is some(first)
     and openers.has(key(first))
+    and not spelling.has_inner_period(first)
     and parsed.divider is not some(:comma(1))
 }
 

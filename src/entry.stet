@@ -65,7 +65,12 @@ pub fn parse(content: Str) -> Entry {
     match token.kind {
       :comma => divider = :comma(entry.words.size)
       :column => if divider is none { divider = :column(entry.words.size) }
-      :word if entry.takes_as_suffix(token.text) => entry.suffix = token.text
+      :word if entry.takes_as_suffix(found[at..]) => {
+        entry.suffix = token.text
+        if divider is some(:comma(_)) and entry.divider is none and may_be_initials(found[at..]) {
+          entry.concerns.push_unique(:uncertain_split)
+        }
+      }
       :word if entry.words.is_empty() and precedes_name(found, at, allows_tags) => {
         asides.push(token)
         entry.concerns.push_unique(:unclear_note)
@@ -90,7 +95,7 @@ pub fn parse(content: Str) -> Entry {
 
 // Reports whether the line has a full name, from which a word in capitals would stand out.
 fn has_name_in_small_letters(line: [Token]) -> Bool {
-  names = line.filter(token => token.kind is :word and is_plain_name(token.text))
+  names = line.filter(is_name_token)
   names.size >= 2 and names.any(token => spelling.has_small_letter(token.text))
 }
 
@@ -141,9 +146,23 @@ fn unquote_name(content: Str) -> Text {
   joined
 }
 
-fn Entry.takes_as_suffix(self, word: Str) -> Bool {
-  not @words.is_empty() and @suffix.is_empty() and vocabulary.is_suffix(word)
+// Reports whether the first of these tokens is the name's suffix. In "de Paz, JR" it's the only
+// given name that there is.
+fn Entry.takes_as_suffix(self, rest: [Token]) -> Bool {
+  if @words.is_empty() or not @suffix.is_empty() or not vocabulary.is_suffix(rest[0].text) {
+    return false
+  }
+
+  is_one_name = @words[..@words.size - 1].all(word => is_lowercase(word) and is_particle(word))
+  not (is_one_name and may_be_initials(rest))
 }
+
+// JR could be a given name, unless one follows it.
+fn may_be_initials(rest: [Token]) -> Bool {
+  rest[0].text is "JR" | "SR" and not rest[1..].any(is_name_token)
+}
+
+fn is_name_token(token: Token) -> Bool { token.kind is :word and is_plain_name(token.text) }
 
 pub fn Entry.is_particle_at(self, at: Size) -> Bool {
   follows_divider = @divider is some(:comma(before) | :column(before)) and before == at

@@ -66,6 +66,13 @@ test "a suffix is set apart, with or without a comma" {
     == Entry { words: ["Lee", "Bo"], divider: :comma(1), suffix: "III" }
 }
 
+test "JR is a suffix beside two other names, and is flagged where it may be the given one" {
+  expect parse("Al Lee JR") == Entry { words: ["Al", "Lee"], suffix: "JR" }
+  expect parse("Ann Lee, JR") == Entry { ..ann_lee(), suffix: "JR", concerns: [:uncertain_split] }
+  expect parse(each("Lee JR, Bo", "Lee, JR, Bo", "Lee, Bo, JR"))
+    == Entry { words: ["Lee", "Bo"], divider: :comma(1), suffix: "JR" }
+}
+
 test "a garbled name is kept, and flagged" {
   word = each("Em1ly", "JosÃ©", "\u{fffd}mile", "Ann?")
   expect parse("{word} Lee") == Entry { words: [word, "Lee"], concerns: [:odd_characters] }

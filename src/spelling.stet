@@ -80,6 +80,9 @@ pub fn is_in_capitals(word: Str) -> Bool {
   not word.has('.') and letters.size >= 2 and letters.last_items(2).all(unicode.is_upper)
 }
 
+// J.R. and D.R. are initials, though they have the keys of Jr. and Dr.
+pub fn has_inner_period(word: Str) -> Bool { word.trim_chars(".").has('.') }
+
 // Rules out numbers, symbols and email addresses, but lets a mistyped name through.
 pub fn could_be_name(word: Str) -> Bool {
   claim if plain.is_word(word) { result }

@@ -1,14 +1,16 @@
 // The words that the reader recognizes. Words that are often names, such as May, Page, Son and An,
 // are left out on purpose.
 
-import ./spelling { key }
+import ./spelling { has_inner_period, key }
 
 pub fn word_set(words: Str) -> Set<Text> { Set.of(words.words().map(word => "{word}")) }
 
 const suffixes = word_set("jr sr jnr snr")
 
 // Roman numerals have to be in capitals, since Ii is a family name.
-pub fn is_suffix(word: Str) -> Bool { word is "II" | "III" | "IV" or suffixes.has(key(word)) }
+pub fn is_suffix(word: Str) -> Bool {
+  word is "II" | "III" | "IV" or (suffixes.has(key(word)) and not has_inner_period(word))
+}
 
 const particles = word_set("""
   al bin bint binti da de degli del della den der di dos el ibn las los mac mc st ten ter van vander
