@@ -719,3 +719,15 @@ test "any two initials are a given name, whatever word they spell" {
     }
   }
 }
+
+test "a name in a spreadsheet's quotes isn't a nickname" {
+  line = each(
+    `"Smith, Emma",F`,
+    `"Emma Smith",IEP`,
+    `"Smith",Emma`,
+    `Smith, "Emma"`,
+    `"Smith, Emma" new`,
+  )
+  expect read_list(line, []).pupils.map(each => each.name)
+    == [Name { given: "Emma", family: "Smith" }]
+}
