@@ -731,3 +731,26 @@ test "a name in a spreadsheet's quotes isn't a nickname" {
   expect read_list(line, []).pupils.map(each => each.name)
     == [Name { given: "Emma", family: "Smith" }]
 }
+
+const extra_cells: List<Text> = ["F", "M", "IEP", "Yes", "3", "Blue Team", "bus 4", "a@example.org"]
+
+test "quoting some of a row's cells doesn't change whose row it is" (
+  child: (Pick, Pick),
+  extras: FewPicks,
+  quoted: [Bool; 2],
+) {
+  (given, family) = (given_names[child.0], family_names[child.1])
+  layouts: List<List<Text>> = [["{family}, {given}"], ["{given} {family}"], [family, given]]
+  for name in layouts {
+    cells = name + extras.map(pick => extra_cells[pick])
+    for divider in [",", ", ", "\t"] {
+      // After a full name, quotes are just how a nickname is written.
+      written = List.filled_by(cells.size, at => {
+        if at < name.size and quoted[at] { "\"{cells[at]}\"" } else { cells[at] }
+      })
+
+      expect read_list(written.join(divider), []).pupils.map(each => each.name)
+        == read_list(cells.join(divider), []).pupils.map(each => each.name)
+    }
+  }
+}
