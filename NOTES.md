@@ -17,6 +17,7 @@
 
 ## Other rules
 - A label uses the given name and never the nickname, so `Robert "Bobby" Hall` is "Robert".
+- Quotes round the first cell of a row, or round the one after a single name, as in `Hall, "Bobby"`, hold a name and not a nickname. `"Bobby" Hall` has the one name Hall, and is flagged.
 - When names are compared, `´` counts as an apostrophe, so `O´Brien` matches `O'Brien`.
 - A label that would need more than 64 characters of a family name has the whole family name.
 - A line that's flagged as maybe not a pupil has no say in the list's order, unless every line is.

@@ -89,6 +89,12 @@ pub fn parse(content: Str) -> Entry {
   }
 
   for aside in asides { entry.add_aside(aside) }
+
+  // In `"Bobby" Hall`, what's left may be just a family name.
+  if entry.words.size == 1 and found.first()?.kind is some(:quoted) {
+    entry.concerns.push_unique(:unclear_note)
+  }
+
   if entry.words.pop() is some(last) { entry.words.push(without_full_stop(last)) }
   entry
 }
@@ -121,7 +127,7 @@ fn without_full_stop(word: Str) -> Str {
   }
 }
 
-// Spreadsheets and address books quote whole names, and those aren't nicknames.
+// Spreadsheets and address books quote names, or a part of one, and those aren't nicknames.
 fn unquote_name(content: Str) -> Text {
   claim every word: Text {
     if is_in(word, result) and not word.has(' ') { is_in(word, content) }
@@ -131,9 +137,7 @@ fn unquote_name(content: Str) -> Text {
     if typed.is_plain() and content == typed.text() { result == content }
   }
 
-  has_bare_name =
-    tokens.scan(content).any(token => token.kind is :word and could_be_name(token.text))
-  if has_bare_name { return content }
+  if not is_name_in_quotes(tokens.scan(content)) { return content }
 
   pieces = cutting.split(content, c => c is '"' | '“' | '”')
   joined = pieces.join(" ")
@@ -146,6 +150,26 @@ fn unquote_name(content: Str) -> Text {
   joined
 }
 
+// Reports whether the first quotes on a line hold the name, as in `"Lee, Ann",F`, or its second
+// half, as in `de Paz, "Ann"`.
+fn is_name_in_quotes(line: [Token]) -> Bool {
+  at = line.find_where(token => token.kind is :quoted) else return not line.any(is_bare_name)
+  name_goes_on = line.get(at + 1) is some(next)
+    and is_bare_name(next)
+    and not is_note_word(next.text)
+    and not vocabulary.is_suffix(next.text)
+  before = line[..at].filter(is_bare_name).map(token => token.text)
+  if before.is_empty() { return not name_goes_on }
+  is_one_name(before) and line[at - 1].kind is :comma | :column and not name_goes_on
+}
+
+fn is_bare_name(token: Token) -> Bool { token.kind is :word and could_be_name(token.text) }
+
+// Such as "Lee" or "de la Cruz". A particle with a capital may be a name itself.
+fn is_one_name(words: [Str]) -> Bool {
+  words[..words.size - 1].all(word => is_lowercase(word) and is_particle(word))
+}
+
 // Reports whether the first of these tokens is the name's suffix. In "de Paz, JR" it's the only
 // given name that there is.
 fn Entry.takes_as_suffix(self, rest: [Token]) -> Bool {
@@ -153,8 +177,7 @@ fn Entry.takes_as_suffix(self, rest: [Token]) -> Bool {
     return false
   }
 
-  is_one_name = @words[..@words.size - 1].all(word => is_lowercase(word) and is_particle(word))
-  not (is_one_name and may_be_initials(rest))
+  not (is_one_name(@words) and may_be_initials(rest))
 }
 
 // JR could be a given name, unless one follows it.

@@ -83,6 +83,14 @@ test "taking the quotes off a name doesn't run its words together" {
   expect parse(`"a”」`).words == ["a"]
 }
 
+test "quotes hold a nickname where the name is whole without them" {
+  line = each(`"Bo" Ann Lee`, `Ann Lee, "Bo"`, "Ann Lee\t\"Bo\"")
+  expect parse(line) == Entry { ..ann_lee(), nickname: "Bo" }
+  expect parse(`Lee, "Bo" Ann`).nickname == "Bo"
+  expect parse(`Sari "Bo"`) == Entry { words: ["Sari"], nickname: "Bo" }
+  expect parse(`"Bo" Lee`) == Entry { words: ["Lee"], nickname: "Bo", concerns: [:unclear_note] }
+}
+
 test "a second child doesn't vanish into a note" {
   line = each("Ann Lee 2. Bo de Paz", "Ann Lee\t2. Fox, Bo", "Ann Lee - Bo Fox - bus 4")
   expect parse(line).concerns == [:name_in_note]
