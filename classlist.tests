@@ -754,3 +754,8 @@ test "quoting some of a row's cells doesn't change whose row it is" (
     }
   }
 }
+
+test "a school code doesn't reach a cubby unseen where family names are in capitals" {
+  line = each("PARK, Ava GATE", "PARK Ava TK", "PARK\tAva RSP", "Park, Al GATE")
+  expect code_flags("{line}\nLI Wei\nSATO Ken") == 1
+}
