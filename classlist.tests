@@ -759,3 +759,19 @@ test "a school code doesn't reach a cubby unseen where family names are in capit
   line = each("PARK, Ava GATE", "PARK Ava TK", "PARK\tAva RSP", "Park, Al GATE")
   expect code_flags("{line}\nLI Wei\nSATO Ken") == 1
 }
+
+test "a code after a full name never gets into a given name with small letters unflagged" (
+  name: LongName,
+  code: Pick,
+  knows_family: Bool,
+) {
+  (given, family) = name.parts()
+  if name.casing is :all_capitals { return }
+  known: List<Text> = if knows_family { [family] } else { [] }
+  for line in [name.written(), "{family}, {given}", "{family}\t{given}"] {
+    for others in ["", "LI Wei\nSATO Ken\nKIM Bo", "Wei LI\nKen SATO\nBo KIM", "LI, Wei\nKIM, Bo"] {
+      child = read_list("{line} {school_codes[code]}\n{others}", known).pupils[0]
+      if child.name.given.contains(school_codes[code]) { expect not child.concerns.is_empty() }
+    }
+  }
+}
