@@ -67,7 +67,7 @@ Show the secretary the flagged lines, the skipped ones and `list.Pattern`. When 
 - **Family names first.** That pattern is only clear if capitals alone show it, or if at least half of the names with two or more words and no comma do. The text can't show that Mason is a given name in `Mason Brown`. So if half of those names begin with a known family name, as two in a list of four may, the list can still be read backwards with no flag.
 - **Parts.** Particles (`de la`, `van`) go with the family name, and middle initials and `Jr.` are set apart. With a capital, `La` is only a particle straight after `de`, as in `Sofia De La Cruz`, and `Le` never is. `Ana Paz Soto` is flagged unless something shows where to split it. Knowing a family called Soto doesn't, since hers may be Paz Soto. Capitals do, unless they may have left a part out, as in `Sean O BRIEN` and `José ORTEGA Y GASSET`.
 - **Nicknames and notes.** A nickname is in quotes, after "goes by", or one capitalized word in parentheses. Other asides are notes. The words that it knows are English, and few: `(Vegetarian)` is a note, but `(Spanish)` is taken for a nickname.
-- **School codes.** `Noah Lee RSP` can't be told from `Mary Ann JONES`, so a code stays in the name. A name is flagged if it ends in a word of two or more capitals, other than a suffix, after at least two words that have small letters and aren't particles. Without a comma, it's spared if that word is a known family name, or if more than half of the other names have a family name that stands out in capitals. So a code can still get by without this flag: in `Sari RSP`, `NOAH LEE RSP` or `PARK, Ava GATE`, after a name such as Al that's also a particle, or in a list where most names end in capitals, even if those are all codes.
+- **School codes.** `Noah Lee RSP` can't be told from `Mary Ann JONES`, so a code stays in the name. A name is flagged if it ends in a word of two or more capitals, other than a suffix, after at least two words that have small letters and aren't particles. Without a comma, it's spared if that word is a known family name, or if more than half of the other names have a family name that stands out in capitals. It's always flagged if that word ends a given name with small letters, as in `PARK, Ava GATE`. So a code can still get by without this flag: in `Sari RSP`, `PARK, AVA GATE` or `Noah LEE RSP`, before a name, or as a family name in a list where most names end in capitals, even if those are all codes.
 - **Several children on a line.** `Emma Smith, Liam Stone, Sari and Ava Brown` gives four, each flagged. It takes two commas and three full names, and any other piece has to be a single name.
 - **Mail footers.** A line with no number or bullet is skipped if it begins with the words "Sent from" or "Get Outlook for", in any case.
 - **Labels.** A label is the given name, then as many letters of the family name as it takes, and the full name as a last resort. Labels and names *match* if they differ only in case, accents, periods, apostrophes or hyphens, so José and Jose each get some of a surname.

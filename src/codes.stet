@@ -15,11 +15,13 @@ pub fn flag(entries: [Entry], edit readings: List<Reading>, known: KnownNames) {
 
   in_capitals = readings.count(each => each.family_stands_out)
   for at, line in entries {
-    code = possible_code(line) else continue
+    code = last_in_capitals(line) else continue
     others_in_capitals = in_capitals - if readings[at].family_stands_out { 1 } else { 0 }
     is_family_name = line.divider is not some(:comma(_))
       and (known.has([code]) or 2 * others_in_capitals > entries.size - 1)
-    if not is_family_name { readings[at].concerns.push(:unclear_note) }
+    if ends_given_name(readings[at]) or (is_whole_before_last(line) and not is_family_name) {
+      readings[at].concerns.push(:unclear_note)
+    }
   }
 }
 
@@ -33,17 +35,27 @@ spec fn is_kept(before: Reading, after: Reading) -> Bool {
     }
 }
 
-// Returns the last word if it's in capitals, and the name would be whole without it.
-fn possible_code(line: Entry) -> Text? {
+fn last_in_capitals(line: Entry) -> Text? {
   last = try line.words.last()
   if not spelling.is_in_capitals(last.trim_suffix(".")) or vocabulary.is_suffix(last) {
     return none
   }
 
+  last
+}
+
+// The line's last word would go on the cubby, after a word with small letters.
+fn ends_given_name(found: Reading) -> Bool {
+  found.order is :family_first
+    and found.name.given.cut_last(' ') is (before, some(_))
+    and spelling.has_small_letter(before)
+}
+
+fn is_whole_before_last(line: Entry) -> Bool {
   var plain_words = 0
   for at, word in line.words[..line.words.size - 1] {
     if spelling.has_small_letter(word) and not line.is_particle_at(at) { plain_words += 1 }
   }
 
-  if plain_words >= 2 { last } else { none }
+  plain_words >= 2
 }
