@@ -775,3 +775,8 @@ test "a code after a full name never gets into a given name with small letters u
     }
   }
 }
+
+test "a second child with one name doesn't vanish into a note" {
+  line = each("1. Emma Smith\t14. Sari", "Emma Smith; Sari (new)", "Twins - Emma & Ava")
+  expect read_list(line, []).pupils.map(each => each.concerns) == [[Concern.name_in_note]]
+}
