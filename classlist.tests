@@ -780,3 +780,17 @@ test "a second child with one name doesn't vanish into a note" {
   line = each("1. Emma Smith\t14. Sari", "Emma Smith; Sari (new)", "Twins - Emma & Ava")
   expect read_list(line, []).pupils.map(each => each.concerns) == [[Concern.name_in_note]]
 }
+
+test "a line with two children never gives just one record with no flag" (
+  first: Child,
+  second: Child,
+  order: Order,
+) {
+  left = Child { ..first, family: first.family else 0 }.written(order)
+  right =
+    Child { ..second, has_comma: second.has_comma and second.family is not none }.written(order)
+  for joint in ["; ", "\t14. ", "\t14\t", "   14) ", " 2.", "\tb) ", "\t• ", " | #14 "] {
+    pupils = read_list("{left}{joint}{right}", []).pupils
+    expect pupils.size == 2 or not pupils[0].concerns.is_empty()
+  }
+}
