@@ -3,6 +3,7 @@
 import unicode
 import ./concern { Concern }
 import ./cutting { is_in }
+import ./lines
 import ./plain { Typed }
 import ./spelling { could_be_name, has_capital, is_lowercase }
 import ./tokens { Token }
@@ -252,7 +253,7 @@ fn Entry.add_aside(edit self, aside: Token) {
     return
   }
 
-  if resembles_name(aside.text) or has_full_name(aside.text) {
+  if resembles_name(aside.text) or has_full_name(aside.text) or has_listed_name(aside.text) {
     @concerns.push_unique(:name_in_note)
   }
 
@@ -292,6 +293,32 @@ fn has_full_name(note: Str) -> Bool {
   }
 
   false
+}
+
+// A child with one name only stands out at the start of a cell, or after a number or a bullet.
+fn has_listed_name(note: Str) -> Bool {
+  if cutting.split(note, c => c is '\t' | '|' | ';').any(begins_with_name) { return true }
+
+  words = unicode.words(note)
+  for at in 0..words.size {
+    if lines.split(words[at..].first_items(3).join(" ")) is [item]
+        and item.is_item
+        and begins_with_name(item.content) {
+      return true
+    }
+  }
+
+  false
+}
+
+// "Sari (new)", "Sari & Bo" and "Ann Lee" do, but "Loves drawing" and "March 2019" don't.
+fn begins_with_name(text: Str) -> Bool {
+  found = tokens.scan(text)
+  first = found.first() else return false
+  first.kind is :word
+    and resembles_name(first.text)
+    and found[1..].first_items(1)
+      .all(next => next.kind is not :word or next.text is "&" | "and" or is_plain_name(next.text))
 }
 
 fn is_plain_name(word: Str) -> Bool {

@@ -96,6 +96,11 @@ test "a second child doesn't vanish into a note" {
   expect parse(line).concerns == [:name_in_note]
 }
 
+test "an ordinary note with a capital isn't taken for a second child" {
+  note = each("Loves drawing", "3 March 2019", "3\tF", "bus 4; Vegan", "sits with Bo and Cy")
+  expect parse("Ann Lee - {note}") == Entry { ..ann_lee(), notes: [note] }
+}
+
 test "a given name after a comma doesn't vanish into a note" {
   expect parse("Paz Soto, Sen").divider == :comma(2)
   expect parse(each("Paz Soto, New", "PAZ SOTO, NEW")).concerns == [:unclear_note]
