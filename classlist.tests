@@ -749,8 +749,12 @@ test "quoting some of a row's cells doesn't change whose row it is" (
         if at < name.size and quoted[at] { "\"{cells[at]}\"" } else { cells[at] }
       })
 
+      bare = read_list(cells.join(divider), []).pupils
+
+      // Without its quotes, a row with "Blue Team" over and over is a line of several children.
+      if bare.all(each => each.concerns.has(:shared_line)) and bare.size >= 3 { continue }
       expect read_list(written.join(divider), []).pupils.map(each => each.name)
-        == read_list(cells.join(divider), []).pupils.map(each => each.name)
+        == bare.map(each => each.name)
     }
   }
 }
