@@ -250,9 +250,9 @@ fn is_size_certain(
       or (line.divider is some(:column(_)) and given.size == 2 and not known.has(neighbor))
   }
 
-  // A particle with a capital may be a name itself, as in An Van Tran.
-  has_one_given_name
-    and particles.all(word => spelling.is_lowercase(word) and spelling.has_capital(given[0]))
+  // A particle may be a name itself, as in An Van Tran, unless it's the only part with no capital.
+  has_capitals = spelling.has_capital(given[0]) and spelling.has_capital(family[family.size - 1])
+  has_one_given_name and particles.all(word => spelling.is_lowercase(word) and has_capitals)
 }
 
 // Reports whether the word before the family name may belong to it, as in "sean o brien".

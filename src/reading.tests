@@ -42,6 +42,7 @@ test "particles go with the family name" {
   expect shown("van der Berg Jan", family_first) == "Jan//van der Berg"
   expect shown("Sean O Brien", given_first) == "Sean//O Brien !uncertain_split"
   expect shown("ana o brien", given_first) == "ana/o/brien !uncertain_split"
+  expect shown("al soto TK", family_first) == "TK//al soto !uncertain_split"
   expect shown("Le Thi Mai", family_first) == "Thi Mai//Le !uncertain_split"
   expect shown("Van Lee", given_first) == "Van//Lee"
 }
