@@ -798,3 +798,8 @@ test "a line with two children never gives just one record with no flag" (
     expect pupils.size == 2 or not pupils[0].concerns.is_empty()
   }
 }
+
+test "a stray letter doesn't become a cubby unseen" {
+  text = each("Emma Smith, F\nLiam Stone, M", "o\tEmma\no\tLiam", "Emma S.\nLI Wei\nSATO Ken")
+  expect read_list(text, []).pupils[0].concerns == [:uncertain_split]
+}
