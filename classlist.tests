@@ -803,3 +803,17 @@ test "a stray letter doesn't become a cubby unseen" {
   text = each("Emma Smith, F\nLiam Stone, M", "o\tEmma\no\tLiam", "Emma S.\nLI Wei\nSATO Ken")
   expect read_list(text, []).pupils[0].concerns == [:uncertain_split]
 }
+
+test "a letter beside each name never takes a given name's place unflagged" (
+  children: List<Child>,
+  order: Order,
+) {
+  for shape in ["_, F", "_,M", "_ K", "_ S.", "_\tF", "o _", "o\t_", "K\t_"] {
+    for others in ["", "LI Wei\nSATO Ken", "Wei LI\nKen SATO"] {
+      text = children.map(child => shape.replace("_", child.written(order)) + "\n").join("")
+      for child in read_list(text + others, []).pupils {
+        expect child.name.given.trim_suffix(".").char_count() > 1 or not child.concerns.is_empty()
+      }
+    }
+  }
+}
