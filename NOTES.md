@@ -24,6 +24,7 @@
 - Lines with capitals or a known family name at one end vote on the list's order. An order is clear if it leads by two votes and has twice the other's. Family first also needs the votes of at least half of the names that have two or more words and no comma, or else that same margin with only its votes from capitals. Failing that, it's family first if most names have a comma, and otherwise goes by the votes, with a tie going to given first.
 - A heading such as `Last Name, First Name` makes the pattern family first, whatever the votes. It doesn't make it clear, so the lines that rest on it alone are flagged.
 - Two capitals that end in J or have no vowel (AJ, KC) are a given name, and no sign of order. NG is a family name.
+- A given name of one letter is flagged, as in `Emma Smith, F`, unless it's written as in `J. Hall` or `Hall, J.`, or is the whole line.
 - `J.R.` is never a suffix, and nor is `JR` or `SR` after a single name, as in `Smith, JR`. In `John Smith, JR` it's a suffix, but flagged, since `Paz Soto, JR` looks the same.
 - A known note word in capitals before a full name with small letters, as in `NEW Ann Lee`, is a note, and the line is flagged. A comma straight after it makes it a family name.
 - A word that may be a school code is one whose last two letters are capitals, so `SpED` and `McCOY` both count. Initials with periods, such as `J.R.`, don't. The "other names" that may spare it are all the other pupils, including those with one name or a comma.

@@ -223,6 +223,7 @@ fn is_size_certain(
   known: KnownNames,
   usual: Pattern,
 ) -> Bool {
+  if line.words.size > 1 and is_stray_letter(line, split) { return false }
   if line.words.size <= 2 { return true }
   if line.divider is none and follows_particle(line, split) { return false }
 
@@ -253,6 +254,14 @@ fn is_size_certain(
   // A particle may be a name itself, as in An Van Tran, unless it's the only part with no capital.
   has_capitals = spelling.has_capital(given[0]) and spelling.has_capital(family[family.size - 1])
   has_one_given_name and particles.all(word => spelling.is_lowercase(word) and has_capitals)
+}
+
+// A given name of one letter is more likely a code, a bullet or the start of a family name, unless
+// it's written as in "J. Hall" or "Hall, J."
+fn is_stray_letter(line: Entry, split: Split) -> Bool {
+  split.given_words(line.words) is [only]
+    and is_initial(only)
+    and not (only.ends_with(".") and (split.order is :given_first or split.basis is :comma))
 }
 
 // Reports whether the word before the family name may belong to it, as in "sean o brien".

@@ -61,6 +61,7 @@ test "a long name is flagged unless something shows where to split it" {
 
 test "initials after a given name are the middle name" {
   expect shown("John F. X Hall", given_first) == "John/F. X/Hall"
+  expect shown(each("Hall, J.", "J. Hall"), given_first) == "J.//Hall"
   expect shown("Hall, J. R.", given_first) == "J. R.//Hall"
   expect shown("Trần, Như Ý", given_first) == "Như Ý//Trần"
 }
