@@ -817,3 +817,8 @@ test "a letter beside each name never takes a given name's place unflagged" (
     }
   }
 }
+
+test "a numbered child isn't skipped for a tag before the name" {
+  expect shown("1. NEW - Emma Smith\n2. Liam Stone")
+    == ["Emma/Smith=Emma !may_not_be_pupil", "Liam/Stone=Liam"]
+}
