@@ -822,3 +822,18 @@ test "a numbered child isn't skipped for a tag before the name" {
   expect shown("1. NEW - Emma Smith\n2. Liam Stone")
     == ["Emma/Smith=Emma !may_not_be_pupil", "Liam/Stone=Liam"]
 }
+
+const tags: List<Text> = ["NEW", "New student", "Room 12", "Grade 3", "Boys", "(new)", "???", "3B"]
+
+test "a child with a number or a bullet gets a record, whatever tag is set off before the name" (
+  child: Child,
+  tag: Pick,
+) {
+  name = Child { ..child, has_comma: child.family is not none }.written(:given_first)
+  for marker in ["7. ", "• "] {
+    for joint in [" - ", " — ", ": ", "; "] {
+      pupils = read_list("{marker}{tags[tag]}{joint}{name}", []).pupils
+      expect pupils.map(each => each.name) == [child.name()]
+    }
+  }
+}
