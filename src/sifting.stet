@@ -34,7 +34,7 @@ pub fn sift(pasted: [Line]) -> Sifted {
 
     if not line.is_item and email.is_footer(line.content) {
       sifted.skip(line.number, line.source)
-    } else if cut_heading(line) is some((heading, rest)) {
+    } else if (cut_heading(line) else cut_tag(line)) is some((heading, rest)) {
       sifted.skip(line.number, heading)
       sifted.add_children(rest, is_stray: true)
     } else if is_skipped(line) {
@@ -230,6 +230,26 @@ fn cut_heading(line: Line) -> (Str, Line)? {
   is_heading =
     not words.is_empty() and email.is_heading(words) and not email.is_header(line.content)
   if is_heading and not is_skipped(after) { (heading, after) } else { none }
+}
+
+// Cuts a line such as "7. NEW - Ann Lee", which has a number or a bullet and would be skipped.
+fn cut_tag(line: Line) -> (Str, Line)? {
+  claim if result is some((_, named)) {
+    named.number == line.number
+      and named.source == line.source
+      and is_in(named.content, line.content)
+  }
+
+  claim every typed: Typed {
+    if typed.is_plain() and line.content == typed.text() { result is none }
+  }
+
+  if not line.is_item or not is_skipped(line) or email.is_header(line.content) { return none }
+  found = tokens.scan(line.content)
+  mark = try found.first_where(token => token.kind is :remark | :column)
+  tag = spelling.trim(line.content[..line.content.size - mark.onward.size])
+  after = Line { ..line, content: if mark.kind is :remark { mark.text } else { mark.onward } }
+  if tag.is_empty() or is_skipped(after) { none } else { (tag, after) }
 }
 
 fn is_doubtful(content: Str, parsed: Entry) -> Bool {

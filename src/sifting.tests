@@ -71,6 +71,12 @@ test "a name after a heading is read, and flagged" {
     == ["Teacher: Pat Jones", "New student"]
 }
 
+test "a tag is cut off a line with a number, and a heading with a number is still skipped" {
+  expect shown("1. Room 12\tAnn Lee") == ["Ann Lee !may_not_be_pupil"]
+  expect sift(lines.split("1. NEW - Ann Lee")).skipped.map(line => line.source) == ["NEW"]
+  expect shown(each("1. Grade 3 - Room 12", "1. Teacher: Pat Jones", "Room 12 - Pat Jones")) == []
+}
+
 test "an \"and\" in a note doesn't separate children" {
   note = each("(Mom and Grandma)", "- nuts & eggs", "- sits with Ann and Bo")
   expect shown("Ann Lee, Bo Fox, Cy Ray {note}")
