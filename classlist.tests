@@ -837,3 +837,9 @@ test "a child with a number or a bullet gets a record, whatever tag is set off b
     }
   }
 }
+
+test "an initial or a nickname isn't taken for numbering" {
+  expect read_list("A. Smith\nA. Wu\nB. Jones\nC. Brown", []).pupils.map(each => each.name.full())
+    == ["A. Smith", "A. Wu", "B. Jones", "C. Brown"]
+  expect read_list("(Vi) Violet Smith", []).pupils[0].nickname == "Vi"
+}
