@@ -37,3 +37,13 @@ test "any line break will do, and blank lines are counted" {
   text = "\u{feff}Ann{end}>\u{a0}{end}> Bo{end}"
   expect split(text).map(line => "{line.number} {line.content}") == ["1 Ann", "3 Bo"]
 }
+
+type Initial = u8 where 'A' <= it <= 'F'
+
+test "a class that's sorted by initials keeps them, if two children share one" (
+  initials: List<Initial>,
+  shared: Initial,
+) {
+  names = (initials + [shared, shared]).sorted().map(letter => "{Char(letter)}. Lee")
+  expect contents(names.join("\n")).map(content => "{content}") == names
+}
