@@ -28,6 +28,7 @@
 - `J.R.` is never a suffix, and nor is `JR` or `SR` after a single name, as in `Smith, JR`. In `John Smith, JR` it's a suffix, but flagged, since `Paz Soto, JR` looks the same.
 - A known note word in capitals before a full name with small letters, as in `NEW Ann Lee`, is a note, and the line is flagged. A comma straight after it makes it a family name.
 - A word that may be a school code is one whose last two letters are capitals, so `SpED` and `McCOY` both count. Initials with periods, such as `J.R.`, don't. The "other names" that may spare it are all the other pupils, including those with one name or a comma.
+- `A.` is numbering if the list runs A, B, C, and no two lines in a row have the same capital. Otherwise it's an initial.
 - A line with a number or a bullet is skipped only if it has no name or is a heading. In `7. NEW - Ann Lee`, just the tag is skipped, and the child is flagged. A name without one is flagged if two other names have one, or if it follows a sign-off.
 - A note is flagged if it may hold a child: if it has two capitalized words in a row, or a name begins it or follows a tab, a semicolon, a number or a bullet in it.
 - A line is read as several children if it has two full names between semicolons, or three between commas. Each record's source is then just its part of the line.

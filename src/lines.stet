@@ -165,7 +165,10 @@ fn after_letter(line: Str, is_lettered: Bool) -> Str? {
   claim result is none or line.has('.') or line.has(')')
 
   (letters, rest) = cutting.cut_start(line.trim_prefix("("), c => c is 'a'..='z' | 'A'..='Z')
-  is_roman = letters.bytes.all(b => b.lower_ascii() is 'i' | 'v' | 'x')
+
+  // Vi and Xi are names.
+  is_roman =
+    letters.bytes.all(b => b is 'i' | 'v' | 'x') or letters.bytes.all(b => b is 'I' | 'V' | 'X')
   if letters.is_empty() or (letters.size > 1 and not is_roman) { return none }
   if is_lettered and rest.starts_with(".") {
     rest.strip_prefix(".")
@@ -174,8 +177,14 @@ fn after_letter(line: Str, is_lettered: Bool) -> Str? {
   }
 }
 
+// A class that's sorted by initials may run A, B, C too, but then two in a row are the same.
 fn has_lettered_run(lines: [Str]) -> Bool {
-  starts = lines.filter(line => line.has('.')).map(line => line.cut('.').0.lower_ascii())
+  written = lines.filter(line => line.has('.')).map(line => line.cut('.').0)
+  for at in 1..written.size {
+    if written[at].bytes is ['A'..='Z'] and written[at] == written[at - 1] { return false }
+  }
+
+  starts = written.map(start => start.lower_ascii())
   for at in 2..starts.size {
     if starts[at - 2..=at] is ["a", "b", "c"] | ["i", "ii", "iii"] { return true }
   }
