@@ -843,3 +843,10 @@ test "an initial or a nickname isn't taken for numbering" {
     == ["A. Smith", "A. Wu", "B. Jones", "C. Brown"]
   expect read_list("(Vi) Violet Smith", []).pupils[0].nickname == "Vi"
 }
+
+test "a few starred names aren't turned around unflagged because the rest are in doubt" {
+  list = read_list("* Mori Aoi\n* Kim Jisoo\nSATO Ken\nLI Wei\nTanaka Yui", [])
+  for child in list.pupils {
+    expect child.order is :family_first or child.concerns.has(:order_guessed)
+  }
+}
