@@ -20,7 +20,7 @@
 - Quotes round the first cell of a row, or round the one after a single name, as in `Hall, "Bobby"`, hold a name and not a nickname. `"Bobby" Hall` has the one name Hall, and is flagged.
 - When names are compared, `´` counts as an apostrophe, so `O´Brien` matches `O'Brien`.
 - A label that would need more than 64 characters of a family name has the whole family name.
-- A line that's flagged as maybe not a pupil has no say in the list's order, unless every line is.
+- A line that's flagged as maybe not a pupil has no say in the list's order, unless every line is. If most lines are, and they point to family first, an assumed order becomes weak.
 - Lines with capitals or a known family name at one end vote on the list's order. An order is clear if it leads by two votes and has twice the other's. Family first also needs the votes of at least half of the names that have two or more words and no comma, or else that same margin with only its votes from capitals. Failing that, it's family first if most names have a comma, and otherwise goes by the votes, with a tie going to given first.
 - A heading such as `Last Name, First Name` makes the pattern family first, whatever the votes. It doesn't make it clear, so the lines that rest on it alone are flagged.
 - Two capitals that end in J or have no vowel (AJ, KC) are a given name, and no sign of order. NG is a family name.

@@ -79,7 +79,7 @@ export fn read_list(text: Str, known_family_names: [Text]) -> ClassList {
   sifted = find_rows(text)
   rows = sifted.rows
   entries = rows.map(row => row.entry)
-  usual = pattern.infer(pattern.voters(entries), known, sifted.has_family_first_heading())
+  usual = pattern.find(entries, known, sifted.has_family_first_heading())
   var readings = entries.map(line => reading.read(line, known, usual))
   codes.flag(entries, edit readings, known)
   pupils = label_pupils(rows, readings)

@@ -582,7 +582,7 @@ test "the claim about plainly typed names covers ordinary ones" {
 }
 
 test "a signature doesn't turn a class around" {
-  class = "1. Emma Smith\n2. Liam Stone"
+  class = "1. Emma Smith\n2. Liam Stone\n3. Sari"
   signature = each("Pat Jones\nESL Coordinator\nPTA Secretary", "Pat Jones\nLincoln Elementary")
   expect shown("{class}\nThanks,\n{signature}", ["Lincoln"])[..2]
     == ["Emma/Smith=Emma", "Liam/Stone=Liam"]
@@ -614,7 +614,11 @@ test "the lines outside a list have no say in how its names are read" (
   class = (names + ["Bo Fox", "Sari"]).map(name => "- {name}\n").join("")
   alone = read_list(class, ["Li"])
   signed = read_list(class + signature.map(pick => signature_lines[pick]).join("\n"), ["Li"])
+
+  // More lines than the class has may be the class, so they can put an assumed order in doubt.
+  may_dispute = signature.size > alone.pupils.size and alone.pattern.support is :assumed
   expect signed.pattern == alone.pattern
+    or (may_dispute and signed.pattern == Pattern { ..alone.pattern, support: :weak })
   for at, child in alone.pupils { expect signed.pupils[at].name == child.name }
 }
 

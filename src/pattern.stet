@@ -19,16 +19,19 @@ pub data Pattern { order: Order, support: Support }
 
 // A title or a signature, such as "ESL Coordinator", says nothing about how the list writes names.
 // But if every line is in doubt, as after "Boys:" and "Girls:", then those lines are the list.
-pub fn voters(entries: [Entry]) -> List<Entry> {
+pub fn find(entries: [Entry], known: KnownNames, has_family_first_heading: Bool) -> Pattern {
   sure = entries.filter(Entry.is_surely_pupil)
-  if sure.is_empty() { entries } else { sure }
+  if sure.is_empty() { return infer(entries, known, has_family_first_heading) }
+  found = infer(sure, known, has_family_first_heading)
+
+  // Where just a few names have a star, the rest are in doubt, though they're most of the class.
+  is_disputed = found.support is :assumed
+    and 2 * sure.size < entries.size
+    and infer(entries, known).order is :family_first
+  if is_disputed { Pattern { ..found, support: :weak } } else { found }
 }
 
-pub fn infer(
-  entries: [Entry],
-  known: KnownNames,
-  has_family_first_heading: Bool = false,
-) -> Pattern {
+fn infer(entries: [Entry], known: KnownNames, has_family_first_heading: Bool = false) -> Pattern {
   // A few known family names aren't enough to be sure that family names come first.
   claim if result.order is :family_first and result.support is :clear {
     entries.count(line => begins_with_capitals(line, known)) >= 2
