@@ -315,10 +315,12 @@ fn has_listed_name(note: Str) -> Bool {
 fn begins_with_name(text: Str) -> Bool {
   found = tokens.scan(text)
   first = found.first() else return false
-  first.kind is :word
-    and resembles_name(first.text)
-    and found[1..].first_items(1)
-      .all(next => next.kind is not :word or next.text is "&" | "and" or is_plain_name(next.text))
+  if first.kind is not :word or not resembles_name(first.text) { return false }
+  next = found.get(1) else return true
+  next.kind is not :word
+    or next.text is "&" | "and"
+    or has_capital(next.text)
+    or is_particle(next.text)
 }
 
 fn is_plain_name(word: Str) -> Bool {

@@ -92,7 +92,12 @@ test "quotes hold a nickname where the name is whole without them" {
 }
 
 test "a second child doesn't vanish into a note" {
-  line = each("Ann Lee 2. Bo de Paz", "Ann Lee\t2. Fox, Bo", "Ann Lee - Bo Fox - bus 4")
+  line = each(
+    "Ann Lee 2. Bo de Paz",
+    "Ann Lee\t2. Fox, Bo",
+    "Ann Lee - Bo Fox - bus 4",
+    "Ann Lee\t2. Anna New",
+  )
   expect parse(line).concerns == [:name_in_note]
 }
 
