@@ -4,6 +4,13 @@
 - Is a flag on every `Mary Ann Smith` worth it, even when Smith is a known family name? For now it gets one, since it can't be told from `Juan García López` when only López is known, which would get the cubby "Juan García" unseen.
 - Should `Ana De Los SANTOS` and `Sofia De La CRUZ` keep their particles in the family name? For now, capitals that stand out only take particles in small letters with them, as `An Van TRAN` needs. So those cubbies say "Ana De Los" and "Sofia De La", and all three names are flagged.
 - Does rule 8 also cover a long list with family names first? The rule for given first was to stay as it is. So if two names in it begin with capitals, and four end in a given name that's a known family name, it's clearly given first, and only those two are flagged.
+- Should two names in capitals be enough to turn a long list? As the rule stands, `AC Smith` and `EB Brown`, or two names after a code such as `RSP`, make a class of 25 clearly family first, with no flags. The alternative is to ask for half of the names here too, and flag the lists that have fewer.
+- Is a heading such as `Last Name, First Name` enough to make the order clear? For now it sets the order, even against the votes, and the names that rest on it are all flagged.
+- Should a comma be doubted where it only separates cells or children? `Emma,Smith` under the heading `First,Last` is a child called Smith. In a list of mostly commas, `Emma Smith, Blue` is a child called Blue, and `Emma Smith, Liam Stone` is one child. None is flagged, since `García López, Juan Carlos` would be too.
+- Does rule 5 cover `García López, juan` and `Paz Soto, New`? They look like `Ann Lee, shy`, so for now the last word is a note, the comma is ignored, and the line is flagged.
+- Should more of the doubtful lines with no number become flagged pupils? `Sari has asthma`, `Hey Jin Park` and `NEW - Emma Smith` are skipped, and only show among the skipped lines. The other way round, `Monday, January 4` and a signature with no sign-off are pupils with no flag, in a list with no numbers.
+- Could the office pass in its school codes? Without them, those that README.md lists get by, and `PARK, AVA GATE` has the cubby "AVA GATE" with no flag.
+- Are more flags wanted for the wrong readings that README.md gives? `Soto J. Robert`, `Mary Grace Lee` and `(Spanish)` get none for now, since `John F. Soto`, `Ana Paz Soto` with Paz Soto known, and `(Bobby)` would get one too.
 
 ## Rules that must always hold
 1. Two children never get the same label unless their full names match.
@@ -17,7 +24,7 @@
 
 ## Other rules
 - A label uses the given name and never the nickname, so `Robert "Bobby" Hall` is "Robert".
-- Quotes round the first cell of a row, or round the one after a single name, as in `Hall, "Bobby"`, hold a name and not a nickname. `"Bobby" Hall` has the one name Hall, and is flagged.
+- Quotes around the first cell of a row, or around the one after a single name, as in `Hall, "Bobby"`, hold a name and not a nickname. `"Bobby" Hall` has the one name Hall, and is flagged.
 - When names are compared, `´` counts as an apostrophe, so `O´Brien` matches `O'Brien`.
 - A label that would need more than 64 characters of a family name has the whole family name.
 - A line that's flagged as maybe not a pupil has no say in the list's order, unless every line is. If most lines are, and they point to family first, an assumed order becomes weak.

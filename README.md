@@ -63,8 +63,8 @@ for _, line := range list.Skipped {
 Show the secretary the flagged lines, the skipped ones and `list.Pattern`. When a record is corrected or dropped, or a child joins, call `classlist.Labels(names)` with the whole class. [types.go](hosts/go/types.go) has every field and flag. Text that isn't UTF-8 is refused.
 
 ## How it reads a list
-- **Order.** A comma (`Stone, Emma`) decides first, then a family name in capitals (`SATO Ken`), then a known family name at one end, and then the pattern that those clues show across the list. A line is flagged if it goes against the pattern without a comma, or rests on a doubtful pattern. With no clues at all, given names come first, and the pattern is marked `Assumed` in place of a flag on every line.
-- **Family names first.** That pattern is only clear if capitals alone show it, or if at least half of the names with two or more words and no comma do. The text can't show that Mason is a given name in `Mason Brown`. So if half of those names begin with a known family name, as two in a list of four may, the list can still be read backwards with no flag.
+- **Order.** A comma (`Stone, Emma`) decides first, then a family name in capitals (`SATO Ken`), then a known family name at one end, and then the pattern that those clues show across the list, or that a heading such as `Last Name, First Name` gives. A title or a signature has no say in the pattern, if it's flagged as maybe not a pupil. A line is flagged if it goes against the pattern without a comma, or rests on a doubtful pattern. With no clues at all, given names come first, and the pattern is marked `Assumed` in place of a flag on every line.
+- **Family names first.** That pattern is only clear if capitals alone show it, or if at least half of the names with two or more words and no comma do. The text can't show that Mason is a given name in `Mason Brown`. So if half of those names begin with a known family name, as two in a list of four may, the list can still be read backwards with no flag. So can any list in which two names begin with capitals that aren't a family name, such as `AC Smith` and `RSP Liam Stone`, unless other clues outvote them.
 - **Parts.** Particles (`de la`, `van`) go with the family name, and middle initials and `Jr.` are set apart. With a capital, `La` is only a particle straight after `de`, as in `Sofia De La Cruz`, and `Le` never is. `Ana Paz Soto` is flagged unless something shows where to split it. Knowing a family called Soto doesn't, since hers may be Paz Soto. Capitals do, unless they may have left a part out, as in `Sean O BRIEN` and `José ORTEGA Y GASSET`.
 - **Nicknames and notes.** A nickname is in quotes, after "goes by", or one capitalized word in parentheses. Other asides are notes. The words that it knows are English, and few: `(Vegetarian)` is a note, but `(Spanish)` is taken for a nickname.
 - **School codes.** `Noah Lee RSP` can't be told from `Mary Ann JONES`, so a code stays in the name. A name is flagged if it ends in a word of two or more capitals, other than a suffix, after at least two words that have small letters and aren't particles. Without a comma, it's spared if that word is a known family name, or if more than half of the other names have a family name that stands out in capitals. It's always flagged if that word ends a given name with small letters, as in `PARK, Ava GATE`. So a code can still get by without this flag: in `Sari RSP`, `PARK, AVA GATE` or `Noah LEE RSP`, before a name, or as a family name in a list where most names end in capitals, even if those are all codes.
@@ -79,14 +79,14 @@ These hold for every call that returns, from the Stet library's arguments to its
 - **Labels are short.** A child's possible labels are the given name, that with a longer and longer start of the family name, that with all of it, and the full name. With no given name, there's just the full name. The child gets one of them, and every earlier one matches a possible label of a classmate's. A family name in printable ASCII can be cut after each letter in its first 64 characters. Where other names are cut, and when a period follows, are only tested.
 - **Spelling is kept.** Each word of a name, and its suffix, is in the record's source byte for byte, and that's in the pasted line with the record's number. That no word is cut short or left out is proved for plain lines, and only tested for the others.
 - **A plain line gives a pupil with just its words,** whatever the other lines and the known names are. In `Family, Given`, the words before the comma are the family name, and the rest are the given name and any middle initials. A single word is a given name.
-- **No line vanishes.** Each line with more than spaces, invisible marks and `>` gives a pupil with its number, or comes back whole as a skipped line. Where the text breaks into lines is only tested, and so is that a line's notes, and each child on a shared line, are kept.
-- **A doubtful order is flagged.** A name is flagged if it rests on a pattern that's `Weak` or `Commas`, or if it has two or more words and no comma, and goes against the pattern. Without a comma or capitals of its own, a name is only read family first with no flag if that pattern is clear. That takes two names that begin with a family name in capitals, or the votes of at least half of the names with two or more words and no comma. Finding capitals and known names in a line is only tested.
+- **No line vanishes.** Each line with more than spaces, invisible marks and `>` gives a pupil with its number, or comes back whole as a skipped line. Where the text breaks into lines is only tested, and so is that a line's notes, and each child on a shared line, are kept. A child whose line isn't plain may be among the skipped ones.
+- **A doubtful order is flagged.** A name is flagged if it rests on a pattern that's `Weak` or `Commas`, or if it has two or more words and no comma, and goes against the pattern. Without a comma or capitals of its own, a name is only read family first with no flag if that pattern is clear. That takes two names that begin with a family name in capitals, or the votes of at least half of the names with two or more words and no comma. Lines that may not be pupils aren't counted, unless all are like that. Finding capitals and known names in a line is only tested, and so is that a list with family names first isn't taken for one with given names first.
 
 A *plain line* is a name and nothing else, such as `12. de la Cruz, Zoë-Mae`, by itself or after a marker like `7. `, `7) ` or `- `. It has single spaces and at most one comma. Its words are letters of any script with their accents, and may have hyphens and apostrophes inside. None is a suffix or a note word, or is all in small letters without being a particle, and the line doesn't read as a heading or, with no marker, as a part of the email. Recognizing those words and lines is only tested.
 
 ## What's only tested
 - Which spellings match, and labels with accents, punctuation, double given names, initials and suffixes. They're compared with a model that shares no code with the library.
 - That a name of three or more words is flagged if it's split wrongly. Such names are drawn in either order and in four kinds of capitals, with few family names known. Some can't be caught: `Soto J. Robert` looks like `John F. Soto` in a list with given names first, and `Mary Grace Lee` gets the family name Grace Lee if that's a known one.
-- Lines that aren't plain: other numbering, initials with periods, nicknames, notes and shared lines.
+- Lines that aren't plain: other numbering, initials with periods, suffixes, quotes, nicknames, notes and shared lines.
 - The rest of the pattern, the other flags and the Go side.
 - That no input causes a panic. Indexes and slices that aren't proved safe are checked at run time, and a panic would reach Go as an error.
