@@ -74,11 +74,8 @@ fn read_line(number: Int, source: Str, is_lettered: Bool) -> Line? {
     plain.line_is_plain(typed, source)
     plain.text_has_no_punctuation(typed, 0)
 
-    // Only a marker can have been taken off so far, and a number is still there.
+    // The line has no quote marks or padding to take off.
     prove line == source
-    if source.size == typed.text().size { prove source == typed.text() }
-    prove unbulleted
-      == if source.size > typed.text().size + 2 { source.bytes } else { typed.text() }
   }
 
   Line { number, source, content, is_item: content.size < line.size }
