@@ -854,3 +854,26 @@ test "a few starred names aren't turned around unflagged because the rest are in
     expect child.order is :family_first or child.concerns.has(:order_guessed)
   }
 }
+
+const family_first_class =
+  "SATO Ken\nLI Wei\nKim Lee\nTran Mai\nChen Yu\nWang Fang\nMori Aoi\nIto Ren"
+
+test "four known family names don't quietly turn a family-first class around" {
+  list = read_list("{family_first_class}\nAbe Yui", ["Lee", "Mai", "Yu", "Fang"])
+  expect list.pattern == Pattern { order: :given_first, support: :weak }
+  expect list.pupils.map(child => child.label)
+    == ["Ken", "Wei", "Kim", "Tran", "Chen", "Wang", "Mori", "Ito", "Abe"]
+  expect list.pupils[..2].all(child => child.concerns == [:against_pattern])
+  expect list.pupils[2..].all(child => child.concerns == [:order_guessed])
+}
+
+test "given first is clear from half of the names, or against just one name in capitals" {
+  half = read_list(family_first_class, ["Lee", "Mai", "Yu", "Fang"])
+  one = read_list("SATO Ken\nEmma Smith\nLiam Stone\nAva Cole\nMia Chen\nBo Fox\nCy Ray", [
+    "Smith", "Stone", "Cole",
+  ])
+  (list, flagged) = each((half, 2), (one, 1))
+  expect list.pattern == Pattern { order: :given_first, support: :clear }
+  expect list.pupils[..flagged].all(child => child.concerns == [:against_pattern])
+  expect list.pupils[flagged..].all(child => child.concerns.is_empty())
+}
