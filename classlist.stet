@@ -8,7 +8,7 @@ import ./src/email
 import ./src/entry { Entry }
 import ./src/labels { Label, Name, full_key }
 import ./src/lines
-import ./src/pattern { Pattern }
+import ./src/pattern { Pattern, Votes }
 import ./src/plain { Typed }
 import ./src/reading { Basis, Reading, is_read_as_typed }
 import ./src/sifting { Row, Sifted, SkippedLine }
@@ -43,9 +43,7 @@ export fn read_list(text: Str, known_family_names: [Text]) -> ClassList {
     reading.flags_doubtful_order(each.order, each.basis, each.concerns, result.pattern)
   }
 
-  claim if result.pattern == Pattern { order: :family_first, support: :clear } {
-    bear_out_family_first(result.pupils)
-  }
+  claim if result.pattern.support is :clear { bear_out(result.pupils, result.pattern.order) }
 
   claim few_known_names_turn_nobody(result.pupils)
 
@@ -169,36 +167,43 @@ spec fn has_words_of(part: Str, source: Str) -> Bool {
   }
 }
 
-// Without a comma or capitals, a name is only read family first with no flag on its order if the
-// class bears that out.
+// Without a comma or capitals, a name only has no flag on its order if the class bears that out.
 spec fn few_known_names_turn_nobody(pupils: [Pupil]) -> Bool {
   every child in pupils {
     is_flagged =
       child.concerns.any(doubt => doubt is :order_guessed | :against_pattern | :conflicting_clues)
-    if child.order is :family_first and child.basis is not :comma | :capitals and not is_flagged {
-      bear_out_family_first(pupils)
+    if child.basis is :known_name | :list_pattern and not is_flagged {
+      bear_out(pupils, child.order)
     }
   }
 }
 
 // A line that may not be a pupil doesn't count, unless they're all like that.
-spec fn bear_out_family_first(pupils: [Pupil]) -> Bool {
+spec fn bear_out(pupils: [Pupil], order: Order) -> Bool {
   sure = pupils.filter(is_surely_pupil)
-  class = if sure.is_empty() { pupils } else { sure[..] }
-  class.count(begins_with_capitals) >= 2
-    or 2 * class.count(shows_family_first) >= class.count(could_show_order)
+  if sure.is_empty() { votes_of(pupils).bear_out(order) } else { votes_of(sure).bear_out(order) }
+}
+
+spec fn votes_of(class: [Pupil]) -> Votes {
+  Votes {
+    names: class.count(could_show_order),
+    family_first: class.count(child => shows_order(child, :family_first)),
+    given_first: class.count(child => shows_order(child, :given_first)),
+    leading_capitals: class.count(child => has_capitals_for(child, :family_first)),
+    trailing_capitals: class.count(child => has_capitals_for(child, :given_first)),
+  }
 }
 
 spec fn is_surely_pupil(child: Pupil) -> Bool { not child.concerns.has(:may_not_be_pupil) }
 
 spec fn could_show_order(child: Pupil) -> Bool { child.basis is not :one_name | :comma }
 
-spec fn shows_family_first(child: Pupil) -> Bool {
-  child.order is :family_first and child.basis is :capitals | :known_name
+spec fn shows_order(child: Pupil, order: Order) -> Bool {
+  child.order == order and child.basis is :capitals | :known_name
 }
 
-spec fn begins_with_capitals(child: Pupil) -> Bool {
-  child.order is :family_first and child.basis is :capitals
+spec fn has_capitals_for(child: Pupil, order: Order) -> Bool {
+  child.order == order and child.basis is :capitals
 }
 
 spec fn show_votes(entries: [Entry], known: KnownNames, pupils: [Pupil]) -> Bool {
@@ -221,11 +226,7 @@ proof fn sure_lines_show_in_pupils(entries: [Entry], known: KnownNames, pupils: 
 proof fn votes_show_in_pupils(entries: [Entry], known: KnownNames, pupils: [Pupil]) {
   require show_votes(entries, known, pupils)
 
-  claim pupils.count(could_show_order) == entries.count(pattern.can_vote)
-  claim pupils.count(shows_family_first)
-    == entries.count(line => pattern.votes_family_first(line, known))
-  claim pupils.count(begins_with_capitals)
-    == entries.count(line => pattern.begins_with_capitals(line, known))
+  claim votes_of(pupils) == pattern.votes_of(entries, known)
 
   if pupils.size > 0 {
     votes_show_in_pupils(entries[..pupils.size - 1], known, pupils[..pupils.size - 1])

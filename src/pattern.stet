@@ -34,8 +34,8 @@ pub fn find(entries: [Entry], known: KnownNames, has_family_first_heading: Bool)
 fn infer(entries: [Entry], known: KnownNames, has_family_first_heading: Bool = false) -> Pattern {
   // A few known family names aren't enough to be sure that family names come first.
   claim if result.order is :family_first and result.support is :clear {
-    entries.count(line => begins_with_capitals(line, known)) >= 2
-      or 2 * entries.count(line => votes_family_first(line, known)) >= entries.count(can_vote)
+    entries.count(line => has_capitals_for(line, known, :family_first)) >= 2
+      or 2 * entries.count(line => votes_for(line, known, :family_first)) >= entries.count(can_vote)
   }
 
   // An assumed pattern brings no flags, so it mustn't turn anyone around.
@@ -44,9 +44,10 @@ fn infer(entries: [Entry], known: KnownNames, has_family_first_heading: Bool = f
   var tally = Tally {}
   for at, line in entries {
     invariant tally.family_first + tally.given_first + tally.silent == entries[..at].count(can_vote)
-    invariant tally.family_first == entries[..at].count(each => votes_family_first(each, known))
+    invariant tally.family_first
+      == entries[..at].count(each => votes_for(each, known, :family_first))
     invariant tally.family_first_by_capitals
-      == entries[..at].count(each => begins_with_capitals(each, known))
+      == entries[..at].count(each => has_capitals_for(each, known, :family_first))
 
     if line.words.size < 2 { continue }
     if line.divider is some(:comma(_)) {
@@ -66,16 +67,45 @@ fn infer(entries: [Entry], known: KnownNames, has_family_first_heading: Bool = f
   tally.pattern(has_family_first_heading)
 }
 
+// How many names could vote, how many vote each way, and how many of those do so by their capitals.
+pub spec data Votes {
+  names: Int,
+  family_first: Int,
+  given_first: Int,
+  leading_capitals: Int,
+  trailing_capitals: Int,
+}
+
+// It takes a lead of two in capitals, or half of the names. Given first needs neither until two
+// names begin with capitals.
+pub spec fn Votes.bear_out(self, order: Order) -> Bool {
+  lead = @leading_capitals - @trailing_capitals
+  match order {
+    :family_first => lead >= 2 or 2 * @family_first >= @names
+    :given_first => lead <= -2 or 2 * @given_first >= @names or @leading_capitals < 2
+  }
+}
+
+pub spec fn votes_of(entries: [Entry], known: KnownNames) -> Votes {
+  Votes {
+    names: entries.count(can_vote),
+    family_first: entries.count(line => votes_for(line, known, :family_first)),
+    given_first: entries.count(line => votes_for(line, known, :given_first)),
+    leading_capitals: entries.count(line => has_capitals_for(line, known, :family_first)),
+    trailing_capitals: entries.count(line => has_capitals_for(line, known, :given_first)),
+  }
+}
+
 pub spec fn can_vote(line: Entry) -> Bool {
   line.words.size >= 2 and line.divider is not some(:comma(_))
 }
 
-pub spec fn votes_family_first(line: Entry, known: KnownNames) -> Bool {
-  can_vote(line) and clues.find(line, known).order() is some(:family_first)
+pub spec fn votes_for(line: Entry, known: KnownNames, order: Order) -> Bool {
+  can_vote(line) and clues.find(line, known).order() == order
 }
 
-pub spec fn begins_with_capitals(line: Entry, known: KnownNames) -> Bool {
-  can_vote(line) and clues.find(line, known).capitals.order() is some(:family_first)
+pub spec fn has_capitals_for(line: Entry, known: KnownNames, order: Order) -> Bool {
+  can_vote(line) and clues.find(line, known).capitals.order() == order
 }
 
 // Each name of two words or more is counted once.

@@ -116,10 +116,10 @@ pub spec fn flags_doubtful_order(
 
 // A record's order and basis say how its line voted on the pattern.
 pub spec fn shows_vote(order: Order, basis: Basis, line: Entry, known: KnownNames) -> Bool {
-  pattern.can_vote(line) == (basis is not :one_name | :comma)
-    and pattern.votes_family_first(line, known)
-      == (order is :family_first and basis is :capitals | :known_name)
-    and pattern.begins_with_capitals(line, known) == (order is :family_first and basis is :capitals)
+  pattern.can_vote(line) == (basis is not :one_name | :comma) and every vote: Order {
+    pattern.votes_for(line, known, vote) == (order == vote and basis is :capitals | :known_name)
+      and pattern.has_capitals_for(line, known, vote) == (order == vote and basis is :capitals)
+  }
 }
 
 fn choose_split(line: Entry, found: Clues, usual: Pattern) -> Split {
