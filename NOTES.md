@@ -3,7 +3,6 @@
 ## Open questions
 - Is a flag on every `Mary Ann Smith` worth it, even when Smith is a known family name? For now it gets one, since it can't be told from `Juan García López` when only López is known, which would get the cubby "Juan García" unseen.
 - Should `Ana De Los SANTOS` and `Sofia De La CRUZ` keep their particles in the family name? For now, capitals that stand out only take particles in small letters with them, as `An Van TRAN` needs. So those cubbies say "Ana De Los" and "Sofia De La", and all three names are flagged.
-- Does rule 8 also cover a long list with family names first? The rule for given first was to stay as it is. So if two names in it begin with capitals, and four end in a given name that's a known family name, it's clearly given first, and only those two are flagged.
 - Should two names in capitals be enough to turn a long list? As the rule stands, `AC Smith` and `EB Brown`, or two names after a code such as `RSP`, make a class of 25 clearly family first, with no flags. The alternative is to ask for half of the names here too, and flag the lists that have fewer.
 - Is a heading such as `Last Name, First Name` enough to make the order clear? For now it sets the order, even against the votes, and the names that rest on it are all flagged.
 - Should a comma be doubted where it only separates cells or children? `Emma,Smith` under the heading `First,Last` is a child called Smith. In a list of mostly commas, `Emma Smith, Blue` is a child called Blue, and `Emma Smith, Liam Stone` is one child. None is flagged, since `García López, Juan Carlos` would be too.
@@ -20,7 +19,7 @@
 5. `Family, Given` is read that way, whatever the rest of the list does.
 6. A child with one name is accepted.
 7. No line vanishes: each one that isn't blank comes back as a pupil or as a skipped line.
-8. A few known family names never turn a long list around without flags.
+8. A few known family names never turn a long list around without flags, in either order.
 
 ## Other rules
 - A label uses the given name and never the nickname, so `Robert "Bobby" Hall` is "Robert".
@@ -28,7 +27,8 @@
 - When names are compared, `´` counts as an apostrophe, so `O´Brien` matches `O'Brien`.
 - A label that would need more than 64 characters of a family name has the whole family name.
 - A line that's flagged as maybe not a pupil has no say in the list's order, unless every line is. If most lines are, and they point to family first, an assumed order becomes weak.
-- Lines with capitals or a known family name at one end vote on the list's order. An order is clear if it leads by two votes and has twice the other's. Family first also needs the votes of at least half of the names that have two or more words and no comma, or else that same margin with only its votes from capitals. Failing that, it's family first if most names have a comma, and otherwise goes by the votes, with a tie going to given first.
+- Lines with capitals or a known family name at one end vote on the list's order. An order is clear if it leads by two votes and has twice the other's. Family first also needs the votes of at least half of the names that have two or more words and no comma, or else that same margin with only its votes from capitals. So does given first, where two or more voting names begin with a family name in capitals. Failing that, it's family first if most names have a comma, and otherwise goes by the votes, with a tie going to given first.
+- Where two or more voting names begin with a family name in capitals, and the pattern is given first but not clear, a name that a known family name reads that way is flagged as a guess too.
 - A heading such as `Last Name, First Name` makes the pattern family first, whatever the votes. It doesn't make it clear, so the lines that rest on it alone are flagged.
 - Two capitals that end in J or have no vowel (AJ, KC) are a given name, and no sign of order. NG is a family name.
 - A given name of one letter is flagged, as in `Emma Smith, F`, unless it's written as in `J. Hall` or `Hall, J.`, or is the whole line.

@@ -77,8 +77,8 @@ export fn read_list(text: Str, known_family_names: [Text]) -> ClassList {
   sifted = find_rows(text)
   rows = sifted.rows
   entries = rows.map(row => row.entry)
-  usual = pattern.find(entries, known, sifted.has_family_first_heading())
-  var readings = entries.map(line => reading.read(line, known, usual))
+  survey = pattern.find(entries, known, sifted.has_family_first_heading())
+  var readings = entries.map(line => reading.read(line, known, survey))
   codes.flag(entries, edit readings, known)
   pupils = label_pupils(rows, readings)
   proof votes_show_in_pupils(entries, known, pupils)
@@ -88,7 +88,7 @@ export fn read_list(text: Str, known_family_names: [Text]) -> ClassList {
     known,
     pupils.filter(is_surely_pupil),
   )
-  ClassList { pupils, skipped: sifted.skipped, pattern: usual }
+  ClassList { pupils, skipped: sifted.skipped, pattern: survey.pattern }
 }
 
 // Returns a cubby label for each name, in the same order. Call it with the whole class after a

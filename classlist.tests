@@ -877,3 +877,9 @@ test "given first is clear from half of the names, or against just one name in c
   expect list.pupils[..flagged].all(child => child.concerns == [:against_pattern])
   expect list.pupils[flagged..].all(child => child.concerns.is_empty())
 }
+
+test "a known name that reads given first is only doubted against two voting names in capitals" {
+  expect shown("Kim Lee\nTran Lee\nSATO Ken\nLI Wei", ["Lee"])[0] == "Kim/Lee=Kim !order_guessed"
+  other = each("- Lee Wei", "- LI, Wei", "PTA Secretary")
+  expect shown("- Kim Lee\n- Tran Lee\n- SATO Ken\n{other}", ["Lee"])[0] == "Kim/Lee=Kim"
+}

@@ -5,8 +5,8 @@ import ./entry { Entry }
 
 // How well the list bears its pattern out.
 pub type Support =
-  // Lines with capitals or known family names agree by a good margin. For family first, it takes
-  // more than a few known names.
+  // Lines with capitals or known family names agree by a good margin. A few known names aren't
+  // enough for family first, or against two names that begin with capitals.
   | clear
   // Most names are written "Family, Given", which says little about those that aren't.
   | commas
@@ -17,29 +17,36 @@ pub type Support =
 
 pub data Pattern { order: Order, support: Support }
 
-// A title or a signature, such as "ESL Coordinator", says nothing about how the list writes names.
-// But if every line is in doubt, as after "Boys:" and "Girls:", then those lines are the list.
-pub fn find(entries: [Entry], known: KnownNames, has_family_first_heading: Bool) -> Pattern {
-  sure = entries.filter(Entry.is_surely_pupil)
-  if sure.is_empty() { return infer(entries, known, has_family_first_heading) }
-  found = infer(sure, known, has_family_first_heading)
-
-  // Where just a few names have a star, the rest are in doubt, though they're most of the class.
-  is_disputed = found.support is :assumed
-    and 2 * sure.size < entries.size
-    and infer(entries, known).order is :family_first
-  if is_disputed { Pattern { ..found, support: :weak } } else { found }
+// What the whole list says about how to read each of its lines.
+pub data Survey {
+  pattern: Pattern,
+  // Two or more voting names begin with a family name in capitals.
+  has_leading_capitals: Bool = false,
 }
 
-fn infer(entries: [Entry], known: KnownNames, has_family_first_heading: Bool = false) -> Pattern {
-  // A few known family names aren't enough to be sure that family names come first.
-  claim if result.order is :family_first and result.support is :clear {
-    entries.count(line => has_capitals_for(line, known, :family_first)) >= 2
-      or 2 * entries.count(line => votes_for(line, known, :family_first)) >= entries.count(can_vote)
-  }
+// A title or a signature, such as "ESL Coordinator", says nothing about how the list writes names.
+// But if every line is in doubt, as after "Boys:" and "Girls:", then those lines are the list.
+pub fn find(entries: [Entry], known: KnownNames, has_family_first_heading: Bool) -> Survey {
+  sure = entries.filter(Entry.is_surely_pupil)
+  if sure.is_empty() { return infer(entries, known, has_family_first_heading) }
+  var found = infer(sure, known, has_family_first_heading)
+
+  // Where just a few names have a star, the rest are in doubt, though they're most of the class.
+  is_disputed = found.pattern.support is :assumed
+    and 2 * sure.size < entries.size
+    and infer(entries, known).pattern.order is :family_first
+  if is_disputed { found.pattern.support = :weak }
+  found
+}
+
+fn infer(entries: [Entry], known: KnownNames, has_family_first_heading: Bool = false) -> Survey {
+  spec votes = votes_of(entries, known)
+
+  claim result.has_leading_capitals == (votes.leading_capitals >= 2)
+  claim if result.pattern.support is :clear | :assumed { votes.bear_out(result.pattern.order) }
 
   // An assumed pattern brings no flags, so it mustn't turn anyone around.
-  claim if result.support is :assumed { result.order is :given_first }
+  claim if result.pattern.support is :assumed { result.pattern.order is :given_first }
 
   var tally = Tally {}
   for at, line in entries {
@@ -48,6 +55,9 @@ fn infer(entries: [Entry], known: KnownNames, has_family_first_heading: Bool = f
       == entries[..at].count(each => votes_for(each, known, :family_first))
     invariant tally.family_first_by_capitals
       == entries[..at].count(each => has_capitals_for(each, known, :family_first))
+    invariant tally.given_first == entries[..at].count(each => votes_for(each, known, :given_first))
+    invariant tally.given_first_by_capitals
+      == entries[..at].count(each => has_capitals_for(each, known, :given_first))
 
     if line.words.size < 2 { continue }
     if line.divider is some(:comma(_)) {
@@ -57,6 +67,7 @@ fn infer(entries: [Entry], known: KnownNames, has_family_first_heading: Bool = f
 
     found = clues.find(line, known)
     if found.capitals.order() is some(:family_first) { tally.family_first_by_capitals += 1 }
+    if found.capitals.order() is some(:given_first) { tally.given_first_by_capitals += 1 }
     match found.order() {
       some(:family_first) => tally.family_first += 1
       some(:given_first) => tally.given_first += 1
@@ -64,7 +75,10 @@ fn infer(entries: [Entry], known: KnownNames, has_family_first_heading: Bool = f
     }
   }
 
-  tally.pattern(has_family_first_heading)
+  Survey {
+    pattern: tally.pattern(has_family_first_heading),
+    has_leading_capitals: tally.has_leading_capitals(),
+  }
 }
 
 // How many names could vote, how many vote each way, and how many of those do so by their capitals.
@@ -114,21 +128,27 @@ data Tally {
   family_first: Int = 0,
   given_first: Int = 0,
   silent: Int = 0,
-  // These are among those in `family_first`.
+  // These are among those in `family_first` and `given_first`.
   family_first_by_capitals: Int = 0,
+  given_first_by_capitals: Int = 0,
 }
 
 fn meets_margin(votes: Int, against: Int) -> Bool { votes - against >= max(2, against) }
 
 fn Tally.without_commas(self) -> Int { @family_first + @given_first + @silent }
 
+fn Tally.has_leading_capitals(self) -> Bool { @family_first_by_capitals >= 2 }
+
 fn Tally.is_clear(self, order: Order) -> Bool {
-  match order {
-    :given_first => meets_margin(@given_first, @family_first)
-    // In any class, a few given names such as Mason are also some family's name.
-    :family_first => meets_margin(@family_first_by_capitals, @given_first)
-      or (meets_margin(@family_first, @given_first) and 2 * @family_first >= @without_commas())
+  (votes, by_capitals, against) = match order {
+    :given_first => (@given_first, @given_first_by_capitals, @family_first)
+    :family_first => (@family_first, @family_first_by_capitals, @given_first)
   }
+
+  // In any class, a few given names such as Mason are also some family's name.
+  needs_half = order is :family_first or @has_leading_capitals()
+  meets_margin(by_capitals, against)
+    or (meets_margin(votes, against) and (not needs_half or 2 * votes >= @without_commas()))
 }
 
 // A heading sets the order, but only the names can make it clear.

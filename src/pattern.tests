@@ -1,5 +1,5 @@
 fn inferred(names: Str, known: [Text] = []) -> (Order, Support) {
-  found = infer(names.split('/').map(name => entry.parse(name)), KnownNames(known))
+  found = infer(names.split('/').map(name => entry.parse(name)), KnownNames(known)).pattern
   (found.order, found.support)
 }
 
@@ -50,4 +50,15 @@ test "a few capitals are enough, if they meet the margin against every other vot
 
 test "a few known names are enough for given first" {
   expect inferred("Ken Sato/Yui Sato/" + "Aoi Mori/".repeat(9), ["Sato"]) == (:given_first, :clear)
+}
+
+test "against two names that begin with capitals, given first needs what family first does" {
+  half = "LI Wei/LI Na/Ken SATO/" + "Ken Sato/".repeat(3) + "Aoi Mori/".repeat(2)
+  expect inferred(half + each("", "Sari", "Lee, Ann"), ["Sato"]) == (:given_first, :clear)
+  expect inferred(half + each("Aoi Mori", "Sato Ken"), ["Sato"]) == (:given_first, :weak)
+  expect inferred(half + "Aoi Mori/" + "Lee, Ann/".repeat(10), ["Sato"]) == (:family_first, :commas)
+
+  long = "LI Wei/LI Na/" + "Ken SATO/".repeat(3) + "Aoi Mori/".repeat(9)
+  expect inferred(long + "Ken SATO", ["Sato"]) == (:given_first, :clear)
+  expect inferred(long + each("Ken Sato", "Ken SATO/Sato Ken"), ["Sato"]) == (:given_first, :weak)
 }

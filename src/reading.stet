@@ -5,7 +5,7 @@ import ./clues { Clues, KnownNames, Order }
 import ./concern { Concern }
 import ./entry { Entry }
 import ./labels { Name }
-import ./pattern { Pattern }
+import ./pattern { Pattern, Survey }
 import ./plain { Typed }
 import ./spelling
 
@@ -24,7 +24,7 @@ pub data Reading {
 // The family name is `family_size` words, at the end of the name that `order` says.
 data Split { order: Order, family_size: Size, basis: Basis }
 
-pub fn read(line: Entry, known: KnownNames, usual: Pattern) -> Reading {
+pub fn read(line: Entry, known: KnownNames, survey: Survey) -> Reading {
   require not line.words.is_empty()
 
   // A comma decides, whatever the list's pattern and the known names are.
@@ -52,15 +52,24 @@ pub fn read(line: Entry, known: KnownNames, usual: Pattern) -> Reading {
   }
 
   claim result.name.suffix == line.suffix
-  claim flags_doubtful_order(result.order, result.basis, result.concerns, usual)
+  claim flags_doubtful_order(result.order, result.basis, result.concerns, survey.pattern)
+  claim if survey.has_leading_capitals
+      and survey.pattern.support is not :clear
+      and result.basis is :known_name {
+    result.concerns.has(:order_guessed) or result.concerns.has(:against_pattern)
+  }
+
   claim shows_vote(result.order, result.basis, line, known)
   claim not result.concerns.has(:same_name) and not result.concerns.has(:may_not_be_pupil)
 
   found = clues.find(line, known)
-  split = choose_split(line, found, usual)
+  split = choose_split(line, found, survey.pattern)
   var concerns = List<Concern>()
-  if order_concern(split, found, usual) is some(doubt) { concerns.push(doubt) }
-  if not is_size_certain(line, split, found, known, usual) { concerns.push(:uncertain_split) }
+  if order_concern(split, found, survey) is some(doubt) { concerns.push(doubt) }
+  if not is_size_certain(line, split, found, known, survey.pattern) {
+    concerns.push(:uncertain_split)
+  }
+
   Reading {
     name: name_of(line, split),
     order: split.order,
@@ -204,13 +213,16 @@ fn is_initial(word: Str) -> Bool {
   word.size == 1 or (word.ends_with(".") and unicode.grapheme_count(word) == 2)
 }
 
-fn order_concern(split: Split, found: Clues, usual: Pattern) -> Concern? {
+fn order_concern(split: Split, found: Clues, survey: Survey) -> Concern? {
+  usual = survey.pattern
   match split.basis {
     :one_name | :comma => none
     :capitals if found.known.order() is some(other) and other != split.order => :conflicting_clues
     :capitals | :known_name if split.order != usual.order => :against_pattern
     // Taylor Smith mustn't be quietly turned around because the school has a Taylor family.
     :known_name if split.order is :family_first and usual.support is not :clear => :order_guessed
+    // Nor must Kim Lee because it has a Lee family, in a list with SATO Ken and LI Wei.
+    :known_name if survey.has_leading_capitals and usual.support is not :clear => :order_guessed
     :list_pattern if usual.support is :weak | :commas => :order_guessed
     :capitals | :known_name | :list_pattern => none
   }

@@ -3,7 +3,7 @@ const family_first = Pattern { order: :family_first, support: :clear }
 
 // Returns "given/middle/family", and then any concerns.
 fn shown(text: Str, usual: Pattern, known: [Text] = []) -> Text {
-  found = read(entry.parse(text), KnownNames(known), usual)
+  found = read(entry.parse(text), KnownNames(known), Survey { pattern: usual })
   flags = found.concerns.map(doubt => " !{doubt.name}").join("")
   "{found.name.given}/{found.name.middle}/{found.name.family}{flags}"
 }
