@@ -883,3 +883,16 @@ test "a known name that reads given first is only doubted against two voting nam
   other = each("- Lee Wei", "- LI, Wei", "PTA Secretary")
   expect shown("- Kim Lee\n- Tran Lee\n- SATO Ken\n{other}", ["Lee"])[0] == "Kim/Lee=Kim"
 }
+
+test "a spreadsheet's class doesn't come out backwards with no flag" {
+  heading = each("First,Last", "First Name,Last Name,Grade")
+  text = "{heading}\nEmma,Smith\nLiam,Stone\nSari"
+  expect shown(text)
+    == ["Smith/Emma=Smith !order_guessed", "Stone/Liam=Stone !order_guessed", "Sari/=Sari"]
+  expect read_list(text, []).skipped == [SkippedLine { line_number: 1, source: heading }]
+}
+
+test "a comma isn't doubted under any other heading" {
+  heading = each("Last,First", "First Grade", "First Name", "Last,First,Family Doctor")
+  expect shown("{heading}\nSmith,Emma\nStone,Liam") == ["Emma/Smith=Emma", "Liam/Stone=Liam"]
+}
