@@ -896,3 +896,30 @@ test "a comma isn't doubted under any other heading" {
   heading = each("Last,First", "First Grade", "First Name", "Last,First,Family Doctor")
   expect shown("{heading}\nSmith,Emma\nStone,Liam") == ["Emma/Smith=Emma", "Liam/Stone=Liam"]
 }
+
+test "a name's order is flagged just where its comma goes against the list's heading" (
+  children: List<Child>,
+  headings: (Heading, Heading),
+  knows_families: Bool,
+) {
+  (family, given) = (family_headings[headings.0], given_headings[headings.1])
+  known: List<Text> = if knows_families { family_names } else { [] }
+  rows = children.map(child => "\n{child.written(:given_first)}").join("")
+  bare = read_list(rows, known)
+  doubted = bare.pupils.map(child => if child.basis is :comma {
+    Pupil { ..child, concerns: [Concern.order_guessed] + child.concerns }
+  } else {
+    child
+  })
+
+  for shape in ["<1>,<2>", `"<1>","<2>"`, "<1>\t<2>", "#,<1>,<2>,DOB", "Room 12 (<1> / <2>)"] {
+    list = read_list(shape.replace("<1>", given).replace("<2>", family) + rows, known)
+    expect list.pupils == doubted and list.pattern == bare.pattern
+    for child in read_list(
+      shape.replace("<1>", family).replace("<2>", given) + rows,
+      known,
+    ).pupils {
+      expect child.basis is not :comma or not child.concerns.has(:order_guessed)
+    }
+  }
+}
