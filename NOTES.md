@@ -5,7 +5,7 @@
 - Should `Ana De Los SANTOS` and `Sofia De La CRUZ` keep their particles in the family name? For now, capitals that stand out only take particles in small letters with them, as `An Van TRAN` needs. So those cubbies say "Ana De Los" and "Sofia De La", and all three names are flagged.
 - Should two names in capitals be enough to turn a long list? As the rule stands, `AC Smith` and `EB Brown`, or two names after a code such as `RSP`, make a class of 25 clearly family first, with no flags. The alternative is to ask for half of the names here too, and flag the lists that have fewer.
 - Is a heading such as `Last Name, First Name` enough to make the order clear? For now it sets the order, even against the votes, and the names that rest on it are all flagged.
-- Should a comma be doubted where it only separates cells or children? `Emma,Smith` under the heading `First,Last` is a child called Smith. In a list of mostly commas, `Emma Smith, Blue` is a child called Blue, and `Emma Smith, Liam Stone` is one child. None is flagged, since `García López, Juan Carlos` would be too.
+- Should a comma be doubted where it only separates cells or children? In a list of mostly commas, `Emma Smith, Blue` is a child called Blue, and `Emma Smith, Liam Stone` is one child. None is flagged, since `García López, Juan Carlos` would be too.
 - Does rule 5 cover `García López, juan` and `Paz Soto, New`? They look like `Ann Lee, shy`, so for now the last word is a note, the comma is ignored, and the line is flagged.
 - Should more of the doubtful lines with no number become flagged pupils? `Sari has asthma`, `Hey Jin Park` and `NEW - Emma Smith` are skipped, and only show among the skipped lines. The other way round, `Monday, January 4` and a signature with no sign-off are pupils with no flag, in a list with no numbers.
 - Could the office pass in its school codes? Without them, those that README.md lists get by, and `PARK, AVA GATE` has the cubby "AVA GATE" with no flag.
@@ -30,6 +30,7 @@
 - Lines with capitals or a known family name at one end vote on the list's order. An order is clear if it leads by two votes and has twice the other's. Family first also needs the votes of at least half of the names that have two or more words and no comma, or else that same margin with only its votes from capitals. So does given first, where two or more voting names begin with a family name in capitals. Failing that, it's family first if most names have a comma, and otherwise goes by the votes, with a tie going to given first.
 - Where two or more voting names begin with a family name in capitals, and the pattern is given first but not clear, a name that a known family name reads that way is flagged as a guess too.
 - A heading such as `Last Name, First Name` makes the pattern family first, whatever the votes. It doesn't make it clear, so the lines that rest on it alone are flagged.
+- A heading such as `First,Last` leaves the pattern alone. Wherever it is in the list, each name that's read by its comma is flagged as a guess, even if another heading puts family names first.
 - Two capitals that end in J or have no vowel (AJ, KC) are a given name, and no sign of order. NG is a family name.
 - A given name of one letter is flagged, as in `Emma Smith, F`, unless it's written as in `J. Hall` or `Hall, J.`, or is the whole line.
 - `J.R.` is never a suffix, and nor is `JR` or `SR` after a single name, as in `Smith, JR`. In `John Smith, JR` it's a suffix, but flagged, since `Paz Soto, JR` looks the same.

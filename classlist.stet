@@ -77,7 +77,7 @@ export fn read_list(text: Str, known_family_names: [Text]) -> ClassList {
   sifted = find_rows(text)
   rows = sifted.rows
   entries = rows.map(row => row.entry)
-  survey = pattern.find(entries, known, sifted.has_family_first_heading())
+  survey = pattern.find(entries, known, sifted.orders_in_headings())
   var readings = entries.map(line => reading.read(line, known, survey))
   codes.flag(entries, edit readings, known)
   pupils = label_pupils(rows, readings)

@@ -1,6 +1,7 @@
 // Recognizes the parts of an English email that get pasted along with a list.
 
 import unicode
+import ./clues { Order }
 import ./entry { Entry }
 import ./spelling { key }
 import ./vocabulary { word_set }
@@ -34,15 +35,16 @@ pub fn count_heading_words(words: [Text]) -> Int {
   words.count(word => heading_words.has(key(word)))
 }
 
-// "Last Name, First Name" does, but "last year's first grade" doesn't.
-pub fn puts_family_first(heading: Str) -> Bool {
+// "Last Name, First Name" and "First,Last" give an order, but "last year's first grade" doesn't.
+pub fn order_in_heading(heading: Str) -> Order? {
   words = unicode
     .split_where(heading, c => not unicode.is_letter(c))
     .map(word => word.lower_ascii())
     .filter(word => word is not "" | "name" | "names" | "pupil" | "student" | "s")
-  at = words.find_where(word => family_headings.has(word) or given_headings.has(word))
-    else return false
-  family_headings.has(words[at]) and words.get(at + 1) is some(next) and given_headings.has(next)
+  at = try words.find_where(word => family_headings.has(word) or given_headings.has(word))
+  next = try words.get(at + 1)
+  if family_headings.has(words[at]) and given_headings.has(next) { return :family_first }
+  if given_headings.has(words[at]) and family_headings.has(next) { :given_first } else { none }
 }
 
 pub fn is_sign_off(content: Str) -> Bool {

@@ -22,14 +22,15 @@ pub data Survey {
   pattern: Pattern,
   // Two or more voting names begin with a family name in capitals.
   has_leading_capitals: Bool = false,
+  has_given_first_heading: Bool = false,
 }
 
 // A title or a signature, such as "ESL Coordinator", says nothing about how the list writes names.
 // But if every line is in doubt, as after "Boys:" and "Girls:", then those lines are the list.
-pub fn find(entries: [Entry], known: KnownNames, has_family_first_heading: Bool) -> Survey {
+pub fn find(entries: [Entry], known: KnownNames, headings: [Order]) -> Survey {
   sure = entries.filter(Entry.is_surely_pupil)
-  if sure.is_empty() { return infer(entries, known, has_family_first_heading) }
-  var found = infer(sure, known, has_family_first_heading)
+  if sure.is_empty() { return infer(entries, known, headings) }
+  var found = infer(sure, known, headings)
 
   // Where just a few names have a star, the rest are in doubt, though they're most of the class.
   is_disputed = found.pattern.support is :assumed
@@ -39,7 +40,7 @@ pub fn find(entries: [Entry], known: KnownNames, has_family_first_heading: Bool)
   found
 }
 
-fn infer(entries: [Entry], known: KnownNames, has_family_first_heading: Bool = false) -> Survey {
+fn infer(entries: [Entry], known: KnownNames, headings: [Order] = []) -> Survey {
   spec votes = votes_of(entries, known)
 
   claim result.has_leading_capitals == (votes.leading_capitals >= 2)
@@ -76,8 +77,9 @@ fn infer(entries: [Entry], known: KnownNames, has_family_first_heading: Bool = f
   }
 
   Survey {
-    pattern: tally.pattern(has_family_first_heading),
+    pattern: tally.pattern(headings.has(:family_first)),
     has_leading_capitals: tally.has_leading_capitals(),
+    has_given_first_heading: headings.has(:given_first),
   }
 }
 

@@ -216,6 +216,8 @@ fn is_initial(word: Str) -> Bool {
 fn order_concern(split: Split, found: Clues, survey: Survey) -> Concern? {
   usual = survey.pattern
   match split.basis {
+    // Under "First,Last", the comma in "Emma,Smith" may only separate two cells.
+    :comma if survey.has_given_first_heading => :order_guessed
     :one_name | :comma => none
     :capitals if found.known.order() is some(other) and other != split.order => :conflicting_clues
     :capitals | :known_name if split.order != usual.order => :against_pattern

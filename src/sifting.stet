@@ -1,6 +1,7 @@
 // Sorts the lines of a paste into children and the rest.
 
 import unicode
+import ./clues { Order }
 import ./cutting { is_in }
 import ./email
 import ./entry { Entry }
@@ -49,9 +50,14 @@ pub fn sift(pasted: [Line]) -> Sifted {
 }
 
 // A heading such as "ID | Last | First" isn't skipped, but it's in doubt.
-pub fn Sifted.has_family_first_heading(self) -> Bool {
-  @skipped.any(line => email.puts_family_first(line.source))
-    or @rows.any(row => not row.entry.is_surely_pupil() and email.puts_family_first(row.source))
+pub fn Sifted.orders_in_headings(self) -> List<Order> {
+  in_doubt = @rows.filter_map(row => if row.entry.is_surely_pupil() {
+    none
+  } else {
+    email.order_in_heading(row.source)
+  })
+
+  @skipped.filter_map(line => email.order_in_heading(line.source)) + in_doubt
 }
 
 pub spec fn Sifted.has_line(self, line: Line) -> Bool {
