@@ -923,3 +923,25 @@ test "a name's order is flagged just where its comma goes against the list's hea
     }
   }
 }
+
+test "a tag doesn't take a child's place" {
+  text = """
+    Liam Webb
+    NEW - Emma Smith
+    IEP - Bo Fox
+    New student - Cy Ray
+    ELL: Cole, Ava
+    Room 12 - Pat Jones
+    """
+  expect shown(text) == [
+    "Liam/Webb=Liam",
+    "Emma/Smith=Emma !may_not_be_pupil",
+    "Bo/Fox=Bo !may_not_be_pupil",
+    "Cy/Ray=Cy !may_not_be_pupil",
+    "Ava/Cole=Ava !may_not_be_pupil",
+  ]
+  expect read_list(text, []).skipped.map(line => line.source)
+    == ["NEW", "IEP", "New student", "ELL", "Room 12 - Pat Jones"]
+  expect shown("1. IEP - Bo Fox") == ["Bo/Fox=Bo !may_not_be_pupil"]
+  expect read_list("1. IEP - Bo Fox", []).skipped == [SkippedLine { line_number: 1, source: "IEP" }]
+}
