@@ -945,3 +945,27 @@ test "a tag doesn't take a child's place" {
   expect shown("1. IEP - Bo Fox") == ["Bo/Fox=Bo !may_not_be_pupil"]
   expect read_list("1. IEP - Bo Fox", []).skipped == [SkippedLine { line_number: 1, source: "IEP" }]
 }
+
+const known_tags: List<Text> = [
+  "NEW", "New!", "IEP", "ell", "Twin", "Allergy", "New student", "NEW STUDENT",
+]
+
+test "a full name after a tag is read as it is without one, and only the tag is skipped" (
+  child: Child,
+  order: Order,
+  tag: Pick,
+  marker: Pick,
+) {
+  name = Child { ..child, family: child.family else 0 }.written(order)
+  for end in ["", " Jr.", " sits here", ": has glasses", " (mom: Pat Jones)"] {
+    [bare] = read_list(name + end, family_names).pupils else panic("one record")
+    for joint in [" - ", "- ", "—", " – ", "--", "\t-\t", ": ", ":", " : "] {
+      source = "{markers[marker]}{known_tags[tag]}{joint}{name}{end}"
+      list = read_list(source, family_names)
+      expect list.skipped == [SkippedLine { line_number: 1, source: known_tags[tag] }]
+      expect list.pupils.map(each => Pupil { ..each, concerns: bare.concerns })
+        == [Pupil { ..bare, source }]
+      expect Set.of(list.pupils[0].concerns) == Set.of(bare.concerns + [Concern.may_not_be_pupil])
+    }
+  }
+}
