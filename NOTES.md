@@ -7,7 +7,7 @@
 - Is a heading such as `Last Name, First Name` enough to make the order clear? For now it sets the order, even against the votes, and the names that rest on it are all flagged.
 - Should a comma be doubted where it only separates cells or children? In a list of mostly commas, `Emma Smith, Blue` is a child called Blue, and `Emma Smith, Liam Stone` is one child. None is flagged, since `García López, Juan Carlos` would be too.
 - Does rule 5 cover `García López, juan` and `Paz Soto, New`? They look like `Ann Lee, shy`, so for now the last word is a note, the comma is ignored, and the line is flagged.
-- Should more of the doubtful lines with no number become flagged pupils? `Sari has asthma`, `Hey Jin Park` and `NEW - Emma Smith` are skipped, and only show among the skipped lines. The other way round, `Monday, January 4` and a signature with no sign-off are pupils with no flag, in a list with no numbers.
+- Should more of the doubtful lines with no number become flagged pupils? `Sari has asthma` and `Hey Jin Park` are skipped, and only show among the skipped lines. The other way round, `Monday, January 4` and a signature with no sign-off are pupils with no flag, in a list with no numbers.
 - Could the office pass in its school codes? Without them, those that README.md lists get by, and `PARK, AVA GATE` has the cubby "AVA GATE" with no flag.
 - Are more flags wanted for the wrong readings that README.md gives? `Soto J. Robert`, `Mary Grace Lee` and `(Spanish)` get none for now, since `John F. Soto`, `Ana Paz Soto` with Paz Soto known, and `(Bobby)` would get one too.
 
@@ -37,7 +37,9 @@
 - A known note word in capitals before a full name with small letters, as in `NEW Ann Lee`, is a note, and the line is flagged. A comma straight after it makes it a family name.
 - A word that may be a school code is one whose last two letters are capitals, so `SpED` and `McCOY` both count. Initials with periods, such as `J.R.`, don't. The "other names" that may spare it are all the other pupils, including those with one name or a comma.
 - `A.` is numbering if the list runs A, B, C, and no two lines in a row have the same capital. Otherwise it's an initial.
-- A line with a number or a bullet is skipped only if it has no name or is a heading. In `7. NEW - Ann Lee`, just the tag is skipped, and the child is flagged. A name without one is flagged if two other names have one, or if it follows a sign-off.
+- A line with a number or a bullet is skipped only if it has no name or is a heading. In `7. Room 12 - Ann Lee`, just the heading is skipped, and the child is flagged. A name without one is flagged if two other names have one, or if it follows a sign-off.
+- A tag is one known note word or "New student", in any case, that begins a line and is set off by a dash or a colon. If a full name follows, only the tag is skipped, and the child is flagged as maybe not a pupil, with or without a number or a bullet.
+- After a tag, a full name is two or more words that aren't a heading, don't begin with a note word, and have none in small letters but particles. A line that would be skipped both with and without its tag, such as `Class: Mrs. Jones`, is skipped whole.
 - A note is flagged if it may hold a child: if it has two capitalized words in a row, or a name begins it or follows a tab, a semicolon, a number or a bullet in it.
 - A line is read as several children if it has two full names between semicolons, or three between commas. Each record's source is then just its part of the line.
 - Between commas, each other piece has to be a single name, which a note word, a suffix or an initial isn't. With at least two commas, an "and" or "&" before the last name counts as another, if it stands as a word of its own, in any case. One in brackets or quotes doesn't, and nor does one that reads as part of the last child's note, as in `Cy Ray - sits with Ann and Bo`.

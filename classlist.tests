@@ -962,7 +962,7 @@ test "a full name after a tag is read as it is without one, and only the tag is 
     for joint in [" - ", "- ", "—", " – ", "--", "\t-\t", ": ", ":", " : "] {
       source = "{markers[marker]}{known_tags[tag]}{joint}{name}{end}"
       list = read_list(source, family_names)
-      expect list.skipped == [SkippedLine { line_number: 1, source: known_tags[tag] }]
+      expect list.skipped is [skipped] and skipped.source.trim_suffix(" ") == known_tags[tag]
       expect list.pupils.map(each => Pupil { ..each, concerns: bare.concerns })
         == [Pupil { ..bare, source }]
       expect Set.of(list.pupils[0].concerns) == Set.of(bare.concerns + [Concern.may_not_be_pupil])

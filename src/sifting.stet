@@ -35,7 +35,7 @@ pub fn sift(pasted: [Line]) -> Sifted {
 
     if not line.is_item and email.is_footer(line.content) {
       sifted.skip(line.number, line.source)
-    } else if (cut_heading(line) else cut_tag(line)) is some((heading, rest)) {
+    } else if cut_before_name(line) is some((heading, rest)) {
       sifted.skip(line.number, heading)
       sifted.add_children(rest, is_stray: true)
     } else if is_skipped(line) {
@@ -216,14 +216,31 @@ fn is_single_name(piece: Str) -> Bool {
     and not vocabulary.is_suffix(word)
 }
 
-// Cuts a line such as "New student: Ann Lee" at its colon.
-fn cut_heading(line: Line) -> (Str, Line)? {
-  claim if result is some((_, named)) {
-    named.number == line.number
-      and named.source == line.source
-      and is_in(named.content, line.content)
+// Returns the heading or the tag that begins a child's line, and then the rest.
+fn cut_before_name(line: Line) -> (Str, Line)? {
+  claim if result is some((_, named)) { is_part_of(named, line) }
+  claim every typed: Typed {
+    if typed.is_plain() and line.content == typed.text() { result is none }
   }
 
+  // The colon ends a heading in "NEW - Blue Room: Ann Lee", but in "New student - Cy Ray: shy" it
+  // only begins a note.
+  at_colon = cut_heading(line)
+  if at_colon is some((_, rest))
+      and entry.resembles_name(entry.parse(rest.content).words.join(" ")) {
+    return at_colon
+  }
+
+  cut_known_tag(line) else at_colon else cut_tag(line)
+}
+
+spec fn is_part_of(part: Line, line: Line) -> Bool {
+  part.number == line.number and part.source == line.source and is_in(part.content, line.content)
+}
+
+// Cuts a line such as "New student: Ann Lee" at its colon.
+fn cut_heading(line: Line) -> (Str, Line)? {
+  claim if result is some((_, named)) { is_part_of(named, line) }
   claim every typed: Typed {
     if typed.is_plain() and line.content == typed.text() { result is none }
   } by {
@@ -238,14 +255,39 @@ fn cut_heading(line: Line) -> (Str, Line)? {
   if is_heading and not is_skipped(after) { (heading, after) } else { none }
 }
 
-// Cuts a line such as "7. NEW - Ann Lee", which has a number or a bullet and would be skipped.
-fn cut_tag(line: Line) -> (Str, Line)? {
-  claim if result is some((_, named)) {
-    named.number == line.number
-      and named.source == line.source
-      and is_in(named.content, line.content)
+// Cuts a line such as "IEP - Ann Lee" or "ELL: Lee, Ann".
+fn cut_known_tag(line: Line) -> (Str, Line)? {
+  claim if result is some((_, named)) { is_part_of(named, line) }
+  claim every typed: Typed {
+    if typed.is_plain() and line.content == typed.text() { result is none }
   }
 
+  found = tokens.scan(line.content)
+  mark = try found.first_where(token => token.kind is :remark)
+  tag = spelling.trim(line.content[..line.content.size - mark.onward.size])
+  if mark.onward.starts_with(";") or not vocabulary.is_tag(tag) { return none }
+  after = Line { ..line, content: mark.text }
+
+  // "Class: Mrs. Jones" is no child's line, with its first word or without it.
+  if not may_be_full_name(entry.parse(after.content).words)
+      or (is_skipped(line) and is_skipped(after)) {
+    return none
+  }
+
+  (tag, after)
+}
+
+// "Anna New" and "Ana de Paz" may be, but not "Peanut Allergy", "Starts today" or "First Name".
+fn may_be_full_name(words: [Text]) -> Bool {
+  words.size >= 2
+    and words.all(word => vocabulary.is_particle(word) or not spelling.is_lowercase(word))
+    and not vocabulary.is_note_word(words[0])
+    and not email.is_heading(words)
+}
+
+// Cuts a line such as "7. Room 12 - Ann Lee", which has a number or a bullet and would be skipped.
+fn cut_tag(line: Line) -> (Str, Line)? {
+  claim if result is some((_, named)) { is_part_of(named, line) }
   claim every typed: Typed {
     if typed.is_plain() and line.content == typed.text() { result is none }
   }

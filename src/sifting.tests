@@ -77,6 +77,38 @@ test "a tag is cut off a line with a number, and a heading with a number is stil
   expect shown(each("1. Grade 3 - Room 12", "1. Teacher: Pat Jones", "Room 12 - Pat Jones")) == []
 }
 
+test "any full name may follow a tag" {
+  name = each("Anna New", "J Hall", "Hey Jin Park", "王 小明")
+  expect shown("{each("", "1. ")}IEP - {name}") == ["{name} !may_not_be_pupil"]
+  expect shown("Twins: Ann Lee; Bo Lee")
+    == ["Ann Lee !shared_line !may_not_be_pupil", "Bo Lee !shared_line !may_not_be_pupil"]
+}
+
+test "nothing is cut off without a known tag, a dash or a colon, and a full name" {
+  line = each(
+    "RSP - Bo Fox",
+    "IEP ELL - Bo Fox",
+    "Anna New - Bo Fox",
+    "IEP; Bo Fox",
+    "IEP-Bo Fox",
+    "IEP - Sari",
+    "IEP - Starts today",
+    "IEP - Speech Therapy",
+    "IEP - First Name",
+  )
+  expect sift(lines.split(line)).skipped == []
+}
+
+test "a heading that begins with a tag's word is still skipped whole" {
+  source = each("Class: Mrs. Jones", "Room - Mr. Pat Jones", "NEW - Class List", "NEW - see below")
+  expect sift(lines.split(source)) == Sifted { skipped: [SkippedLine { line_number: 1, source }] }
+}
+
+test "a heading that begins with a tag is cut at its colon, if a name follows" {
+  name = each("Ann Lee", "Sari")
+  expect shown("New student - Second Grade: {name}") == ["{name} !may_not_be_pupil"]
+}
+
 test "an \"and\" in a note doesn't separate children" {
   note = each("(Mom and Grandma)", "- nuts & eggs", "- sits with Ann and Bo")
   expect shown("Ann Lee, Bo Fox, Cy Ray {note}")

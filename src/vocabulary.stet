@@ -40,6 +40,9 @@ const note_words = word_set("""
 
 pub fn is_note_word(word: Str) -> Bool { note_words.has(key(word.trim_suffix("!"))) }
 
+// What may be set off before a child's name, as in "IEP - Ann Lee".
+pub fn is_tag(text: Str) -> Bool { is_note_word(text) or key(text) == "new student" }
+
 const nickname_phrases: List<Text> = ["aka", "called", "goes by", "known as", "nickname"]
 
 pub fn introduces_nickname(phrase: Str) -> Bool {
