@@ -969,3 +969,14 @@ test "a full name after a tag is read as it is without one, and only the tag is 
     }
   }
 }
+
+test "particles before a family name in capitals don't go on the cubby" {
+  text = "Sofia De La CRUZ\nAna De Los SANTOS\nJan Van Der BERG\nAn Van TRAN\nEva de la ROSA"
+  expect shown(text) == [
+    "Sofia/De La CRUZ=Sofia !uncertain_split",
+    "Ana/De Los SANTOS=Ana !uncertain_split",
+    "Jan/Van Der BERG=Jan !uncertain_split",
+    "An Van/TRAN=An Van !uncertain_split",
+    "Eva/de la ROSA=Eva",
+  ]
+}
