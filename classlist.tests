@@ -980,3 +980,30 @@ test "particles before a family name in capitals don't go on the cubby" {
     "Eva/de la ROSA=Eva",
   ]
 }
+
+const particle_runs: List<Text> = [
+  "De La", "De la", "de La", "DE La", "De Los", "Van der", "van der", "Van De La",
+]
+
+test "putting a family name in capitals doesn't part it from its run of particles" (
+  given: LongGiven,
+  run: Pick,
+  known: FewFamilies,
+) {
+  start = "{long_given_names[given]} {particle_runs[run]}"
+
+  // The Van in An Van is a particle too, so it joins the run.
+  particles = if start.starts_with("An Van") {
+    "Van {particle_runs[run]}"
+  } else {
+    particle_runs[run]
+  }
+
+  for (capitals, end) in [("CRUZ", ""), ("PAZ SOTO", ""), ("SOTO de PAZ", " Jr. (new)")] {
+    for others in ["", "LI Wei\nSATO Ken\nKIM Bo", "Wei LI\nKen SATO"] {
+      list = read_list("{start} {capitals}{end}\n{others}", known.map(at => long_family_names[at]))
+      expect list.pupils[0].name.family == "{particles} {capitals}"
+      if particles != "van der" { expect list.pupils[0].concerns.has(:uncertain_split) }
+    }
+  }
+}
