@@ -2,7 +2,6 @@
 
 ## Open questions
 - Is a flag on every `Mary Ann Smith` worth it, even when Smith is a known family name? For now it gets one, since it can't be told from `Juan García López` when only López is known, which would get the cubby "Juan García" unseen.
-- Should `Ana De Los SANTOS` and `Sofia De La CRUZ` keep their particles in the family name? For now, capitals that stand out only take particles in small letters with them, as `An Van TRAN` needs. So those cubbies say "Ana De Los" and "Sofia De La", and all three names are flagged.
 - Should two names in capitals be enough to turn a long list? As the rule stands, `AC Smith` and `EB Brown`, or two names after a code such as `RSP`, make a class of 25 clearly family first, with no flags. The alternative is to ask for half of the names here too, and flag the lists that have fewer.
 - Is a heading such as `Last Name, First Name` enough to make the order clear? For now it sets the order, even against the votes, and the names that rest on it are all flagged.
 - Should a comma be doubted where it only separates cells or children? In a list of mostly commas, `Emma Smith, Blue` is a child called Blue, and `Emma Smith, Liam Stone` is one child. None is flagged, since `García López, Juan Carlos` would be too.
@@ -31,6 +30,7 @@
 - Where two or more voting names begin with a family name in capitals, and the pattern is given first but not clear, a name that a known family name reads that way is flagged as a guess too.
 - A heading such as `Last Name, First Name` makes the pattern family first, whatever the votes. It doesn't make it clear, so the lines that rest on it alone are flagged.
 - A heading such as `First,Last` leaves the pattern alone. Wherever it is in the list, each name that's read by its comma is flagged as a guess, even if another heading puts family names first.
+- With no comma or column, two or more particles straight before a final family name in capitals belong to it, as in `Sofia De La CRUZ`. The first word always stays a given name, as in `Al De La CRUZ`. The split is flagged if any of those particles has a capital.
 - Two capitals that end in J or have no vowel (AJ, KC) are a given name, and no sign of order. NG is a family name.
 - A given name of one letter is flagged, as in `Emma Smith, F`, unless it's written as in `J. Hall` or `Hall, J.`, or is the whole line.
 - `J.R.` is never a suffix, and nor is `JR` or `SR` after a single name, as in `Smith, JR`. In `John Smith, JR` it's a suffix, but flagged, since `Paz Soto, JR` looks the same.

@@ -334,7 +334,7 @@ test "a known family name in capitals is only spared without a comma" {
 }
 
 test "capitals are spared where more than half of the other family names stand out" {
-  other = each("Liam STONE", "STONE Liam", "STONE, Liam", "Liam Jon STONE")
+  other = each("Liam STONE", "STONE Liam", "STONE, Liam", "Liam Jon STONE", "Ana De La CRUZ")
   plain = each("Bo Fox", "BO FOX", "Sari", "Fox, Bo GATE")
   expect code_flags("Mary Ann JONES\n{other}\n{plain}") == 1
   expect code_flags("Mary Ann JONES\n{other}\n{other}\n{plain}") == 0

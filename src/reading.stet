@@ -70,8 +70,9 @@ pub fn read(line: Entry, known: KnownNames, survey: Survey) -> Reading {
     concerns.push(:uncertain_split)
   }
 
+  // The flags go by what the capitals alone mark, since a particle may be a name itself.
   Reading {
-    name: name_of(line, split),
+    name: name_of(line, with_particle_run(line, split, found)),
     order: split.order,
     basis: split.basis,
     family_stands_out: split.is_marked_by_capitals(found),
@@ -161,18 +162,32 @@ fn count_family_words(line: Entry, found: Clues, order: Order) -> Size {
 
   // With no clue, it's one word and the particles before it.
   match order {
-    :given_first => max(found.known.trailing, 1 + count_particles_before_last(line))
+    :given_first => max(found.known.trailing, 1 + count_particles_before(line, line.words.size - 1))
     :family_first if found.known.leading > 0 => found.known.leading
     :family_first => 1 + min(line.count_leading_particles(), line.words.size - 2)
   }
 }
 
 // The first word isn't counted, since that would leave no given name.
-fn count_particles_before_last(line: Entry) -> Size {
-  last = line.words.size - 1
-  var start = last
+fn count_particles_before(line: Entry, end: Size) -> Size {
+  var start = end
   while start > 1 and line.is_particle_at(start - 1) { start -= 1 }
-  last - start
+  end - start
+}
+
+// Two or more particles join a family name in capitals, as in Sofia De La CRUZ. Just one may be a
+// part of the given name, as in An Van TRAN.
+fn with_particle_run(line: Entry, split: Split, found: Clues) -> Split {
+  if line.divider is not none
+      or split.order is :family_first
+      or not split.is_marked_by_capitals(found) {
+    return split
+  }
+
+  family = split.family_words(line.words)
+  capitals = family.size - (family.find_where(clues.is_stressed) else panic("capitals marked it"))
+  particles = count_particles_before(line, line.words.size - capitals)
+  if particles >= 2 { Split { ..split, family_size: particles + capitals } } else { split }
 }
 
 fn Split.family_words(self, words: [Text]) -> [Text] {

@@ -79,7 +79,7 @@ test "capitals that may mark only a part of the family name are flagged" {
   expect shown("SOTO De PAZ Ana", family_first) == "De PAZ Ana//SOTO !uncertain_split"
   expect shown("Sean O BRIEN", given_first) == "Sean/O/BRIEN !uncertain_split"
   expect shown("Ann ST. JOHN", given_first) == "Ann ST.//JOHN !uncertain_split"
-  expect shown("Sofia De La CRUZ", given_first) == "Sofia De La//CRUZ !uncertain_split"
+  expect shown("Sofia De La CRUZ", given_first) == "Sofia//De La CRUZ !uncertain_split"
   expect shown("An Van TRAN", given_first) == "An Van//TRAN !uncertain_split"
 }
 
@@ -88,4 +88,12 @@ test "capitals that mark the whole family name aren't flagged" {
   expect shown("TRAN Van An", family_first) == "Van An//TRAN"
   expect shown("Al PAZ SOTO", given_first) == "Al//PAZ SOTO"
   expect shown("Mary AJ F. HALL", given_first) == "Mary AJ/F./HALL"
+}
+
+test "a run of particles leaves a given name, and doesn't cross a comma or a column" {
+  expect shown("Al De La CRUZ", given_first) == "Al//De La CRUZ !uncertain_split"
+  expect shown("De La CRUZ", given_first) == "De La//CRUZ !uncertain_split"
+  expect shown("Ana De La\tCRUZ", given_first) == "Ana De La//CRUZ"
+  expect shown("Paz, Ana De La CRUZ", given_first) == "Ana De La CRUZ//Paz"
+  expect shown("PAZ De La CRUZ", family_first) == "De La CRUZ//PAZ !uncertain_split"
 }
