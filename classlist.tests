@@ -1007,3 +1007,48 @@ test "putting a family name in capitals doesn't part it from its run of particle
     }
   }
 }
+
+test "a name that's also a word is read by its comma" {
+  pupils = read_list("Love, Emma\nPaz Soto, Walker\nSilva, Junior\nStone, Liam", []).pupils
+  expect pupils.map(child => child.label) == ["Emma", "Walker", "Junior", "Liam"]
+  expect pupils.all(
+    child => child.notes.is_empty() and child.name.suffix == "" and child.concerns.is_empty()
+  )
+}
+
+// These are people's names, though each could pass for a suffix, a note or a part of an email.
+const wordlike_names = """
+  Junior Senior Segundo Primo Filho Neto Major Minor Elder Young Ii Vi Xi Md
+  Walker Rider Ryder Carter Driver Parker Hunter Foster Ward Nurse Early Gates Bee Berry Fish Milk
+  Rice Almond English French Noon Day Friday April May June August Summer Son Sun Ma Man Guy Child
+  Love Best Peace Joy Hope Faith Grace Blessing Bless Merry Happy Kind Good Truly Fond Ta Bye Ciao
+  Sir Lord Lady King Prince Dean Master Doctor Bishop Pastor Coach Morning Welcome Ho Yo Hai
+  Page Paige Book Roll Table Hall House Lane Section Form Term Number Mark Bill Will Can An Do So No
+  He Her You My Me Be On In
+  """
+
+test "\"Family, Given\" is read that way, and one name is enough, whatever else a name can mean" {
+  written = each(wordlike_names.words().list())
+  for word in ["{written}", unicode.upper(written)] {
+    // In capitals, the family name Ii is spelled just as the suffix is.
+    if word == "II" { continue }
+    for name in [
+      Name { given: word },
+      Name { given: "Emma", family: word },
+      Name { given: "Mary Ann", family: word },
+      Name { given: "Ana", family: "{word} Soto" },
+      Name { given: word, family: "Silva" },
+      Name { given: word, family: "Paz Soto" },
+      Name { given: "Ana {word}", family: "de la Cruz" },
+    ] {
+      line = if name.family == "" { name.given } else { "{name.family}, {name.given}" }
+      for marker in ["", "7. "] {
+        child = read_list("{marker}{line}\nStone, Liam", []).pupils[0]
+        expect child.name == name and child.notes.is_empty() and child.nickname == ""
+
+        // A last word in capitals is flagged as maybe a school code.
+        expect child.concerns.all(doubt => doubt is :unclear_note and word != written)
+      }
+    }
+  }
+}

@@ -3,6 +3,7 @@
 import unicode
 import ./clues { Order }
 import ./entry { Entry }
+import ./reserved
 import ./spelling { key }
 import ./vocabulary { word_set }
 
@@ -27,6 +28,13 @@ const prose_words = word_set("""
   are attached below for from has have here if is know of our please that the these this was with
   wrote your
   """)
+
+// A word in one of these lists can get a child's line skipped.
+claim every word in header_names { reserved.header_names.has(word) }
+claim every word in heading_words { reserved.heading_words.has(word) }
+claim every word in openers { reserved.openers.has(word) }
+claim every word in closers { reserved.closers.has(word) }
+claim every word in prose_words { reserved.prose_words.has(word) }
 
 // Such as "Class List" or "Last Name, First Name".
 pub fn is_heading(words: [Text]) -> Bool { count_heading_words(words) >= min(words.size, 2) }

@@ -3,8 +3,8 @@
 
 import unicode
 import ./cutting { char_at, chars_of_parts, has_only, last_char }
+import ./reserved { is_note_word, is_particle, is_suffix }
 import ./spelling { is_lowercase }
-import ./vocabulary { is_note_word, is_particle, is_suffix }
 
 pub data Typed {
   words: List<Text>,

@@ -1,6 +1,7 @@
 // The words that the reader recognizes. Words that are often names, such as May, Page, Son and An,
 // are left out on purpose.
 
+import ./reserved
 import ./spelling { has_inner_period, key }
 
 pub fn word_set(words: Str) -> Set<Text> { Set.of(words.words().map(word => "{word}")) }
@@ -9,6 +10,8 @@ const suffixes = word_set("jr sr jnr snr")
 
 // Roman numerals have to be in capitals, since Ii is a family name.
 pub fn is_suffix(word: Str) -> Bool {
+  claim if result { reserved.is_suffix(word) }
+
   word is "II" | "III" | "IV" or (suffixes.has(key(word)) and not has_inner_period(word))
 }
 
@@ -22,7 +25,11 @@ const exact_particles = word_set("ben das do du e la le y 't ’t O Ó Ní")
 
 // A particle belongs to the family name that follows it. For a word in a name that may
 // have a capital, ask `Entry.is_particle_at`, which also looks at the word before.
-pub fn is_particle(word: Str) -> Bool { particles.has(key(word)) or exact_particles.has(word) }
+pub fn is_particle(word: Str) -> Bool {
+  claim if reserved.is_particle(word) { result }
+
+  particles.has(key(word)) or exact_particles.has(word)
+}
 
 // With a capital, La is only a particle straight after de. Elsewhere it's a name, as in La Toya.
 pub fn is_de_la(previous: Str, word: Str) -> Bool {
@@ -38,7 +45,11 @@ const note_words = word_set("""
   withdrawn withdrew
   """)
 
-pub fn is_note_word(word: Str) -> Bool { note_words.has(key(word.trim_suffix("!"))) }
+pub fn is_note_word(word: Str) -> Bool {
+  claim if result { reserved.is_note_word(word) }
+
+  note_words.has(key(word.trim_suffix("!")))
+}
 
 // What may be set off before a child's name, as in "IEP - Ann Lee".
 pub fn is_tag(text: Str) -> Bool { is_note_word(text) or key(text) == "new student" }
