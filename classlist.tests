@@ -1052,3 +1052,34 @@ test "\"Family, Given\" is read that way, and one name is enough, whatever else 
     }
   }
 }
+
+test "a child with one name isn't skipped for a note that reads as prose" {
+  text = "Dewi: sits with Ann\nPutri\thas glasses"
+  expect shown(text) == ["Dewi/=Dewi", "Putri/=Putri !unclear_note"]
+  list = read_list(text, [])
+  expect list.pupils.map(child => child.notes.join("/")) == ["sits with Ann", "has glasses"]
+  expect list.skipped == []
+}
+
+const prose_notes: List<Text> = [
+  "has glasses",
+  "is with her dad",
+  "needs the front row",
+  "moved here from Bali",
+  "left for Ohio, please note",
+  "allergic to eggs, if raw",
+  "bus 4, or with Ann",
+  "new this term",
+]
+
+test "one name is enough, however its note is set off" (given: Pick, note: Pick, marker: Pick) {
+  for shape in [": _", ":_", "; _", "\t_", "\t\t_", ", _", " - _", "—_", " -- _", " (_)", " [_]"] {
+    line = given_names[given] + shape.replace("_", prose_notes[note])
+    for start in ["", markers[marker][..]] {
+      list = read_list(start + line, [])
+      expect list.skipped == []
+      expect list.pupils.map(child => child.name) == [Name { given: given_names[given] }]
+      expect list.pupils[0].notes == [prose_notes[note]]
+    }
+  }
+}
