@@ -1083,3 +1083,9 @@ test "one name is enough, however its note is set off" (given: Pick, note: Pick,
     }
   }
 }
+
+test "a child with one name isn't skipped in a table with bars" {
+  expect shown(each("Putri | has glasses", "| Putri | has glasses |"))
+    == ["Putri/=Putri !unclear_note"]
+  expect shown(each("| Here is the list |", "Pat <pat@example.org> wrote:")) == []
+}
