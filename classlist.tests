@@ -1073,7 +1073,24 @@ const prose_notes: List<Text> = [
 ]
 
 test "one name is enough, however its note is set off" (given: Pick, note: Pick, marker: Pick) {
-  for shape in [": _", ":_", "; _", "\t_", "\t\t_", ", _", " - _", "—_", " -- _", " (_)", " [_]"] {
+  for shape in [
+    ": _",
+    ":_",
+    "; _",
+    "\t_",
+    "\t\t_",
+    ", _",
+    " - _",
+    "—_",
+    " -- _",
+    " (_)",
+    " [_]",
+    " | _",
+    "， _",
+    "، _",
+    "（ _）",
+    " \{_}",
+  ] {
     line = given_names[given] + shape.replace("_", prose_notes[note])
     for start in ["", markers[marker][..]] {
       list = read_list(start + line, [])
