@@ -40,6 +40,7 @@
 - A line with a number or a bullet is skipped only if it has no name or is a heading. In `7. Room 12 - Ann Lee`, just the heading is skipped, and the child is flagged. A name without one is flagged if two other names have one, or if it follows a sign-off.
 - A tag is one known note word or "New student", in any case, that begins a line and is set off by a dash or a colon. If a full name follows, only the tag is skipped, and the child is flagged as maybe not a pupil, with or without a number or a bullet.
 - After a tag, a full name is two or more words that aren't a heading, don't begin with a note word, and have none in small letters but particles. A line that would be skipped both with and without its tag, such as `Class: Mrs. Jones`, is skipped whole.
+- A single name isn't skipped as prose if a tab, a bar, a comma, a colon, a semicolon, a dash or a bracket other than `<` sets its note off.
 - A note is flagged if it may hold a child: if it has two capitalized words in a row, or a name begins it or follows a tab, a semicolon, a number or a bullet in it.
 - A line is read as several children if it has two full names between semicolons, or three between commas. Each record's source is then just its part of the line.
 - Between commas, each other piece has to be a single name, which a note word, a suffix or an initial isn't. With at least two commas, an "and" or "&" before the last name counts as another, if it stands as a word of its own, in any case. One in brackets or quotes doesn't, and nor does one that reads as part of the last child's note, as in `Cy Ray - sits with Ann and Bo`.

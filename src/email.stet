@@ -5,6 +5,7 @@ import ./clues { Order }
 import ./entry { Entry }
 import ./reserved
 import ./spelling { key }
+import ./tokens
 import ./vocabulary { word_set }
 
 const header_names =
@@ -96,10 +97,12 @@ fn addresses_adult(parsed: Entry) -> Bool {
 
 // Prose that follows a full name, or is set off by punctuation, is a note on a child.
 fn is_sentence(content: Str, parsed: Entry) -> Bool {
-  opening = unicode.split_prefix_where(
-    content,
-    c => c is not '(' | '[' | ',' | ':' | ';' | '\t' and not spelling.is_dash(c),
-  ).0
+  opening = unicode.split_prefix_where(content.trim_chars("|"), c => not sets_off_note(c)).0
   parsed.words.count(word => not spelling.is_lowercase(word)) < 2
     and unicode.words(opening).any(word => prose_words.has(word))
+}
+
+// Angle brackets and quotes are left out, for lines such as "Pat <pat@example.org> wrote:".
+fn sets_off_note(c: Char) -> Bool {
+  c is '(' | '（' | '[' | '{' | ':' | ';' | '\t' | '|' or tokens.is_comma(c) or spelling.is_dash(c)
 }
