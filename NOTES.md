@@ -1,14 +1,9 @@
 # Notes
 
 ## Open questions
-- Is a flag on every `Mary Ann Smith` worth it, even when Smith is a known family name? For now it gets one, since it can't be told from `Juan García López` when only López is known, which would get the cubby "Juan García" unseen.
-- Should two names in capitals be enough to turn a long list? As the rule stands, `AC Smith` and `EB Brown`, or two names after a code such as `RSP`, make a class of 25 clearly family first, with no flags. The alternative is to ask for half of the names here too, and flag the lists that have fewer.
-- Is a heading such as `Last Name, First Name` enough to make the order clear? For now it sets the order, even against the votes, and the names that rest on it are all flagged.
-- Should a comma be doubted where it only separates cells or children? In a list of mostly commas, `Emma Smith, Blue` is a child called Blue, and `Emma Smith, Liam Stone` is one child. None is flagged, since `García López, Juan Carlos` would be too.
-- Does rule 5 cover `García López, juan` and `Paz Soto, New`? They look like `Ann Lee, shy`, so for now the last word is a note, the comma is ignored, and the line is flagged.
-- Should more of the doubtful lines with no number become flagged pupils? `Sari has asthma` and `Hey Jin Park` are skipped, and only show among the skipped lines. The other way round, `Monday, January 4` and a signature with no sign-off are pupils with no flag, in a list with no numbers.
-- Could the office pass in its school codes? Without them, those that README.md lists get by, and `PARK, AVA GATE` has the cubby "AVA GATE" with no flag.
-- Are more flags wanted for the wrong readings that README.md gives? `Soto J. Robert`, `Mary Grace Lee` and `(Spanish)` get none for now, since `John F. Soto`, `Ana Paz Soto` with Paz Soto known, and `(Bobby)` would get one too.
+- Should a tag also be cut off a single name, a name in small letters or another tag? For now it takes a full name, so `NEW - Sari` and `NEW - IEP - Bo Fox` are skipped. `IEP - Sari` gets the cubby "IEP" with a flag, and `IEP - bo fox` gets it with none.
+- Which wins where a line has both a tag and a heading that ends at a colon? For now the heading does if a name follows the colon, as in `New student - Second Grade: Ann Lee`, and otherwise the tag does, as in `New student - Cy Ray: has glasses`. So `New student - Cy Ray: Spanish` gives a flagged child called Spanish.
+- How far does rule 6 go for a single name with a note? `Dewi: wishes to sit with Ann` is skipped as a sign-off, and `Sari <sits with Ann>` and `Sari "Bo the Great"` as prose. After a comma or a tab, a note that doesn't begin with a note word becomes a part of the name, so `Sari, sits with Ann` gets the cubby "sits with Ann" with no flag.
 
 ## Rules that must always hold
 1. Two children never get the same label unless their full names match.

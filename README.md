@@ -63,12 +63,16 @@ for _, line := range list.Skipped {
 Show the secretary the flagged lines, the skipped ones and `list.Pattern`. When a record is corrected or dropped, or a child joins, call `classlist.Labels(names)` with the whole class. [types.go](hosts/go/types.go) has every field and flag. Text that isn't UTF-8 is refused.
 
 ## How it reads a list
-- **Order.** A comma (`Stone, Emma`) decides first, then a family name in capitals (`SATO Ken`), then a known family name at one end, and then the pattern that those clues show across the list, or that a heading such as `Last Name, First Name` gives. A title or a signature has no say in the pattern, if it's flagged as maybe not a pupil. A line is flagged if it goes against the pattern without a comma, or rests on a doubtful pattern. With no clues at all, given names come first, and the pattern is marked `Assumed` in place of a flag on every line.
+- **Order.** A comma (`Stone, Emma`) decides first, then a family name in capitals (`SATO Ken`), then a known family name at one end, and then the pattern that those clues show across the list, or that a heading such as `Last Name, First Name` gives. A title or a signature has no say in the pattern, if it's flagged as maybe not a pupil. A line is flagged if it goes against the pattern without a comma, or rests on a doubtful pattern. With no clues at all, given names come first, and the pattern is marked `Assumed` in place of a flag on every line. A heading alone never makes a pattern clear.
+- **Commas.** Under a heading that puts given names first, such as `First,Last`, the comma in `Emma,Smith` still decides, but the line is flagged. Without one, `Emma Smith, Blue` is a child called Blue, and `Emma Smith, Liam Stone` is one child, with no flag in a list of mostly commas. In `García López, juan` and `Paz Soto, New`, the last word is a note, and the line is flagged.
 - **Family names first.** That pattern is only clear if capitals alone show it, or if at least half of the names with two or more words and no comma do. The text can't show that Mason is a given name in `Mason Brown`. So if half of those names begin with a known family name, as two in a list of four may, the list can still be read backwards with no flag. So can any list in which two names begin with capitals that aren't a family name, such as `AC Smith` and `RSP Liam Stone`, unless other clues outvote them.
-- **Parts.** Particles (`de la`, `van`) go with the family name, and middle initials and `Jr.` are set apart. With a capital, `La` is only a particle straight after `de`, as in `Sofia De La Cruz`, and `Le` never is. `Ana Paz Soto` is flagged unless something shows where to split it. Knowing a family called Soto doesn't, since hers may be Paz Soto. Capitals do, unless they may have left a part out, as in `Sean O BRIEN` and `José ORTEGA Y GASSET`.
-- **Nicknames and notes.** A nickname is in quotes, after "goes by", or one capitalized word in parentheses. Other asides are notes. The words that it knows are English, and few: `(Vegetarian)` is a note, but `(Spanish)` is taken for a nickname.
-- **School codes.** `Noah Lee RSP` can't be told from `Mary Ann JONES`, so a code stays in the name. A name is flagged if it ends in a word of two or more capitals, other than a suffix, after at least two words that have small letters and aren't particles. Without a comma, it's spared if that word is a known family name, or if more than half of the other names have a family name that stands out in capitals. It's always flagged if that word ends a given name with small letters, as in `PARK, Ava GATE`. So a code can still get by without this flag: in `Sari RSP`, `PARK, AVA GATE` or `Noah LEE RSP`, before a name, or as a family name in a list where most names end in capitals, even if those are all codes.
+- **Given names first.** Where two or more names begin with a family name in capitals, that pattern has to meet the same rule. If it stays given first without being clear, the names that a known family name reads that way are flagged too. With fewer in capitals, two known names can make it clear. So a family-first list can still be read backwards with no flag if at most one name begins with capitals, or if half of its names end in a known family name.
+- **Parts.** Particles (`de la`, `van`) go with the family name, and middle initials and `Jr.` are set apart. With a capital, `La` is only a particle straight after `de`, as in `Sofia De La Cruz`, and `Le` never is. `Ana Paz Soto` is flagged unless something shows where to split it. Knowing a family called Soto doesn't, since hers may be Paz Soto, and so `Mary Ann Smith` is flagged too. Capitals do show it, unless they may have left a part out, as in `Sean O BRIEN` and `José ORTEGA Y GASSET`. Two or more particles before the capitals join the family name, so `Sofia De La CRUZ` is Sofia, but `An Van TRAN` is An Van. Both are flagged.
+- **Nicknames and notes.** A nickname is in quotes, after "goes by", or one capitalized word in parentheses. Other asides are notes. The words that it knows are English, and few: `(Vegetarian)` is a note, but `(Spanish)` is taken for a nickname, with no flag.
+- **School codes.** The office doesn't pass in its codes, and `Noah Lee RSP` can't be told from `Mary Ann JONES`, so a code stays in the name. A name is flagged if it ends in a word of two or more capitals, other than a suffix, after at least two words that have small letters and aren't particles. Without a comma, it's spared if that word is a known family name, or if more than half of the other names have a family name that stands out in capitals. It's always flagged if that word ends a given name with small letters, as in `PARK, Ava GATE`. So a code can still get by without this flag: in `Sari RSP`, `PARK, AVA GATE` or `Noah LEE RSP`, before a name, or as a family name in a list where most names end in capitals, even if those are all codes.
 - **Several children on a line.** `Emma Smith, Liam Stone, Sari and Ava Brown` gives four, each flagged. It takes two commas and three full names, and any other piece has to be a single name.
+- **Tags.** In `IEP - Bo Fox` or `New student: Cole, Ava`, only the tag is skipped, and the child is flagged as maybe not a pupil. It takes one known note word or "New student", a dash or a colon, and a full name. So `RSP - Bo Fox` gets the cubby "RSP" with a flag, and `NEW - Sari` is skipped unless it has a number or a bullet.
+- **The email around a list.** With no number or bullet, `Sari has asthma` and `Hey Jin Park` are skipped. The other way round, a date or a signature may become a pupil, with no flag in a list without numbers.
 - **Mail footers.** A line with no number or bullet is skipped if it begins with the words "Sent from" or "Get Outlook for", in any case.
 - **Labels.** A label is the given name, then as many letters of the family name as it takes, and the full name as a last resort. Labels and names *match* if they differ only in case, accents, periods, apostrophes or hyphens, so José and Jose each get some of a surname.
 
@@ -80,13 +84,13 @@ These hold for every call that returns, from the Stet library's arguments to its
 - **Spelling is kept.** Each word of a name, and its suffix, is in the record's source byte for byte, and that's in the pasted line with the record's number. That no word is cut short or left out is proved for plain lines, and only tested for the others.
 - **A plain line gives a pupil with just its words,** whatever the other lines and the known names are. In `Family, Given`, the words before the comma are the family name, and the rest are the given name and any middle initials. A single word is a given name.
 - **No line vanishes.** Each line with more than spaces, invisible marks and `>` gives a pupil with its number, or comes back whole as a skipped line. Where the text breaks into lines is only tested, and so is that a line's notes, and each child on a shared line, are kept. A child whose line isn't plain may be among the skipped ones.
-- **A doubtful order is flagged.** A name is flagged if it rests on a pattern that's `Weak` or `Commas`, or if it has two or more words and no comma, and goes against the pattern. Without a comma or capitals of its own, a name is only read family first with no flag if that pattern is clear. That takes two names that begin with a family name in capitals, or the votes of at least half of the names with two or more words and no comma. Lines that may not be pupils aren't counted, unless all are like that. Finding capitals and known names in a line is only tested, and so is that a list with family names first isn't taken for one with given names first.
+- **A doubtful order is flagged.** A name is flagged if it rests on a pattern that's `Weak` or `Commas`, or if it has two or more words and no comma, and goes against the pattern. Without a comma or capitals of its own, a name is only read family first with no flag if that pattern is clear. The same goes for given first, where two or more names begin with a family name in capitals. In both cases, a clear pattern takes a lead of two among the names with capitals, or the votes of at least half of the names with two or more words and no comma. Lines that may not be pupils aren't counted, unless all are like that. Finding capitals and known names in a line is only tested, and so is all that headings do.
 
-A *plain line* is a name and nothing else, such as `12. de la Cruz, Zoë-Mae`, by itself or after a marker like `7. `, `7) ` or `- `. It has single spaces and at most one comma. Its words are letters of any script with their accents, and may have hyphens and apostrophes inside. None is a suffix or a note word, or is all in small letters without being a particle, and the line doesn't read as a heading or, with no marker, as a part of the email. Recognizing those words and lines is only tested.
+A *plain line* is a name and nothing else, such as `12. de la Cruz, Zoë-Mae`, by itself or after a marker like `7. `, `7) ` or `- `. It has single spaces and at most one comma. Its words are letters of any script with their accents, and may have hyphens and apostrophes inside. None is a suffix or a note word, or is all in small letters without being a particle, and the line doesn't read as a heading or, with no marker, as a part of the email. Those words are listed in [reserved.stet](src/reserved.stet), apart from the reader's own lists, and it's proved that the reader's lists of suffixes, note words, and words of headings and email have no others. How such words make a line a heading or a part of the email is only tested.
 
 ## What's only tested
 - Which spellings match, and labels with accents, punctuation, double given names, initials and suffixes. They're compared with a model that shares no code with the library.
 - That a name of three or more words is flagged if it's split wrongly. Such names are drawn in either order and in four kinds of capitals, with few family names known. Some can't be caught: `Soto J. Robert` looks like `John F. Soto` in a list with given names first, and `Mary Grace Lee` gets the family name Grace Lee if that's a known one.
-- Lines that aren't plain: other numbering, initials with periods, suffixes, quotes, nicknames, notes and shared lines.
+- Lines that aren't plain: other numbering, initials with periods, suffixes, quotes, nicknames, notes, tags and shared lines. That includes accepting a child with one name and a note.
 - The rest of the pattern, the other flags and the Go side.
 - That no input causes a panic. Indexes and slices that aren't proved safe are checked at run time, and a panic would reach Go as an error.
