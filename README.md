@@ -84,9 +84,9 @@ These hold for every call that returns, from the Stet library's arguments to its
 - **Spelling is kept.** Each word of a name, and its suffix, is in the record's source byte for byte, and that's in the pasted line with the record's number. That no word is cut short or left out is proved for plain lines, and only tested for the others.
 - **A plain line gives a pupil with just its words,** whatever the other lines and the known names are. In `Family, Given`, the words before the comma are the family name, and the rest are the given name and any middle initials. A single word is a given name.
 - **No line vanishes.** Each line with more than spaces, invisible marks and `>` gives a pupil with its number, or comes back whole as a skipped line. Where the text breaks into lines is only tested, and so is that a line's notes, and each child on a shared line, are kept. A child whose line isn't plain may be among the skipped ones.
-- **A doubtful order is flagged.** A name is flagged if it rests on a pattern that's `Weak` or `Commas`, or if it has two or more words and no comma, and goes against the pattern. Without a comma or capitals of its own, a name is only read family first with no flag if that pattern is clear. The same goes for given first, where two or more names begin with a family name in capitals. In both cases, a clear pattern takes a lead of two among the names with capitals, or the votes of at least half of the names with two or more words and no comma. Lines that may not be pupils aren't counted, unless all are like that. Finding capitals and known names in a line is only tested, and so is all that headings do.
+- **A doubtful order is flagged.** A name is flagged if it rests on a pattern that's `Weak` or `Commas`, or if it has two or more words and no comma, and goes against the pattern. Without a comma or capitals of its own, a name is only read family first with no flag if that pattern is clear. That takes a lead of two among the names with capitals, or the votes of at least half of the names with two or more words and no comma. Where two or more names begin with a family name in capitals, it takes as much for such a name to be read given first with no flag, unless it's a single word. Lines that may not be pupils aren't counted, unless all are like that. Finding capitals and known names in a line is only tested, and so is all that headings do.
 
-A *plain line* is a name and nothing else, such as `12. de la Cruz, Zoë-Mae`, by itself or after a marker like `7. `, `7) ` or `- `. It has single spaces and at most one comma. Its words are letters of any script with their accents, and may have hyphens and apostrophes inside. None is a suffix or a note word, or is all in small letters without being a particle, and the line doesn't read as a heading or, with no marker, as a part of the email. Those words are listed in [reserved.stet](src/reserved.stet), apart from the reader's own lists, and it's proved that the reader's lists of suffixes, note words, and words of headings and email have no others. How such words make a line a heading or a part of the email is only tested.
+A *plain line* is a name and nothing else, such as `12. de la Cruz, Zoë-Mae`, by itself or after a marker like `7. `, `7) ` or `- `. It has single spaces and at most one comma. Its words are letters of any script with their accents, and may have hyphens and apostrophes inside. None is a suffix or a note word, or is all in small letters without being a particle, and the line doesn't read as a heading or, with no marker, as a part of the email. Those words are listed in [reserved.stet](src/reserved.stet), apart from the reader's own lists, and it's proved that the reader's lists of suffixes, note words, and words of headings and email have no others. How such words, and a few phrases such as "Sent from", make a line a heading or a part of the email is only tested.
 
 ## What's only tested
 - Which spellings match, and labels with accents, punctuation, double given names, initials and suffixes. They're compared with a model that shares no code with the library.
