@@ -81,6 +81,10 @@ export fn read_list(text: Str, known_family_names: [Text]) -> ClassList {
   var readings = entries.map(line => reading.read(line, known, survey))
   codes.flag(entries, edit readings, known)
   pupils = label_pupils(rows, readings)
+  prove every at, child in pupils { is_spelled_as_in(child.name, child.source) } by {
+    prove child.name == reading.read(rows[at].entry, known, survey).name
+  }
+
   proof votes_show_in_pupils(entries, known, pupils)
   proof sure_lines_show_in_pupils(entries, known, pupils)
   proof votes_show_in_pupils(
