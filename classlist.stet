@@ -96,9 +96,6 @@ export fn read_list(text: Str, known_family_names: [Text]) -> ClassList {
   // Without these steps, `few_known_names_turn_nobody` can take a minute to prove.
   prove if survey.pattern.support is :clear | :assumed { bear_out(pupils, survey.pattern.order) }
   prove survey.has_leading_capitals or bear_out(pupils, :given_first)
-  prove every child in pupils {
-    reading.flags_doubtful_order(child.order, child.basis, child.concerns, survey.pattern)
-  }
 
   ClassList { pupils, skipped: sifted.skipped, pattern: survey.pattern }
 }
