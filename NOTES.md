@@ -1,11 +1,13 @@
 # Notes
 
 ## Open questions
-- Should a tag also be cut off a single name, a name in small letters or another tag? For now it takes a full name, so `NEW - Sari` and `NEW - IEP - Bo Fox` are skipped. `IEP - Sari` gets the cubby "IEP" with a flag, and `IEP - bo fox` gets it with none.
-- Which wins where a line has both a tag and a heading that ends at a colon? For now the heading does if a name follows the colon, as in `New student - Second Grade: Ann Lee`, and otherwise the tag does, as in `New student - Cy Ray: has glasses`. So `New student - Cy Ray: Spanish` gives a flagged child called Spanish.
-- How far does rule 6 go for a single name with a note? `Dewi: wishes to sit with Ann` is skipped as a sign-off, and `Sari <sits with Ann>` and `Sari "Bo the Great"` as prose. After a comma or a tab, a note that doesn't begin with a note word becomes a part of the name, so `Sari, sits with Ann` gets the cubby "sits with Ann" with no flag.
+- Should a whole-name column stand in where a row's given and family cells are both empty? For now it's one of the other columns, so `Emma Smith,,` under `Name,First,Last` is skipped.
+- What does a comma mean inside one of two filled name cells? For now the cells still decide, and the words on both sides stay in that part of the name. So `Stone, Liam` beside a filled family cell gets the cubby "Stone Liam". Unless only a suffix follows the comma, the child is flagged for where the name ends.
+- Should "Student" start a table in a paste that has no headings? For now `Emma,Smith,Student` is a heading row unless it's a row of a table, so that line is skipped.
 
 ## Rules that must always hold
+The first eight hold for both ways of reading a paste, as a list and by its headings.
+
 1. Two children never get the same label unless their full names match.
 2. Children whose full names match are flagged, and nobody else is flagged for that.
 3. A label has no more of a surname than it takes to tell the child from every classmate.
@@ -14,6 +16,8 @@
 6. A child with one name is accepted.
 7. No line vanishes: each one that isn't blank comes back as a pupil or as a skipped line.
 8. A few known family names never turn a long list around without flags, in either order.
+9. Every filled cell of a child's row comes back on that child's record, under its own heading.
+10. A paste with no heading row gets the same answer both ways.
 
 ## Other rules
 - A label uses the given name and never the nickname, so `Robert "Bobby" Hall` is "Robert".
@@ -39,3 +43,20 @@
 - A note is flagged if it may hold a child: if it has two capitalized words in a row, or a name begins it or follows a tab, a semicolon, a number or a bullet in it.
 - A line is read as several children if it has two full names between semicolons, or three between commas. Each record's source is then just its part of the line.
 - Between commas, each other piece has to be a single name, which a note word, a suffix or an initial isn't. With at least two commas, an "and" or "&" before the last name counts as another, if it stands as a word of its own, in any case. One in brackets or quotes doesn't, and nor does one that reads as part of the last child's note, as in `Cy Ray - sits with Ann and Bo`.
+
+### In tables
+- Only the ASCII comma, bar and double quote shape cells. Any kind of space after a line's first comma keeps its commas from separating.
+- A bar at either end of a line is dropped, with or without one at the other end. So `| Sari |` isn't a row.
+- A tab or a bar in a quoted heading doesn't choose the separator.
+- A cell is trimmed inside its quotes too. Quotes that close before the cell ends, as in `"Bobby" Hall`, stay in it and protect nothing.
+- An empty cell of a heading row is a heading, even at the end, so a cell under it isn't an extra one.
+- A line of only tabs is blank, and isn't among the skipped lines.
+- The name columns in which "Student" or "Pupil" starts a new table are the given and family ones, or else the whole-name one.
+- A number or a bullet is taken off a cell that's read as a whole name, and off a given or family cell that begins its row. `A.` in a cell is always an initial.
+- Children who share a whole-name cell each get all of the row's cells, and its middle name and nickname.
+- If one of two filled name cells has no name in it, such as `-` or `(none)`, the other is the child's only name, and is the given name. If neither has, the row is skipped.
+- A suffix that's the only name in a given or family cell is that name, as `JR` may be.
+- A middle or nickname cell is taken just as it's written, even `-` or `N/A`.
+- A name outside the tables is flagged before the pattern is found, so it has the say of any line that may not be a pupil.
+- Names that are read by two columns are never flagged for a school code, and aren't among the "other names" that may spare one.
+- The small caller shows the other columns after the label, and prints its headings again where a table has different ones.

@@ -71,7 +71,8 @@ Show the secretary the flagged lines, the skipped ones and `list.Pattern`. When 
 - **Nicknames and notes.** A nickname is in quotes, after "goes by", or one capitalized word in parentheses. Other asides are notes. The words that it knows are English, and few: `(Vegetarian)` is a note, but `(Spanish)` is taken for a nickname, with no flag.
 - **School codes.** The office doesn't pass in its codes, and `Noah Lee RSP` can't be told from `Mary Ann JONES`, so a code stays in the name. A name is flagged if it ends in a word of two or more capitals, other than a suffix, after at least two words that have small letters and aren't particles. Without a comma, it's spared if that word is a known family name, or if more than half of the other names have a family name that stands out in capitals. It's always flagged if that word ends a given name with small letters, as in `PARK, Ava GATE`. So a code can still get by without this flag: in `Sari RSP`, `PARK, AVA GATE` or `Noah LEE RSP`, before a name, or as a family name in a list where most names end in capitals, even if those are all codes.
 - **Several children on a line.** `Emma Smith, Liam Stone, Sari and Ava Brown` gives four, each flagged. It takes two commas and three full names, and any other piece has to be a single name.
-- **Tags.** In `IEP - Bo Fox` or `New student: Cole, Ava`, only the tag is skipped, and the child is flagged as maybe not a pupil. It takes one known note word or "New student", a dash or a colon, and a full name. So `RSP - Bo Fox` gets the cubby "RSP" with a flag, and `NEW - Sari` is skipped unless it has a number or a bullet.
+- **Tags.** In `IEP - Bo Fox` or `New student: Cole, Ava`, only the tag is skipped, and the child is flagged as maybe not a pupil. It takes one known note word or "New student", a dash or a colon, and a full name. So `RSP - Bo Fox` gets the cubby "RSP" with a flag, and `NEW - Sari` and `NEW - IEP - Bo Fox` are skipped unless they have a number or a bullet. `IEP - Sari` gets the cubby "IEP" with a flag, and `IEP - bo fox` gets it with none. A heading that ends at a colon outranks a tag if a name follows the colon, as in `New student - Second Grade: Ann Lee`. So `New student - Cy Ray: has glasses` gives Cy, but `New student - Cy Ray: Spanish` gives a flagged child called Spanish.
+- **One name and a note.** `Dewi: sits with Ann` gives Dewi. But with no number or bullet, `Dewi: wishes to sit with Ann` is skipped as a sign-off, and `Sari <sits with Ann>` and `Sari "Bo the Great"` as prose. After a comma or a tab, a note that doesn't begin with a note word becomes a part of the name, so `Sari, sits with Ann` gets the cubby "sits with Ann" with no flag.
 - **The email around a list.** With no number or bullet, `Sari has asthma` and `Hey Jin Park` are skipped. The other way round, a date or a signature may become a pupil, with no flag in a list without numbers.
 - **Mail footers.** A line with no number or bullet is skipped if it begins with the words "Sent from" or "Get Outlook for", in any case.
 - **Labels.** A label is the given name, then as many letters of the family name as it takes, and the full name as a last resort. Labels and names *match* if they differ only in case, accents, periods, apostrophes or hyphens, so José and Jose each get some of a surname.
