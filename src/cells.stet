@@ -1,0 +1,108 @@
+// Splits one line of a pasted table into its cells.
+
+import ./cutting { cut_start }
+import ./spelling { is_padding, trim }
+
+pub type Separator = tab | bar | comma
+
+pub data Cells {
+  texts: List<Text> = [],
+  // Some cell begins with a quote that it doesn't close.
+  has_unclosed_quote: Bool = false,
+}
+
+table Separator.mark(self) -> Str {
+  :tab   => "\t"
+  :bar   => "|"
+  :comma => ","
+}
+
+// Returns the separator that a line would have as a heading row.
+pub fn separator_of(line: Str) -> Separator {
+  var found = Separator.comma, rest = unframe(line, "\t")
+  loop {
+    after = cut_cell(rest, "\t|,").after
+    if after.is_empty() { return found }
+    if after.starts_with("\t") { return :tab }
+    if after.starts_with("|") { found = :bar }
+    rest = after[1..]
+  }
+}
+
+// Returns none unless the separator splits the line.
+pub fn split(line: Str, separator: Separator) -> Cells? {
+  mark = separator.mark()
+  var next = cut_cell(unframe(line, mark), mark)
+  if next.after.is_empty() or begins_with_prose_comma(next.after) { return none }
+
+  var found = Cells {}
+  loop {
+    found.texts.push(next.text())
+    if next.is_unclosed() { found.has_unclosed_quote = true }
+    if next.after.is_empty() { return found }
+    next = cut_cell(next.after[1..], mark)
+  }
+}
+
+// As in "Stone, Emma" and "Thanks,".
+fn begins_with_prose_comma(text: Str) -> Bool {
+  text.strip_prefix(",") is some(rest)
+    and (rest.is_empty() or spelling.starts_with(rest, c => c.is_space()))
+}
+
+// Drops an email's quote marks and the outer bars.
+fn unframe(line: Str, separators: Str) -> Str {
+  unquoted = cut_start(line, c => c == '>' or is_margin(c, separators)).1
+  cutting.trim_end(unquoted, c => is_margin(c, separators)).trim_prefix("|").trim_suffix("|")
+}
+
+// Where tabs separate, trimming one would lose an empty cell.
+fn is_margin(c: Char, separators: Str) -> Bool {
+  is_padding(c) and not (c == '\t' and separators.has('\t'))
+}
+
+data Cut {
+  // This leaves out any quotes around the whole cell.
+  written: Str,
+  is_quoted: Bool,
+  // The line from the next separator on.
+  after: Str,
+}
+
+fn Cut.text(self) -> Text {
+  if @is_quoted { @written.replace(`""`, `"`) } else { @written }
+}
+
+fn Cut.is_unclosed(self) -> Bool {
+  not @is_quoted and @written.starts_with(`"`) and cut_quoted(@written) is none
+}
+
+fn cut_cell(line: Str, separators: Str) -> Cut {
+  start = cut_start(line, c => is_margin(c, separators)).1
+  if cut_quoted(start) is some((inside, rest)) {
+    after = cut_start(rest, c => is_margin(c, separators)).1
+    if after.is_empty() or separators.bytes.has(after[0]) {
+      return Cut { written: trim(inside), is_quoted: true, after }
+    }
+  }
+
+  size = start.bytes.find_where(byte => separators.bytes.has(byte)) else start.size
+  Cut { written: trim(start[..size]), is_quoted: false, after: start[size..] }
+}
+
+// Returns what's inside the quotes that a text begins with, and what follows them.
+fn cut_quoted(text: Str) -> (Str, Str)? {
+  body = try text.strip_prefix(`"`)
+  var at = 0
+  while at < body.size {
+    if body[at] != '"' {
+      at += 1
+    } else if body.get(at + 1) is some('"') {
+      at += 2
+    } else {
+      return (body[..at], body[at + 1..])
+    }
+  }
+
+  none
+}
