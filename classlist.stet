@@ -87,11 +87,7 @@ export fn read_list(text: Str, known_family_names: [Text]) -> ClassList {
 
   proof votes_show_in_pupils(entries, known, pupils)
   proof sure_lines_show_in_pupils(entries, known, pupils)
-  proof votes_show_in_pupils(
-    entries.filter(Entry.is_surely_pupil),
-    known,
-    pupils.filter(is_surely_pupil),
-  )
+  proof votes_show_in_pupils(entries.filter(pattern.has_say), known, pupils.filter(has_say))
 
   // Without these steps, `few_known_names_turn_nobody` can take a minute to prove.
   prove if survey.pattern.support is :clear | :assumed { bear_out(pupils, survey.pattern.order) }
@@ -189,7 +185,7 @@ spec fn few_known_names_turn_nobody(pupils: [Pupil]) -> Bool {
 
 // A line that may not be a pupil doesn't count, unless they're all like that.
 spec fn bear_out(pupils: [Pupil], order: Order) -> Bool {
-  sure = pupils.filter(is_surely_pupil)
+  sure = pupils.filter(has_say)
   if sure.is_empty() { votes_of(pupils).bear_out(order) } else { votes_of(sure).bear_out(order) }
 }
 
@@ -203,9 +199,11 @@ spec fn votes_of(class: [Pupil]) -> Votes {
   }
 }
 
-spec fn is_surely_pupil(child: Pupil) -> Bool { not child.concerns.has(:may_not_be_pupil) }
+spec fn has_say(child: Pupil) -> Bool {
+  not child.concerns.has(:may_not_be_pupil) and child.basis is not :columns
+}
 
-spec fn could_show_order(child: Pupil) -> Bool { child.basis is not :one_name | :comma }
+spec fn could_show_order(child: Pupil) -> Bool { child.basis is not :one_name | :comma | :columns }
 
 spec fn shows_order(child: Pupil, order: Order) -> Bool {
   child.order == order and child.basis is :capitals | :known_name
@@ -218,14 +216,14 @@ spec fn has_capitals_for(child: Pupil, order: Order) -> Bool {
 spec fn show_votes(entries: [Entry], known: KnownNames, pupils: [Pupil]) -> Bool {
   entries.size == pupils.size and every at in 0..pupils.size {
     reading.shows_vote(pupils[at].order, pupils[at].basis, entries[at], known)
-      and is_surely_pupil(pupils[at]) == entries[at].is_surely_pupil()
+      and has_say(pupils[at]) == pattern.has_say(entries[at])
   }
 }
 
 proof fn sure_lines_show_in_pupils(entries: [Entry], known: KnownNames, pupils: [Pupil]) {
   require show_votes(entries, known, pupils)
 
-  claim show_votes(entries.filter(Entry.is_surely_pupil), known, pupils.filter(is_surely_pupil))
+  claim show_votes(entries.filter(pattern.has_say), known, pupils.filter(has_say))
 
   if pupils.size > 0 {
     sure_lines_show_in_pupils(entries[..pupils.size - 1], known, pupils[..pupils.size - 1])

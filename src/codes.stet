@@ -8,17 +8,20 @@ import ./reading { Reading }
 import ./spelling
 import ./vocabulary
 
-// There's a reading for each entry, in the same order.
+// There's a reading for each entry, in the same order. Names that were read by two columns are
+// left out.
 pub fn flag(entries: [Entry], edit readings: List<Reading>, known: KnownNames) {
   claim readings.size == (old readings).size
   claim every at in 0..readings.size { is_kept((old readings)[at], readings[at]) }
 
-  in_capitals = readings.count(each => each.family_stands_out)
+  names = readings.count(each => each.basis is not :columns)
+  in_capitals = readings.count(each => each.basis is not :columns and each.family_stands_out)
   for at, line in entries {
+    if line.is_by_columns() { continue }
     code = last_in_capitals(line) else continue
     others_in_capitals = in_capitals - if readings[at].family_stands_out { 1 } else { 0 }
     is_family_name = line.divider is not some(:comma(_))
-      and (known.has([code]) or 2 * others_in_capitals > entries.size - 1)
+      and (known.has([code]) or 2 * others_in_capitals > names - 1)
     if ends_given_name(readings[at]) or (is_whole_before_last(line) and not is_family_name) {
       readings[at].concerns.push(:unclear_note)
     }

@@ -1,6 +1,7 @@
 // Separates the words of one child's name from the nickname and the notes around them.
 
 import unicode
+import ./clues { Order }
 import ./concern { Concern }
 import ./cutting { is_in }
 import ./lines
@@ -10,7 +11,11 @@ import ./tokens { Token }
 import ./vocabulary { is_note_word, is_particle }
 
 // What divides a name's words in two, and how many of them come before it.
-pub type Divider = comma(Size) | column(Size)
+pub type Divider =
+  | comma(Size)
+  | column(Size)
+  // A table's given and family columns, in the order that its headings give.
+  | headings(Size, Order)
 
 pub data Entry {
   // In the order that they were written.
@@ -23,6 +28,8 @@ pub data Entry {
 }
 
 pub fn Entry.is_surely_pupil(self) -> Bool { not @concerns.has(:may_not_be_pupil) }
+
+pub fn Entry.is_by_columns(self) -> Bool { @divider is some(:headings(_, _)) }
 
 pub spec fn Entry.is_spelled_as_in(self, text: Str) -> Bool {
   is_in(@suffix, text) and every word in @words { is_in(word, text) }
@@ -100,6 +107,59 @@ pub fn parse(content: Str) -> Entry {
   entry
 }
 
+// Parses a row's given and family cells, in the order that they stand.
+pub fn parse_columns(left: Str, right: Str, order: Order) -> Entry {
+  var entry = Entry {}
+  left_text = unquote_cell(left)
+  right_text = unquote_cell(right)
+  left_asides = entry.add_cell(left_text)
+  before = entry.words.size
+  right_asides = entry.add_cell(right_text)
+  for aside in left_asides + right_asides { entry.add_aside(aside) }
+
+  if entry.words.pop() is some(last) { entry.words.push(without_full_stop(last)) }
+  entry.divider = :headings(before, order)
+  entry
+}
+
+// Quotes only hold a nickname if the cell has a name without them.
+fn unquote_cell(cell: Str) -> Text {
+  if tokens.scan(cell).any(is_bare_name) { cell } else { unquote_name(cell) }
+}
+
+// Adds the words of a given or family cell, and returns its asides. The heading says that these are
+// names, so no word begins a note by its meaning or its capitals.
+fn Entry.add_cell(edit self, cell: Str) -> List<Token> {
+  var asides = List<Token>(), has_divider = false
+  start = @words.size
+  found = tokens.scan(cell)
+  has_several_names = found.count(is_bare_name) > 1
+  for token in found {
+    has_begun = @words.size > start
+    match token.kind {
+      :comma | :column => has_divider = has_begun
+      :word if has_several_names and @has_room_for_suffix() and vocabulary.is_suffix(token.text) =>
+        @suffix = token.text
+      :word if could_be_name(token.text) => {
+        if has_divider { @concerns.push_unique(:unclear_note) }
+        @add_word(token.text, none)
+      }
+      :word if has_begun => {
+        asides.push(Token { ..token, kind: :remark, text: token.onward })
+        if not @clearly_ends_before(token, none) { @concerns.push_unique(:unclear_note) }
+        break
+      }
+      :word => {
+        asides.push(token)
+        @concerns.push_unique(:unclear_note)
+      }
+      else => asides.push(token)
+    }
+  }
+
+  asides
+}
+
 // Reports whether the line has a full name, from which a word in capitals would stand out.
 fn has_name_in_small_letters(line: [Token]) -> Bool {
   names = line.filter(is_name_token)
@@ -174,12 +234,11 @@ fn is_one_name(words: [Str]) -> Bool {
 // Reports whether the first of these tokens is the name's suffix. In "de Paz, JR" it's the only
 // given name that there is.
 fn Entry.takes_as_suffix(self, rest: [Token]) -> Bool {
-  if @words.is_empty() or not @suffix.is_empty() or not vocabulary.is_suffix(rest[0].text) {
-    return false
-  }
-
+  if not @has_room_for_suffix() or not vocabulary.is_suffix(rest[0].text) { return false }
   not (is_one_name(@words) and may_be_initials(rest))
 }
+
+fn Entry.has_room_for_suffix(self) -> Bool { not @words.is_empty() and @suffix.is_empty() }
 
 // JR could be a given name, unless one follows it.
 fn may_be_initials(rest: [Token]) -> Bool {

@@ -116,3 +116,44 @@ test "an acronym isn't a nickname" {
   expect parse("Ann Lee (AJ)").nickname == "AJ"
   expect parse("ANN LEE (ANNIE)").nickname == "ANNIE"
 }
+
+test "in two name cells, what's set off is treated as it is on a line" {
+  (left, right) = each(
+    ("Ann (Bo)", "Lee"),
+    (`"Bo" Ann`, "Lee [new]"),
+    ("“Ann”", "“Lee”"),
+    ("ANN (ASD)", "Lee"),
+    ("Ann", "Lee - goes by Bo"),
+    ("Ann", "Lee - Fox"),
+    ("Ann", "Lee (3B"),
+    ("Ann F.", "Lee, Jr."),
+    ("Lee JR", "Ann"),
+    ("Lee", "III Ann"),
+    ("Lee", "JR"),
+    ("Em1ly", "Lee."),
+    ("3B Ann", "Lee*"),
+    ("Ann", "Lee 3 Fox"),
+    ("Ann", "Lee lee@example.org"),
+  )
+  found = parse_columns(left, right, :given_first)
+  expect Entry { ..found, divider: none } == Entry { ..parse("{left}\t{right}"), divider: none }
+}
+
+test "a note in one name cell doesn't swallow the other" {
+  found = parse_columns(each("Ann - 3B", "Ann (3B", "Ann 3B", "Ann: 3B"), "Lee", :given_first)
+  expect found.words == ["Ann", "Lee"] and found.notes == ["3B"]
+}
+
+test "no word of a name cell is a note for its meaning or its capitals" {
+  left = each("NEW", "Mary Ann", "Ann marie", "Jr.")
+  right = each("New", "Paz Male", "has glasses", "III")
+  expect parse_columns(left, right, :family_first) == Entry {
+    words: "{left} {right}".words().map(word => "{word}"),
+    divider: :headings(left.words().count(), :family_first),
+  }
+}
+
+test "words after a comma stay in a name cell's name, with a flag" {
+  found = parse_columns("Ann, shy", "Lee", :given_first)
+  expect found.words == ["Ann", "shy", "Lee"] and found.concerns == [:unclear_note]
+}

@@ -28,17 +28,20 @@ pub data Survey {
 // A title or a signature, such as "ESL Coordinator", says nothing about how the list writes names.
 // But if every line is in doubt, as after "Boys:" and "Girls:", then those lines are the list.
 pub fn find(entries: [Entry], known: KnownNames, headings: [Order]) -> Survey {
-  sure = entries.filter(Entry.is_surely_pupil)
+  sure = entries.filter(has_say)
   if sure.is_empty() { return infer(entries, known, headings) }
   var found = infer(sure, known, headings)
 
   // Where just a few names have a star, the rest are in doubt, though they're most of the class.
   is_disputed = found.pattern.support is :assumed
-    and 2 * sure.size < entries.size
+    and 2 * sure.size < entries.count(line => not line.is_by_columns())
     and infer(entries, known).pattern.order is :family_first
   if is_disputed { found.pattern.support = :weak }
   found
 }
+
+// A name that's read by two columns shows nothing about how the others are written.
+pub fn has_say(line: Entry) -> Bool { line.is_surely_pupil() and not line.is_by_columns() }
 
 fn infer(entries: [Entry], known: KnownNames, headings: [Order] = []) -> Survey {
   spec votes = votes_of(entries, known)
@@ -60,7 +63,7 @@ fn infer(entries: [Entry], known: KnownNames, headings: [Order] = []) -> Survey 
     invariant tally.given_first_by_capitals
       == entries[..at].count(each => has_capitals_for(each, known, :given_first))
 
-    if line.words.size < 2 { continue }
+    if line.words.size < 2 or line.is_by_columns() { continue }
     if line.divider is some(:comma(_)) {
       tally.commas += 1
       continue
@@ -113,7 +116,7 @@ pub spec fn votes_of(entries: [Entry], known: KnownNames) -> Votes {
 }
 
 pub spec fn can_vote(line: Entry) -> Bool {
-  line.words.size >= 2 and line.divider is not some(:comma(_))
+  line.words.size >= 2 and line.divider is not some(:comma(_) | :headings(_, _))
 }
 
 pub spec fn votes_for(line: Entry, known: KnownNames, order: Order) -> Bool {

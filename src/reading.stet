@@ -9,8 +9,9 @@ import ./pattern { Pattern, Survey }
 import ./plain { Typed }
 import ./spelling
 
-// What settled a name's order. An earlier case outranks a later one.
-pub type Basis = one_name | comma | capitals | known_name | list_pattern
+// What settled a name's order. A table's two name columns outrank everything, and otherwise an
+// earlier case outranks a later one.
+pub type Basis = one_name | comma | capitals | known_name | list_pattern | columns
 
 pub data Reading {
   name: Name,
@@ -119,20 +120,31 @@ pub spec fn flags_doubtful_order(
       order == usual.order and (usual.support is :clear | :assumed or concerns.has(:order_guessed))
     :capitals | :known_name if order != usual.order =>
       concerns.has(:against_pattern) or concerns.has(:conflicting_clues)
-    :capitals => true
+    :capitals | :columns => true
     :known_name => order is :given_first or usual.support is :clear or concerns.has(:order_guessed)
   }
 }
 
 // A record's order and basis say how its line voted on the pattern.
 pub spec fn shows_vote(order: Order, basis: Basis, line: Entry, known: KnownNames) -> Bool {
-  pattern.can_vote(line) == (basis is not :one_name | :comma) and every vote: Order {
+  pattern.can_vote(line) == (basis is not :one_name | :comma | :columns) and every vote: Order {
     pattern.votes_for(line, known, vote) == (order == vote and basis is :capitals | :known_name)
       and pattern.has_capitals_for(line, known, vote) == (order == vote and basis is :capitals)
   }
 }
 
 fn choose_split(line: Entry, found: Clues, usual: Pattern) -> Split {
+  if line.divider is some(:headings(before, order)) {
+    size = if order is :family_first { before } else { line.words.size - before }
+
+    // Beside a given cell such as "-", the family cell has the child's only name.
+    return Split {
+      order,
+      family_size: if size < line.words.size { size } else { 0 },
+      basis: :columns,
+    }
+  }
+
   if line.divider is some(:comma(before)) {
     return Split { order: :family_first, family_size: before, basis: :comma }
   }
@@ -233,7 +245,7 @@ fn order_concern(split: Split, found: Clues, survey: Survey) -> Concern? {
   match split.basis {
     // Under "First,Last", the comma in "Emma,Smith" may only separate two cells.
     :comma if survey.has_given_first_heading => :order_guessed
-    :one_name | :comma => none
+    :one_name | :comma | :columns => none
     :capitals if found.known.order() is some(other) and other != split.order => :conflicting_clues
     :capitals | :known_name if split.order != usual.order => :against_pattern
     // Taylor Smith mustn't be quietly turned around because the school has a Taylor family.
@@ -252,6 +264,7 @@ fn is_size_certain(
   known: KnownNames,
   usual: Pattern,
 ) -> Bool {
+  if split.basis is :columns { return true }
   if line.words.size > 1 and is_stray_letter(line, split) { return false }
   if line.words.size <= 2 { return true }
   if line.divider is none and follows_particle(line, split) { return false }

@@ -97,3 +97,22 @@ test "a run of particles leaves a given name, and doesn't cross a comma or a col
   expect shown("Paz, Ana De La CRUZ", given_first) == "Ana De La CRUZ//Paz"
   expect shown("PAZ De La CRUZ", family_first) == "De La CRUZ//PAZ !uncertain_split"
 }
+
+test "two columns outrank the list, capitals and known names" (survey: Survey, order: Order) {
+  (given, family, name) = each(
+    ("TAYLOR", "Paz Soto", Name { given: "TAYLOR", family: "Paz Soto" }),
+    (
+      "Mary Ann F.",
+      "O Brien Jr.",
+      Name { given: "Mary Ann", middle: "F.", family: "O Brien", suffix: "Jr." },
+    ),
+    ("Ana De La", "CRUZ", Name { given: "Ana De La", family: "CRUZ" }),
+    ("J", "Hall", Name { given: "J", family: "Hall" }),
+    ("Sari", "-", Name { given: "Sari" }),
+    ("(none)", "Sari", Name { given: "Sari" }),
+  )
+  (left, right) = if order is :given_first { (given, family) } else { (family, given) }
+  found = read(entry.parse_columns(left, right, order), KnownNames(["Taylor", "Mary"]), survey)
+  expect (found.name, found.order, found.basis) == (name, order, Basis.columns)
+  expect found.concerns == []
+}
