@@ -6,6 +6,7 @@ import ./src/concern { Concern }
 import ./src/cutting { is_in }
 import ./src/email
 import ./src/entry { Entry }
+import ./src/headings { Cell }
 import ./src/labels { Label, Name, full_key }
 import ./src/lines
 import ./src/pattern { Pattern, Votes }
@@ -13,6 +14,7 @@ import ./src/plain { Typed }
 import ./src/reading { Basis, Reading, is_read_as_typed }
 import ./src/sifting { Row, Sifted, SkippedLine }
 import ./src/spelling { key }
+import ./src/tables
 
 pub data Pupil {
   // Counts from 1, and includes blank lines.
@@ -27,6 +29,8 @@ pub data Pupil {
   label: Text,
   // The line needs a look unless this is empty.
   concerns: List<Concern>,
+  // This is empty unless the record was read from a table's row.
+  cells: List<Cell> = [],
 }
 
 pub data ClassList { pupils: List<Pupil>, skipped: List<SkippedLine>, pattern: Pattern }
@@ -73,11 +77,22 @@ export fn read_list(text: Str, known_family_names: [Text]) -> ClassList {
       or any line in result.skipped { line.line_number == at + 1 and line.source == source }
   }
 
-  known = KnownNames(known_family_names)
   sifted = find_rows(text)
+  orders = sifted.orders_in_headings()
+  read_rows(sifted, KnownNames(known_family_names), orders)
+}
+
+// Reads one class's list, and each table in it by its headings. With no heading row, it gives the
+// same answer as `read_list`.
+export fn read_table(text: Str, known_family_names: [Text]) -> ClassList {
+  (sifted, orders) = tables.sift(lines.sources_in(text))
+  read_rows(sifted, KnownNames(known_family_names), orders)
+}
+
+fn read_rows(take sifted: Sifted, known: KnownNames, orders_in_headings: [Order]) -> ClassList {
   rows = sifted.rows
   entries = rows.map(row => row.entry)
-  survey = pattern.find(entries, known, sifted.orders_in_headings())
+  survey = pattern.find(entries, known, orders_in_headings)
   var readings = entries.map(line => reading.read(line, known, survey))
   codes.flag(entries, edit readings, known)
   pupils = label_pupils(rows, readings)
@@ -317,5 +332,6 @@ fn pupil(row: Row, found: Reading, label: Label) -> Pupil {
     basis: found.basis,
     label: label.text,
     concerns,
+    cells: row.cells,
   }
 }

@@ -11,6 +11,11 @@ pub data Cells {
   has_unclosed_quote: Bool = false,
 }
 
+// Cells that are missing at the end of a row are empty.
+pub fn Cells.text_at(self, column: Size) -> Str {
+  if column < @texts.size { @texts[column] } else { "" }
+}
+
 table Separator.mark(self) -> Str {
   :tab   => "\t"
   :bar   => "|"

@@ -55,11 +55,35 @@ pub fn read(line: Str) -> Headings? {
   Headings { separator, texts, names, middle: kinds.find(:middle), nickname: kinds.find(:nickname) }
 }
 
-pub fn NameColumns.has(self, column: Size) -> Bool {
+fn NameColumns.has(self, column: Size) -> Bool {
   match self {
     :given_and_family(given, family) => column == given or column == family
     :whole(whole) => column == whole
   }
+}
+
+pub data Cell {
+  // As it was written, or empty for a cell beyond the last heading.
+  heading: Text,
+  text: Text,
+  // Its column is one that the name or the nickname is read from.
+  is_name: Bool,
+}
+
+// Returns a cell for each heading, and then the filled ones beyond the last.
+pub fn Headings.pair_with(self, row: Cells) -> List<Cell> {
+  var paired = List.filled_by(@texts.size, column => Cell {
+    heading: @texts[column],
+    text: row.text_at(column),
+    is_name: @names.has(column) or @middle == column or @nickname == column,
+  })
+
+  for column in @texts.size..row.texts.size {
+    text = row.texts[column]
+    if not text.is_empty() { paired.push(Cell { heading: "", text, is_name: false }) }
+  }
+
+  paired
 }
 
 pub type Role =

@@ -26,7 +26,12 @@ pub spec fn is_blank(source: Str) -> Bool { has_only(source, c => c == '>' or is
 pub fn split(text: Str) -> List<Line> {
   claim are_lines_of(result, sources_in(text))
 
-  sources = sources_in(text)
+  read_all(sources_in(text))
+}
+
+pub fn read_all(sources: [Str]) -> List<Line> {
+  claim are_lines_of(result, sources)
+
   is_lettered = has_lettered_run(sources.map(unquote).filter(line => not line.is_empty()))
 
   var found = List<Line>()
@@ -56,7 +61,8 @@ pub spec fn Line.keeps_name(self) -> Bool {
   }
 }
 
-fn read_line(number: Int, source: Str, is_lettered: Bool) -> Line? {
+// Returns none for a blank line.
+pub fn read_line(number: Int, source: Str, is_lettered: Bool = false) -> Line? {
   claim if result is some(line) {
     line.number == number and line.source == source and line.keeps_name()
   } else {

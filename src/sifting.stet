@@ -5,13 +5,14 @@ import ./clues { Order }
 import ./cutting { is_in }
 import ./email
 import ./entry { Entry }
+import ./headings { Cell }
 import ./lines { Line }
 import ./plain { Typed }
 import ./spelling
 import ./tokens { Token }
 import ./vocabulary
 
-pub data Row { line_number: Int, source: Text, entry: Entry }
+pub data Row { line_number: Int, source: Text, entry: Entry, cells: List<Cell> = [] }
 
 // A line that wasn't taken for a child's.
 pub data SkippedLine { line_number: Int, source: Text }
@@ -99,7 +100,7 @@ fn is_skipped(line: Line) -> Bool {
     or (not line.is_item and email.is_correspondence(line.content, parsed))
 }
 
-fn Sifted.skip(edit self, line_number: Int, source: Str) {
+pub fn Sifted.skip(edit self, line_number: Int, source: Str) {
   @skipped.push(SkippedLine { line_number, source })
 }
 
