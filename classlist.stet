@@ -293,18 +293,27 @@ fn label_pupils(rows: [Row], readings: [Reading]) -> List<Pupil> {
   claim result.size == rows.size
   claim every at in 0..rows.size { is_record_of(result[at], rows[at], readings[at]) }
 
-  names = readings.map(each => each.name)
+  names = List.filled_by(rows.size, at => name_of(rows[at], readings[at]))
   written = labels.assign(names)
   pupils = List.filled_by(rows.size, at => pupil(rows[at], readings[at], written[at]))
   prove names_of(pupils) == names
   pupils
 }
 
+fn name_of(row: Row, found: Reading) -> Name {
+  if row.middle_cell.is_empty() {
+    found.name
+  } else {
+    Name { ..found.name, middle: row.middle_cell }
+  }
+}
+
 // All that was read reaches the caller, and only the labels add a flag.
 spec fn is_record_of(child: Pupil, row: Row, found: Reading) -> Bool {
   child.line_number == row.line_number
     and child.source == row.source
-    and child.name == found.name
+    and child.name == name_of(row, found)
+    and child.cells == row.cells
     and child.order == found.order
     and child.basis == found.basis
     and every doubt: Concern {
@@ -325,7 +334,7 @@ fn pupil(row: Row, found: Reading, label: Label) -> Pupil {
   Pupil {
     line_number: row.line_number,
     source: row.source,
-    name: found.name,
+    name: name_of(row, found),
     nickname: row.entry.nickname,
     notes: row.entry.notes,
     order: found.order,

@@ -20,3 +20,6 @@ pub type Concern =
   | shared_line
   // The line may be part of the email around the list.
   | may_not_be_pupil
+  // A table's row has an extra cell or an unclosed quote, or several names in just one of its two
+  // name cells.
+  | row_does_not_fit

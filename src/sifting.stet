@@ -12,7 +12,14 @@ import ./spelling
 import ./tokens { Token }
 import ./vocabulary
 
-pub data Row { line_number: Int, source: Text, entry: Entry, cells: List<Cell> = [] }
+pub data Row {
+  line_number: Int,
+  source: Text,
+  entry: Entry,
+  // Only a table's row has these.
+  cells: List<Cell> = [],
+  middle_cell: Text = "",
+}
 
 // A line that wasn't taken for a child's.
 pub data SkippedLine { line_number: Int, source: Text }

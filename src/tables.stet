@@ -2,7 +2,7 @@
 
 import ./cells { Cells }
 import ./clues { Order }
-import ./entry
+import ./entry { Entry }
 import ./headings { Headings, Role }
 import ./lines { Line }
 import ./sifting { Row, Sifted }
@@ -91,5 +91,19 @@ fn with_rest_of_row(named: Row, source: Str, row: Cells, above: Headings) -> Row
   var child = named
   if not child.entry.concerns.has(:shared_line) { child.source = source }
   child.cells = above.pair_with(row)
+  if above.middle is some(column) { child.middle_cell = row.text_at(column) }
+  if above.nickname is some(column) and not row.text_at(column).is_empty() {
+    child.entry.nickname = row.text_at(column)
+  }
+
+  if not fits(row, above, named.entry) { child.entry.concerns.push(:row_does_not_fit) }
   child
+}
+
+fn fits(row: Cells, above: Headings, child: Entry) -> Bool {
+  has_extra_cell = row.texts.find_last_where(text => not text.is_empty()) is some(last)
+    and last >= above.texts.size
+  is_half_filled = above.names is :given_and_family(_, _) and not child.is_by_columns()
+  is_single_name = child.words.size == 1 and not child.concerns.has(:shared_line)
+  not has_extra_cell and not row.has_unclosed_quote and (is_single_name or not is_half_filled)
 }

@@ -108,3 +108,76 @@ test "a row's number or bullet isn't a part of its name" {
   expect list.pupils.map(child => child.notes.join("")) == ["", "", "new"]
   expect list.pupils[2].name == Name { given: "Sari" }
 }
+
+test "two name columns decide, whichever names are known" {
+  list = pasted(
+    """
+      Student ID→Last Name→First Name→Preferred Name→Parent First Name
+      101→Hall→Robert (Rob)→Bobby→Pat
+      102→Paz Soto→Mary Ann→→Jo
+      103→New→Anna
+      104→→Sari→→Dewi
+      105→King Jr.→Marcus T. (peanut allergy)
+      """,
+    ["Robert", "Anna"],
+  )
+  expect skipped_numbers(list) == [1]
+  expect cubbies(list) == ["Robert", "Mary Ann", "Anna", "Sari", "Marcus"]
+  expect list.pupils.map(child => child.name.family) == ["Hall", "Paz Soto", "New", "", "King"]
+  expect list.pupils.map(child => child.nickname) == ["Bobby", "", "", "", ""]
+  expect list.pupils[4].name
+    == Name { given: "Marcus", middle: "T.", family: "King", suffix: "Jr." }
+  expect list.pupils.map(child => child.notes.join("/")) == ["", "", "", "", "peanut allergy"]
+  for child in list.pupils {
+    expect (child.order is :family_first and child.basis is :columns) == (child.label != "Sari")
+    expect child.cells.map(cell => cell.is_name) == [false, true, true, true, false]
+  }
+
+  expect cells_of(list.pupils[2]) == [
+    "Student ID=103", "Last Name=New", "First Name=Anna", "Preferred Name=", "Parent First Name=",
+  ]
+}
+
+test "a middle cell tells namesakes apart, in a table that an email quotes" {
+  list = pasted("""
+    > | First | MI | Last |
+    > |---|---|---|
+    > | John | F. | Hall |
+    > | John | G. | Hall |
+    > | José | | Paz |
+    > | Jose | | PAZ |
+    """)
+  expect skipped_numbers(list) == [1, 2]
+  expect list.pupils.all(child => child.cells.size == 3)
+  expect cubbies(list)
+    == ["John F. Hall", "John G. Hall", "José Paz !same_name", "Jose PAZ !same_name"]
+}
+
+test "only a filled middle or nickname cell replaces what the name gave" {
+  (headings, name) = each(
+    ("Name", "Robert F. Hall (Rob)"),
+    ("First→Last", "Robert F. (Rob)→Hall"),
+    ("First→Last", "→Hall, Robert F. (Rob)"),
+  )
+  list = pasted("{headings}→Middle→Goes By / {name}→Lee Roy / {name}→→Bobby")
+  expect list.pupils.map(child => "{child.name.full()}: {child.nickname}")
+    == ["Robert Lee Roy Hall: Rob", "Robert F. Hall: Bobby"]
+}
+
+test "a row that doesn't fit its headings is flagged, and keeps its cells" {
+  list = pasted(
+    `First→Last→Bus / Emma→Smith→12→late / Stone, Liam→→4 / Ava→Cole→"7 / →Sari→9 / Bo→Fox→3→→`
+  )
+  expect cubbies(list)
+    == ["Emma !row_does_not_fit", "Liam !row_does_not_fit", "Ava !row_does_not_fit", "Sari", "Bo"]
+  expect list.pupils.map(child => cells_of(child)[2..].join(" "))
+    == ["Bus=12 =late", "Bus=4", `Bus="7`, "Bus=9", "Bus=3"]
+  expect list.pupils[1].name.family == "Stone" and list.pupils[1].basis is :comma
+}
+
+test "one filled name cell only fits if it holds a single name" {
+  expect cubbies(pasted("First→Last / Sari (new)→")) == ["Sari"]
+  cell = each("Emma Smith", "Ann Lee, Bo Fox, Sari, Cy Ray")
+  pupils = pasted("First→Last / {cell}→").pupils
+  expect not pupils.is_empty() and pupils.all(child => child.concerns.has(:row_does_not_fit))
+}
