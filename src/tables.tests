@@ -1,3 +1,4 @@
+import unicode
 import /classlist { ClassList, Pupil, read_list, read_table }
 import ./labels { Name }
 import ./pattern { Pattern }
@@ -181,3 +182,172 @@ test "one filled name cell only fits if it holds a single name" {
   pupils = pasted("First→Last / {cell}→").pupils
   expect not pupils.is_empty() and pupils.all(child => child.concerns.has(:row_does_not_fit))
 }
+
+type Pick = Int where 0 <= it < 8
+
+const given_cells: List<Text> = [
+  "Zoë", "Mary Ann", "TAYLOR", "New", "Dear", "ana luz", "Ava GATE", "JR",
+]
+
+const family_cells: List<Text> = [
+  "O’Neil", "Paz Soto", "de la CRUZ", "Wishes", "List", "New Male", "Ray-Fox", "王",
+]
+
+const other_cells: List<Text> = [
+  "",
+  "",
+  "Student",
+  "Jones, Pat",
+  `5" (tall)`,
+  "a|b\tc",
+  "IEP - Bo Fox",
+  "Last First",
+]
+
+data DrawnRow { given: Pick, family: Pick, others: [Pick; 2] }
+
+type DrawnRows = List<DrawnRow> where it.size <= 5
+
+// The columns stand in the order of their ranks.
+data DrawnTable { separator: cells.Separator, ranks: [Pick; 4], is_in_reply: Bool, rows: DrawnRows }
+
+type DrawnTables = List<DrawnTable> where it.size <= 3
+
+fn DrawnTable.arrange(self, texts: [Text]) -> List<Text> {
+  [0, 1, 2, 3].sorted_by(column => @ranks[column]).map(column => texts[column])
+}
+
+fn DrawnTable.write(self, texts: [Text]) -> Text {
+  quoted = texts.map(text => if text.bytes.any(byte => byte is '\t' | '|' | ',' | '"') {
+    "\"{text.replace(`"`, `""`)}\""
+  } else {
+    text
+  })
+
+  line = match @separator {
+    :tab => quoted.join("\t")
+    :bar => "| {quoted.join(" | ")} |"
+    :comma => quoted.join(",")
+  }
+
+  if @is_in_reply { "> {line}" } else { line }
+}
+
+test "tables that are written out read back with every name and cell" (drawn: DrawnTables) {
+  var sources = List<Text>(), expected = List<(Int, Name, Order, List<Text>)>()
+  for sheet in drawn {
+    titles = sheet.arrange(["First Name", "Surname", "Teacher", "Notes, if any"])
+    is_given_first = (titles.find("First Name") else 0) < (titles.find("Surname") else 0)
+    sources.push(sheet.write(titles))
+    for row in sheet.rows {
+      name = Name { given: given_cells[row.given], family: family_cells[row.family] }
+      texts = sheet.arrange([
+        name.given,
+        name.family,
+        other_cells[row.others[0]],
+        other_cells[row.others[1]],
+      ])
+      sources.push(sheet.write(texts))
+      paired = List.filled_by(4, column => "{titles[column]}={texts[column]}")
+      expected.push(
+        (sources.size, name, if is_given_first { :given_first } else { :family_first }, paired)
+      )
+    }
+  }
+
+  list = read_table(sources.join("\r\n"), given_cells)
+  expect list.pupils.map(child => (child.line_number, child.name, child.order, cells_of(child)))
+    == expected
+  expect list.skipped.size == drawn.size
+  expect list.pattern == Pattern { order: :given_first, support: :assumed }
+  for child in list.pupils {
+    expect child.source == sources[child.line_number - 1] and child.basis is :columns
+    expect child.nickname == "" and child.notes == []
+    expect child.concerns.all(doubt => doubt is :same_name)
+  }
+}
+
+const whole_cells: List<Text> = [
+  "Sari",
+  "Mori Aoi",
+  "SATO Ken",
+  "Wei LI",
+  "Paz Ana",
+  "Ana Paz Soto",
+  "Stone, Liam",
+  "Noah Lee RSP",
+  `Robert "Bobby" Hall Jr. (new)`,
+  "IEP - Bo Fox",
+  "Ann Lee; Cy Ray",
+  "Dear Anna",
+  "Class List",
+  "Last Name, First Name",
+  "First/Last",
+  "Sent from Ohio",
+]
+
+type WholeCell = Int where 0 <= it < 16
+type WholeCells = List<(WholeCell, Jumble?)> where it.size <= 8
+
+test "whole names are read as numbered lines are, whatever else is in the paste" (
+  picks: WholeCells,
+  other: Pick,
+) {
+  var numbered = "", sheet = "Other,Name"
+  for (pick, end) in picks {
+    cell = "{whole_cells[pick]} {jumbled(end else [])}".replace("\n", " ")
+    numbered.add("\n1. {cell}")
+    sheet.add("\n\"{other_cells[other].replace(`"`, `""`)}\",\"{cell.replace(`"`, `""`)}\"")
+  }
+
+  expected = read_list(numbered, ["Paz"])
+  for after in ["", "\nLast,First" + "\nLI,Wei".repeat(20)] {
+    list = read_table(sheet + after, ["Paz"])
+    expect list.pattern == expected.pattern
+    expect list.pupils.filter(child => child.basis is not :columns).map(without_context)
+      == expected.pupils.map(without_context)
+  }
+}
+
+// Leaves out what comes from the rest of the row, and from the child's classmates.
+fn without_context(child: Pupil) -> Pupil {
+  concerns = child.concerns.filter(doubt => doubt is not :same_name)
+  Pupil { ..child, source: "", cells: [], label: "", concerns }
+}
+
+test "a tag is skipped in a cell, and children who share one each get the row's cells" {
+  list = pasted("Name→Bus / IEP - Bo Fox→3 / Ann Lee; Cy Lee→4")
+  expect cubbies(list) == ["Bo !may_not_be_pupil", "Ann !shared_line", "Cy !shared_line"]
+  expect list.skipped.map(line => line.source) == ["Name\tBus", "IEP"]
+  expect list.pupils.map(child => child.source) == ["IEP - Bo Fox\t3", "Ann Lee", "Cy Lee"]
+  expect list.pupils.map(child => cells_of(child)[1]) == ["Bus=3", "Bus=4", "Bus=4"]
+}
+
+test "a signature doesn't turn a table around" {
+  list = pasted("Name→Bus / Emma Smith→3 / Liam Stone→4 / ESL Coordinator / PTA Secretary")
+  expect cubbies(list)[..2] == ["Emma", "Liam"]
+}
+
+test "a few known family names don't quietly turn a table around" {
+  list = pasted("Name→Bus / Mason Brown→ / Henry Fox→ / Ava Cole→ / Mia Chen→ / Bo Ray→", [
+    "Mason", "Henry",
+  ])
+  expect list.pupils.size == 5 and list.pupils.all(child => child.concerns == [:order_guessed])
+}
+
+test "a jumbled row keeps every letter in its cells, and only its name cells give its name" (
+  rows: [Jumble; 3],
+) {
+  for titles in ["Last\tFirst", "First|Bus|Last", "Bus,Name"] {
+    text = "{titles}\n{rows.map(picks => jumbled(picks)).join("\n")}"
+    for child in read_table(text, ["Paz"]).pupils.filter(each => not each.cells.is_empty()) {
+      expect not child.name.given.is_empty()
+      expect letters(child.cells.map(cell => cell.text))
+        == letters([text.lines()[child.line_number - 1]])
+      named = child.cells.filter(cell => cell.is_name)
+      expect child.name.full().split(' ').all(word => named.any(cell => cell.text.contains(word)))
+    }
+  }
+}
+
+fn letters(texts: [Text]) -> List<Char> { texts.join("").char_list().filter(unicode.is_letter) }
