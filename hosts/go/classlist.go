@@ -26,15 +26,29 @@ var ErrInvalidUTF8 = errors.New("classlist: text isn't valid UTF-8")
 
 // Read reads one class's list. knownFamilyNames may be nil.
 func Read(text string, knownFamilyNames []string) (List, error) {
+	return read(text, knownFamilyNames, false)
+}
+
+// ReadTable reads one class's list, and each table in it by its headings. With no heading row it
+// gives the same answer as Read, so it suits any paste.
+func ReadTable(text string, knownFamilyNames []string) (List, error) {
+	return read(text, knownFamilyNames, true)
+}
+
+func read(text string, knownFamilyNames []string, byHeadings bool) (List, error) {
 	var c call
-	input := c.lend(text)
-	known, count := lendAll(knownFamilyNames, c.lend)
+	lent := c.lend(text)
+	input := C.classlist_Str{data: lent.data, size: lent.size}
+	names, count := lendAll(knownFamilyNames, c.lend)
+	known := C.classlist_TextSlice{data: names, size: count}
 
 	var result C.classlist_ClassList
 	var list List
 	err := c.run(func(heap *C.classlist_Heap) C.classlist_TryStatus {
-		return C.classlist_try_read_list(heap, C.classlist_Str{data: input.data, size: input.size},
-			C.classlist_TextSlice{data: known, size: count}, &result)
+		if byHeadings {
+			return C.classlist_try_read_table(heap, input, known, &result)
+		}
+		return C.classlist_try_read_list(heap, input, known, &result)
 	}, func() { list = goList(result) })
 	return list, err
 }
@@ -131,7 +145,12 @@ func goPupil(p C.classlist_Pupil) Pupil {
 		Basis:    Basis(p.basis),
 		Label:    goString(p.label),
 		Concerns: goSlice(p.concerns.data, p.concerns.size, goConcern),
+		Cells:    goSlice(p.cells.data, p.cells.size, goCell),
 	}
+}
+
+func goCell(c C.classlist_Cell) Cell {
+	return Cell{goString(c.heading), goString(c.text), bool(c.is_name)}
 }
 
 func goConcern(c C.classlist_Concern) Concern { return Concern(c) }

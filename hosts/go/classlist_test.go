@@ -34,6 +34,24 @@ func TestEveryFieldArrives(t *testing.T) {
 	})
 }
 
+func TestATableArrivesWithItsCells(t *testing.T) {
+	text := "First,Last,Bus\nZoë,Smith,,late"
+	got, err := ReadTable(text, []string{"Zoë"})
+	expect(t, got, err, List{
+		Pupils: []Pupil{{
+			LineNumber: 2, Source: "Zoë,Smith,,late", Name: Name{Given: "Zoë", Family: "Smith"},
+			Order: GivenFirst, Basis: Columns, Label: "Zoë", Concerns: []Concern{RowDoesNotFit},
+			Cells: []Cell{{"First", "Zoë", true}, {"Last", "Smith", true}, {"Bus", "", false}, {"", "late", false}},
+		}},
+		Skipped: []SkippedLine{{1, "First,Last,Bus"}},
+		Pattern: Pattern{GivenFirst, Assumed},
+	})
+	expect(t, RowDoesNotFit.String(), nil, "the row doesn't fit its headings")
+
+	asList, err := Read(text, nil)
+	expect(t, asList.Pupils[0].Label, err, "Smith")
+}
+
 func TestADoubtfulPatternArrivesFlagged(t *testing.T) {
 	list, err := Read("Mason Brown\nHenry Fox\nEmma Stone\nLiam Webb\nAna Paz Soto", []string{"Mason", "Henry"})
 	expect(t, list.Pattern, err, Pattern{FamilyFirst, Weak})
@@ -68,7 +86,8 @@ func TestOtherEncodingsAreRefused(t *testing.T) {
 	_, inText := Read("Jos\xe9", nil)
 	_, inKnown := Read("Ann", []string{"Pe\xf1a"})
 	_, inName := Labels([]Name{{Family: "Pe\xf1a"}})
-	for _, err := range []error{inText, inKnown, inName} {
+	_, inTable := ReadTable("Name,Bus\nJos\xe9,4", nil)
+	for _, err := range []error{inText, inKnown, inName, inTable} {
 		if !errors.Is(err, ErrInvalidUTF8) {
 			t.Errorf("got %v", err)
 		}
@@ -105,6 +124,23 @@ func TestAWholeDistrictWithOneGivenName(t *testing.T) {
 	expect(t, len(list.Pupils), err, count)
 	for i, pupil := range list.Pupils {
 		if pupil.Label != "Zoë "+known[i][:5]+"." || pupil.NeedsLook() {
+			t.Fatalf("got %+v", pupil)
+		}
+	}
+}
+
+func TestAWholeDistrictInOneTable(t *testing.T) {
+	const count = 26 * 26 * 26
+	var text strings.Builder
+	text.WriteString("ID,Last,First\n")
+	for i := range count {
+		fmt.Fprintf(&text, "%d,Qu%c%c%cson,Zoë\n", i, 'a'+i/676, 'a'+i/26%26, 'a'+i%26)
+	}
+
+	list, err := ReadTable(text.String(), nil)
+	expect(t, len(list.Pupils), err, count)
+	for i, pupil := range list.Pupils {
+		if pupil.Label != "Zoë "+pupil.Name.Family[:5]+"." || pupil.Cells[0].Text != fmt.Sprint(i) || pupil.NeedsLook() {
 			t.Fatalf("got %+v", pupil)
 		}
 	}

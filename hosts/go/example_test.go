@@ -26,3 +26,20 @@ func ExampleRead() {
 	// Emma St.
 	// Sari
 }
+
+func ExampleReadTable() {
+	list, err := classlist.ReadTable("ID,First,Last\n101,Emma,Smith\n102,Liam,Stone", nil)
+	if err != nil {
+		log.Fatal(err)
+	}
+	for _, pupil := range list.Pupils {
+		for _, cell := range pupil.Cells {
+			if !cell.IsName {
+				fmt.Println(pupil.Label, cell.Heading, cell.Text)
+			}
+		}
+	}
+	// Output:
+	// Emma ID 101
+	// Liam ID 102
+}

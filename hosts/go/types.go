@@ -22,6 +22,14 @@ type Pupil struct {
 	Basis      Basis
 	Label      string
 	Concerns   []Concern
+	Cells      []Cell // All of a table's row, in order. A name from outside the tables has none.
+}
+
+// Cell is one cell of a pupil's row.
+type Cell struct {
+	Heading string // As it was written, or empty for a cell beyond the last heading.
+	Text    string
+	IsName  bool // Its column is one that the name or the nickname is read from.
 }
 
 // NeedsLook reports whether someone should check this record against its source.
@@ -66,10 +74,11 @@ const (
 	Assumed Support = C.classlist_Support_assumed // There's too little to go on.
 )
 
-// Basis says what settled a name's order. An earlier one outranks a later one.
+// Basis says what settled a name's order. One that's listed earlier outranks a later one.
 type Basis uint8
 
 const (
+	Columns     Basis = C.classlist_Basis_columns
 	OneName     Basis = C.classlist_Basis_one_name
 	Comma       Basis = C.classlist_Basis_comma
 	Capitals    Basis = C.classlist_Basis_capitals
@@ -91,6 +100,7 @@ const (
 	OddCharacters    Concern = C.classlist_Concern_odd_characters
 	SharedLine       Concern = C.classlist_Concern_shared_line
 	MayNotBePupil    Concern = C.classlist_Concern_may_not_be_pupil
+	RowDoesNotFit    Concern = C.classlist_Concern_row_does_not_fit
 )
 
 var concernMessages = [...]string{
@@ -104,6 +114,7 @@ var concernMessages = [...]string{
 	OddCharacters:    "the name has a digit or a symbol",
 	SharedLine:       "the line was read as several children",
 	MayNotBePupil:    "this may not be a pupil",
+	RowDoesNotFit:    "the row doesn't fit its headings",
 }
 
 // String words the concern for the person who'll check the line.
