@@ -6,6 +6,7 @@ import (
 	"fmt"
 	"io"
 	"os"
+	"slices"
 	"strings"
 	"text/tabwriter"
 
@@ -24,15 +25,20 @@ func run(knownFamilyNames []string, in io.Reader, out io.Writer) error {
 	if err != nil {
 		return err
 	}
-	list, err := classlist.Read(string(text), knownFamilyNames)
+	list, err := classlist.ReadTable(string(text), knownFamilyNames)
 	if err != nil {
 		return err
 	}
-	_, err = io.WriteString(out, describe(list.Pattern)+table(list.Pupils)+toCheck(list))
+	_, err = io.WriteString(out, describe(list)+table(list.Pupils)+toCheck(list))
 	return err
 }
 
-func describe(pattern classlist.Pattern) string {
+func describe(list classlist.List) string {
+	// The pattern says nothing about those names, and could seem to contradict them.
+	if slices.ContainsFunc(list.Pupils, func(p classlist.Pupil) bool { return p.Basis == classlist.Columns }) {
+		return ""
+	}
+	pattern := list.Pattern
 	first := map[classlist.Order]string{classlist.GivenFirst: "Given", classlist.FamilyFirst: "Family"}
 	why := map[classlist.Support]string{
 		classlist.Clear:   "the list shows it",
@@ -46,14 +52,50 @@ func describe(pattern classlist.Pattern) string {
 func table(pupils []classlist.Pupil) string {
 	var text strings.Builder
 	columns := tabwriter.NewWriter(&text, 0, 0, 2, ' ', 0)
-	fmt.Fprintln(columns, "LINE\tGIVEN\tFAMILY\tNICKNAME\tNOTES\tLABEL")
+	const headings = "LINE\tGIVEN\tFAMILY\tNICKNAME\tNOTES\tLABEL\t"
+	var shown string
+	if first := slices.IndexFunc(pupils, isInTable); first >= 0 {
+		shown, _ = otherColumns(pupils[first])
+	}
+	fmt.Fprintln(columns, headings+shown)
 	for _, p := range pupils {
-		fmt.Fprintf(columns, "%d\t%s\t%s\t%s\t%s\t%s\n", p.LineNumber,
+		others, texts := otherColumns(p)
+		if !isInTable(p) {
+			// A shorter line would end the columns' alignment.
+			texts = strings.Repeat("\t", strings.Count(shown, "\t"))
+		} else if others != shown {
+			shown = others
+			fmt.Fprintln(columns, "\n"+headings+shown)
+		}
+		fmt.Fprintf(columns, "%d\t%s\t%s\t%s\t%s\t%s\t%s\n", p.LineNumber,
 			cell(p.Name.Given, p.Name.Middle), cell(p.Name.Family, p.Name.Suffix),
-			cell(p.Nickname), cell(strings.Join(p.Notes, "; ")), p.Label)
+			cell(p.Nickname), cell(strings.Join(p.Notes, "; ")), cell(p.Label), texts)
 	}
 	columns.Flush()
-	return text.String()
+	return trimLines(text.String())
+}
+
+func isInTable(p classlist.Pupil) bool { return len(p.Cells) > 0 }
+
+// otherColumns returns the headings and the texts of the cells that aren't names, with tabs between.
+func otherColumns(p classlist.Pupil) (string, string) {
+	var headings, texts []string
+	for _, c := range p.Cells {
+		if !c.IsName {
+			headings, texts = append(headings, cell(c.Heading)), append(texts, cell(c.Text))
+		}
+	}
+	// A row's extra cells have empty headings, and don't make it another table's.
+	return strings.TrimRight(strings.Join(headings, "\t"), "\t") + "\t", strings.Join(texts, "\t") + "\t"
+}
+
+// trimLines drops the padding that empty cells leave at the end of a line.
+func trimLines(text string) string {
+	lines := strings.Split(text, "\n")
+	for i, line := range lines {
+		lines[i] = strings.TrimRight(line, " ")
+	}
+	return strings.Join(lines, "\n")
 }
 
 // cell joins parts with single spaces, since a tab in one would start a new column.
