@@ -53,7 +53,7 @@ The first eight hold for both ways of reading a paste, as a list and by its head
 - A line of only tabs is blank, and isn't among the skipped lines.
 - The name columns in which "Student" or "Pupil" starts a new table are the given and family ones, or else the whole-name one.
 - A number or a bullet is taken off a cell that's read as a whole name, and off a given or family cell that begins its row. `A.` in a cell is always an initial.
-- Children who share a whole-name cell each get all of the row's cells, and its middle name and nickname.
+- Children who share a whole-name cell each get all of the row's cells, and its middle name and nickname. So each record's source is the whole row.
 - If one of two filled name cells has no name in it, such as `-` or `(none)`, the other is the child's only name, and is the given name. If neither has, the row is skipped.
 - A suffix that's the only name in a given or family cell is that name, as `JR` may be.
 - A middle or nickname cell is taken just as it's written, even `-` or `N/A`.

@@ -89,7 +89,7 @@ fn without_marker(cell: Str) -> Str {
 
 fn with_rest_of_row(named: Row, source: Str, row: Cells, above: Headings) -> Row {
   var child = named
-  if not child.entry.concerns.has(:shared_line) { child.source = source }
+  child.source = source
   child.cells = above.pair_with(row)
   if above.middle is some(column) { child.middle_cell = row.text_at(column) }
   if above.nickname is some(column) and not row.text_at(column).is_empty() {

@@ -319,8 +319,15 @@ test "a tag is skipped in a cell, and children who share one each get the row's 
   list = pasted("Name→Bus / IEP - Bo Fox→3 / Ann Lee; Cy Lee→4")
   expect cubbies(list) == ["Bo !may_not_be_pupil", "Ann !shared_line", "Cy !shared_line"]
   expect list.skipped.map(line => line.source) == ["Name\tBus", "IEP"]
-  expect list.pupils.map(child => child.source) == ["IEP - Bo Fox\t3", "Ann Lee", "Cy Lee"]
+  expect list.pupils.map(child => child.source)
+    == ["IEP - Bo Fox\t3", "Ann Lee; Cy Lee\t4", "Ann Lee; Cy Lee\t4"]
   expect list.pupils.map(child => cells_of(child)[1]) == ["Bus=3", "Bus=4", "Bus=4"]
+}
+
+test "a middle cell is in its record's source, even where children share a row" {
+  pupils = pasted("Name→Middle / Ann Lee; Cy Lee→Rose").pupils
+  expect pupils.size == 2
+  expect pupils.all(child => child.name.middle == "Rose" and child.source.contains("Rose"))
 }
 
 test "a signature doesn't turn a table around" {
