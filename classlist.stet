@@ -1,10 +1,10 @@
 // Turns a pasted class list into pupils' records and cubby labels.
 
+import ./src/cells
 import ./src/clues { KnownNames, Order }
 import ./src/codes
 import ./src/concern { Concern }
 import ./src/cutting { is_in }
-import ./src/email
 import ./src/entry { Entry }
 import ./src/headings { Cell }
 import ./src/labels { Label, Name, full_key }
@@ -12,7 +12,7 @@ import ./src/lines
 import ./src/pattern { Pattern, Votes }
 import ./src/plain { Typed }
 import ./src/reading { Basis, Reading, is_read_as_typed }
-import ./src/sifting { Row, Sifted, SkippedLine }
+import ./src/sifting { Row, Sifted, SkippedLine, is_just_name }
 import ./src/spelling { key }
 import ./src/tables
 
@@ -77,6 +77,8 @@ export fn read_list(text: Str, known_family_names: [Text]) -> ClassList {
       or any line in result.skipped { line.line_number == at + 1 and line.source == source }
   }
 
+  claim every child in result.pupils { child.basis is not :columns and child.cells.is_empty() }
+
   sifted = find_rows(text)
   orders = sifted.orders_in_headings()
   read_rows(sifted, KnownNames(known_family_names), orders)
@@ -85,19 +87,89 @@ export fn read_list(text: Str, known_family_names: [Text]) -> ClassList {
 // Reads one class's list, and each table in it by its headings. With no heading row, it gives the
 // same answer as `read_list`.
 export fn read_table(text: Str, known_family_names: [Text]) -> ClassList {
+  spec sources = lines.sources_in(text)
+  spec roles = headings.roles_of(sources)
+
+  claim labels_differ(result.pupils)
+  claim namesakes_are_flagged(result.pupils)
+  claim only_namesakes_are_flagged(result.pupils)
+  claim no_label_repeats_unflagged(result.pupils)
+  claim labels_are_shortest(result.pupils)
+
+  claim every each in result.pupils {
+    reading.flags_doubtful_order(each.order, each.basis, each.concerns, result.pattern)
+  }
+
+  claim if result.pattern.support is :clear { bear_out(result.pupils, result.pattern.order) }
+
+  claim few_known_names_turn_nobody(result.pupils)
+
+  // A record is from the line that it says, and its name is spelled as it is there. A doubled quote
+  // is left out, since it comes back as a single one.
+  claim every child in result.pupils {
+    sources.get(child.line_number - 1) is some(source)
+      and (cells.has_doubled_quote(source)
+        or (is_in(child.source, source) and is_spelled_as_in(child.name, child.source)))
+  }
+
+  // Every filled cell of a child's row is on that child's record, under its own heading.
+  claim every child in result.pupils {
+    headings.are_cells_of(child.cells, roles, child.line_number - 1)
+  }
+
+  // A plainly typed name is read as it was typed, even among a table's rows.
+  claim every at, source in sources {
+    every typed: Typed {
+      if is_just_name(source, typed) {
+        any child in result.pupils {
+          child.line_number == at + 1 and is_read_as_typed(child.name, typed)
+        }
+      }
+    }
+  }
+
+  // No line vanishes.
+  claim every at, source in sources {
+    lines.is_blank(source)
+      or (any child in result.pupils { child.line_number == at + 1 })
+      or any line in result.skipped { line.line_number == at + 1 and line.source == source }
+  }
+
   (sifted, orders) = tables.sift(lines.sources_in(text))
   read_rows(sifted, KnownNames(known_family_names), orders)
 }
 
 fn read_rows(take sifted: Sifted, known: KnownNames, orders_in_headings: [Order]) -> ClassList {
+  proved require every row in sifted.rows { not row.entry.concerns.has(:same_name) }
+
+  claim labels_differ(result.pupils)
+  claim namesakes_are_flagged(result.pupils)
+  claim only_namesakes_are_flagged(result.pupils)
+  claim no_label_repeats_unflagged(result.pupils)
+  claim labels_are_shortest(result.pupils)
+
+  claim every each in result.pupils {
+    reading.flags_doubtful_order(each.order, each.basis, each.concerns, result.pattern)
+  }
+
+  claim if result.pattern.support is :clear { bear_out(result.pupils, result.pattern.order) }
+
+  claim few_known_names_turn_nobody(result.pupils)
+
+  claim result.skipped == sifted.skipped and result.pupils.size == sifted.rows.size
+  claim every at in 0..sifted.rows.size { is_read_from(result.pupils[at], sifted.rows[at]) }
+
   rows = sifted.rows
   entries = rows.map(row => row.entry)
   survey = pattern.find(entries, known, orders_in_headings)
   var readings = entries.map(line => reading.read(line, known, survey))
   codes.flag(entries, edit readings, known)
   pupils = label_pupils(rows, readings)
-  prove every at, child in pupils { is_spelled_as_in(child.name, child.source) } by {
-    prove child.name == reading.read(rows[at].entry, known, survey).name
+  prove every at, child in pupils {
+    if rows[at].is_spelled_as_source() { is_spelled_as_in(child.name, child.source) }
+  } by {
+    prove readings[at].name == reading.read(rows[at].entry, known, survey).name
+    prove is_spelled_as_in(readings[at].name, child.source)
   }
 
   proof votes_show_in_pupils(entries, known, pupils)
@@ -125,6 +197,17 @@ export fn label_names(names: [Name]) -> List<Label> {
   }
 
   labels.assign(names)
+}
+
+spec fn is_read_from(child: Pupil, row: Row) -> Bool {
+  child.line_number == row.line_number
+    and child.source == row.source
+    and child.cells == row.cells
+    and (child.basis is :columns) == row.entry.is_by_columns()
+    and (not row.is_spelled_as_source() or is_spelled_as_in(child.name, child.source))
+    and every typed: Typed {
+      if typed.is_plain() and row.is_just(typed) { is_read_as_typed(child.name, typed) }
+    }
 }
 
 // Two children's labels only look alike if their full names do.
@@ -161,19 +244,6 @@ spec fn no_label_repeats_unflagged(pupils: [Pupil]) -> Bool {
   }
 }
 
-spec fn is_just_name(source: Str, typed: Typed) -> Bool {
-  opaque
-
-  claim if result { typed.is_plain() and not lines.is_blank(source) } by {
-    plain.line_is_plain(typed, source)
-  }
-
-  typed.is_name()
-    and typed.is_on(source)
-    and not email.is_heading(typed.words)
-    and not (source == typed.text() and sifting.reads_as_email(source))
-}
-
 spec fn is_spelled_as_in(name: Name, source: Str) -> Bool {
   has_words_of(name.given, source)
     and has_words_of(name.middle, source)
@@ -198,7 +268,8 @@ spec fn few_known_names_turn_nobody(pupils: [Pupil]) -> Bool {
   }
 }
 
-// A line that may not be a pupil doesn't count, unless they're all like that.
+// Names that were read by two columns don't count. Nor does a line that may not be a pupil, unless
+// all the rest are like that.
 spec fn bear_out(pupils: [Pupil], order: Order) -> Bool {
   sure = pupils.filter(has_say)
   if sure.is_empty() { votes_of(pupils).bear_out(order) } else { votes_of(sure).bear_out(order) }
@@ -259,7 +330,8 @@ fn find_rows(text: Str) -> Sifted {
   claim every row in result.rows {
     lines.sources_in(text).get(row.line_number - 1) is some(source)
       and is_in(row.source, source)
-      and row.entry.is_spelled_as_in(row.source)
+      and row.is_spelled_as_source()
+      and row.is_outside_tables()
       and not row.entry.concerns.has(:same_name)
   }
 
@@ -272,7 +344,7 @@ fn find_rows(text: Str) -> Sifted {
   claim every at, source in lines.sources_in(text) {
     every typed: Typed {
       if is_just_name(source, typed) {
-        any row in result.rows { row.line_number == at + 1 and row.entry.is_just(typed) }
+        any row in result.rows { row.line_number == at + 1 and row.is_just(typed) }
       }
     }
   }
@@ -301,6 +373,13 @@ fn label_pupils(rows: [Row], readings: [Reading]) -> List<Pupil> {
 }
 
 fn name_of(row: Row, found: Reading) -> Name {
+  claim if row.is_spelled_as_source() and is_spelled_as_in(found.name, row.source) {
+    is_spelled_as_in(result, row.source)
+  } by {
+    whole: List<Text> = [row.middle_cell]
+    prove row.middle_cell == whole.join(" ")
+  }
+
   if row.middle_cell.is_empty() {
     found.name
   } else {

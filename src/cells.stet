@@ -1,6 +1,6 @@
 // Splits one line of a pasted table into its cells.
 
-import ./cutting { cut_start }
+import ./cutting { cut_start, is_in }
 import ./spelling { is_padding, trim }
 
 pub type Separator = tab | bar | comma
@@ -14,6 +14,19 @@ pub data Cells {
 // Cells that are missing at the end of a row are empty.
 pub fn Cells.text_at(self, column: Size) -> Str {
   if column < @texts.size { @texts[column] } else { "" }
+}
+
+pub spec fn has_doubled_quote(line: [u8]) -> Bool { is_in(`""`, line) }
+
+pub spec fn Cells.are_in(self, line: Str) -> Bool {
+  has_doubled_quote(line) or every text in @texts { is_in(text, line) }
+}
+
+// It has no tab or bar, and a space follows each comma.
+pub spec fn has_no_separator(line: [u8]) -> Bool {
+  every at, byte in line {
+    byte is not '\t' | '|' and (byte != ',' or line.get(at + 1) is none | some(' '))
+  }
 }
 
 table Separator.mark(self) -> Str {
@@ -36,17 +49,31 @@ pub fn separator_of(line: Str) -> Separator {
 
 // Returns none unless the separator splits the line.
 pub fn split(line: Str, separator: Separator) -> Cells? {
+  claim if result is some(row) { row.are_in(line) }
+  claim if has_no_separator(line) { result is none }
+
   mark = separator.mark()
   var next = cut_cell(unframe(line, mark), mark)
+  proof if has_no_separator(line) { parts_have_no_separator(next.after, line) }
   if next.after.is_empty() or begins_with_prose_comma(next.after) { return none }
 
   var found = Cells {}
   loop {
+    invariant found.are_in(line) and is_in(next.written, line) and is_in(next.after, line)
+
     found.texts.push(next.text())
     if next.is_unclosed() { found.has_unclosed_quote = true }
     if next.after.is_empty() { return found }
     next = cut_cell(next.after[1..], mark)
   }
+}
+
+proof fn parts_have_no_separator(part: [u8], line: [u8]) {
+  require is_in(part, line), has_no_separator(line)
+
+  claim has_no_separator(part)
+
+  unfold is_in(part, line)
 }
 
 // As in "Stone, Emma" and "Thanks,".
@@ -57,8 +84,13 @@ fn begins_with_prose_comma(text: Str) -> Bool {
 
 // Drops an email's quote marks and the outer bars.
 fn unframe(line: Str, separators: Str) -> Str {
+  claim is_in(result, line)
+
   unquoted = cut_start(line, c => c == '>' or is_margin(c, separators)).1
-  cutting.trim_end(unquoted, c => is_margin(c, separators)).trim_prefix("|").trim_suffix("|")
+  trimmed = cutting.trim_end(unquoted, c => is_margin(c, separators))
+  opened = trimmed.trim_prefix("|")
+  prove is_in(opened, trimmed) and is_in(opened.trim_suffix("|"), opened)
+  opened.trim_suffix("|")
 }
 
 // Where tabs separate, trimming one would lose an empty cell.
@@ -75,7 +107,10 @@ data Cut {
 }
 
 fn Cut.text(self) -> Text {
-  if @is_quoted { @written.replace(`""`, `"`) } else { @written }
+  claim has_doubled_quote(@written) or result == @written
+
+  // `replace` doesn't claim to leave a text without a match alone.
+  if @is_quoted and @written.contains(`""`) { @written.replace(`""`, `"`) } else { @written }
 }
 
 fn Cut.is_unclosed(self) -> Bool {
@@ -83,6 +118,9 @@ fn Cut.is_unclosed(self) -> Bool {
 }
 
 fn cut_cell(line: Str, separators: Str) -> Cut {
+  claim is_in(result.written, line) and is_in(result.after, line)
+  claim result.after.is_empty() or separators.bytes.has(result.after[0])
+
   start = cut_start(line, c => is_margin(c, separators)).1
   if cut_quoted(start) is some((inside, rest)) {
     after = cut_start(rest, c => is_margin(c, separators)).1
@@ -97,6 +135,8 @@ fn cut_cell(line: Str, separators: Str) -> Cut {
 
 // Returns what's inside the quotes that a text begins with, and what follows them.
 fn cut_quoted(text: Str) -> (Str, Str)? {
+  claim if result is some((inside, rest)) { is_in(inside, text) and is_in(rest, text) }
+
   body = try text.strip_prefix(`"`)
   var at = 0
   while at < body.size {

@@ -50,6 +50,7 @@ pub fn parse(content: Str) -> Entry {
 
   claim result.is_spelled_as_in(content)
   claim not result.concerns.has(:same_name)
+  claim not result.is_by_columns()
 
   var entry = Entry {}, asides = List<Token>()
   var divider: Divider? = none
@@ -58,6 +59,7 @@ pub fn parse(content: Str) -> Entry {
   allows_tags = has_name_in_small_letters(found)
   for at, token in found {
     invariant not entry.concerns.has(:same_name)
+    invariant not entry.is_by_columns() and divider is not some(:headings(_, _))
 
     // A comma waits in `divider` until the next word has been added.
     invariant every typed: Typed {
@@ -109,6 +111,10 @@ pub fn parse(content: Str) -> Entry {
 
 // Parses a row's given and family cells, in the order that they stand.
 pub fn parse_columns(left: Str, right: Str, order: Order) -> Entry {
+  claim is_in(result.suffix, left) or is_in(result.suffix, right)
+  claim every word in result.words { is_in(word, left) or is_in(word, right) }
+  claim not result.concerns.has(:same_name)
+
   var entry = Entry {}
   left_text = unquote_cell(left)
   right_text = unquote_cell(right)
@@ -124,12 +130,23 @@ pub fn parse_columns(left: Str, right: Str, order: Order) -> Entry {
 
 // Quotes only hold a nickname if the cell has a name without them.
 fn unquote_cell(cell: Str) -> Text {
+  claim every word: Text {
+    if is_in(word, result) and not word.has(' ') { is_in(word, cell) }
+  }
+
   if tokens.scan(cell).any(is_bare_name) { cell } else { unquote_name(cell) }
 }
 
 // Adds the words of a given or family cell, and returns its asides. The heading says that these are
 // names, so no word begins a note by its meaning or its capitals.
 fn Entry.add_cell(edit self, cell: Str) -> List<Token> {
+  claim @suffix == old @suffix or (is_in(@suffix, cell) and not @suffix.has(' '))
+  claim every word in @words {
+    (old @words).has(word) or (is_in(word, cell) and not word.has(' '))
+  }
+
+  claim @concerns.has(:same_name) == (old @concerns).has(:same_name)
+
   var asides = List<Token>(), has_divider = false
   start = @words.size
   found = tokens.scan(cell)

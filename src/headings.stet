@@ -43,6 +43,12 @@ fn key_of(heading: Str) -> Text {
 
 // Returns none unless the line is a heading row.
 pub fn read(line: Str) -> Headings? {
+  claim if result is some(found) {
+    cells.split(line, found.separator) is some(row) and row.texts == found.texts
+  }
+
+  claim if cells.has_no_separator(line) { result is none }
+
   separator = cells.separator_of(line)
   texts = (try cells.split(line, separator)).texts
   kinds = texts.map(text => kind_of(text))
@@ -72,18 +78,37 @@ pub data Cell {
 
 // Returns a cell for each heading, and then the filled ones beyond the last.
 pub fn Headings.pair_with(self, row: Cells) -> List<Cell> {
+  claim are_paired(result, @texts, row.texts)
+
   var paired = List.filled_by(@texts.size, column => Cell {
     heading: @texts[column],
     text: row.text_at(column),
     is_name: @names.has(column) or @middle == column or @nickname == column,
   })
 
-  for column in @texts.size..row.texts.size {
-    text = row.texts[column]
-    if not text.is_empty() { paired.push(Cell { heading: "", text, is_name: false }) }
+  for text in filled_beyond(row.texts, @texts.size) {
+    paired.push(Cell { heading: "", text, is_name: false })
   }
 
   paired
+}
+
+pub fn filled_beyond(texts: [Text], size: Size) -> List<Text> {
+  texts[min(size, texts.size)..].filter(text => not text.is_empty())
+}
+
+pub spec fn are_paired(paired: [Cell], titles: [Text], texts: [Text]) -> Bool {
+  opaque
+
+  extra = texts[min(titles.size, texts.size)..].filter(text => not text.is_empty())
+  paired.size == titles.size + extra.size and every at, cell in paired {
+    if at >= titles.size {
+      cell.heading == "" and cell.text == extra[at - titles.size]
+    } else {
+      cell.heading == titles[at]
+        and if at < texts.size { cell.text == texts[at] } else { cell.text == "" }
+    }
+  }
 }
 
 pub type Role =
@@ -92,10 +117,52 @@ pub type Role =
   // With the position of the heading row that it's under.
   | row(Cells, Size)
 
+// These are the cells of the line at this position, or there are none if it isn't a row.
+pub spec fn are_cells_of(paired: [Cell], roles: [Role], at: Int) -> Bool {
+  if roles.get(at) is some(:row(row, heading_at)) {
+    roles.get(heading_at) is some(:heading(above)) and are_paired(paired, above.texts, row.texts)
+  } else {
+    paired.is_empty()
+  }
+}
+
 // Returns each line's role, in the same order.
 pub fn roles_of(sources: [Str]) -> List<Role> {
+  claim result.size == sources.size
+
+  // A row has its own line's cells, and is under the nearest heading row above it.
+  claim every at, role in result {
+    if role is :row(row, heading_at) {
+      heading_at < at
+        and result[heading_at] is :heading(above)
+        and cells.split(sources[at], above.separator) == row
+        and row.are_in(sources[at])
+        and has_no_heading_between(result, heading_at, at)
+    }
+  }
+
+  // Every line that the nearest heading row's separator splits is in a table.
+  claim every at in 0..result.size, heading_at in 0..at {
+    if result[at] is :outside
+        and result[heading_at] is :heading(above)
+        and has_no_heading_between(result, heading_at, at) {
+      cells.split(sources[at], above.separator) is none
+    }
+  }
+
+  claim every at, role in result {
+    if role is :heading(found) { read(sources[at]) == found }
+  }
+
+  claim every at, source in sources {
+    if cells.has_no_separator(source) { result[at] is :outside }
+  }
+
   var roles = List<Role>(), latest: Size = 0
   for at, source in sources {
+    invariant latest <= at and has_no_heading_between(roles, latest, at)
+    invariant latest == 0 or roles.get(latest) is some(:heading(_))
+
     found = read(source)
     if roles.get(latest) is some(:heading(above))
         and cells.split(source, above.separator) is some(row)
@@ -110,6 +177,10 @@ pub fn roles_of(sources: [Str]) -> List<Role> {
   }
 
   roles
+}
+
+spec fn has_no_heading_between(roles: [Role], first: Int, last: Int) -> Bool {
+  every at in first + 1..last { roles.get(at) is not some(:heading(_)) }
 }
 
 // Reports whether these headings start a new table, though their line is also a row under `above`.

@@ -31,6 +31,7 @@ pub fn split(text: Str) -> List<Line> {
 
 pub fn read_all(sources: [Str]) -> List<Line> {
   claim are_lines_of(result, sources)
+  claim every line in result { not line.source.is_empty() }
 
   is_lettered = has_lettered_run(sources.map(unquote).filter(line => not line.is_empty()))
 
@@ -68,6 +69,8 @@ pub fn read_line(number: Int, source: Str, is_lettered: Bool = false) -> Line? {
   } else {
     is_blank(source)
   }
+
+  claim if source.is_empty() { result is none }
 
   line = unquote(source)
   if line.is_empty() { return none }

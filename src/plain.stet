@@ -57,7 +57,7 @@ pub spec fn is_word(text: [u8]) -> Bool {
 
   claim if result {
     has_letters_at_ends(text)
-      and every byte in text { byte is not '.' | '@' | ')' | ':' | ';' | ',' }
+      and every byte in text { byte is not '.' | '@' | ')' | ':' | ';' | ',' | '\t' | '|' }
   }
 
   has_letters_at_ends(text)

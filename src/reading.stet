@@ -127,10 +127,12 @@ pub spec fn flags_doubtful_order(
 
 // A record's order and basis say how its line voted on the pattern.
 pub spec fn shows_vote(order: Order, basis: Basis, line: Entry, known: KnownNames) -> Bool {
-  pattern.can_vote(line) == (basis is not :one_name | :comma | :columns) and every vote: Order {
-    pattern.votes_for(line, known, vote) == (order == vote and basis is :capitals | :known_name)
-      and pattern.has_capitals_for(line, known, vote) == (order == vote and basis is :capitals)
-  }
+  line.is_by_columns() == (basis is :columns)
+    and pattern.can_vote(line) == (basis is not :one_name | :comma | :columns)
+    and every vote: Order {
+      pattern.votes_for(line, known, vote) == (order == vote and basis is :capitals | :known_name)
+        and pattern.has_capitals_for(line, known, vote) == (order == vote and basis is :capitals)
+    }
 }
 
 fn choose_split(line: Entry, found: Clues, usual: Pattern) -> Split {

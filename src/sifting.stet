@@ -84,14 +84,38 @@ pub spec fn may_be_skipped(line: Line) -> Bool {
   }
 }
 
+pub spec fn is_just_name(source: Str, typed: Typed) -> Bool {
+  opaque
+
+  claim if result { typed.is_plain() and not lines.is_blank(source) } by {
+    plain.line_is_plain(typed, source)
+  }
+
+  typed.is_name()
+    and typed.is_on(source)
+    and not email.is_heading(typed.words)
+    and not (source == typed.text() and reads_as_email(source))
+}
+
 pub spec fn reads_as_email(content: Str) -> Bool {
   email.is_footer(content) or email.is_correspondence(content, entry.parse(content))
 }
 
+pub spec fn Row.is_spelled_as_source(self) -> Bool {
+  @entry.is_spelled_as_in(@source) and is_in(@middle_cell, @source)
+}
+
+pub spec fn Row.is_outside_tables(self) -> Bool {
+  @cells.is_empty() and @middle_cell == "" and not @entry.is_by_columns()
+}
+
+pub spec fn Row.is_just(self, typed: Typed) -> Bool { @entry.is_just(typed) and @middle_cell == "" }
+
 pub spec fn Row.is_from(self, line: Line) -> Bool {
   @line_number == line.number
     and is_in(@source, line.source)
-    and @entry.is_spelled_as_in(@source)
+    and @is_spelled_as_source()
+    and @is_outside_tables()
     and not @entry.concerns.has(:same_name)
     and every typed: Typed {
       if typed.is_name() and line.content == typed.text() { @entry.is_just(typed) }
