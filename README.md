@@ -37,6 +37,8 @@ Skipped on line 2: Here is the list for Room 12:
 Skipped on line 14: Thanks,
 ```
 
+It reads tables by their headings too, and shows their other columns after the label. It leaves out the pattern if any name was read by two columns.
+
 ## Call it from Go
 In your module, run `go mod edit -require classlist@v0.0.0 -replace classlist=PATH/hosts/go`, where PATH is this folder. Then import `"classlist"`:
 
@@ -60,7 +62,9 @@ for _, line := range list.Skipped {
 // Sari
 ```
 
-Show the secretary the flagged lines, the skipped ones and `list.Pattern`. When a record is corrected or dropped, or a child joins, call `classlist.Labels(names)` with the whole class. [types.go](hosts/go/types.go) has every field and flag. Text that isn't UTF-8 is refused.
+`classlist.ReadTable` takes the same arguments, and also [reads tables by their headings](#how-it-reads-a-table). With no heading row it gives the same answer as `Read`, so the office can use it for every paste. `pupil.Cells` then has the child's whole row, each cell with its heading, and `IsName` is false for the other columns, such as an ID or a bus.
+
+Show the secretary the flagged lines, the skipped ones and `list.Pattern`, which says nothing about the names whose `Basis` is `Columns`. When a record is corrected or dropped, or a child joins, call `classlist.Labels(names)` with the whole class. [types.go](hosts/go/types.go) has every field and flag. Text that isn't UTF-8 is refused.
 
 ## How it reads a list
 - **Order.** A comma (`Stone, Emma`) decides first, then a family name in capitals (`SATO Ken`), then a known family name at one end, and then the pattern that those clues show across the list, or that a heading such as `Last Name, First Name` gives. A title or a signature has no say in the pattern, if it's flagged as maybe not a pupil. A line is flagged if it goes against the pattern without a comma, or rests on a doubtful pattern. With no clues at all, given names come first, and the pattern is marked `Assumed` in place of a flag on every line. A heading alone never makes a pattern clear.
@@ -77,15 +81,37 @@ Show the secretary the flagged lines, the skipped ones and `list.Pattern`. When 
 - **Mail footers.** A line with no number or bullet is skipped if it begins with the words "Sent from" or "Get Outlook for", in any case.
 - **Labels.** A label is the given name, then as many letters of the family name as it takes, and the full name as a last resort. Labels and names *match* if they differ only in case, accents, periods, apostrophes or hyphens, so José and Jose each get some of a surname.
 
+## How it reads a table
+Only `ReadTable` does this.
+
+- **Cells.** Tabs, bars or commas separate cells. Commas don't if the line's first one outside quotes ends the line or is followed by a space, so `Stone, Emma` is never a row. Cells are trimmed, and empty ones count. Outer bars and leading `>` marks are dropped. Double quotes around a whole cell protect separators, and `""` inside them is one quote. No cell spans lines.
+- **Headings.** Case, spaces, periods and underscores are ignored, and each may follow "Student" or "Student's". The first column of each kind counts.
+
+  | Kind | Headings |
+  |-|-|
+  | Given | First, First Name, Given Name |
+  | Family | Last, Last Name, Family Name, Surname |
+  | Middle | Middle, Middle Name, MI |
+  | Nickname | Nickname, Preferred Name, Goes By |
+  | Whole name | Name, Full Name, Student, Pupil |
+
+- **Rows.** A heading row has two or more cells, split at tabs if it has any, else bars, else commas. It has a given and a family column, or neither but a whole-name column. Until the next one, every line that its separator splits is a row. "Student" or "Pupil" outside a row's name columns starts no new table. Heading rows and nameless rows are skipped.
+- **Two name columns.** If both cells are filled they decide, whatever capitals, known names or familiar words suggest. The child is never flagged for the order or the split, or as maybe not a pupil. Suffixes, middle initials, digits, symbols and what's set off are treated as on a line. A note that isn't set off stays in the name, so `Emma IEP` in a given cell goes on the cubby with no flag. No tag is cut off, so `IEP - Emma` gets the cubby "IEP" with a flag.
+- **Whole names.** A whole-name cell, or the only filled one of two name cells, is read as a numbered line is. In any table, a filled middle or nickname cell replaces what the name gave.
+- **Other columns.** They never become names or notes. Missing cells at the end of a row are empty, and filled ones beyond the last heading are kept with empty headings.
+- **A row that doesn't fit** is flagged. That's one with such an extra cell, with a cell that begins with an unclosed quote, or with just one of its two name cells filled, unless that holds a single name.
+- **The rest of the paste** is read as a list, and the pattern leaves out heading rows and names read by two columns. If any table gives a pupil, each name outside the tables is flagged as maybe not a pupil. Labels and namesakes cover the whole paste.
+
 ## What's proved
-These hold for every call that returns, from the Stet library's arguments to its result. The claims are at the top of [classlist.stet](classlist.stet).
+These hold for every call of `Read` or `ReadTable` that returns, from the Stet library's arguments to its result. The claims are at the top of [classlist.stet](classlist.stet).
 
 - **Labels differ.** From `Read` and from `Labels`, two children's labels never match unless their full names do. Those children are flagged as having the same name, and nobody else is. A full name is the given, middle and family names and the suffix, with spaces between. Which spellings match is only tested.
 - **Labels are short.** A child's possible labels are the given name, that with a longer and longer start of the family name, that with all of it, and the full name. With no given name, there's just the full name. The child gets one of them, and every earlier one matches a possible label of a classmate's. A family name in printable ASCII can be cut after each letter in its first 64 characters. Where other names are cut, and when a period follows, are only tested.
-- **Spelling is kept.** Each word of a name, and its suffix, is in the record's source byte for byte, and that's in the pasted line with the record's number. That no word is cut short or left out is proved for plain lines, and only tested for the others.
+- **Spelling is kept.** Each word of a name, and its suffix, is in the record's source byte for byte, and that's in the pasted line with the record's number. That no word is cut short or left out is proved for plain lines, and only tested for the others. For `ReadTable`, the spelling on a line that has `""` in it is only tested.
+- **A row's cells come back.** From `ReadTable`, a child whose line is split by the separator of the nearest heading row above it gets a cell for each of those headings, with the text in that column, and then each filled cell beyond them. Any other child gets none. Where a line splits into cells, and which lines are heading rows, are only tested.
 - **A plain line gives a pupil with just its words,** whatever the other lines and the known names are. In `Family, Given`, the words before the comma are the family name, and the rest are the given name and any middle initials. A single word is a given name.
 - **No line vanishes.** Each line with more than spaces, invisible marks and `>` gives a pupil with its number, or comes back whole as a skipped line. Where the text breaks into lines is only tested, and so is that a line's notes, and each child on a shared line, are kept. A child whose line isn't plain may be among the skipped ones.
-- **A doubtful order is flagged.** A name is flagged if it rests on a pattern that's `Weak` or `Commas`, or if it has two or more words and no comma, and goes against the pattern. Without a comma or capitals of its own, a name is only read family first with no flag if that pattern is clear. That takes a lead of two among the names with capitals, or the votes of at least half of the names with two or more words and no comma. Where two or more names begin with a family name in capitals, it takes as much for such a name to be read given first with no flag, unless it's a single word. Lines that may not be pupils aren't counted, unless all are like that. Finding capitals and known names in a line is only tested, and so is all that headings do.
+- **A doubtful order is flagged.** This leaves out the names that are read by two columns, which aren't counted either. A name is flagged if it rests on a pattern that's `Weak` or `Commas`, or if it has two or more words and no comma, and goes against the pattern. Without a comma or capitals of its own, a name is only read family first with no flag if that pattern is clear. That takes a lead of two among the names with capitals, or the votes of at least half of the names with two or more words and no comma. Where two or more names begin with a family name in capitals, it takes as much for such a name to be read given first with no flag, unless it's a single word. Lines that may not be pupils aren't counted, unless all are like that. Finding capitals and known names in a line is only tested, and so is all that headings do.
 
 A *plain line* is a name and nothing else, such as `12. de la Cruz, Zoë-Mae`, by itself or after a marker like `7. `, `7) ` or `- `. It has single spaces and at most one comma. Its words are letters of any script with their accents, and may have hyphens and apostrophes inside. None is a suffix or a note word, or is all in small letters without being a particle, and the line doesn't read as a heading or, with no marker, as a part of the email. Those words are listed in [reserved.stet](src/reserved.stet), apart from the reader's own lists, and it's proved that the reader's lists of suffixes, note words, and words of headings and email have no others. How such words, and a few phrases such as "Sent from", make a line a heading or a part of the email is only tested.
 
@@ -93,5 +119,7 @@ A *plain line* is a name and nothing else, such as `12. de la Cruz, Zoë-Mae`, b
 - Which spellings match, and labels with accents, punctuation, double given names, initials and suffixes. They're compared with a model that shares no code with the library.
 - That a name of three or more words is flagged if it's split wrongly. Such names are drawn in either order and in four kinds of capitals, with few family names known. Some can't be caught: `Soto J. Robert` looks like `John F. Soto` in a list with given names first, and `Mary Grace Lee` gets the family name Grace Lee if that's a known one.
 - Lines that aren't plain: other numbering, initials with periods, suffixes, quotes, nicknames, notes, tags and shared lines. That includes accepting a child with one name and a note.
+- That a table's names are read from the right cells, and lose no word. Drawn tables are written out and read back, and whole-name cells are compared with numbered lines. That covers `Family, Given` and single names in a cell.
+- That `ReadTable` agrees with `Read` on a paste with no heading row.
 - The rest of the pattern, the other flags and the Go side.
 - That no input causes a panic. Indexes and slices that aren't proved safe are checked at run time, and a panic would reach Go as an error.
