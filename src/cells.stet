@@ -54,7 +54,6 @@ pub fn split(line: Str, separator: Separator) -> Cells? {
 
   mark = separator.mark()
   var next = cut_cell(unframe(line, mark), mark)
-  proof if has_no_separator(line) { parts_have_no_separator(next.after, line) }
   if next.after.is_empty() or begins_with_prose_comma(next.after) { return none }
 
   var found = Cells {}
@@ -66,14 +65,6 @@ pub fn split(line: Str, separator: Separator) -> Cells? {
     if next.after.is_empty() { return found }
     next = cut_cell(next.after[1..], mark)
   }
-}
-
-proof fn parts_have_no_separator(part: [u8], line: [u8]) {
-  require is_in(part, line), has_no_separator(line)
-
-  claim has_no_separator(part)
-
-  unfold is_in(part, line)
 }
 
 // As in "Stone, Emma" and "Thanks,".

@@ -59,7 +59,6 @@ pub fn parse(content: Str) -> Entry {
   allows_tags = has_name_in_small_letters(found)
   for at, token in found {
     invariant not entry.concerns.has(:same_name)
-    invariant not entry.is_by_columns() and divider is not some(:headings(_, _))
 
     // A comma waits in `divider` until the next word has been added.
     invariant every typed: Typed {

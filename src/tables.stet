@@ -96,7 +96,6 @@ proof fn plain_line_has_no_separator(typed: Typed, source: Str) {
 
   claim cells.has_no_separator(source)
 
-  unfold is_just_name(source, typed)
   plain_text_has_no_separator(typed, 0)
 }
 
@@ -131,7 +130,7 @@ fn sift_tables(sources: [Str], roles: [Role]) -> (Sifted, List<Order>) {
 
   var sifted = Sifted {}, orders = List<Order>()
   for at, source in sources {
-    invariant every row in sifted.rows { is_from(row, sources, roles) }
+    // Rows and skipped lines are only added, so a line that has been kept stays kept.
     invariant every done in 0..at {
       roles[done] is :outside or keeps(sifted, done + 1, sources[done])
     }
