@@ -1,12 +1,10 @@
 # Notes
 
 ## Open questions
-- Should a whole-name column stand in where a row's given and family cells are both empty? For now it's one of the other columns, so `Emma Smith,,` under `Name,First,Last` is skipped.
-- What does a comma mean inside one of two filled name cells? For now the cells still decide, and the words on both sides stay in that part of the name. So `Stone, Liam` beside a filled family cell gets the cubby "Stone Liam". Unless only a suffix follows the comma, the child is flagged for where the name ends.
-- Should "Student" start a table in a paste that has no headings? For now `Emma,Smith,Student` is a heading row unless it's a row of a table, so that line is skipped.
+- What should the cubbies say where nicknames would give two children the same label, though their full names differ? The ticket makes both `Robert "Bobby" Hall` and `Roberto "Bobby" Hall` "Bobby Hall", which rule 1 forbids. For now they get their full names, "Robert Hall" and "Roberto Hall", and by rule 12 no flag says why.
 
 ## Rules that must always hold
-The first eight hold for both ways of reading a paste, as a list and by its headings.
+The first eight hold for both ways of reading a paste, as a list and by its headings. The first ten hold with or without labels by nickname, and a full name never includes the nickname.
 
 1. Two children never get the same label unless their full names match.
 2. Children whose full names match are flagged, and nobody else is flagged for that.
@@ -18,9 +16,11 @@ The first eight hold for both ways of reading a paste, as a list and by its head
 8. A few known family names never turn a long list around without flags, in either order.
 9. Every filled cell of a child's row comes back on that child's record, under its own heading.
 10. A paste with no heading row gets the same answer both ways.
+11. A label only uses a nickname if the office asks for labels by nickname.
+12. Asking for them changes nothing but the labels.
+13. A nickname on a label is spelled as it is on the record.
 
 ## Other rules
-- A label uses the given name and never the nickname, so `Robert "Bobby" Hall` is "Robert".
 - Quotes around the first cell of a row, or around the one after a single name, as in `Hall, "Bobby"`, hold a name and not a nickname. `"Bobby" Hall` has the one name Hall, and is flagged.
 - When names are compared, `´` counts as an apostrophe, so `O´Brien` matches `O'Brien`.
 - A label that would need more than 64 characters of a family name has the whole family name.
@@ -60,3 +60,9 @@ The first eight hold for both ways of reading a paste, as a list and by its head
 - A name outside the tables is flagged before the pattern is found, so it has the say of any line that may not be a pupil.
 - Names that are read by two columns are never flagged for a school code, and aren't among the "other names" that may spare one.
 - The small caller shows the other columns after the label, and prints its headings again where a table has different ones.
+
+### Labels by nickname
+- A nickname takes the place of the given name, whole, unless it's a filler: one with no letter, or "N/A" or "none" in any case. Spaces around a filler don't make it a nickname.
+- Children whose labels would match, though their full names don't, each move on to their next possible label, and last to the full name. So does a classmate whose label that one then matches. Nobody else's label changes.
+- Children whose full names match are flagged even if their nicknames tell them apart. With the same nickname they share a label, such as "Bobby Hall".
+- A filler in a nickname cell still replaces a nickname in the name, so `Katherine (Kate)` beside `n/a` is "Katherine".

@@ -95,8 +95,8 @@ Only `ReadTable` does this.
   | Nickname | Nickname, Preferred Name, Goes By |
   | Whole name | Name, Full Name, Student, Pupil |
 
-- **Rows.** A heading row has two or more cells, split at tabs if it has any, else bars, else commas. It has a given and a family column, or neither but a whole-name column. Until the next one, every line that its separator splits is a row. "Student" or "Pupil" outside a row's name columns starts no new table. Heading rows and nameless rows are skipped.
-- **Two name columns.** If both cells are filled they decide, whatever capitals, known names or familiar words suggest. The child is never flagged for the order or the split, or as maybe not a pupil. Suffixes, middle initials, digits, symbols and what's set off are treated as on a line. A note that isn't set off stays in the name, so `Emma IEP` in a given cell goes on the cubby with no flag. No tag is cut off, so `IEP - Emma` gets the cubby "IEP" with a flag.
+- **Rows.** A heading row has two or more cells, split at tabs if it has any, else bars, else commas. It has a given and a family column, or neither but a whole-name column. Until the next one, every line that its separator splits is a row. "Student" or "Pupil" outside a row's name columns starts no new table. But `Emma,Smith,Student` is a heading row unless it's a row of a table, so a paste with a role column and no headings has that line skipped. Heading rows and nameless rows are skipped.
+- **Two name columns.** If both cells are filled they decide, whatever capitals, known names or familiar words suggest. The child is never flagged for the order or the split, or as maybe not a pupil. Suffixes, middle initials, digits, symbols and what's set off are treated as on a line. A note that isn't set off stays in the name, so `Emma IEP` in a given cell goes on the cubby with no flag. No tag is cut off, so `IEP - Emma` gets the cubby "IEP" with a flag. A comma doesn't reorder a cell, so `Stone, Liam` beside a filled family cell gets the cubby "Stone Liam". Unless only a suffix follows the comma, the child is flagged for where the name ends. A whole-name column never stands in for the two, so `Emma Smith,,` under `Name,First,Last` is skipped.
 - **Whole names.** A whole-name cell, or the only filled one of two name cells, is read as a numbered line is. In any table, a filled middle or nickname cell replaces what the name gave.
 - **Other columns.** They never become names or notes. Missing cells at the end of a row are empty, and filled ones beyond the last heading are kept with empty headings.
 - **A row that doesn't fit** is flagged. That's one with such an extra cell, with a cell that begins with an unclosed quote, or with just one of its two name cells filled, unless that holds a single name.
