@@ -9,6 +9,7 @@ import ./src/entry { Entry }
 import ./src/headings { Cell }
 import ./src/labels { Label, Name, full_key }
 import ./src/lines
+import ./src/nicknames
 import ./src/pattern { Pattern, Votes }
 import ./src/plain { Typed }
 import ./src/reading { Basis, Reading, is_read_as_typed }
@@ -198,6 +199,9 @@ export fn label_names(names: [Name]) -> List<Label> {
 
   labels.assign(names)
 }
+
+// Like `label_names`, but each child's nickname takes the place of the given name.
+export fn label_by_nickname(class: [nicknames.Child]) -> List<Label> { nicknames.assign(class) }
 
 spec fn is_read_from(child: Pupil, row: Row) -> Bool {
   child.line_number == row.line_number

@@ -93,7 +93,7 @@ fn abbreviate(family: Str, size: Size) -> Text {
 }
 
 // Returns the labels that could stand for a child, shortest first.
-fn choices(name: Name) -> List<Text> {
+pub fn choices(name: Name) -> List<Text> {
   claim result.size > 0 and result[result.size - 1] == name.full()
   claim if name.given.is_blank() {
     result.size == 1
@@ -116,7 +116,7 @@ fn choices(name: Name) -> List<Text> {
   [name.given] + shortened + [join_parts(name.given, name.family), name.full()]
 }
 
-fn choice_keys(name: Name) -> List<Text> {
+pub fn choice_keys(name: Name) -> List<Text> {
   claim result.size == choices(name).size
   claim every at in 0..result.size { result[at] == key(choices(name)[at]) }
 
@@ -143,7 +143,7 @@ pub spec fn has_namesake(names: [Name], child: Int) -> Bool {
 }
 
 // Returns the position of each child's label among that child's choices.
-fn choose(names: [Name]) -> List<Size> {
+pub fn choose(names: [Name]) -> List<Size> {
   claim result.size == names.size
   claim every a in 0..names.size { result[a] < choice_keys(names[a]).size }
 
@@ -181,7 +181,7 @@ fn label_texts(names: [Name]) -> List<Text> {
   texts
 }
 
-fn find_namesakes(names: [Name]) -> List<Bool> {
+pub fn find_namesakes(names: [Name]) -> List<Bool> {
   claim result.size == names.size
   claim every a in 0..names.size { result[a] == has_namesake(names, a) }
 
