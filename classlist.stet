@@ -140,6 +140,27 @@ export fn read_table(text: Str, known_family_names: [Text]) -> ClassList {
   read_rows(sifted, KnownNames(known_family_names), orders)
 }
 
+// Like `read_list`, but with labels by nickname.
+export fn read_list_by_nickname(text: Str, known_family_names: [Text]) -> ClassList {
+  relabel_by_nickname(read_list(text, known_family_names))
+}
+
+// Like `read_table`, but with labels by nickname.
+export fn read_table_by_nickname(text: Str, known_family_names: [Text]) -> ClassList {
+  relabel_by_nickname(read_table(text, known_family_names))
+}
+
+fn relabel_by_nickname(take list: ClassList) -> ClassList {
+  written = nicknames.assign(children_of(list.pupils))
+  var relabeled = list
+  for at, label in written { relabeled.pupils[at].label = label.text }
+  relabeled
+}
+
+fn children_of(pupils: [Pupil]) -> List<nicknames.Child> {
+  pupils.map(each => nicknames.Child { name: each.name, nickname: each.nickname })
+}
+
 fn read_rows(take sifted: Sifted, known: KnownNames, orders_in_headings: [Order]) -> ClassList {
   proved require every row in sifted.rows { not row.entry.concerns.has(:same_name) }
 

@@ -1,4 +1,4 @@
-import /classlist { label_by_nickname, label_names }
+import /classlist { ClassList, Pupil, label_by_nickname, label_names }
 
 // Takes children as "given/family/nickname", and marks the namesakes.
 fn labels_for(class: [Str]) -> List<Text> {
@@ -115,4 +115,71 @@ test "labels by nickname match a plain model" (class: Class) {
   })
 
   expect label_by_nickname(children) == model_labels(class)
+}
+
+fn cubbies(list: ClassList) -> List<Text> { list.pupils.map(child => child.label) }
+
+fn without_labels(list: ClassList) -> ClassList {
+  ClassList { ..list, pupils: list.pupils.map(child => Pupil { ..child, label: "" }) }
+}
+
+// Reads a paste with no heading row both ways, and returns it by nickname and then by given name.
+fn read_unflagged(sources: [Str]) -> (ClassList, ClassList) {
+  text = sources.join("\n")
+  asked = classlist.read_list_by_nickname(text, [])
+  unasked = classlist.read_list(text, [])
+  expect classlist.read_table_by_nickname(text, []) == asked
+  expect classlist.read_table(text, []) == unasked
+  expect without_labels(asked) == without_labels(unasked)
+  expect asked.pupils.all(child => child.concerns.is_empty())
+  (asked, unasked)
+}
+
+test "a nickname only goes on the cubby if that's asked for" {
+  (asked, unasked) = read_unflagged([
+    `1. Robert "Bobby" Hall`,
+    "2. Elijah (Eli) Cohen",
+    `3. Sari "Sasa"`,
+    "4. Ava Cole",
+  ])
+  expect cubbies(asked) == ["Bobby", "Eli", "Sasa", "Ava"]
+  expect asked.pupils[0].name.given == "Robert"
+  expect cubbies(unasked) == ["Robert", "Elijah", "Sari", "Ava"]
+}
+
+test "letters are added by the names that the children go by" {
+  (asked, unasked) = read_unflagged([`Robert "Bobby" Hall`, "Bobby Fox", "Robert Lee"])
+  expect cubbies(asked) == ["Bobby H.", "Bobby F.", "Robert"]
+  expect cubbies(unasked) == ["Robert H.", "Bobby", "Robert L."]
+}
+
+test "children with the same nickname are told apart" {
+  (asked, _) = read_unflagged(["Smith, Emma", "Stone, Emma (goes by Emmy)", `Stark, Emily "Emmy"`])
+  expect cubbies(asked) == ["Emma", "Emmy Sto.", "Emmy Sta."]
+}
+
+test "a nickname keeps its accent, which isn't enough to tell it apart" {
+  (asked, _) = read_unflagged([`Zoraida "Zoë" Paz`, "Zoe Park"])
+  expect cubbies(asked) == ["Zoë Paz", "Zoe Par."]
+}
+
+test "a table's fillers stay on the records, and off the cubbies" {
+  text = [
+    "First\tLast\tPreferred Name",
+    "Xiaoming\tLi\tSam",
+    "Emma\tSmith\tn/a",
+    "Liam\tStone\t-",
+    "Ava\tCole\tNone",
+    "Katherine (Kate)\tBell\tKatie Mae",
+  ].join("\n")
+  list = classlist.read_table_by_nickname(text, [])
+  expect cubbies(list) == ["Sam", "Emma", "Liam", "Ava", "Katie Mae"]
+  expect list.pupils[1].nickname == "n/a" and list.pupils.all(child => child.concerns.is_empty())
+  expect without_labels(list) == without_labels(classlist.read_table(text, []))
+}
+
+test "a label goes by the nickname on the record, however it got there" {
+  text = "Name,Nickname\nKatherine (Kate) Bell,n/a\nAna Paz (Spanish),\nAnn Lee; Cy Ray,Annie"
+  expect cubbies(classlist.read_table_by_nickname(text, []))
+    == ["Katherine", "Spanish", "Annie L.", "Annie R."]
 }
