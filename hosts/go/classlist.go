@@ -26,16 +26,28 @@ var ErrInvalidUTF8 = errors.New("classlist: text isn't valid UTF-8")
 
 // Read reads one class's list. knownFamilyNames may be nil.
 func Read(text string, knownFamilyNames []string) (List, error) {
-	return read(text, knownFamilyNames, false)
+	return read(text, knownFamilyNames, readOptions{})
 }
 
 // ReadTable reads one class's list, and each table in it by its headings. With no heading row it
 // gives the same answer as Read, so it suits any paste.
 func ReadTable(text string, knownFamilyNames []string) (List, error) {
-	return read(text, knownFamilyNames, true)
+	return read(text, knownFamilyNames, readOptions{byHeadings: true})
 }
 
-func read(text string, knownFamilyNames []string, byHeadings bool) (List, error) {
+// ReadByNickname is like Read, but with labels by nickname. Nothing else in its answer differs.
+func ReadByNickname(text string, knownFamilyNames []string) (List, error) {
+	return read(text, knownFamilyNames, readOptions{byNickname: true})
+}
+
+// ReadTableByNickname is like ReadTable, but with labels by nickname.
+func ReadTableByNickname(text string, knownFamilyNames []string) (List, error) {
+	return read(text, knownFamilyNames, readOptions{byHeadings: true, byNickname: true})
+}
+
+type readOptions struct{ byHeadings, byNickname bool }
+
+func read(text string, knownFamilyNames []string, options readOptions) (List, error) {
 	var c call
 	lent := c.lend(text)
 	input := C.classlist_Str{data: lent.data, size: lent.size}
@@ -45,10 +57,16 @@ func read(text string, knownFamilyNames []string, byHeadings bool) (List, error)
 	var result C.classlist_ClassList
 	var list List
 	err := c.run(func(heap *C.classlist_Heap) C.classlist_TryStatus {
-		if byHeadings {
+		switch {
+		case options.byHeadings && options.byNickname:
+			return C.classlist_try_read_table_by_nickname(heap, input, known, &result)
+		case options.byHeadings:
 			return C.classlist_try_read_table(heap, input, known, &result)
+		case options.byNickname:
+			return C.classlist_try_read_list_by_nickname(heap, input, known, &result)
+		default:
+			return C.classlist_try_read_list(heap, input, known, &result)
 		}
-		return C.classlist_try_read_list(heap, input, known, &result)
 	}, func() { list = goList(result) })
 	return list, err
 }
@@ -57,17 +75,27 @@ func read(text string, knownFamilyNames []string, byHeadings bool) (List, error)
 // after a record has been corrected, or a child has joined or left.
 func Labels(names []Name) ([]Label, error) {
 	var c call
-	lent, count := lendAll(names, func(n Name) C.classlist_Name {
-		return C.classlist_Name{
-			given: c.lend(n.Given), middle: c.lend(n.Middle),
-			family: c.lend(n.Family), suffix: c.lend(n.Suffix),
-		}
-	})
+	lent, count := lendAll(names, c.lendName)
 
 	var result C.classlist_LabelList
 	var labels []Label
 	err := c.run(func(heap *C.classlist_Heap) C.classlist_TryStatus {
 		return C.classlist_try_label_names(heap, C.classlist_NameSlice{data: lent, size: count}, &result)
+	}, func() { labels = goSlice(result.data, result.size, goLabel) })
+	return labels, err
+}
+
+// LabelsByNickname is like Labels, but each child's nickname takes the place of the given name.
+func LabelsByNickname(class []Child) ([]Label, error) {
+	var c call
+	lent, count := lendAll(class, func(child Child) C.classlist_Child {
+		return C.classlist_Child{name: c.lendName(child.Name), nickname: c.lend(child.Nickname)}
+	})
+
+	var result C.classlist_LabelList
+	var labels []Label
+	err := c.run(func(heap *C.classlist_Heap) C.classlist_TryStatus {
+		return C.classlist_try_label_by_nickname(heap, C.classlist_ChildSlice{data: lent, size: count}, &result)
 	}, func() { labels = goSlice(result.data, result.size, goLabel) })
 	return labels, err
 }
@@ -88,6 +116,13 @@ func (c *call) lend(s string) C.classlist_Text {
 	data := unsafe.StringData(s)
 	c.pinner.Pin(data)
 	return C.classlist_Text{data: (*C.char)(unsafe.Pointer(data)), size: C.size_t(len(s))}
+}
+
+func (c *call) lendName(n Name) C.classlist_Name {
+	return C.classlist_Name{
+		given: c.lend(n.Given), middle: c.lend(n.Middle),
+		family: c.lend(n.Family), suffix: c.lend(n.Suffix),
+	}
 }
 
 func lendAll[From, To any](items []From, lend func(From) To) (*To, C.size_t) {

@@ -70,6 +70,8 @@ func TestEmptyInput(t *testing.T) {
 	expect(t, list, err, List{Pattern: Pattern{GivenFirst, Assumed}})
 	labels, err := Labels(nil)
 	expect(t, labels, err, nil)
+	labels, err = LabelsByNickname(nil)
+	expect(t, labels, err, nil)
 }
 
 func TestRelabelingAfterACorrection(t *testing.T) {
@@ -82,12 +84,39 @@ func TestRelabelingAfterACorrection(t *testing.T) {
 	expect(t, got, err, []Label{{"Ann Lee", false}, {"Ann Rose Lee", false}})
 }
 
+func TestReadingByNicknameChangesOnlyTheLabels(t *testing.T) {
+	text := "Zoraida \"Zoë\" Paz\nLast,First,Goes By\nLi,Xiaoming,Sam"
+	want, err := ReadTable(text, []string{"Paz"})
+	expect(t, []string{want.Pupils[0].Label, want.Pupils[1].Label}, err, []string{"Zoraida", "Xiaoming"})
+	want.Pupils[0].Label, want.Pupils[1].Label = "Zoë", "Sam"
+	got, err := ReadTableByNickname(text, []string{"Paz"})
+	expect(t, got, err, want)
+
+	// As a list, the last cell isn't a nickname.
+	want, err = Read(text, []string{"Paz"})
+	expect(t, want.Pupils[0].Label, err, "Zoraida")
+	want.Pupils[0].Label = "Zoë"
+	got, err = ReadByNickname(text, []string{"Paz"})
+	expect(t, got, err, want)
+}
+
+func TestRelabelingByNickname(t *testing.T) {
+	got, err := LabelsByNickname([]Child{
+		{Name{Given: "Robert", Family: "Hall"}, "Bobby"},
+		{Name{Given: "Roberto", Family: "Diaz"}, "Bobby"},
+		{Name{Given: "Ava", Family: "Cole"}, ""},
+		{Name{Given: "Liam", Family: "Stone"}, "N/A"},
+	})
+	expect(t, got, err, []Label{{"Bobby H.", false}, {"Bobby D.", false}, {"Ava", false}, {"Liam", false}})
+}
+
 func TestOtherEncodingsAreRefused(t *testing.T) {
 	_, inText := Read("Jos\xe9", nil)
 	_, inKnown := Read("Ann", []string{"Pe\xf1a"})
 	_, inName := Labels([]Name{{Family: "Pe\xf1a"}})
 	_, inTable := ReadTable("Name,Bus\nJos\xe9,4", nil)
-	for _, err := range []error{inText, inKnown, inName, inTable} {
+	_, inNickname := LabelsByNickname([]Child{{Nickname: "Zo\xeb"}})
+	for _, err := range []error{inText, inKnown, inName, inTable, inNickname} {
 		if !errors.Is(err, ErrInvalidUTF8) {
 			t.Errorf("got %v", err)
 		}

@@ -38,6 +38,12 @@ func (p Pupil) NeedsLook() bool { return len(p.Concerns) > 0 }
 // Name is spelled as it was pasted. A child with one name has it in Given.
 type Name struct{ Given, Middle, Family, Suffix string }
 
+// Child is what LabelsByNickname needs of a pupil.
+type Child struct {
+	Name     Name
+	Nickname string // It isn't used if it has no letter, or is "N/A" or "none" in any case.
+}
+
 // SkippedLine is a line that isn't blank, and gave no record.
 type SkippedLine struct {
 	LineNumber int
