@@ -1,5 +1,6 @@
 // Cubbies reads a pasted class list from standard input, and prints its records and labels.
-// Its arguments are the family names that the office already knows.
+// Its arguments are the family names that the office already knows. Before them, -nicknames asks
+// for labels by nickname.
 package main
 
 import (
@@ -20,12 +21,16 @@ func main() {
 	}
 }
 
-func run(knownFamilyNames []string, in io.Reader, out io.Writer) error {
+func run(args []string, in io.Reader, out io.Writer) error {
+	read, knownFamilyNames := classlist.ReadTable, args
+	if len(args) > 0 && args[0] == "-nicknames" {
+		read, knownFamilyNames = classlist.ReadTableByNickname, args[1:]
+	}
 	text, err := io.ReadAll(in)
 	if err != nil {
 		return err
 	}
-	list, err := classlist.ReadTable(string(text), knownFamilyNames)
+	list, err := read(string(text), knownFamilyNames)
 	if err != nil {
 		return err
 	}

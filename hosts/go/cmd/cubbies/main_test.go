@@ -23,6 +23,19 @@ func TestReportOfAnEmail(t *testing.T) {
 	}
 }
 
+func TestOnlyTheFirstArgumentAsksForNicknames(t *testing.T) {
+	for args, want := range map[string]string{
+		"-nicknames Nguyen O'Neil Sato": strings.Replace(report, " Robert\n", " Bobby\n", 1),
+		"Nguyen -nicknames O'Neil Sato": report,
+	} {
+		var out strings.Builder
+		err := run(strings.Fields(args), strings.NewReader(email), &out)
+		if err != nil || out.String() != want {
+			t.Errorf("%s: got %v, and:\n%s", args, err, out.String())
+		}
+	}
+}
+
 func TestReportOfTables(t *testing.T) {
 	for paste, want := range map[string]string{
 		"Pat\nID,First,Last,MI,Bus\n101,Emma,Smith,J.,12,late\n102,Bo,Fox\nName|Allergy\nSari|nuts\teggs": `
