@@ -9,7 +9,7 @@ import ./src/entry { Entry }
 import ./src/headings { Cell }
 import ./src/labels { Label, Name, full_key }
 import ./src/lines
-import ./src/nicknames
+import ./src/nicknames { keeps_nickname }
 import ./src/pattern { Pattern, Votes }
 import ./src/plain { Typed }
 import ./src/reading { Basis, Reading, is_read_as_typed }
@@ -142,18 +142,36 @@ export fn read_table(text: Str, known_family_names: [Text]) -> ClassList {
 
 // Like `read_list`, but with labels by nickname.
 export fn read_list_by_nickname(text: Str, known_family_names: [Text]) -> ClassList {
+  claim differs_only_in_labels(result, read_list(text, known_family_names))
+  claim labels_differ(result.pupils)
+  claim no_label_repeats_unflagged(result.pupils)
+  claim every child in result.pupils { keeps_nickname(child.label, child.name, child.nickname) }
+  claim result.pupils.map(child => child.label) == nicknames.label_texts(children_of(result.pupils))
+
   relabel_by_nickname(read_list(text, known_family_names))
 }
 
 // Like `read_table`, but with labels by nickname.
 export fn read_table_by_nickname(text: Str, known_family_names: [Text]) -> ClassList {
+  claim differs_only_in_labels(result, read_table(text, known_family_names))
+  claim labels_differ(result.pupils)
+  claim no_label_repeats_unflagged(result.pupils)
+  claim every child in result.pupils { keeps_nickname(child.label, child.name, child.nickname) }
+  claim result.pupils.map(child => child.label) == nicknames.label_texts(children_of(result.pupils))
+
   relabel_by_nickname(read_table(text, known_family_names))
 }
 
 fn relabel_by_nickname(take list: ClassList) -> ClassList {
-  written = nicknames.assign(children_of(list.pupils))
+  claim differs_only_in_labels(result, list)
+  claim result.pupils.map(child => child.label) == nicknames.label_texts(children_of(result.pupils))
+
+  class = children_of(list.pupils)
+  texts = nicknames.label_texts(class)
   var relabeled = list
-  for at, label in written { relabeled.pupils[at].label = label.text }
+  for at, label in texts { relabeled.pupils[at].label = label }
+
+  prove children_of(relabeled.pupils) == class
   relabeled
 }
 
@@ -222,7 +240,29 @@ export fn label_names(names: [Name]) -> List<Label> {
 }
 
 // Like `label_names`, but each child's nickname takes the place of the given name.
-export fn label_by_nickname(class: [nicknames.Child]) -> List<Label> { nicknames.assign(class) }
+export fn label_by_nickname(class: [nicknames.Child]) -> List<Label> {
+  claim nicknames.labels_differ(class, texts_of(result))
+  claim nicknames.are_shortest(class, texts_of(result))
+  claim every at, label in result {
+    label.has_namesake == labels.has_namesake(class.map(child => child.name), at)
+      and keeps_nickname(label.text, class[at].name, class[at].nickname)
+  }
+
+  // The last resort changes nothing unless two different children would have the same label.
+  claim if nicknames.labels_differ(class, nicknames.usual_labels(class)) {
+    texts_of(result) == nicknames.usual_labels(class)
+  }
+
+  nicknames.assign(class)
+}
+
+spec fn texts_of(written: [Label]) -> [Text] { written.map(label => label.text) }
+
+spec fn differs_only_in_labels(list: ClassList, other: ClassList) -> Bool {
+  list == ClassList { ..other, pupils: list.pupils }
+    and list.pupils.size == other.pupils.size
+    and every at, child in list.pupils { child == Pupil { ..other.pupils[at], label: child.label } }
+}
 
 spec fn is_read_from(child: Pupil, row: Row) -> Bool {
   child.line_number == row.line_number

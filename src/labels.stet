@@ -95,6 +95,7 @@ fn abbreviate(family: Str, size: Size) -> Text {
 // Returns the labels that could stand for a child, shortest first.
 pub fn choices(name: Name) -> List<Text> {
   claim result.size > 0 and result[result.size - 1] == name.full()
+  claim name.given.is_blank() or every choice in result { choice.starts_with(name.given) }
   claim if name.given.is_blank() {
     result.size == 1
   } else {
@@ -168,7 +169,7 @@ pub fn choose(names: [Name]) -> List<Size> {
   List.filled_by(names.size, child => positions[child] else (keys[child].size - 1))
 }
 
-fn label_texts(names: [Name]) -> List<Text> {
+pub fn label_texts(names: [Name]) -> List<Text> {
   claim result.size == names.size
   claim every a in 0..names.size { is_shortest(names, a, result[a]) }
   claim every a in 0..names.size, b in 0..names.size {
