@@ -37,7 +37,7 @@ Skipped on line 2: Here is the list for Room 12:
 Skipped on line 14: Thanks,
 ```
 
-It reads tables by their headings too, and shows their other columns after the label. It leaves out the pattern if any name was read by two columns.
+It reads tables by their headings too, and shows their other columns after the label. It leaves out the pattern if any name was read by two columns. With `-nicknames` as its first argument, before any family names, it asks for [labels by nickname](#labels-by-nickname), and line 5 above gets "Bobby".
 
 ## Call it from Go
 In your module, run `go mod edit -require classlist@v0.0.0 -replace classlist=PATH/hosts/go`, where PATH is this folder. Then import `"classlist"`:
@@ -65,6 +65,21 @@ for _, line := range list.Skipped {
 `classlist.ReadTable` takes the same arguments, and also [reads tables by their headings](#how-it-reads-a-table). With no heading row it gives the same answer as `Read`, so the office can use it for every paste. `pupil.Cells` then has the child's whole row, each cell with its heading, and `IsName` is false for the other columns, such as an ID or a bus.
 
 Show the secretary the flagged lines, the skipped ones and `list.Pattern`, which says nothing about the names whose `Basis` is `Columns`. When a record is corrected or dropped, or a child joins, call `classlist.Labels(names)` with the whole class. [types.go](hosts/go/types.go) has every field and flag. Text that isn't UTF-8 is refused.
+
+## Labels by nickname
+Labels use the given name unless you ask for the names that the children go by:
+
+| In place of | Call |
+|-|-|
+| `Read(text, known)` | `ReadByNickname(text, known)` |
+| `ReadTable(text, known)` | `ReadTableByNickname(text, known)` |
+| `Labels(names)` | `LabelsByNickname(class)`, where each `Child` has a `Name` and a `Nickname` |
+
+Only the labels change. A nickname takes the place of the given name, and letters of the family name are added as usual. So `Robert "Bobby" Hall`, `Bobby Fox` and `Robert Lee` are "Bobby H.", "Bobby F." and "Robert".
+
+- **Check the nicknames before you print.** A note that's taken for a nickname, such as `(Spanish)`, goes on the cubby with no flag.
+- **Fillers.** A nickname that has no letter, or is "N/A" or "none" in any case, stays on the record but isn't used. Any other is used whole, even `TBD` or `Bobby Hall`.
+- **Different children who go by the same name** get their own full names, with no flag. `Robert "Bobby" Hall` and `Roberto "Bobby" Hall` are "Robert Hall" and "Roberto Hall". A classmate whose label would match one of those gets a longer one, or their own full name too.
 
 ## How it reads a list
 - **Order.** A comma (`Stone, Emma`) decides first, then a family name in capitals (`SATO Ken`), then a known family name at one end, and then the pattern that those clues show across the list, or that a heading such as `Last Name, First Name` gives. A title or a signature has no say in the pattern, if it's flagged as maybe not a pupil. A line is flagged if it goes against the pattern without a comma, or rests on a doubtful pattern. With no clues at all, given names come first, and the pattern is marked `Assumed` in place of a flag on every line. A heading alone never makes a pattern clear.
@@ -115,8 +130,16 @@ These hold for every call of `Read` or `ReadTable` that returns, from the Stet l
 
 A *plain line* is a name and nothing else, such as `12. de la Cruz, Zoë-Mae`, by itself or after a marker like `7. `, `7) ` or `- `. It has single spaces and at most one comma. Its words are letters of any script with their accents, and may have hyphens and apostrophes inside. None is a suffix or a note word, or is all in small letters without being a particle, and the line doesn't read as a heading or, with no marker, as a part of the email. Those words are listed in [reserved.stet](src/reserved.stet), apart from the reader's own lists, and it's proved that the reader's lists of suffixes, note words, and words of headings and email have no others. How such words, and a few phrases such as "Sent from", make a line a heading or a part of the email is only tested.
 
+With labels by nickname, these are proved in place of the first two:
+
+- **Only the labels change.** All the rest of the answer is what `Read` or `ReadTable` gives. `LabelsByNickname` flags just the children whose full names match.
+- **Labels differ.** Two children's labels never match unless their full names do. A nickname is no part of a full name.
+- **Labels are short.** They're the ones that the class would get if its nicknames were given names, unless two of those match for children whose full names don't. Either way, a child's possible labels are those of the name they go by, and then their own full name. Every one before the child's label matches a classmate's label, or a possible label of the name that a classmate goes by.
+- **A nickname's spelling is kept.** Unless the nickname is a filler, the label begins with all of it, byte for byte, or else is the child's full name. Which nicknames are fillers is only tested.
+
 ## What's only tested
 - Which spellings match, and labels with accents, punctuation, double given names, initials and suffixes. They're compared with a model that shares no code with the library.
+- Just which labels change where different children go by the same name. They're compared with a slow model.
 - That a name of three or more words is flagged if it's split wrongly. Such names are drawn in either order and in four kinds of capitals, with few family names known. Some can't be caught: `Soto J. Robert` looks like `John F. Soto` in a list with given names first, and `Mary Grace Lee` gets the family name Grace Lee if that's a known one.
 - Lines that aren't plain: other numbering, initials with periods, suffixes, quotes, nicknames, notes, tags and shared lines. That includes accepting a child with one name and a note.
 - That a table's names are read from the right cells, and lose no word. Drawn tables are written out and read back, and whole-name cells are compared with numbered lines. That covers `Family, Given` and single names in a cell.
