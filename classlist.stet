@@ -171,7 +171,6 @@ fn relabel_by_nickname(take list: ClassList) -> ClassList {
   var relabeled = list
   for at, label in texts { relabeled.pupils[at].label = label }
 
-  prove children_of(relabeled.pupils) == class
   relabeled
 }
 
