@@ -65,7 +65,23 @@ pub fn label_texts(class: [Child]) -> List<Text> {
 
   usual = labels.choose(class.map(child => child.goes_by()))
   chosen = clashes.settle(class.map(child => child.choice_keys()), usual)
-  List.filled_by(class.size, at => class[at].choices()[chosen[at]])
+  texts = List.filled_by(class.size, at => class[at].choices()[chosen[at]])
+
+  // Without these steps, `are_shortest` needs the prover's longer search.
+  prove every child in class {
+    every at, choice in child.choices() { child.choice_keys().get(at) == key(choice) }
+  }
+
+  prove every a in 0..class.size {
+    every shorter in 0..chosen[a] {
+      passed = class[a].choice_keys()[shorter]
+      any b in 0..class.size {
+        b != a and (labels.choice_keys(class[b].goes_by()).has(passed) or key(texts[b]) == passed)
+      }
+    }
+  }
+
+  texts
 }
 
 // Returns a label for each child, in the same order.
