@@ -118,24 +118,39 @@ Only `ReadTable` does this.
 - **The rest of the paste** is read as a list, and the pattern leaves out heading rows and names read by two columns. If any table gives a pupil, each name outside the tables is flagged as maybe not a pupil. Labels and namesakes cover the whole paste.
 
 ## What's proved
-These hold for every call of `Read` or `ReadTable` that returns, from the Stet library's arguments to its result. The claims are at the top of [classlist.stet](classlist.stet).
+These hold for every call of `Read` or `ReadTable` that returns, from the Stet library's arguments to its result. The first two hold for `Labels` too. The claims are at the top of [classlist.stet](classlist.stet). Wherever a rule says that labels or names *match*, which spellings match is only tested.
 
-- **Labels differ.** From `Read` and from `Labels`, two children's labels never match unless their full names do. Those children are flagged as having the same name, and nobody else is. A full name is the given, middle and family names and the suffix, with spaces between. Which spellings match is only tested.
-- **Labels are short.** A child's possible labels are the given name, that with a longer and longer start of the family name, that with all of it, and the full name. With no given name, there's just the full name. The child gets one of them, and every earlier one matches a possible label of a classmate's. A family name in printable ASCII can be cut after each letter in its first 64 characters. Where other names are cut, and when a period follows, are only tested.
-- **Spelling is kept.** Each word of a name, and its suffix, is in the record's source byte for byte, and that's in the pasted line with the record's number. That no word is cut short or left out is proved for plain lines, and only tested for the others. For `ReadTable`, the spelling on a line that has `""` in it is only tested.
-- **A row's cells come back.** From `ReadTable`, a child whose line is split by the separator of the nearest heading row above it gets a cell for each of those headings, with the text in that column, and then each filled cell beyond them. Any other child gets none. Where a line splits into cells, and which lines are heading rows, are only tested.
-- **A plain line gives a pupil with just its words,** whatever the other lines and the known names are. In `Family, Given`, the words before the comma are the family name, and the rest are the given name and any middle initials. A single word is a given name.
-- **No line vanishes.** Each line with more than spaces, invisible marks and `>` gives a pupil with its number, or comes back whole as a skipped line. Where the text breaks into lines is only tested, and so is that a line's notes, and each child on a shared line, are kept. A child whose line isn't plain may be among the skipped ones.
-- **A doubtful order is flagged.** This leaves out the names that are read by two columns, which aren't counted either. A name is flagged if it rests on a pattern that's `Weak` or `Commas`, or if it has two or more words and no comma, and goes against the pattern. Without a comma or capitals of its own, a name is only read family first with no flag if that pattern is clear. That takes a lead of two among the names with capitals, or the votes of at least half of the names with two or more words and no comma. Where two or more names begin with a family name in capitals, it takes as much for such a name to be read given first with no flag, unless it's a single word. Lines that may not be pupils aren't counted, unless all are like that. Finding capitals and known names in a line is only tested, and so is all that headings do.
+- **Labels differ.** Two children's labels never match unless their full names do. Children whose full names match are flagged for it, and nobody else is. A full name is the given, middle and family names and the suffix, with spaces between.
+- **Labels are short.** A child's possible labels are, in order: the given name, that with more and more of the family name, and the full name. With no given name, there's just the full name. The child gets one of them, and one is only passed over if it matches a classmate's possible label. A family name in printable ASCII can be cut after each letter in its first 64 characters. Where other names are cut, and when a period follows, are only tested.
+- **Spelling is kept.** Each word of a record's full name is in its pasted line, byte for byte. That no word is cut short or left out is proved for plain lines (see below), and only tested for the others. The spelling of a record's nickname and notes is only tested. For `ReadTable`, so is any line that has `""` in it.
+- **A row's cells come back.** From `ReadTable`, a child in a table gets the row's cell for each heading of the nearest heading row above, and then any filled cells beyond those. Other children get no cells. Where a line splits into cells, and which lines are heading rows, are only tested.
+- **A plain line gives a pupil with just its words,** whatever the other lines and the known names are. A single word is a given name. In `Family, Given`, the words before the comma are the family name, and the rest are the given name and any middle initials. Which words are initials is only tested.
+- **No line vanishes.** Each line with more than spaces, invisible marks and `>` gives a pupil, or comes back whole as a skipped line. A child can still be missed: a line that isn't plain may be skipped, and a second child on a line may get no record. Where the text breaks into lines, and that notes are kept, are only tested.
+- **These doubts about the order are flagged:**
+  - The name's order rests on the pattern alone, and that's `Weak` or `Commas`.
+  - The name has two or more words and no comma, and goes against the pattern.
+  - The name is read family first, with no comma or capitals to show it, and the list doesn't bear that out.
+  - The name has two or more words and is read given first, with no capitals to show it, and the list doesn't bear that out. This one only applies if two or more names begin with a family name in capitals.
 
-A *plain line* is a name and nothing else, such as `12. de la Cruz, Zoë-Mae`, by itself or after a marker like `7. `, `7) ` or `- `. It has single spaces and at most one comma. Its words are letters of any script with their accents, and may have hyphens and apostrophes inside. None is a suffix or a note word, or is all in small letters without being a particle, and the line doesn't read as a heading or, with no marker, as a part of the email. Those words are listed in [reserved.stet](src/reserved.stet), apart from the reader's own lists, and it's proved that the reader's lists of suffixes, note words, and words of headings and email have no others. How such words, and a few phrases such as "Sent from", make a line a heading or a part of the email is only tested.
+  A list *bears an order out* if that order leads by two among the names with capitals, or if at least half of the names with two or more words and no comma show it. A `Clear` pattern is always borne out. Lines that may not be pupils aren't counted, unless all are like that. All of this leaves out the names that are read by two columns.
 
-With labels by nickname, these are proved in place of the first two:
+  A list with no clue that the reader knows can still be read backwards with no flag. Finding capitals and known names is only tested, and so is all that headings do to the order. So is that a name with no comma is split in the order that its record says.
+
+A *plain line* is a name and nothing else, such as `12. de la Cruz, Zoë-Mae`. A table's row never is one.
+
+- It has single spaces and at most one comma, and may begin with a marker like `7. `, `7) ` or `- `.
+- Its words are letters of any script with their accents, and may have hyphens and apostrophes inside. Modifier letters, such as the Hawaiian `ʻ` and the Japanese `ー` and `々`, are left out of the proof.
+- No word is a suffix or a note word, or is all in small letters without being a particle.
+- It doesn't read as a heading or, with no marker, as a part of the email. Which lines do is only tested.
+
+[reserved.stet](src/reserved.stet) lists the suffixes, the note words and the words of headings and email, and it's proved that the reader's lists have no others. The reader also knows a few phrases, such as "Sent from".
+
+With labels by nickname, these are proved in place of the first two rules:
 
 - **Only the labels change.** All the rest of the answer is what `Read` or `ReadTable` gives. `LabelsByNickname` flags just the children whose full names match.
 - **Labels differ.** Two children's labels never match unless their full names do. A nickname is no part of a full name.
-- **Labels are short.** They're the ones that the class would get if its nicknames were given names, unless two of those match for children whose full names don't. Either way, a child's possible labels are those of the name they go by, and then their own full name. Every one before the child's label matches a classmate's label, or a possible label of the name that a classmate goes by.
-- **A nickname's spelling is kept.** Unless the nickname is a filler, the label begins with all of it, byte for byte, or else is the child's full name. Which nicknames are fillers is only tested.
+- **Labels are short.** The class gets the usual labels for the names that its children go by, unless that would give matching labels to children whose full names don't match. Even then, a child gets a possible label of the name they go by, or else their own full name. One is only passed over if it matches a classmate's label, or a possible label of the name that a classmate goes by. That the name a child goes by keeps their own middle name, family name and suffix is only tested.
+- **A label spells a nickname as the record does.** Unless the nickname is a filler, the label begins with all of it, byte for byte, or else is the child's full name. Which nicknames are fillers is only tested.
 
 ## What's only tested
 - Which spellings match, and labels with accents, punctuation, double given names, initials and suffixes. They're compared with a model that shares no code with the library.
