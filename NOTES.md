@@ -37,6 +37,7 @@ The first eight hold for both ways of reading a paste, as a list and by its head
 - A word that may be a school code is one whose last two letters are capitals, so `SpED` and `McCOY` both count. Initials with periods, such as `J.R.`, don't. The "other names" that may spare it are all the other pupils, including those with one name or a comma.
 - `A.` is numbering if the list runs A, B, C, and no two lines in a row have the same capital. Otherwise it's an initial.
 - A line with a number or a bullet is skipped only if it has no name or is a heading. In `7. Room 12 - Ann Lee`, just the heading is skipped, and the child is flagged. A name without one is flagged if two other names have one, or if it follows a sign-off.
+- A name with a bullet and no number or letter is flagged as maybe not a pupil if two other names are numbered or lettered, or have bullets that are indented less. Names that share a line count as one. Indentation is the space straight before the bullet, so it starts after any `>`. A tab counts as eight spaces, and an invisible mark as none.
 - A tag is one known note word or "New student", in any case, that begins a line and is set off by a dash or a colon. If a full name follows, only the tag is skipped, and the child is flagged as maybe not a pupil, with or without a number or a bullet.
 - After a tag, a full name is two or more words that aren't a heading, don't begin with a note word, and have none in small letters but particles. A line that would be skipped both with and without its tag, such as `Class: Mrs. Jones`, is skipped whole.
 - A single name isn't skipped as prose if a tab, a bar, a comma, a colon, a semicolon, a dash or a bracket other than `<` sets its note off.

@@ -1155,6 +1155,7 @@ test "whatever is on bullets under the children is flagged, and changes nobody's
 ) {
   var class: List<Outlined> = copy first_two[..]
   if third is some(item) { class.push(item) }
+  alone = read_list(class.map(item => item.child.written(:given_first)).join("\n"), []).pupils
   quote = if is_in_reply { "> > " } else { "" }
   for (numbers, indent) in [
     ("1./2./3.", ""),
@@ -1170,7 +1171,7 @@ test "whatever is on bullets under the children is flagged, and changes nobody's
     var text = "", expected = List<(Int, Name)>()
     for at, item in class {
       text.add("{quote}{numbers.split('/').list()[at]} {item.child.written(:given_first)}\n")
-      expected.push((text.count("\n"), item.child.name()))
+      expected.push((text.count("\n"), alone[at].name))
       for note in item.notes { text.add("{quote}{indent}{bulleted_notes[note]}\n") }
     }
 

@@ -377,7 +377,7 @@ fn has_listed_name(note: Str) -> Bool {
   words = unicode.words(note)
   for at in 0..words.size {
     if lines.split(words[at..].first_items(3).join(" ")) is [item]
-        and item.is_item
+        and item.is_item()
         and begins_with_name(item.content) {
       return true
     }

@@ -10,9 +10,13 @@ pub data Line {
   number: Int,
   source: Str,
   content: Str,
-  // It had a number, a letter or a bullet.
-  is_item: Bool,
+  // It had a number or a letter.
+  is_numbered: Bool = false,
+  // How far its bullet was indented, if it had one.
+  bullet_indent: Int? = none,
 }
+
+pub fn Line.is_item(self) -> Bool { @is_numbered or @bullet_indent is not none }
 
 // Returns every line of the text, including the blank ones.
 pub fn sources_in(text: Str) -> List<Str> {
@@ -57,7 +61,7 @@ pub spec fn are_lines_of(found: [Line], sources: [Str]) -> Bool {
 pub spec fn Line.keeps_name(self) -> Bool {
   is_in(@content, @source) and every typed: Typed {
     if typed.is_plain() and typed.is_on(@source) {
-      @content == typed.text() and @is_item == (@source != @content)
+      @content == typed.text() and @is_item() == (@source != @content)
     }
   }
 }
@@ -87,7 +91,29 @@ pub fn read_line(number: Int, source: Str, is_lettered: Bool = false) -> Line? {
     prove line == source
   }
 
-  Line { number, source, content, is_item: content.size < line.size }
+  Line {
+    number,
+    source,
+    content,
+    is_numbered: content.size < unbulleted.size,
+    bullet_indent: if unbulleted.size < line.size { indent_of(source) } else { none },
+  }
+}
+
+// Measures the space between any quote marks and the rest of the line.
+fn indent_of(source: Str) -> Int {
+  var width = 0
+  for c in source.chars {
+    match c {
+      '>' => width = 0
+      '\t' => width += 8
+      _ if c.is_space() => width += 1
+      _ if is_padding(c) => {}
+      else => break
+    }
+  }
+
+  width
 }
 
 fn is_line_break(c: Char) -> Bool {

@@ -18,12 +18,19 @@ test "numbering and bullets are taken off" {
     "> > 1. ",
   )
   source = "{marker}Ann Lee "
-  expect split(source) == [Line { number: 1, source, content: "Ann Lee", is_item: true }]
+  [line] = split(source) else panic("one line")
+  expect line.number == 1 and line.source == source and line.content == "Ann Lee" and line.is_item()
+}
+
+test "a bullet's indent is the space straight before it" {
+  (start, indent) = each(("", 0), (" \u{a0}", 2), (" \t ", 10), ("  > > ", 1), (" \u{200e} ", 2))
+  source = "{start}-\t Ann"
+  expect split(source) == [Line { number: 1, source, content: "Ann", bullet_indent: indent }]
 }
 
 test "what only resembles numbering stays" {
   source = each("3rd Grade", "2026-27 list", "A. Smith", "Xi Chen", "(Bo) Robert Hall")
-  expect split(source) == [Line { number: 1, source, content: source, is_item: false }]
+  expect split(source) == [Line { number: 1, source, content: source }]
 }
 
 test "a letter and a period are numbering only where the list runs a, b, c" {

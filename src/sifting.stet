@@ -35,13 +35,12 @@ pub fn sift(pasted: [Line]) -> Sifted {
 
   claim every line in pasted { result.has_line(line) }
 
-  // In a list with numbers or bullets, a name without one may be a title or a signature.
-  is_itemized = pasted.count(line => line.is_item and not is_skipped(line)) >= 2
+  outline = outline_of(pasted)
   var sifted = Sifted {}, is_signed_off = false
   for at, line in pasted {
     invariant every done in pasted[..at] { sifted.has_line(done) }
 
-    if not line.is_item and email.is_footer(line.content) {
+    if not line.is_item() and email.is_footer(line.content) {
       sifted.skip(line.number, line.source)
     } else if cut_before_name(line) is some((heading, rest)) {
       sifted.skip(line.number, heading)
@@ -50,11 +49,46 @@ pub fn sift(pasted: [Line]) -> Sifted {
       sifted.skip(line.number, line.source)
       if email.is_sign_off(line.content) and not sifted.rows.is_empty() { is_signed_off = true }
     } else {
-      sifted.add_children(line, is_stray: not line.is_item and (is_itemized or is_signed_off))
+      is_stray = outline.leaves_out(line) or (is_signed_off and not line.is_item())
+      sifted.add_children(line, is_stray)
     }
   }
 
   sifted
+}
+
+// How a list marks its names. It takes two lines to show any of these.
+data Outline {
+  is_itemized: Bool,
+  is_numbered: Bool,
+  // The indent of the second bullet from the left.
+  outer_indent: Int?,
+}
+
+fn outline_of(pasted: [Line]) -> Outline {
+  var untagged = 0, numbered = 0, indents = List<Int>()
+  for line in pasted {
+    if not line.is_item() { continue }
+
+    // "1. NEW - Ann Lee" reads as a heading, but has a numbered name.
+    if not is_skipped(line) { untagged += 1 } else if cut_before_name(line) is none { continue }
+    if line.is_numbered { numbered += 1 }
+    if line.bullet_indent is some(indent) { indents.push(indent) }
+  }
+
+  Outline {
+    is_itemized: untagged >= 2,
+    is_numbered: numbered >= 2,
+    outer_indent: indents.sorted().get(1),
+  }
+}
+
+// A name with no marker may be a title or a signature, and one with just a bullet may be a note on
+// the child above it.
+fn Outline.leaves_out(self, line: Line) -> Bool {
+  if line.is_numbered { return false }
+  indent = line.bullet_indent else return @is_itemized
+  @is_numbered or (@outer_indent is some(outer) and outer < indent)
 }
 
 // A heading such as "ID | Last | First" isn't skipped, but it's in doubt.
@@ -79,7 +113,7 @@ pub spec fn Sifted.has_line(self, line: Line) -> Bool {
 pub spec fn may_be_skipped(line: Line) -> Bool {
   every typed: Typed {
     if typed.is_name() and line.content == typed.text() {
-      email.is_heading(typed.words) or (not line.is_item and reads_as_email(line.content))
+      email.is_heading(typed.words) or (not line.is_item() and reads_as_email(line.content))
     }
   }
 }
@@ -128,7 +162,7 @@ fn is_skipped(line: Line) -> Bool {
   parsed = entry.parse(line.content)
   parsed.words.is_empty()
     or email.is_heading(parsed.words)
-    or (not line.is_item and email.is_correspondence(line.content, parsed))
+    or (not line.is_item() and email.is_correspondence(line.content, parsed))
 }
 
 pub fn Sifted.skip(edit self, line_number: Int, source: Str) {
@@ -324,7 +358,7 @@ fn cut_tag(line: Line) -> (Str, Line)? {
     if typed.is_plain() and line.content == typed.text() { result is none }
   }
 
-  if not line.is_item or not is_skipped(line) or email.is_header(line.content) { return none }
+  if not line.is_item() or not is_skipped(line) or email.is_header(line.content) { return none }
   found = tokens.scan(line.content)
   mark = try found.first_where(token => token.kind is :remark | :column)
   tag = spelling.trim(line.content[..line.content.size - mark.onward.size])

@@ -51,6 +51,17 @@ test "a name outside the list is flagged" {
   expect shown(text) == ["Ann", "Bo", "Pat Jones !may_not_be_pupil"]
 }
 
+test "a bullet is doubted beside two names that are numbered or further left, even tagged ones" {
+  others = each("1. Ann\nb) Bo", "1. NEW - Ann Lee\n2. Room 12 - Bo", "- 1. Ann\n - NEW - Bo Fox")
+  expect shown("  - Cy\n{others}")[0] == "Cy !may_not_be_pupil"
+}
+
+test "a bullet isn't doubted for one other name, for headings, or if it has a number too" {
+  others = each("1. Ann", "1. Ann\n- Bo", "1. Boys\n2. Girls", "- Boys:\n- Girls:", "1.\n2.")
+  expect shown("  - Cy\n{others}")[0] == "Cy"
+  expect shown("- Ann\n- Bo\n  - 1. Cy") == ["Ann", "Bo", "Cy"]
+}
+
 test "full names on one line are each read, and flagged" {
   text = each("Ann Lee; Bo Fox; Cy Ray;", "Ann Lee, Bo Fox (new), and Cy Ray.")
   expect shown(text) == ["Ann Lee !shared_line", "Bo Fox !shared_line", "Cy Ray !shared_line"]

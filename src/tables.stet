@@ -209,7 +209,7 @@ fn sift_whole_name(number: Int, cell: Str) -> Sifted {
       and row.is_spelled_as_source()
   }
 
-  sifting.sift([Line { number, source: cell, content: without_marker(cell), is_item: true }])
+  sifting.sift([Line { number, source: cell, content: without_marker(cell), is_numbered: true }])
 }
 
 fn without_marker(cell: Str) -> Str {
