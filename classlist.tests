@@ -1181,3 +1181,23 @@ test "whatever is on bullets under the children is flagged, and changes nobody's
     expect read_table(text, []) == list
   }
 }
+
+test "a heading with other words in it still puts family names first" {
+  text = each(
+    "First grade list (last name first):\n1. Smith Emma\n2. Stone Liam",
+    "First Grade - Last Name, First Name\n1. Smith Emma\n2. Stone Liam",
+    "Legal Last Name\tLegal First Name\nSmith\tEmma\nStone\tLiam",
+  )
+  expect shown_both_ways(text)
+    == ["Emma/Smith=Emma !order_guessed", "Liam/Stone=Liam !order_guessed"]
+  list = read_list(text, [])
+  expect list.pattern == Pattern { order: :family_first, support: :weak }
+  expect list.skipped == [SkippedLine { line_number: 1, source: text.lines()[0] }]
+  expect shown_both_ways("Last year's first grade:\nEmma Smith\nLiam Stone")
+    == ["Emma/Smith=Emma", "Liam/Stone=Liam"]
+}
+
+test "a heading with other words in it still puts commas in doubt" {
+  expect shown_both_ways("Child's First Name,Child's Last Name\nEmma,Smith\nLiam,Stone")
+    == ["Smith/Emma=Smith !order_guessed", "Stone/Liam=Stone !order_guessed"]
+}
