@@ -1201,3 +1201,59 @@ test "a heading with other words in it still puts commas in doubt" {
   expect shown_both_ways("Child's First Name,Child's Last Name\nEmma,Smith\nLiam,Stone")
     == ["Smith/Emma=Smith !order_guessed", "Stone/Liam=Stone !order_guessed"]
 }
+
+const qualifiers: List<Text> = [
+  "Legal", "Child's", "Child’s legal", "Child's Legal", "Preferred", "Your scholar's", "Twin 1",
+  "Élève",
+]
+
+const grades: List<Text> = [
+  "",
+  "",
+  "First grade ",
+  "First Grade ",
+  "FIRST GRADE ",
+  "first\u{a0}grade ",
+  "First-grade ",
+  "First  grade ",
+]
+
+test "a heading does all that its plain form does, whatever stands before both names" (
+  children: [Child; 3],
+  headings: (Heading, Heading),
+  order: Order,
+  extras: (Pick, Pick),
+) {
+  (family, given) = (family_headings[headings.0], given_headings[headings.1])
+  (left, right) = if order is :family_first { (family, given) } else { (given, family) }
+  (qualifier, grade) = (qualifiers[extras.0], grades[extras.1])
+  rows = children.map(child => "\n{child.written(order)}").join("") + "\nWebb,Liam"
+  for shape in [
+    "<1>,<2>",
+    `"<1>","<2>"`,
+    "<1>\t<2>\tGrade",
+    "<1>,<2>,Grade",
+    "ID | <1> | <2> | Grade",
+    "Bus Route,<1>,<2>",
+    "No.\tGRADE\t<1>\t<2>",
+    "<0>list (<1> / <2>):",
+    "<0>Room 12 - <1>, <2>",
+    "<1>, <2> (<0>only)",
+  ] {
+    for (first, second) in [(left, right), (left.lower_ascii(), right.lower_ascii())] {
+      plain = shape.replace("<0>", "").replace("<1>", first).replace("<2>", second)
+      wordy = shape
+        .replace("<0>", grade)
+        .replace("<1>", "{qualifier} {first}")
+        .replace("<2>", "{qualifier} {second}")
+      expect read_under(wordy, rows) == read_under(plain, rows)
+    }
+  }
+}
+
+// Leaves out any record of the heading itself.
+fn read_under(heading: Str, rows: Str) -> (Pattern, List<(Name, List<Concern>)>) {
+  list = read_list(heading + rows, [])
+  below = list.pupils.filter(child => child.line_number > 1)
+  (list.pattern, below.map(child => (child.name, child.concerns)))
+}
