@@ -29,6 +29,8 @@ The first eight hold for both ways of reading a paste, as a list and by its head
 - Where two or more voting names begin with a family name in capitals, and the pattern is given first but not clear, a name that a known family name reads that way is flagged as a guess too.
 - A heading such as `Last Name, First Name` makes the pattern family first, whatever the votes. It doesn't make it clear, so the lines that rest on it alone are flagged.
 - A heading such as `First,Last` leaves the pattern alone. Wherever it is in the list, each name that's read by its comma is flagged as a guess, even if another heading puts family names first.
+- A heading's order is that of its first two words for a part of a name, such as "Last" and "First". Apart from "Name", "Student" and "Pupil", any words between them have to stand straight before the first as well, as in `Legal Last,Legal First`. Such a line is skipped or flagged wherever its plain form would be.
+- In finding that order, "first grade" is ignored, in any case, with spaces or a hyphen between its words. Straight after a word such as "Last", it takes a single space. So `Last,First,Grade` gives an order.
 - With no comma or column, two or more particles straight before a final family name in capitals belong to it, as in `Sofia De La CRUZ`. The first word always stays a given name, as in `Al De La CRUZ`. The split is flagged if any of those particles has a capital.
 - Two capitals that end in J or have no vowel (AJ, KC) are a given name, and no sign of order. NG is a family name.
 - A given name of one letter is flagged, as in `Emma Smith, F`, unless it's written as in `J. Hall` or `Hall, J.`, or is the whole line.

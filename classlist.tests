@@ -1246,6 +1246,9 @@ test "a heading does all that its plain form does, whatever stands before both n
         .replace("<0>", grade)
         .replace("<1>", "{qualifier} {first}")
         .replace("<2>", "{qualifier} {second}")
+
+      // In small letters, "Bus Route,first,last" is a child with a note, and not a heading.
+      if shape.starts_with("Bus") and first != left { continue }
       expect read_under(wordy, rows) == read_under(plain, rows)
     }
   }

@@ -1,7 +1,6 @@
 // Recognizes the parts of an English email that get pasted along with a list.
 
 import unicode
-import ./clues { Order }
 import ./entry { Entry }
 import ./reserved
 import ./spelling { key }
@@ -16,10 +15,6 @@ const heading_words = word_set("""
   given grade homeroom kids kindergarten last lastname list message name names new office original
   primary pupil pupils room roster school student students surname teacher total year
   """)
-
-const family_headings = word_set("family last lastname surname")
-
-const given_headings = word_set("first firstname forename given")
 
 const openers = word_set("dear dr hello hey hi miss mr mrs ms mx")
 
@@ -42,18 +37,6 @@ pub fn is_heading(words: [Text]) -> Bool { count_heading_words(words) >= min(wor
 
 pub fn count_heading_words(words: [Text]) -> Int {
   words.count(word => heading_words.has(key(word)))
-}
-
-// "Last Name, First Name" and "First,Last" give an order, but "last year's first grade" doesn't.
-pub fn order_in_heading(heading: Str) -> Order? {
-  words = unicode
-    .split_where(heading, c => not unicode.is_letter(c))
-    .map(word => word.lower_ascii())
-    .filter(word => word is not "" | "name" | "names" | "pupil" | "student" | "s")
-  at = try words.find_where(word => family_headings.has(word) or given_headings.has(word))
-  next = try words.get(at + 1)
-  if family_headings.has(words[at]) and given_headings.has(next) { return :family_first }
-  if given_headings.has(words[at]) and family_headings.has(next) { :given_first } else { none }
 }
 
 pub fn is_sign_off(content: Str) -> Bool {

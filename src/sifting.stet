@@ -7,6 +7,7 @@ import ./email
 import ./entry { Entry }
 import ./headings { Cell }
 import ./lines { Line }
+import ./order_heading
 import ./plain { Typed }
 import ./spelling
 import ./tokens { Token }
@@ -96,10 +97,10 @@ pub fn Sifted.orders_in_headings(self) -> List<Order> {
   in_doubt = @rows.filter_map(row => if row.entry.is_surely_pupil() {
     none
   } else {
-    email.order_in_heading(row.source)
+    order_heading.read(row.source)?.order
   })
 
-  @skipped.filter_map(line => email.order_in_heading(line.source)) + in_doubt
+  @skipped.filter_map(line => order_heading.read(line.source)?.order) + in_doubt
 }
 
 pub spec fn Sifted.has_line(self, line: Line) -> Bool {
@@ -162,7 +163,19 @@ fn is_skipped(line: Line) -> Bool {
   parsed = entry.parse(line.content)
   parsed.words.is_empty()
     or email.is_heading(parsed.words)
+    or (words_in_plain_form(line.content, parsed) is some(words) and email.is_heading(words))
     or (not line.is_item() and email.is_correspondence(line.content, parsed))
+}
+
+// In "ID,Legal last name,Legal first name", the extra word makes the rest read as a note on a child
+// called ID Legal. So a line that gives an order is also judged by the name in its plain form.
+fn words_in_plain_form(content: Str, parsed: Entry) -> List<Text>? {
+  if parsed.notes.is_empty() { return none }
+  entry.parse((try order_heading.read(content)).plain_form).words
+}
+
+fn may_be_order_heading(content: Str, parsed: Entry) -> Bool {
+  words_in_plain_form(content, parsed) is some(words) and email.count_heading_words(words) > 0
 }
 
 pub fn Sifted.skip(edit self, line_number: Int, source: Str) {
@@ -207,7 +220,10 @@ fn split_children(content: Str) -> List<Str> {
 
   // This is tried first, since the "and" in "Cy Ray - sits with Ann and Bo" is part of a note.
   by_comma = pieces_between(content, tokens.is_comma)
-  if are_children(by_comma) { return by_comma }
+  if are_children(by_comma) {
+    return if may_be_order_heading(content, entry.parse(content)) { [content] } else { by_comma }
+  }
+
   if split_last_at_and(by_comma) is some(pieces) and are_children(pieces) {
     pieces
   } else {
@@ -369,5 +385,6 @@ fn cut_tag(line: Line) -> (Str, Line)? {
 fn is_doubtful(content: Str, parsed: Entry) -> Bool {
   content.ends_with(":")
     or email.count_heading_words(parsed.words) > 0
+    or may_be_order_heading(content, parsed)
     or email.is_correspondence(content, parsed)
 }
