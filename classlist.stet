@@ -451,7 +451,7 @@ fn name_of(row: Row, found: Reading) -> Name {
   }
 }
 
-// All that was read reaches the caller, and only the labels add a flag.
+// All that was read reaches the caller, and only the labels and a joined note add a flag.
 spec fn is_record_of(child: Pupil, row: Row, found: Reading) -> Bool {
   child.line_number == row.line_number
     and child.source == row.source
@@ -460,8 +460,10 @@ spec fn is_record_of(child: Pupil, row: Row, found: Reading) -> Bool {
     and child.order == found.order
     and child.basis == found.basis
     and every doubt: Concern {
-      doubt is :same_name
-        or child.concerns.has(doubt) == (row.entry.concerns.has(doubt) or found.concerns.has(doubt))
+      is_due = row.entry.concerns.has(doubt)
+        or found.concerns.has(doubt)
+        or (doubt is :unclear_note and codes.has_joined_note(child.name))
+      doubt is :same_name or child.concerns.has(doubt) == is_due
     }
 }
 
@@ -470,14 +472,16 @@ fn pupil(row: Row, found: Reading, label: Label) -> Pupil {
   claim result.concerns.has(:same_name)
     == (label.has_namesake or row.entry.concerns.has(:same_name) or found.concerns.has(:same_name))
 
+  name = name_of(row, found)
   var concerns = row.entry.concerns
   for doubt in found.concerns { concerns.push_unique(doubt) }
 
+  if codes.has_joined_note(name) { concerns.push_unique(:unclear_note) }
   if label.has_namesake { concerns.push(:same_name) }
   Pupil {
     line_number: row.line_number,
     source: row.source,
-    name: name_of(row, found),
+    name,
     nickname: row.entry.nickname,
     notes: row.entry.notes,
     order: found.order,
