@@ -1325,3 +1325,25 @@ test "a joined note doesn't cost the children who share its line their records" 
     "Cy-asthma/Ray=Cy-asthma !shared_line !unclear_note",
   ]
 }
+
+test "a child with one name doesn't get a note in capitals for a cubby" {
+  text = "Emma Smith, IEP\nSari, IEP\nLiam Stone, ELL\nDewi\tELL"
+  expect shown_both_ways(text) == [
+    "Emma/Smith=Emma",
+    "Sari/=Sari !unclear_note",
+    "Liam/Stone=Liam",
+    "Dewi/=Dewi !unclear_note",
+  ]
+  expect read_list(text, []).pupils.map(child => child.notes.join("/"))
+    == ["IEP", "IEP", "ELL", "ELL"]
+}
+
+test "any other note word after a comma is a given name, with a flag" {
+  expect shown_both_ways("Smith, Emma\nAyu, Vegetarian\nKim, Am\nBUDI, IEP\nLee, AJ") == [
+    "Emma/Smith=Emma",
+    "Vegetarian/Ayu=Vegetarian !unclear_note",
+    "Am/Kim=Am !unclear_note",
+    "IEP/BUDI=IEP !unclear_note",
+    "AJ/Lee=AJ",
+  ]
+}
