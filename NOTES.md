@@ -36,6 +36,8 @@ The first eight hold for both ways of reading a paste, as a list and by its head
 - A given name of one letter is flagged, as in `Emma Smith, F`, unless it's written as in `J. Hall` or `Hall, J.`, or is the whole line.
 - `J.R.` is never a suffix, and nor is `JR` or `SR` after a single name, as in `Smith, JR`. In `John Smith, JR` it's a suffix, but flagged, since `Paz Soto, JR` looks the same.
 - A known note word in capitals before a full name with small letters, as in `NEW Ann Lee`, is a note, and the line is flagged. A comma straight after it makes it a family name.
+- After a name of one word that has small letters, and then a comma, a tab or a bar, a known note word in capitals begins a note, as in `Sari, IEP`. It may end in a period. The child has that one name, and is flagged for where it ends. Such a name and note still count as a full name after a tag.
+- Any other given name that follows a comma, a tab or a bar and begins with a known note word gets that flag too, as in `Kim, Am`, `BUDI, IEP` and `de la Cruz, IEP`. Neither rule touches names that are read by two columns.
 - A child is flagged for where the name ends if a hyphen or another dash with no spaces joins a known note word, in any case, to another word of the full name. That includes a table's given, middle and family cells. The name stays as it was pasted.
 - A word that may be a school code is one whose last two letters are capitals, so `SpED` and `McCOY` both count. Initials with periods, such as `J.R.`, don't. The "other names" that may spare it are all the other pupils, including those with one name or a comma.
 - `A.` is numbering if the list runs A, B, C, and no two lines in a row have the same capital. Otherwise it's an initial.

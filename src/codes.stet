@@ -21,12 +21,16 @@ pub fn flag(entries: [Entry], edit readings: List<Reading>, known: KnownNames) {
   in_capitals = readings.count(each => each.basis is not :columns and each.family_stands_out)
   for at, line in entries {
     if line.is_by_columns() { continue }
+    if has_note_for_given_name(line, readings[at]) {
+      readings[at].concerns.push_unique(:unclear_note)
+    }
+
     code = last_in_capitals(line) else continue
     others_in_capitals = in_capitals - if readings[at].family_stands_out { 1 } else { 0 }
     is_family_name = line.divider is not some(:comma(_))
       and (known.has([code]) or 2 * others_in_capitals > names - 1)
     if ends_given_name(readings[at]) or (is_whole_before_last(line) and not is_family_name) {
-      readings[at].concerns.push(:unclear_note)
+      readings[at].concerns.push_unique(:unclear_note)
     }
   }
 }
@@ -39,6 +43,13 @@ spec fn is_kept(before: Reading, after: Reading) -> Bool {
     and every doubt: Concern {
       doubt is :unclear_note or after.concerns.has(doubt) == before.concerns.has(doubt)
     }
+}
+
+// "Ayu, Vegetarian" can't be told from "Kim, Am".
+fn has_note_for_given_name(line: Entry, found: Reading) -> Bool {
+  line.divider is some(:comma(before) | :column(before))
+    and found.order is :family_first
+    and vocabulary.is_note_word(line.words[before])
 }
 
 fn last_in_capitals(line: Entry) -> Text? {

@@ -43,7 +43,9 @@ spec fn comma_if(is_there: Bool, before: Size) -> Divider? {
   if is_there { :comma(before) } else { none }
 }
 
-pub fn parse(content: Str) -> Entry {
+// "Sari, IEP" is one name and a note, unless the caller prefers a full name. That's for asking
+// whether a text is shaped like a child's name, and not for reading one.
+pub fn parse(content: Str, prefers_full_name: Bool = false) -> Entry {
   claim every typed: Typed {
     if typed.is_name() and content == typed.text() { result.is_just(typed) }
   }
@@ -84,7 +86,9 @@ pub fn parse(content: Str) -> Entry {
         asides.push(token)
         entry.concerns.push_unique(:unclear_note)
       }
-      :word if entry.ends_before(token.text, divider) => {
+      :word
+          if entry.ends_before(token.text, divider)
+            or (not prefers_full_name and entry.ends_at_one_name(token.text, divider)) => {
         asides.push(Token { ..token, kind: :remark, text: token.onward })
         if not entry.clearly_ends_before(token, divider) {
           entry.concerns.push_unique(:unclear_note)
@@ -294,6 +298,15 @@ fn Entry.ends_before(self, word: Str, divider: Divider?) -> Bool {
   drops_capitals = is_lowercase(word) and not is_particle(word) and has_capital(previous)
   (drops_capitals and is_note_word(word))
     or ((drops_capitals or is_note_word(word)) and @has_two_names())
+}
+
+// A note word in capitals stands out in "Sari, IEP", but not in "BUDI, IEP".
+fn Entry.ends_at_one_name(self, word: Str, divider: Divider?) -> Bool {
+  divider is not none
+    and @words is [only]
+    and spelling.is_in_capitals(word.trim_suffix("."))
+    and spelling.has_small_letter(only)
+    and is_note_word(word)
 }
 
 fn Entry.clearly_ends_before(self, token: Token, divider: Divider?) -> Bool {

@@ -171,7 +171,7 @@ fn is_skipped(line: Line) -> Bool {
 // called ID Legal. So a line that gives an order is also judged by the name in its plain form.
 fn words_in_plain_form(content: Str, parsed: Entry) -> List<Text>? {
   if parsed.notes.is_empty() { return none }
-  entry.parse((try order_heading.read(content)).plain_form).words
+  entry.parse((try order_heading.read(content)).plain_form, prefers_full_name: true).words
 }
 
 fn may_be_order_heading(content: Str, parsed: Entry) -> Bool {
@@ -351,7 +351,7 @@ fn cut_known_tag(line: Line) -> (Str, Line)? {
   after = Line { ..line, content: mark.text }
 
   // "Class: Mrs. Jones" is no child's line, with its first word or without it.
-  if not may_be_full_name(entry.parse(after.content).words)
+  if not may_be_full_name(entry.parse(after.content, prefers_full_name: true).words)
       or (is_skipped(line) and is_skipped(after)) {
     return none
   }
