@@ -358,3 +358,30 @@ test "a jumbled row keeps every letter in its cells, and only its name cells giv
 }
 
 fn letters(texts: [Text]) -> List<Char> { texts.join("").char_list().filter(unicode.is_letter) }
+
+test "an empty first cell doesn't shift a row with bars" {
+  list =
+    pasted("ID|First|Last|Bus / 7|Liam|Stone|Red / |Emma|Smith|Blue / |Ava|Cole| / |9|Bo|Fox|Red|")
+  expect cubbies(list) == ["Liam", "Emma", "Ava", "Bo"]
+  expect list.pupils.map(child => child.name.family) == ["Stone", "Smith", "Cole", "Fox"]
+  expect list.pupils.map(child => cells_of(child).join(" ")) == [
+    "ID=7 First=Liam Last=Stone Bus=Red",
+    "ID= First=Emma Last=Smith Bus=Blue",
+    "ID= First=Ava Last=Cole Bus=",
+    "ID=9 First=Bo Last=Fox Bus=Red",
+  ]
+}
+
+test "a first cell may be an empty name cell, or be inside outer bars" {
+  (text, name, row) = each(
+    ("Last|First|Bus / |Sari|Blue", Name { given: "Sari" }, "Last= First=Sari Bus=Blue"),
+    ("Last|First / |Sari", Name { given: "Sari" }, "Last= First=Sari"),
+    (
+      "| ID | First | Last | / | | Emma | Smith |",
+      Name { given: "Emma", family: "Smith" },
+      "ID= First=Emma Last=Smith",
+    ),
+  )
+  [child] = pasted(text).pupils else panic("one record")
+  expect child.name == name and cells_of(child).join(" ") == row and child.concerns == []
+}
