@@ -204,12 +204,19 @@ const other_cells: List<Text> = [
   "Last First",
 ]
 
-data DrawnRow { given: Pick, family: Pick, others: [Pick; 2] }
+data DrawnRow { given: Pick, family: Pick, others: [Pick; 2], has_outer_bars: Bool }
 
 type DrawnRows = List<DrawnRow> where it.size <= 5
 
-// The columns stand in the order of their ranks.
-data DrawnTable { separator: cells.Separator, ranks: [Pick; 4], is_in_reply: Bool, rows: DrawnRows }
+// The columns stand in the order of their ranks. Where the heading row has no outer bars, a row may
+// still have them.
+data DrawnTable {
+  separator: cells.Separator,
+  ranks: [Pick; 4],
+  is_in_reply: Bool,
+  has_outer_bars: Bool,
+  rows: DrawnRows,
+}
 
 type DrawnTables = List<DrawnTable> where it.size <= 3
 
@@ -217,7 +224,7 @@ fn DrawnTable.arrange(self, texts: [Text]) -> List<Text> {
   [0, 1, 2, 3].sorted_by(column => @ranks[column]).map(column => texts[column])
 }
 
-fn DrawnTable.write(self, texts: [Text]) -> Text {
+fn DrawnTable.write(self, texts: [Text], has_outer_bars: Bool = false) -> Text {
   quoted = texts.map(text => if text.bytes.any(byte => byte is '\t' | '|' | ',' | '"') {
     "\"{text.replace(`"`, `""`)}\""
   } else {
@@ -226,7 +233,8 @@ fn DrawnTable.write(self, texts: [Text]) -> Text {
 
   line = match @separator {
     :tab => quoted.join("\t")
-    :bar => "| {quoted.join(" | ")} |"
+    :bar if @has_outer_bars or has_outer_bars => "| {quoted.join(" | ")} |"
+    :bar => quoted.join(" | ")
     :comma => quoted.join(",")
   }
 
@@ -247,7 +255,7 @@ test "tables that are written out read back with every name and cell" (drawn: Dr
         other_cells[row.others[0]],
         other_cells[row.others[1]],
       ])
-      sources.push(sheet.write(texts))
+      sources.push(sheet.write(texts, row.has_outer_bars))
       paired = List.filled_by(4, column => "{titles[column]}={texts[column]}")
       expected.push(
         (sources.size, name, if is_given_first { :given_first } else { :family_first }, paired)
