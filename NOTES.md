@@ -52,7 +52,8 @@ The first eight hold for both ways of reading a paste, as a list and by its head
 
 ### In tables
 - Only the ASCII comma, bar and double quote shape cells. Any kind of space after a line's first comma keeps its commas from separating.
-- A bar at either end of a line is dropped, with or without one at the other end. So `| Sari |` isn't a row.
+- Where bars separate cells and the heading row doesn't begin with one, a bar that begins a row ends an empty first cell, unless the row has more bars than the heading row. A bar at the end counts, but one that quotes protect doesn't.
+- Any other bar at either end of a line is dropped, with or without one at the other end. So `| Sari |` isn't a row under `| First | Last |`.
 - A tab or a bar in a quoted heading doesn't choose the separator.
 - A cell is trimmed inside its quotes too. Quotes that close before the cell ends, as in `"Bobby" Hall`, stay in it and protect nothing.
 - An empty cell of a heading row is a heading, even at the end, so a cell under it isn't an extra one.

@@ -47,13 +47,31 @@ pub fn separator_of(line: Str) -> Separator {
   }
 }
 
-// Returns none unless the separator splits the line.
-pub fn split(line: Str, separator: Separator) -> Cells? {
+// Returns how many bars a heading row has, or 0 if it begins with one or isn't split by them.
+pub fn count_open_bars(line: Str, separator: Separator) -> Int {
+  trimmed = trim_margins(line, "|")
+  if separator is :bar and not trimmed.starts_with("|") { count_bars(trimmed) } else { 0 }
+}
+
+// Leaves out those that quotes protect.
+fn count_bars(line: Str) -> Int {
+  var count = 0, rest = cut_cell(line, "|").after
+  while not rest.is_empty() {
+    count += 1
+    rest = cut_cell(rest[1..], "|").after
+  }
+
+  count
+}
+
+// Returns none unless the separator splits the line. In a line with no more bars than `open_bars`,
+// one at the start ends an empty cell.
+pub fn split(line: Str, separator: Separator, open_bars: Int = 0) -> Cells? {
   claim if result is some(row) { row.are_in(line) }
   claim if has_no_separator(line) { result is none }
 
   mark = separator.mark()
-  var next = cut_cell(unframe(line, mark), mark)
+  var next = cut_cell(unframe(line, mark, open_bars), mark)
   if next.after.is_empty() or begins_with_prose_comma(next.after) { return none }
 
   var found = Cells {}
@@ -74,14 +92,21 @@ fn begins_with_prose_comma(text: Str) -> Bool {
 }
 
 // Drops an email's quote marks and the outer bars.
-fn unframe(line: Str, separators: Str) -> Str {
+fn unframe(line: Str, separators: Str, open_bars: Int = 0) -> Str {
+  claim is_in(result, line)
+
+  trimmed = trim_margins(line, separators)
+  has_empty_cell = open_bars > 0 and trimmed.starts_with("|") and count_bars(trimmed) <= open_bars
+  opened = if has_empty_cell { trimmed } else { trimmed.trim_prefix("|") }
+  prove is_in(opened, trimmed) and is_in(opened.trim_suffix("|"), opened)
+  opened.trim_suffix("|")
+}
+
+fn trim_margins(line: Str, separators: Str) -> Str {
   claim is_in(result, line)
 
   unquoted = cut_start(line, c => c == '>' or is_margin(c, separators)).1
-  trimmed = cutting.trim_end(unquoted, c => is_margin(c, separators))
-  opened = trimmed.trim_prefix("|")
-  prove is_in(opened, trimmed) and is_in(opened.trim_suffix("|"), opened)
-  opened.trim_suffix("|")
+  cutting.trim_end(unquoted, c => is_margin(c, separators))
 }
 
 // Where tabs separate, trimming one would lose an empty cell.

@@ -8,12 +8,17 @@ pub type NameColumns = given_and_family(Size, Size) | whole(Size)
 
 pub data Headings {
   separator: Separator,
+  // A row with more bars than this has an outer one, if it begins with a bar.
+  open_bars: Int,
   // As they were written.
   texts: List<Text>,
   names: NameColumns,
   middle: Size?,
   nickname: Size?,
 }
+
+// Returns none unless the line is a row under these headings.
+fn Headings.split(self, line: Str) -> Cells? { cells.split(line, @separator, @open_bars) }
 
 type Kind = given | family | middle | nickname | whole
 
@@ -58,7 +63,14 @@ pub fn read(line: Str) -> Headings? {
     else => return none
   }
 
-  Headings { separator, texts, names, middle: kinds.find(:middle), nickname: kinds.find(:nickname) }
+  Headings {
+    separator,
+    open_bars: cells.count_open_bars(line, separator),
+    texts,
+    names,
+    middle: kinds.find(:middle),
+    nickname: kinds.find(:nickname),
+  }
 }
 
 fn NameColumns.has(self, column: Size) -> Bool {
@@ -135,7 +147,7 @@ pub fn roles_of(sources: [Str]) -> List<Role> {
     if role is :row(row, heading_at) {
       heading_at < at
         and result[heading_at] is :heading(above)
-        and cells.split(sources[at], above.separator) == row
+        and above.split(sources[at]) == row
         and row.are_in(sources[at])
         and has_no_heading_between(result, heading_at, at)
     }
@@ -146,7 +158,7 @@ pub fn roles_of(sources: [Str]) -> List<Role> {
     if result[at] is :outside
         and result[heading_at] is :heading(above)
         and has_no_heading_between(result, heading_at, at) {
-      cells.split(sources[at], above.separator) is none
+      above.split(sources[at]) is none
     }
   }
 
@@ -165,7 +177,7 @@ pub fn roles_of(sources: [Str]) -> List<Role> {
 
     found = read(source)
     if roles.get(latest) is some(:heading(above))
-        and cells.split(source, above.separator) is some(row)
+        and above.split(source) is some(row)
         and not (found is some(next) and next.interrupts(above, row)) {
       roles.push(:row(row, latest))
     } else if found is some(next) {

@@ -78,3 +78,23 @@ test "Student or Pupil only starts a new table from a name column" {
   expect shown("First,Last/ID\tBus\t{word}") == "HH"
   expect shown("First,Last/ID,Bus,Student Name") == "HH"
 }
+
+// Shows a row's cells with a slash between each two.
+fn split_under(heading: Str, row: Str) -> Text? {
+  (try (try read(heading)).split(row)).texts.join("/")
+}
+
+test split_under {
+  "ID|Name|Bus", "|a|b"               => "/a/b"
+  "> ID | Name | Bus", "> \t| a | b " => "/a/b"
+  "ID|Name|Bus", "||b"                => "//b"
+  "ID|Name|Bus", "|a"                 => "/a"
+  "ID|Name|Bus", "|a|b|"              => "a/b"
+  "ID|Name|Bus|", "|a|b|"             => "/a/b"
+  "> |ID|Name|Bus", "|a|b"            => "a/b"
+  "ID|Name|Bus", `|a|"b|c"`           => "/a/b|c"
+  "ID|Name|Bus", `|a|"b|c`            => `a/"b/c`
+  `ID|Name|"Bus|Car"`, "|a|b|c"       => "a/b/c"
+  "ID|Name", "| a |"                  => none
+  "Name\tBus|Car", "|a\tb"            => "a/b"
+}
