@@ -17,6 +17,10 @@ pub data OrderHeading {
 // "Last Name, First Name" and "Legal First,Legal Last" give an order, but "last year's first week"
 // doesn't.
 pub fn read(heading: Str) -> OrderHeading? {
+  // Every line with a note is tried, so most are ruled out before they're cut into words.
+  lowered = heading.lower_ascii()
+  if not family_headings.any(word => lowered.contains(word)) { return none }
+
   text = without_first_grade(heading)
   words =
     words_of(text).filter(word => word.key is not "name" | "names" | "pupil" | "student" | "s")
