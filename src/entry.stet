@@ -47,7 +47,9 @@ spec fn comma_if(is_there: Bool, before: Size) -> Divider? {
 // whether a text is shaped like a child's name, and not for reading one.
 pub fn parse(content: Str, prefers_full_name: Bool = false) -> Entry {
   claim every typed: Typed {
-    if typed.is_name() and content == typed.text() { result.is_just(typed) }
+    if typed.is_name() and content == typed.text() {
+      result.is_just(typed) and result.notes.is_empty()
+    }
   }
 
   claim result.is_spelled_as_in(content)
@@ -68,6 +70,8 @@ pub fn parse(content: Str, prefers_full_name: Bool = false) -> Entry {
         typed.words_before(at) <= typed.words.size
           and entry.words == typed.words[..typed.words_before(at)]
           and entry.suffix == ""
+          and entry.notes.is_empty()
+          and asides.is_empty()
           and divider == comma_if(typed.is_comma(at - 1), typed.comma)
           and entry.divider == comma_if(0 < typed.comma < at - 1, typed.comma)
       }
@@ -302,6 +306,8 @@ fn Entry.ends_before(self, word: Str, divider: Divider?) -> Bool {
 
 // A note word in capitals stands out in "Sari, IEP", but not in "BUDI, IEP".
 fn Entry.ends_at_one_name(self, word: Str, divider: Divider?) -> Bool {
+  claim if plain.is_name_word(word) { not result }
+
   divider is not none
     and @words is [only]
     and spelling.is_in_capitals(word.trim_suffix("."))
