@@ -1,10 +1,11 @@
 # Notes
 
 ## Open questions
-- What should the cubbies say where nicknames would give two children the same label, though their full names differ? The ticket makes both `Robert "Bobby" Hall` and `Roberto "Bobby" Hall` "Bobby Hall", which rule 1 forbids. For now they get their full names, "Robert Hall" and "Roberto Hall", and by rule 12 no flag says why.
+- Should `Last First Grade`, with single spaces, still give an order? It may be three columns, but "first grade" is ignored. So for now it gives none, and its class can come out backwards with no flag.
+- Should `Kim, AM` be read by its comma, as rule 5 would have it if AM is her initials? AM, IS and PM are known note words, so for now she's Kim, with a note and a flag.
 
 ## Rules that must always hold
-The first eight hold for both ways of reading a paste, as a list and by its headings. The first ten hold with or without labels by nickname, and a full name never includes the nickname.
+The first eight hold for both ways of reading a paste, as a list and by its headings. The first ten hold with or without labels by nickname, and a full name never includes the nickname. Which lines are children's, which words are a name and where a row splits go by the other rules, whose limits README.md gives.
 
 1. Two children never get the same label unless their full names match.
 2. Children whose full names match are flagged, and nobody else is flagged for that.
@@ -21,7 +22,7 @@ The first eight hold for both ways of reading a paste, as a list and by its head
 13. A nickname on a label is spelled as it is on the record.
 
 ## Other rules
-- Quotes around the first cell of a row, or around the one after a single name, as in `Hall, "Bobby"`, hold a name and not a nickname. `"Bobby" Hall` has the one name Hall, and is flagged.
+- Double quotes around the first cell of a row, or around the one after a single name, as in `Hall, "Bobby"`, hold a name and not a nickname. `"Bobby" Hall` has the one name Hall, and is flagged.
 - When names are compared, `´` counts as an apostrophe, so `O´Brien` matches `O'Brien`.
 - A label that would need more than 64 characters of a family name has the whole family name.
 - A line that's flagged as maybe not a pupil has no say in the list's order, unless every line is. If most lines are, and they point to family first, an assumed order becomes weak.
@@ -29,6 +30,7 @@ The first eight hold for both ways of reading a paste, as a list and by its head
 - Where two or more voting names begin with a family name in capitals, and the pattern is given first but not clear, a name that a known family name reads that way is flagged as a guess too.
 - A heading such as `Last Name, First Name` makes the pattern family first, whatever the votes. It doesn't make it clear, so the lines that rest on it alone are flagged.
 - A heading such as `First,Last` leaves the pattern alone. Wherever it is in the list, each name that's read by its comma is flagged as a guess, even if another heading puts family names first.
+- Only a line that's skipped, or flagged as maybe not a pupil, counts as either heading. When a paste is read by its headings, a table's heading row doesn't.
 - A heading's order is that of its first two words for a part of a name, such as "Last" and "First". Apart from "Name", "Student" and "Pupil", any words between them have to stand straight before the first as well, as in `Legal Last,Legal First`. Such a line is skipped or flagged wherever its plain form would be.
 - In finding that order, "first grade" is ignored, in any case, with spaces or a hyphen between its words. Straight after a word such as "Last", it takes a single space. So `Last,First,Grade` gives an order.
 - With no comma or column, two or more particles straight before a final family name in capitals belong to it, as in `Sofia De La CRUZ`. The first word always stays a given name, as in `Al De La CRUZ`. The split is flagged if any of those particles has a capital.
@@ -40,13 +42,13 @@ The first eight hold for both ways of reading a paste, as a list and by its head
 - Any other given name that follows a comma, a tab or a bar and begins with a known note word gets that flag too, as in `Kim, Am`, `BUDI, IEP` and `de la Cruz, IEP`. Neither rule touches names that are read by two columns.
 - A child is flagged for where the name ends if a hyphen or another dash with no spaces joins a known note word, in any case, to another word of the full name. That includes a table's given, middle and family cells. The name stays as it was pasted.
 - A word that may be a school code is one whose last two letters are capitals, so `SpED` and `McCOY` both count. Initials with periods, such as `J.R.`, don't. The "other names" that may spare it are all the other pupils, including those with one name or a comma.
-- `A.` is numbering if the list runs A, B, C, and no two lines in a row have the same capital. Otherwise it's an initial.
-- A line with a number or a bullet is skipped only if it has no name or is a heading. In `7. Room 12 - Ann Lee`, just the heading is skipped, and the child is flagged. A name without one is flagged if two other names have one, or if it follows a sign-off.
+- `A.` is numbering if the lines that have a period run A, B, C, and no two of them in a row have the same capital. Otherwise it's an initial.
+- A line with a number or a bullet is skipped only if no name is found in it, or the words that would be the name read as a heading, as they do in `2. Dewi, New Student`. In `7. Room 12 - Ann Lee`, just the heading is skipped, and the child is flagged. A name without one is flagged if two other names have one, or if it follows a sign-off.
 - A name with a bullet and no number or letter is flagged as maybe not a pupil if two other names are numbered or lettered, or have bullets that are indented less. Names that share a line count as one. Indentation is the space straight before the bullet, so it starts after any `>`. A tab counts as eight spaces, and an invisible mark as none.
 - A tag is one known note word or "New student", in any case, that begins a line and is set off by a dash or a colon. If a full name follows, only the tag is skipped, and the child is flagged as maybe not a pupil, with or without a number or a bullet.
 - After a tag, a full name is two or more words that aren't a heading, don't begin with a note word, and have none in small letters but particles. A line that would be skipped both with and without its tag, such as `Class: Mrs. Jones`, is skipped whole.
 - A single name isn't skipped as prose if a tab, a bar, a comma, a colon, a semicolon, a dash or a bracket other than `<` sets its note off.
-- A note is flagged if it may hold a child: if it has two capitalized words in a row, or a name begins it or follows a tab, a semicolon, a number or a bullet in it.
+- A note is flagged if it may hold a child: if it has two capitalized words in a row, or a capitalized name begins it or follows a tab, a semicolon, a number or a bullet in it.
 - A line is read as several children if it has two full names between semicolons, or three between commas. Each record's source is then just its part of the line.
 - Between commas, each other piece has to be a single name, which a note word, a suffix or an initial isn't. With at least two commas, an "and" or "&" before the last name counts as another, if it stands as a word of its own, in any case. One in brackets or quotes doesn't, and nor does one that reads as part of the last child's note, as in `Cy Ray - sits with Ann and Bo`.
 
@@ -70,6 +72,6 @@ The first eight hold for both ways of reading a paste, as a list and by its head
 
 ### Labels by nickname
 - A nickname takes the place of the given name, whole, unless it's a filler: one with no letter, or "N/A" or "none" in any case. Spaces around a filler don't make it a nickname.
-- Children whose labels would match, though their full names don't, each move on to their next possible label, and last to the full name. So does a classmate whose label that one then matches. Nobody else's label changes.
+- Children whose labels would match, though their full names don't, each move on to their next possible label, and last to the full name, with no flag. So does a classmate whose label that one then matches. Nobody else's label changes.
 - Children whose full names match are flagged even if their nicknames tell them apart. With the same nickname they share a label, such as "Bobby Hall".
 - A filler in a nickname cell still replaces a nickname in the name, so `Katherine (Kate)` beside `n/a` is "Katherine".

@@ -30,7 +30,7 @@ func Read(text string, knownFamilyNames []string) (List, error) {
 }
 
 // ReadTable reads one class's list, and each table in it by its headings. With no heading row it
-// gives the same answer as Read, so it suits any paste.
+// gives the same answer as Read.
 func ReadTable(text string, knownFamilyNames []string) (List, error) {
 	return read(text, knownFamilyNames, readOptions{byHeadings: true})
 }
