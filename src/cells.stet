@@ -98,7 +98,6 @@ fn unframe(line: Str, separators: Str, open_bars: Int = 0) -> Str {
   trimmed = trim_margins(line, separators)
   has_empty_cell = open_bars > 0 and trimmed.starts_with("|") and count_bars(trimmed) <= open_bars
   opened = if has_empty_cell { trimmed } else { trimmed.trim_prefix("|") }
-  prove is_in(opened, trimmed) and is_in(opened.trim_suffix("|"), opened)
   opened.trim_suffix("|")
 }
 

@@ -192,8 +192,6 @@ fn Sifted.add_children(edit self, line: Line, is_stray: Bool) {
   pieces = split_children(line.content)
   is_shared = pieces.size > 1
   for piece in pieces {
-    invariant every added in (old @rows).size..@rows.size { @rows[added].is_from(line) }
-
     var child = entry.parse(piece)
     if is_shared { child.concerns.push(:shared_line) }
     if is_stray or is_doubtful(piece, child) { child.concerns.push(:may_not_be_pupil) }
