@@ -62,7 +62,7 @@ pub fn parse(content: Str, prefers_full_name: Bool = false) -> Entry {
   found = tokens.scan(line)
   allows_tags = has_name_in_small_letters(found)
   for at, token in found {
-    invariant not entry.concerns.has(:same_name)
+    invariant not entry.concerns.has(:same_name) and entry.notes.is_empty()
 
     // A comma waits in `divider` until the next word has been added.
     invariant every typed: Typed {
@@ -70,7 +70,6 @@ pub fn parse(content: Str, prefers_full_name: Bool = false) -> Entry {
         typed.words_before(at) <= typed.words.size
           and entry.words == typed.words[..typed.words_before(at)]
           and entry.suffix == ""
-          and entry.notes.is_empty()
           and asides.is_empty()
           and divider == comma_if(typed.is_comma(at - 1), typed.comma)
           and entry.divider == comma_if(0 < typed.comma < at - 1, typed.comma)
@@ -105,7 +104,12 @@ pub fn parse(content: Str, prefers_full_name: Bool = false) -> Entry {
     }
   }
 
-  for aside in asides { entry.add_aside(aside) }
+  for aside in asides {
+    // Without this, the proof that a plain name has no note takes a long search.
+    invariant if asides.is_empty() { entry.notes.is_empty() }
+
+    entry.add_aside(aside)
+  }
 
   // In `"Bobby" Hall`, what's left may be just a family name.
   if entry.words.size == 1 and found.first()?.kind is some(:quoted) {
