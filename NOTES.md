@@ -1,9 +1,5 @@
 # Notes
 
-## Open questions
-- Should `Last First Grade`, with single spaces, still give an order? It may be three columns, but "first grade" is ignored. So for now it gives none, and its class can come out backwards with no flag.
-- Should `Kim, AM` be read by its comma, as rule 5 would have it if AM is her initials? AM, IS and PM are known note words, so for now she's Kim, with a note and a flag.
-
 ## Rules that must always hold
 The first eight hold for both ways of reading a paste, as a list and by its headings. The first ten hold with or without labels by nickname, and a full name never includes the nickname. Which lines are children's, which words are a name and where a row splits go by the other rules, whose limits README.md gives.
 
