@@ -1,4 +1,5 @@
 import /classlist { ClassList, Pupil, label_by_nickname, label_names }
+import ./helpers { cubbies, read_both_ways }
 
 // Takes children as "given/family/nickname", and marks the namesakes.
 fn labels_for(class: [Str]) -> List<Text> {
@@ -117,26 +118,22 @@ test "labels by nickname match a plain model" (class: Class) {
   expect label_by_nickname(children) == model_labels(class)
 }
 
-fn cubbies(list: ClassList) -> List<Text> { list.pupils.map(child => child.label) }
-
 fn without_labels(list: ClassList) -> ClassList {
   ClassList { ..list, pupils: list.pupils.map(child => Pupil { ..child, label: "" }) }
 }
 
-// Reads a paste with no heading row both ways, and returns it by nickname and then by given name.
-fn read_unflagged(sources: [Str]) -> (ClassList, ClassList) {
+// Returns a list with labels by nickname, and then by given name.
+fn read_with_and_without(sources: [Str]) -> (ClassList, ClassList) {
   text = sources.join("\n")
   asked = classlist.read_list_by_nickname(text, [])
-  unasked = classlist.read_list(text, [])
+  unasked = read_both_ways(text)
   expect classlist.read_table_by_nickname(text, []) == asked
-  expect classlist.read_table(text, []) == unasked
   expect without_labels(asked) == without_labels(unasked)
-  expect asked.pupils.all(child => child.concerns.is_empty())
   (asked, unasked)
 }
 
 test "a nickname only goes on the cubby if that's asked for" {
-  (asked, unasked) = read_unflagged([
+  (asked, unasked) = read_with_and_without([
     `1. Robert "Bobby" Hall`,
     "2. Elijah (Eli) Cohen",
     `3. Sari "Sasa"`,
@@ -148,18 +145,19 @@ test "a nickname only goes on the cubby if that's asked for" {
 }
 
 test "letters are added by the names that the children go by" {
-  (asked, unasked) = read_unflagged([`Robert "Bobby" Hall`, "Bobby Fox", "Robert Lee"])
+  (asked, unasked) = read_with_and_without([`Robert "Bobby" Hall`, "Bobby Fox", "Robert Lee"])
   expect cubbies(asked) == ["Bobby H.", "Bobby F.", "Robert"]
   expect cubbies(unasked) == ["Robert H.", "Bobby", "Robert L."]
 }
 
 test "children with the same nickname are told apart" {
-  (asked, _) = read_unflagged(["Smith, Emma", "Stone, Emma (goes by Emmy)", `Stark, Emily "Emmy"`])
+  (asked, _) =
+    read_with_and_without(["Smith, Emma", "Stone, Emma (goes by Emmy)", `Stark, Emily "Emmy"`])
   expect cubbies(asked) == ["Emma", "Emmy Sto.", "Emmy Sta."]
 }
 
 test "a nickname keeps its accent, which isn't enough to tell it apart" {
-  (asked, _) = read_unflagged([`Zoraida "Zoë" Paz`, "Zoe Park"])
+  (asked, _) = read_with_and_without([`Zoraida "Zoë" Paz`, "Zoe Park"])
   expect cubbies(asked) == ["Zoë Paz", "Zoe Par."]
 }
 
@@ -174,12 +172,14 @@ test "a table's fillers stay on the records, and off the cubbies" {
   ].join("\n")
   list = classlist.read_table_by_nickname(text, [])
   expect cubbies(list) == ["Sam", "Emma", "Liam", "Ava", "Katie Mae"]
-  expect list.pupils[1].nickname == "n/a" and list.pupils.all(child => child.concerns.is_empty())
+  expect list.pupils[1].nickname == "n/a"
   expect without_labels(list) == without_labels(classlist.read_table(text, []))
 }
 
 test "a label goes by the nickname on the record, however it got there" {
   text = "Name,Nickname\nKatherine (Kate) Bell,n/a\nAna Paz (Spanish),\nAnn Lee; Cy Ray,Annie"
+
+  // Ana's line is no row, since its first comma ends it.
   expect cubbies(classlist.read_table_by_nickname(text, []))
-    == ["Katherine", "Spanish", "Annie L.", "Annie R."]
+    == ["Katherine", "Spanish !may_not_be_pupil", "Annie L. !shared_line", "Annie R. !shared_line"]
 }

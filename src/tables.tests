@@ -1,22 +1,11 @@
-import unicode
 import /classlist { ClassList, Pupil, read_list, read_table }
+import ./helpers { cubbies, letters, skipped_numbers, typed }
 import ./labels { Name }
 import ./pattern { Pattern }
 
-// Reads a paste that's written as in the tickets, with a slash between lines and an arrow for a
-// tab.
 fn pasted(text: Str, known: [Text] = []) -> ClassList { read_table(typed(text), known) }
 
-fn typed(text: Str) -> Text { text.replace(" / ", "\n").replace("→", "\t") }
-
-// Shows each pupil's label, and then any concerns.
-fn cubbies(list: ClassList) -> List<Text> {
-  list.pupils.map(child => child.label + child.concerns.map(doubt => " !{doubt.name}").join(""))
-}
-
 fn cells_of(child: Pupil) -> List<Text> { child.cells.map(cell => "{cell.heading}={cell.text}") }
-
-fn skipped_numbers(list: ClassList) -> List<Int> { list.skipped.map(line => line.line_number) }
 
 test "names outside a table are flagged, and labels cover the whole paste" {
   text = "Hi Dana, / First,Last / Emma,Smith / Liam,Wishes / Stone, Emma / Thanks, / Pat"
@@ -357,15 +346,13 @@ test "a jumbled row keeps every letter in its cells, and only its name cells giv
     text = "{titles}\n{rows.map(picks => jumbled(picks)).join("\n")}"
     for child in read_table(text, ["Paz"]).pupils.filter(each => not each.cells.is_empty()) {
       expect not child.name.given.is_empty()
-      expect letters(child.cells.map(cell => cell.text))
-        == letters([text.lines()[child.line_number - 1]])
+      expect letters(child.cells.map(cell => cell.text).join(""))
+        == letters(text.lines()[child.line_number - 1])
       named = child.cells.filter(cell => cell.is_name)
       expect child.name.full().split(' ').all(word => named.any(cell => cell.text.contains(word)))
     }
   }
 }
-
-fn letters(texts: [Text]) -> List<Char> { texts.join("").char_list().filter(unicode.is_letter) }
 
 test "an empty first cell doesn't shift a row with bars" {
   list =

@@ -1,3 +1,5 @@
+import ./helpers { letters }
+
 fn shown(line: Str) -> Text {
   scan(line)
     .map(token => if token.kind is :word {
@@ -30,5 +32,5 @@ test "a remark runs to the end of the line" {
 
 test "no letter is lost or repeated" (line: Text) {
   kept = scan(line).map(token => token.text).join("")
-  expect kept.char_list().filter(unicode.is_letter) == line.char_list().filter(unicode.is_letter)
+  expect letters(kept) == letters(line)
 }
