@@ -1,5 +1,5 @@
 import unicode
-import ./src/helpers { letters, read_both_ways, records, shown }
+import ./src/helpers { cubbies, letters, read_both_ways, records, shown, skipped_numbers, typed }
 
 test "a line becomes a record" {
   source = `2) Hall Jr., Robert F. "Bobby" - peanut allergy`
@@ -895,6 +895,15 @@ test "a comma isn't doubted under any other heading" {
   expect shown("{heading}\nSmith,Emma\nStone,Liam") == ["Emma/Smith=Emma", "Liam/Stone=Liam"]
 }
 
+test "where headings disagree, family names come first and every comma is doubted" {
+  text = typed("Last,First / Smith,Emma / Stone Liam")
+  list = read_list("{text}\nFirst,Last", [])
+  expect skipped_numbers(list) == [1, 4]
+  expect list.pattern == Pattern { order: :family_first, support: :weak }
+  expect cubbies(list) == ["Emma !order_guessed", "Liam !order_guessed"]
+  expect cubbies(read_list(text, [])) == ["Emma", "Liam !order_guessed"]
+}
+
 test "a name's order is flagged just where its comma goes against the list's heading" (
   children: List<Child>,
   headings: (Heading, Heading),
@@ -1126,6 +1135,11 @@ test "a bullet is flagged if two others are indented less" {
   ]
   expect records(read_both_ways("- Emma Smith\n  - Liam Stone\n  - Ava Cole"))
     == ["Emma/Smith=Emma", "Liam/Stone=Liam", "Ava/Cole=Ava"]
+}
+
+test "names that share a numbered line count as one against a bullet" {
+  expect cubbies(read_both_ways(typed("1. Ann Lee; Bo Fox / - Cy Ray")))
+    == ["Ann !shared_line", "Bo !shared_line", "Cy"]
 }
 
 const bulleted_notes: List<Text> = [

@@ -1,5 +1,5 @@
 import /classlist { ClassList, Pupil, label_by_nickname, label_names }
-import ./helpers { cubbies, read_both_ways }
+import ./helpers { cubbies, read_both_ways, typed }
 
 // Takes children as "given/family/nickname", and marks the namesakes.
 fn labels_for(class: [Str]) -> List<Text> {
@@ -174,6 +174,12 @@ test "a table's fillers stay on the records, and off the cubbies" {
   expect cubbies(list) == ["Sam", "Emma", "Liam", "Ava", "Katie Mae"]
   expect list.pupils[1].nickname == "n/a"
   expect without_labels(list) == without_labels(classlist.read_table(text, []))
+}
+
+test "a nickname cell is found in a row whose first cell is empty" {
+  text = typed("ID|First|Last|Goes By / |Robert|Hall|Bobby / 7|Bobby|Fox| / |Robert|Lee|n/a")
+  expect cubbies(classlist.read_table_by_nickname(text, [])) == ["Bobby H.", "Bobby F.", "Robert"]
+  expect cubbies(classlist.read_table(text, [])) == ["Robert H.", "Bobby", "Robert L."]
 }
 
 test "a label goes by the nickname on the record, however it got there" {

@@ -1,5 +1,5 @@
 import /classlist { ClassList, Pupil, read_list, read_table }
-import ./helpers { cubbies, letters, skipped_numbers, typed }
+import ./helpers { cubbies, letters, records, skipped_numbers, typed }
 import ./labels { Name }
 import ./pattern { Pattern }
 
@@ -99,6 +99,11 @@ test "a row's number or bullet isn't a part of its name" {
   expect list.pupils[2].name == Name { given: "Sari" }
 }
 
+test "initials in cells aren't lettering, even if they run A, B, C" {
+  expect records(pasted("Name→Bus / A. Lee→1 / B. Fox→2 / C. Ray→3"))
+    == ["A./Lee=A.", "B./Fox=B.", "C./Ray=C."]
+}
+
 test "two name columns decide, whichever names are known" {
   list = pasted(
     """
@@ -154,6 +159,15 @@ test "only a filled middle or nickname cell replaces what the name gave" {
     == ["Robert Lee Roy Hall: Rob", "Robert F. Hall: Bobby"]
 }
 
+test "a note on a middle cell's hyphen is flagged, after the row's flags and before the label's" {
+  list = pasted("Name→Middle / Smith, Emma J.→Rose-IEP→late / Emma Smith→Rose-IEP")
+  expect list.pupils.map(child => child.name.middle) == ["Rose-IEP", "Rose-IEP"]
+  expect cubbies(list) == [
+    "Emma Rose-IEP Smith !row_does_not_fit !unclear_note !same_name",
+    "Emma Rose-IEP Smith !unclear_note !same_name",
+  ]
+}
+
 test "a row that doesn't fit its headings is flagged, and keeps its cells" {
   list = pasted(
     `First→Last→Bus / Emma→Smith→12→late / Stone, Liam→→4 / Ava→Cole→"7 / →Sari→9 / Bo→Fox→3→→`
@@ -163,6 +177,13 @@ test "a row that doesn't fit its headings is flagged, and keeps its cells" {
   expect list.pupils.map(child => cells_of(child)[2..].join(" "))
     == ["Bus=12 =late", "Bus=4", `Bus="7`, "Bus=9", "Bus=3"]
   expect list.pupils[1].name.family == "Stone" and list.pupils[1].basis is :comma
+}
+
+test "a cell under an empty heading isn't an extra one" {
+  list = pasted("First,Last, / Emma,Smith,late / Bo,Fox,,late")
+  expect cubbies(list) == ["Emma", "Bo !row_does_not_fit"]
+  expect cells_of(list.pupils[0]) == ["First=Emma", "Last=Smith", "=late"]
+  expect cells_of(list.pupils[1]) == ["First=Bo", "Last=Fox", "=", "=late"]
 }
 
 test "one filled name cell only fits if it holds a single name" {
@@ -330,6 +351,14 @@ test "a middle cell is in its record's source, even where children share a row" 
 test "a signature doesn't turn a table around" {
   list = pasted("Name→Bus / Emma Smith→3 / Liam Stone→4 / ESL Coordinator / PTA Secretary")
   expect cubbies(list)[..2] == ["Emma", "Liam"]
+}
+
+test "a line below a table can give the order of the names outside it" {
+  list = pasted("First→Last / Emma→Smith / Legal Last Name, Legal First Name / Stone Liam")
+  expect skipped_numbers(list) == [1, 3]
+  expect list.pattern == Pattern { order: :family_first, support: :weak }
+  expect records(list) == ["Emma/Smith=Emma", "Liam/Stone=Liam !may_not_be_pupil !order_guessed"]
+  expect list.pupils[1].cells == []
 }
 
 test "a few known family names don't quietly turn a table around" {

@@ -70,10 +70,20 @@ Skipped on line 1: Student ID,Name,Allergy,Bus
 	}
 }
 
-func TestNothingIsPrintedForAnotherEncoding(t *testing.T) {
+func TestReportOfNoInput(t *testing.T) {
+	const want = "Given names come first (assumed).\n\nLINE  GIVEN  FAMILY  NICKNAME  NOTES  LABEL\n"
 	var out strings.Builder
-	err := run(nil, strings.NewReader("Jos\xe9"), &out)
-	if !errors.Is(err, classlist.ErrInvalidUTF8) || out.Len() > 0 {
+	if err := run(nil, strings.NewReader(""), &out); err != nil || out.String() != want {
 		t.Errorf("got %v, and:\n%s", err, out.String())
+	}
+}
+
+func TestNothingIsPrintedForAnotherEncoding(t *testing.T) {
+	for _, args := range [][]string{nil, {"-nicknames"}} {
+		var out strings.Builder
+		err := run(args, strings.NewReader("Jos\xe9"), &out)
+		if !errors.Is(err, classlist.ErrInvalidUTF8) || out.Len() > 0 {
+			t.Errorf("%v: got %v, and:\n%s", args, err, out.String())
+		}
 	}
 }
