@@ -81,7 +81,7 @@ export fn read_list(text: Str, known_family_names: [Text]) -> ClassList {
   claim every child in result.pupils { child.basis is not :columns and child.cells.is_empty() }
 
   sifted = find_rows(text)
-  orders = sifted.orders_in_headings()
+  orders = sifted.hinted_orders()
   read_rows(sifted, KnownNames(known_family_names), orders)
 }
 
@@ -178,7 +178,7 @@ fn children_of(pupils: [Pupil]) -> List<nicknames.Child> {
   pupils.map(each => nicknames.Child { name: each.name, nickname: each.nickname })
 }
 
-fn read_rows(take sifted: Sifted, known: KnownNames, orders_in_headings: [Order]) -> ClassList {
+fn read_rows(take sifted: Sifted, known: KnownNames, hinted_orders: [Order]) -> ClassList {
   proved require every row in sifted.rows { not row.entry.concerns.has(:same_name) }
 
   claim labels_differ(result.pupils)
@@ -200,7 +200,7 @@ fn read_rows(take sifted: Sifted, known: KnownNames, orders_in_headings: [Order]
 
   rows = sifted.rows
   entries = rows.map(row => row.entry)
-  survey = pattern.find(entries, known, orders_in_headings)
+  survey = pattern.find(entries, known, hinted_orders)
   var readings = entries.map(line => reading.read(line, known, survey))
   codes.flag(entries, edit readings, known)
   pupils = label_pupils(rows, readings)

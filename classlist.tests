@@ -613,7 +613,7 @@ test "the lines outside a list have no say in how its names are read" (
   for at, child in alone.pupils { expect signed.pupils[at].name == child.name }
 }
 
-test "a list whose names all follow headings still has a pattern" {
+test "a list whose names all follow titles still has a pattern" {
   list = read_list("Boys: SATO Ken, LI Wei, Mori Haru\nGirls: Kim Jisoo", [])
   expect list.pattern == Pattern { order: :family_first, support: :clear }
 }
@@ -651,26 +651,26 @@ test "a known note in capitals changes nobody's name, at either end of a full na
   }
 }
 
-test "a heading that puts family names first isn't ignored" {
+test "a hint that puts family names first isn't ignored" {
   expect shown("Last Name\tFirst Name\nSmith\tEmma\nStone\tLiam")
     == ["Emma/Smith=Emma !order_guessed", "Liam/Stone=Liam !order_guessed"]
 }
 
-const family_headings: List<Text> = [
+const family_terms: List<Text> = [
   "Last Name", "LAST", "Surname", "Family name", "LastName", "Student Last Name",
 ]
 
-const given_headings: List<Text> = [
+const given_terms: List<Text> = [
   "First Name", "FIRST", "Forename", "Given name", "FirstName", "Student First Name",
 ]
 
-type Heading = Int where 0 <= it < 6
+type Term = Int where 0 <= it < 6
 
-test "a class is read in the order that its heading gives, whichever names are known" (
+test "a class is read in the order that its hint gives, whichever names are known" (
   children: List<Known>,
-  headings: (Heading, Heading),
+  terms: (Term, Term),
 ) {
-  (family, given) = (family_headings[headings.0], given_headings[headings.1])
+  (family, given) = (family_terms[terms.0], given_terms[terms.1])
   rows = children.map(child => child.written.words().list().reversed().join("\t") + "\n").join("")
   for shape in ["{family}\t{given}", "#\t{family}, {given}\tDOB", "Room 12 ({family} / {given})"] {
     // A known name at one end still outranks the list, but then the line is flagged.
@@ -682,7 +682,7 @@ test "a class is read in the order that its heading gives, whichever names are k
   expect shown("{given}\t{family}\nLiam\tWebb") == ["Liam/Webb=Liam"]
 }
 
-test "a line is only a heading for the order if it names both parts, side by side" {
+test "a line is only a hint if it names both parts, side by side" {
   expect shown("ID\tLast\tFirst\nSmith\tEmma")[1] == "Emma/Smith=Emma !order_guessed"
   line =
     each("Here is last year's first grade", "First Name, Last Name, First Language", "Last Name")
@@ -883,19 +883,19 @@ test "a known name that reads given first is only doubted against two voting nam
 }
 
 test "a spreadsheet's class doesn't come out backwards with no flag" {
-  heading = each("First,Last", "First Name,Last Name,Grade")
-  text = "{heading}\nEmma,Smith\nLiam,Stone\nSari"
+  hint = each("First,Last", "First Name,Last Name,Grade")
+  text = "{hint}\nEmma,Smith\nLiam,Stone\nSari"
   expect shown(text)
     == ["Smith/Emma=Smith !order_guessed", "Stone/Liam=Stone !order_guessed", "Sari/=Sari"]
-  expect read_list(text, []).skipped == [SkippedLine { line_number: 1, source: heading }]
+  expect read_list(text, []).skipped == [SkippedLine { line_number: 1, source: hint }]
 }
 
-test "a comma isn't doubted under any other heading" {
-  heading = each("Last,First", "First Grade", "First Name", "Last,First,Family Doctor")
-  expect shown("{heading}\nSmith,Emma\nStone,Liam") == ["Emma/Smith=Emma", "Liam/Stone=Liam"]
+test "a comma isn't doubted under any other hint" {
+  hint = each("Last,First", "First Grade", "First Name", "Last,First,Family Doctor")
+  expect shown("{hint}\nSmith,Emma\nStone,Liam") == ["Emma/Smith=Emma", "Liam/Stone=Liam"]
 }
 
-test "where headings disagree, family names come first and every comma is doubted" {
+test "where hints disagree, family names come first and every comma is doubted" {
   text = typed("Last,First / Smith,Emma / Stone Liam")
   list = read_list("{text}\nFirst,Last", [])
   expect skipped_numbers(list) == [1, 4]
@@ -904,12 +904,12 @@ test "where headings disagree, family names come first and every comma is doubte
   expect cubbies(read_list(text, [])) == ["Emma", "Liam !order_guessed"]
 }
 
-test "a name's order is flagged just where its comma goes against the list's heading" (
+test "a name's order is flagged just where its comma goes against the list's hint" (
   children: List<Child>,
-  headings: (Heading, Heading),
+  terms: (Term, Term),
   knows_families: Bool,
 ) {
-  (family, given) = (family_headings[headings.0], given_headings[headings.1])
+  (family, given) = (family_terms[terms.0], given_terms[terms.1])
   known: List<Text> = if knows_families { family_names } else { [] }
   rows = children.map(child => "\n{child.written(:given_first)}").join("")
   bare = read_list(rows, known)
@@ -1188,7 +1188,7 @@ test "whatever is on bullets under the children is flagged, and changes nobody's
   }
 }
 
-test "a heading with other words in it still puts family names first" {
+test "a hint with other words in it still puts family names first" {
   text = each(
     "First grade list (last name first):\n1. Smith Emma\n2. Stone Liam",
     "First Grade - Last Name, First Name\n1. Smith Emma\n2. Stone Liam",
@@ -1203,7 +1203,7 @@ test "a heading with other words in it still puts family names first" {
     == ["Emma/Smith=Emma", "Liam/Stone=Liam"]
 }
 
-test "a heading with other words in it still puts commas in doubt" {
+test "a hint with other words in it still puts commas in doubt" {
   expect records(read_both_ways("Child's First Name,Child's Last Name\nEmma,Smith\nLiam,Stone"))
     == ["Smith/Emma=Smith !order_guessed", "Stone/Liam=Stone !order_guessed"]
 }
@@ -1224,13 +1224,13 @@ const grades: List<Text> = [
   "First  grade ",
 ]
 
-test "a heading does all that its plain form does, whatever stands before both names" (
+test "a hint does all that its plain form does, whatever stands before both names" (
   children: [Child; 3],
-  headings: (Heading, Heading),
+  terms: (Term, Term),
   order: Order,
   extras: (Pick, Pick),
 ) {
-  (family, given) = (family_headings[headings.0], given_headings[headings.1])
+  (family, given) = (family_terms[terms.0], given_terms[terms.1])
   (left, right) = if order is :family_first { (family, given) } else { (given, family) }
   (qualifier, grade) = (qualifiers[extras.0], grades[extras.1])
   rows = children.map(child => "\n{child.written(order)}").join("") + "\nWebb,Liam"
@@ -1253,16 +1253,16 @@ test "a heading does all that its plain form does, whatever stands before both n
         .replace("<1>", "{qualifier} {first}")
         .replace("<2>", "{qualifier} {second}")
 
-      // In small letters, "Bus Route,first,last" is a child with a note, and not a heading.
+      // In small letters, "Bus Route,first,last" is a child with a note, and not a hint.
       if shape.starts_with("Bus") and first != left { continue }
       expect read_under(wordy, rows) == read_under(plain, rows)
     }
   }
 }
 
-// Leaves out any record of the heading itself.
-fn read_under(heading: Str, rows: Str) -> (Pattern, List<(Name, List<Concern>)>) {
-  list = read_list(heading + rows, [])
+// Leaves out any record of the hint itself.
+fn read_under(hint: Str, rows: Str) -> (Pattern, List<(Name, List<Concern>)>) {
+  list = read_list(hint + rows, [])
   below = list.pupils.filter(child => child.line_number > 1)
   (list.pattern, below.map(child => (child.name, child.concerns)))
 }

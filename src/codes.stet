@@ -47,7 +47,7 @@ spec fn is_kept(before: Reading, after: Reading) -> Bool {
 
 // "Ayu, Vegetarian" can't be told from "Kim, Am".
 fn has_note_for_given_name(line: Entry, found: Reading) -> Bool {
-  line.divider is some(:comma(before) | :column(before))
+  line.divider is some(:comma(before) | :tab_or_bar(before))
     and found.order is :family_first
     and vocabulary.is_note_word(line.words[before])
 }

@@ -10,7 +10,7 @@ import ./vocabulary { word_set }
 const header_names =
   word_set("aide bcc cc date email fax from fwd phone re sent subject teacher tel to")
 
-const heading_words = word_set("""
+const title_words = word_set("""
   boys children class classroom elementary family first firstname forename forwarded full girls
   given grade homeroom kids kindergarten last lastname list message name names new office original
   primary pupil pupils room roster school student students surname teacher total year
@@ -27,17 +27,15 @@ const prose_words = word_set("""
 
 // A word in one of these lists can get a child's line skipped.
 claim every word in header_names { reserved.header_names.has(word) }
-claim every word in heading_words { reserved.heading_words.has(word) }
+claim every word in title_words { reserved.title_words.has(word) }
 claim every word in openers { reserved.openers.has(word) }
 claim every word in closers { reserved.closers.has(word) }
 claim every word in prose_words { reserved.prose_words.has(word) }
 
-// Such as "Class List" or "Last Name, First Name".
-pub fn is_heading(words: [Text]) -> Bool { count_heading_words(words) >= min(words.size, 2) }
+// A title says what a list holds, as "Class List" and "Last Name, First Name" do.
+pub fn is_title(words: [Text]) -> Bool { count_title_words(words) >= min(words.size, 2) }
 
-pub fn count_heading_words(words: [Text]) -> Int {
-  words.count(word => heading_words.has(key(word)))
-}
+pub fn count_title_words(words: [Text]) -> Int { words.count(word => title_words.has(key(word))) }
 
 pub fn is_sign_off(content: Str) -> Bool {
   words = unicode.split_where(content, c => c.is_space() or c is ',' | '!')
@@ -47,13 +45,13 @@ pub fn is_sign_off(content: Str) -> Bool {
 // Reports whether a line reads as a mail header, a greeting, an adult's name, a sentence or a
 // sign-off.
 pub fn is_correspondence(content: Str, parsed: Entry) -> Bool {
-  is_header(content)
+  is_mail_header(content)
     or is_sign_off(content)
     or addresses_adult(parsed)
     or is_sentence(content, parsed)
 }
 
-pub fn is_header(content: Str) -> Bool {
+pub fn is_mail_header(content: Str) -> Bool {
   content.cut(':') is (name, some(_)) and header_names.has(key(name))
 }
 

@@ -13,9 +13,9 @@ import ./vocabulary { is_note_word, is_particle }
 // What divides a name's words in two, and how many of them come before it.
 pub type Divider =
   | comma(Size)
-  | column(Size)
-  // A table's given and family columns, in the order that its headings give.
-  | headings(Size, Order)
+  | tab_or_bar(Size)
+  // A table's given and family columns, in the order that they stand.
+  | columns(Size, Order)
 
 pub data Entry {
   // In the order that they were written.
@@ -29,7 +29,7 @@ pub data Entry {
 
 pub fn Entry.is_surely_pupil(self) -> Bool { not @concerns.has(:may_not_be_pupil) }
 
-pub fn Entry.is_by_columns(self) -> Bool { @divider is some(:headings(_, _)) }
+pub fn Entry.is_by_columns(self) -> Bool { @divider is some(:columns(_, _)) }
 
 pub spec fn Entry.is_spelled_as_in(self, text: Str) -> Bool {
   is_in(@suffix, text) and every word in @words { is_in(word, text) }
@@ -78,7 +78,7 @@ pub fn parse(content: Str, prefers_full_name: Bool = false) -> Entry {
 
     match token.kind {
       :comma => divider = :comma(entry.words.size)
-      :column => if divider is none { divider = :column(entry.words.size) }
+      :tab_or_bar => if divider is none { divider = :tab_or_bar(entry.words.size) }
       :word if entry.takes_as_suffix(found[at..]) => {
         entry.suffix = token.text
         if divider is some(:comma(_)) and entry.divider is none and may_be_initials(found[at..]) {
@@ -135,7 +135,7 @@ pub fn parse_columns(left: Str, right: Str, order: Order) -> Entry {
   for aside in left_asides + right_asides { entry.add_aside(aside) }
 
   if entry.words.pop() is some(last) { entry.words.push(without_full_stop(last)) }
-  entry.divider = :headings(before, order)
+  entry.divider = :columns(before, order)
   entry
 }
 
@@ -165,7 +165,7 @@ fn Entry.add_cell(edit self, cell: Str) -> List<Token> {
   for token in found {
     has_begun = @words.size > start
     match token.kind {
-      :comma | :column => has_divider = has_begun
+      :comma | :tab_or_bar => has_divider = has_begun
       :word if has_several_names and @has_room_for_suffix() and vocabulary.is_suffix(token.text) =>
         @suffix = token.text
       :word if could_be_name(token.text) => {
@@ -249,7 +249,7 @@ fn is_name_in_quotes(line: [Token]) -> Bool {
     and not vocabulary.is_suffix(next.text)
   before = line[..at].filter(is_bare_name).map(token => token.text)
   if before.is_empty() { return not name_goes_on }
-  is_one_name(before) and line[at - 1].kind is :comma | :column and not name_goes_on
+  is_one_name(before) and line[at - 1].kind is :comma | :tab_or_bar and not name_goes_on
 }
 
 fn is_bare_name(token: Token) -> Bool { token.kind is :word and could_be_name(token.text) }
@@ -276,7 +276,7 @@ fn may_be_initials(rest: [Token]) -> Bool {
 fn is_name_token(token: Token) -> Bool { token.kind is :word and is_plain_name(token.text) }
 
 pub fn Entry.is_particle_at(self, at: Size) -> Bool {
-  follows_divider = @divider is some(:comma(before) | :column(before)) and before == at
+  follows_divider = @divider is some(:comma(before) | :tab_or_bar(before)) and before == at
   is_particle(@words[at])
     or (at > 0 and not follows_divider and vocabulary.is_de_la(@words[at - 1], @words[at]))
 }

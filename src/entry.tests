@@ -56,7 +56,7 @@ test "a note word in capitals is a family name before a comma or a single name" 
 test "only a divider between two parts of the name counts" {
   expect parse(each("Lee, Ann", "Lee,\tAnn,", `"Lee, Ann"`, `"Lee","Ann"`))
     == Entry { words: ["Lee", "Ann"], divider: :comma(1) }
-  expect parse("Ann\t\tLee") == Entry { ..ann_lee(), divider: :column(1) }
+  expect parse("Ann\t\tLee") == Entry { ..ann_lee(), divider: :tab_or_bar(1) }
   expect parse(each("Ann Lee,", "Ann Lee;", "Ann Lee.", "| Ann Lee |")) == ann_lee()
 }
 
@@ -149,7 +149,7 @@ test "no word of a name cell is a note for its meaning or its capitals" {
   right = each("New", "Paz Male", "has glasses", "III")
   expect parse_columns(left, right, :family_first) == Entry {
     words: "{left} {right}".words().map(word => "{word}"),
-    divider: :headings(left.words().count(), :family_first),
+    divider: :columns(left.words().count(), :family_first),
   }
 }
 

@@ -109,15 +109,15 @@ pub fn filled_beyond(texts: [Text], size: Size) -> List<Text> {
   texts[min(size, texts.size)..].filter(text => not text.is_empty())
 }
 
-pub spec fn are_paired(paired: [Cell], titles: [Text], texts: [Text]) -> Bool {
+pub spec fn are_paired(paired: [Cell], heading_texts: [Text], texts: [Text]) -> Bool {
   opaque
 
-  extra = texts[min(titles.size, texts.size)..].filter(text => not text.is_empty())
-  paired.size == titles.size + extra.size and every at, cell in paired {
-    if at >= titles.size {
-      cell.heading == "" and cell.text == extra[at - titles.size]
+  extra = texts[min(heading_texts.size, texts.size)..].filter(text => not text.is_empty())
+  paired.size == heading_texts.size + extra.size and every at, cell in paired {
+    if at >= heading_texts.size {
+      cell.heading == "" and cell.text == extra[at - heading_texts.size]
     } else {
-      cell.heading == titles[at]
+      cell.heading == heading_texts[at]
         and if at < texts.size { cell.text == texts[at] } else { cell.text == "" }
     }
   }

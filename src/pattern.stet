@@ -22,15 +22,15 @@ pub data Survey {
   pattern: Pattern,
   // Two or more voting names begin with a family name in capitals.
   has_leading_capitals: Bool = false,
-  has_given_first_heading: Bool = false,
+  has_given_first_hint: Bool = false,
 }
 
 // A title or a signature, such as "ESL Coordinator", says nothing about how the list writes names.
 // But if every line is in doubt, as after "Boys:" and "Girls:", then those lines are the list.
-pub fn find(entries: [Entry], known: KnownNames, headings: [Order]) -> Survey {
+pub fn find(entries: [Entry], known: KnownNames, hints: [Order]) -> Survey {
   sure = entries.filter(has_say)
-  if sure.is_empty() { return infer(entries, known, headings) }
-  var found = infer(sure, known, headings)
+  if sure.is_empty() { return infer(entries, known, hints) }
+  var found = infer(sure, known, hints)
 
   // Where just a few names have a star, the rest are in doubt, though they're most of the class.
   is_disputed = found.pattern.support is :assumed
@@ -43,7 +43,7 @@ pub fn find(entries: [Entry], known: KnownNames, headings: [Order]) -> Survey {
 // A name that's read by two columns shows nothing about how the others are written.
 pub fn has_say(line: Entry) -> Bool { line.is_surely_pupil() and not line.is_by_columns() }
 
-fn infer(entries: [Entry], known: KnownNames, headings: [Order] = []) -> Survey {
+fn infer(entries: [Entry], known: KnownNames, hints: [Order] = []) -> Survey {
   spec votes = votes_of(entries, known)
 
   claim result.has_leading_capitals == (votes.leading_capitals >= 2)
@@ -80,9 +80,9 @@ fn infer(entries: [Entry], known: KnownNames, headings: [Order] = []) -> Survey 
   }
 
   Survey {
-    pattern: tally.pattern(headings.has(:family_first)),
+    pattern: tally.pattern(hints.has(:family_first)),
     has_leading_capitals: tally.has_leading_capitals(),
-    has_given_first_heading: headings.has(:given_first),
+    has_given_first_hint: hints.has(:given_first),
   }
 }
 
@@ -116,7 +116,7 @@ pub spec fn votes_of(entries: [Entry], known: KnownNames) -> Votes {
 }
 
 pub spec fn can_vote(line: Entry) -> Bool {
-  line.words.size >= 2 and line.divider is not some(:comma(_) | :headings(_, _))
+  line.words.size >= 2 and line.divider is not some(:comma(_) | :columns(_, _))
 }
 
 pub spec fn votes_for(line: Entry, known: KnownNames, order: Order) -> Bool {
@@ -156,9 +156,9 @@ fn Tally.is_clear(self, order: Order) -> Bool {
     or (meets_margin(votes, against) and (not needs_half or 2 * votes >= @without_commas()))
 }
 
-// A heading sets the order, but only the names can make it clear.
-fn Tally.pattern(self, has_family_first_heading: Bool) -> Pattern {
-  order: Order = if has_family_first_heading or @family_first > @given_first {
+// A hint sets the order, but only the names can make it clear.
+fn Tally.pattern(self, has_family_first_hint: Bool) -> Pattern {
+  order: Order = if has_family_first_hint or @family_first > @given_first {
     :family_first
   } else {
     :given_first
@@ -171,6 +171,6 @@ fn Tally.pattern(self, has_family_first_heading: Bool) -> Pattern {
 
   Pattern {
     order,
-    support: if has_family_first_heading or @family_first > 0 { :weak } else { :assumed },
+    support: if has_family_first_hint or @family_first > 0 { :weak } else { :assumed },
   }
 }

@@ -136,7 +136,7 @@ pub spec fn shows_vote(order: Order, basis: Basis, line: Entry, known: KnownName
 }
 
 fn choose_split(line: Entry, found: Clues, usual: Pattern) -> Split {
-  if line.divider is some(:headings(before, order)) {
+  if line.divider is some(:columns(before, order)) {
     size = if order is :family_first { before } else { line.words.size - before }
 
     // Beside a given cell such as "-", the family cell has the child's only name.
@@ -168,7 +168,7 @@ fn choose_split(line: Entry, found: Clues, usual: Pattern) -> Split {
 }
 
 fn count_family_words(line: Entry, found: Clues, order: Order) -> Size {
-  if line.divider is some(:column(before)) {
+  if line.divider is some(:tab_or_bar(before)) {
     return if order is :family_first { before } else { line.words.size - before }
   }
 
@@ -246,7 +246,7 @@ fn order_concern(split: Split, found: Clues, survey: Survey) -> Concern? {
   usual = survey.pattern
   match split.basis {
     // Under "First,Last", the comma in "Emma,Smith" may only separate two cells.
-    :comma if survey.has_given_first_heading => :order_guessed
+    :comma if survey.has_given_first_hint => :order_guessed
     :one_name | :comma | :columns => none
     :capitals if found.known.order() is some(other) and other != split.order => :conflicting_clues
     :capitals | :known_name if split.order != usual.order => :against_pattern
@@ -292,7 +292,7 @@ fn is_size_certain(
   if known.has(family) {
     neighbor = if split.order is :family_first { given.first_items(1) } else { given.last_items(1) }
     return has_one_given_name
-      or (line.divider is some(:column(_)) and given.size == 2 and not known.has(neighbor))
+      or (line.divider is some(:tab_or_bar(_)) and given.size == 2 and not known.has(neighbor))
   }
 
   // A particle may be a name itself, as in An Van Tran, unless it's the only part with no capital.

@@ -31,7 +31,7 @@ pub spec fn is_note_word(word: Str) -> Bool { notes.has(key(word.trim_suffix("!"
 
 pub spec fn is_particle(word: Str) -> Bool { particles.has(key(word)) or exact_particles.has(word) }
 
-pub const heading_words = set_of("""
+pub const title_words = set_of("""
   boys children class classroom elementary family first firstname forename forwarded full girls
   given grade homeroom kids kindergarten last lastname list message name names new office original
   primary pupil pupils room roster school student students surname teacher total year

@@ -7,7 +7,7 @@ import ./email
 import ./entry { Entry }
 import ./headings { Cell }
 import ./lines { Line }
-import ./order_heading
+import ./order_hint
 import ./plain { Typed }
 import ./spelling
 import ./tokens { Token }
@@ -43,8 +43,8 @@ pub fn sift(pasted: [Line]) -> Sifted {
 
     if not line.is_item() and email.is_footer(line.content) {
       sifted.skip(line.number, line.source)
-    } else if cut_before_name(line) is some((heading, rest)) {
-      sifted.skip(line.number, heading)
+    } else if cut_before_name(line) is some((title, rest)) {
+      sifted.skip(line.number, title)
       sifted.add_children(rest, is_stray: true)
     } else if is_skipped(line) {
       sifted.skip(line.number, line.source)
@@ -71,7 +71,7 @@ fn outline_of(pasted: [Line]) -> Outline {
   for line in pasted {
     if not line.is_item() { continue }
 
-    // "1. NEW - Ann Lee" reads as a heading, but has a numbered name.
+    // "1. NEW - Ann Lee" reads as a title, but has a numbered name.
     if not is_skipped(line) { untagged += 1 } else if cut_before_name(line) is none { continue }
     if line.is_numbered { numbered += 1 }
     if line.bullet_indent is some(indent) { indents.push(indent) }
@@ -92,15 +92,15 @@ fn Outline.leaves_out(self, line: Line) -> Bool {
   @is_numbered or (@outer_indent is some(outer) and outer < indent)
 }
 
-// A heading such as "ID | Last | First" isn't skipped, but it's in doubt.
-pub fn Sifted.orders_in_headings(self) -> List<Order> {
+// A hint such as "ID | Last | First" isn't skipped, but it's in doubt.
+pub fn Sifted.hinted_orders(self) -> List<Order> {
   in_doubt = @rows.filter_map(row => if row.entry.is_surely_pupil() {
     none
   } else {
-    order_heading.read(row.source)?.order
+    order_hint.read(row.source)?.order
   })
 
-  @skipped.filter_map(line => order_heading.read(line.source)?.order) + in_doubt
+  @skipped.filter_map(line => order_hint.read(line.source)?.order) + in_doubt
 }
 
 pub spec fn Sifted.has_line(self, line: Line) -> Bool {
@@ -110,11 +110,11 @@ pub spec fn Sifted.has_line(self, line: Line) -> Bool {
     })
 }
 
-// A plainly typed name is only skipped if it reads as a heading, or as a part of the email.
+// A plainly typed name is only skipped if it reads as a title, or as a part of the email.
 pub spec fn may_be_skipped(line: Line) -> Bool {
   every typed: Typed {
     if typed.is_name() and line.content == typed.text() {
-      email.is_heading(typed.words) or (not line.is_item() and reads_as_email(line.content))
+      email.is_title(typed.words) or (not line.is_item() and reads_as_email(line.content))
     }
   }
 }
@@ -128,7 +128,7 @@ pub spec fn is_just_name(source: Str, typed: Typed) -> Bool {
 
   typed.is_name()
     and typed.is_on(source)
-    and not email.is_heading(typed.words)
+    and not email.is_title(typed.words)
     and not (source == typed.text() and reads_as_email(source))
 }
 
@@ -162,8 +162,8 @@ pub spec fn Row.is_from(self, line: Line) -> Bool {
 fn is_skipped(line: Line) -> Bool {
   parsed = entry.parse(line.content)
   parsed.words.is_empty()
-    or email.is_heading(parsed.words)
-    or (words_in_plain_form(line.content, parsed) is some(words) and email.is_heading(words))
+    or email.is_title(parsed.words)
+    or (words_in_plain_form(line.content, parsed) is some(words) and email.is_title(words))
     or (not line.is_item() and email.is_correspondence(line.content, parsed))
 }
 
@@ -171,11 +171,11 @@ fn is_skipped(line: Line) -> Bool {
 // called ID Legal. So a line that gives an order is also judged by the name in its plain form.
 fn words_in_plain_form(content: Str, parsed: Entry) -> List<Text>? {
   if parsed.notes.is_empty() { return none }
-  entry.parse((try order_heading.read(content)).plain_form, prefers_full_name: true).words
+  entry.parse((try order_hint.read(content)).plain_form, prefers_full_name: true).words
 }
 
-fn may_be_order_heading(content: Str, parsed: Entry) -> Bool {
-  words_in_plain_form(content, parsed) is some(words) and email.count_heading_words(words) > 0
+fn may_be_order_hint(content: Str, parsed: Entry) -> Bool {
+  words_in_plain_form(content, parsed) is some(words) and email.count_title_words(words) > 0
 }
 
 pub fn Sifted.skip(edit self, line_number: Int, source: Str) {
@@ -219,7 +219,7 @@ fn split_children(content: Str) -> List<Str> {
   // This is tried first, since the "and" in "Cy Ray - sits with Ann and Bo" is part of a note.
   by_comma = pieces_between(content, tokens.is_comma)
   if are_children(by_comma) {
-    return if may_be_order_heading(content, entry.parse(content)) { [content] } else { by_comma }
+    return if may_be_order_hint(content, entry.parse(content)) { [content] } else { by_comma }
   }
 
   if split_last_at_and(by_comma) is some(pieces) and are_children(pieces) {
@@ -296,16 +296,16 @@ fn is_single_name(piece: Str) -> Bool {
     and not vocabulary.is_suffix(word)
 }
 
-// Returns the heading or the tag that begins a child's line, and then the rest.
+// Returns the title or the tag that begins a child's line, and then the rest.
 fn cut_before_name(line: Line) -> (Str, Line)? {
   claim if result is some((_, named)) { is_part_of(named, line) }
   claim every typed: Typed {
     if typed.is_plain() and line.content == typed.text() { result is none }
   }
 
-  // The colon ends a heading in "NEW - Blue Room: Ann Lee", but in "New student - Cy Ray: shy" it
+  // The colon ends a title in "NEW - Blue Room: Ann Lee", but in "New student - Cy Ray: shy" it
   // only begins a note.
-  at_colon = cut_heading(line)
+  at_colon = cut_title(line)
   if at_colon is some((_, rest))
       and entry.resembles_name(entry.parse(rest.content).words.join(" ")) {
     return at_colon
@@ -319,7 +319,7 @@ spec fn is_part_of(part: Line, line: Line) -> Bool {
 }
 
 // Cuts a line such as "New student: Ann Lee" at its colon.
-fn cut_heading(line: Line) -> (Str, Line)? {
+fn cut_title(line: Line) -> (Str, Line)? {
   claim if result is some((_, named)) { is_part_of(named, line) }
   claim every typed: Typed {
     if typed.is_plain() and line.content == typed.text() { result is none }
@@ -327,12 +327,12 @@ fn cut_heading(line: Line) -> (Str, Line)? {
     plain.text_has_no_punctuation(typed, 0)
   }
 
-  (heading, rest) = line.content.cut(':')
+  (title, rest) = line.content.cut(':')
   after = Line { ..line, content: spelling.trim(try rest) }
-  words = unicode.words(heading).map(word => "{word}")
-  is_heading =
-    not words.is_empty() and email.is_heading(words) and not email.is_header(line.content)
-  if is_heading and not is_skipped(after) { (heading, after) } else { none }
+  words = unicode.words(title).map(word => "{word}")
+  is_title =
+    not words.is_empty() and email.is_title(words) and not email.is_mail_header(line.content)
+  if is_title and not is_skipped(after) { (title, after) } else { none }
 }
 
 // Cuts a line such as "IEP - Ann Lee" or "ELL: Lee, Ann".
@@ -362,7 +362,7 @@ fn may_be_full_name(words: [Text]) -> Bool {
   words.size >= 2
     and words.all(word => vocabulary.is_particle(word) or not spelling.is_lowercase(word))
     and not vocabulary.is_note_word(words[0])
-    and not email.is_heading(words)
+    and not email.is_title(words)
 }
 
 // Cuts a line such as "7. Room 12 - Ann Lee", which has a number or a bullet and would be skipped.
@@ -372,9 +372,12 @@ fn cut_tag(line: Line) -> (Str, Line)? {
     if typed.is_plain() and line.content == typed.text() { result is none }
   }
 
-  if not line.is_item() or not is_skipped(line) or email.is_header(line.content) { return none }
+  if not line.is_item() or not is_skipped(line) or email.is_mail_header(line.content) {
+    return none
+  }
+
   found = tokens.scan(line.content)
-  mark = try found.first_where(token => token.kind is :remark | :column)
+  mark = try found.first_where(token => token.kind is :remark | :tab_or_bar)
   tag = spelling.trim(line.content[..line.content.size - mark.onward.size])
   after = Line { ..line, content: if mark.kind is :remark { mark.text } else { mark.onward } }
   if tag.is_empty() or is_skipped(after) { none } else { (tag, after) }
@@ -382,7 +385,7 @@ fn cut_tag(line: Line) -> (Str, Line)? {
 
 fn is_doubtful(content: Str, parsed: Entry) -> Bool {
   content.ends_with(":")
-    or email.count_heading_words(parsed.words) > 0
-    or may_be_order_heading(content, parsed)
+    or email.count_title_words(parsed.words) > 0
+    or may_be_order_hint(content, parsed)
     or email.is_correspondence(content, parsed)
 }

@@ -56,7 +56,7 @@ test "a bullet is doubted beside two names that are numbered or further left, ev
   expect shown("  - Cy\n{others}")[0] == "Cy !may_not_be_pupil"
 }
 
-test "a bullet isn't doubted for one other name, for headings, or if it has a number too" {
+test "a bullet isn't doubted for one other name, for titles, or if it has a number too" {
   others = each("1. Ann", "1. Ann\n- Bo", "1. Boys\n2. Girls", "- Boys:\n- Girls:", "1.\n2.")
   expect shown("  - Cy\n{others}")[0] == "Cy"
   expect shown("- Ann\n- Bo\n  - 1. Cy") == ["Ann", "Bo", "Cy"]
@@ -75,14 +75,14 @@ test "one child's line isn't taken for several" {
   ) == ["Paz Soto Ana Luz"]
 }
 
-test "a name after a heading is read, and flagged" {
+test "a name after a title is read, and flagged" {
   text = "Teacher: Pat Jones\nNew student: Ann Lee"
   expect shown(text) == ["Ann Lee !may_not_be_pupil"]
   expect sift(lines.split(text)).skipped.map(line => line.source)
     == ["Teacher: Pat Jones", "New student"]
 }
 
-test "a tag is cut off a line with a number, and a heading with a number is still skipped" {
+test "a tag is cut off a line with a number, and a title with a number is still skipped" {
   expect shown("1. Room 12\tAnn Lee") == ["Ann Lee !may_not_be_pupil"]
   expect sift(lines.split("1. NEW - Ann Lee")).skipped.map(line => line.source) == ["NEW"]
   expect shown(each("1. Grade 3 - Room 12", "1. Teacher: Pat Jones", "Room 12 - Pat Jones")) == []
@@ -110,12 +110,12 @@ test "nothing is cut off without a known tag, a dash or a colon, and a full name
   expect sift(lines.split(line)).skipped == []
 }
 
-test "a heading that begins with a tag's word is still skipped whole" {
+test "a title that begins with a tag's word is still skipped whole" {
   source = each("Class: Mrs. Jones", "Room - Mr. Pat Jones", "NEW - Class List", "NEW - see below")
   expect sift(lines.split(source)) == Sifted { skipped: [SkippedLine { line_number: 1, source }] }
 }
 
-test "a heading that begins with a tag is cut at its colon, if a name follows" {
+test "a title that begins with a tag is cut at its colon, if a name follows" {
   name = each("Ann Lee", "Sari")
   expect shown("New student - Second Grade: {name}") == ["{name} !may_not_be_pupil"]
 }

@@ -9,7 +9,7 @@ import ./lines { Line }
 import ./plain { Typed }
 import ./sifting { Row, Sifted, is_just_name }
 
-// Also returns the orders that any headings give, other than the tables' heading rows.
+// Also returns the orders that any hints give.
 pub fn sift(sources: [Str]) -> (Sifted, List<Order>) {
   claim every row in result.0.rows { is_from(row, sources, headings.roles_of(sources)) }
   claim every at, source in sources { keeps(result.0, at + 1, source) }
@@ -18,7 +18,7 @@ pub fn sift(sources: [Str]) -> (Sifted, List<Order>) {
   roles = headings.roles_of(sources)
   (inside, orders) = sift_tables(sources, roles)
   outside = sift_outside(sources, roles, is_doubted: not inside.rows.is_empty())
-  all_orders = orders + outside.orders_in_headings()
+  all_orders = orders + outside.hinted_orders()
   (merge(inside, outside), all_orders)
 }
 
@@ -148,7 +148,7 @@ fn sift_tables(sources: [Str], roles: [Role]) -> (Sifted, List<Order>) {
   (sifted, orders)
 }
 
-// Adds a row's children, or else skips it. Returns any order that its name cell gives as a heading.
+// Adds a row's children, or else skips it. Returns any order that its name cell hints at.
 fn add_row(
   edit sifted: Sifted,
   number: Int,
@@ -174,7 +174,7 @@ fn add_row(
     sifted.skip(number, source)
   }
 
-  named.orders_in_headings()
+  named.hinted_orders()
 }
 
 // Reads just the cells of a row that hold its name.

@@ -254,9 +254,10 @@ fn DrawnTable.write(self, texts: [Text], has_outer_bars: Bool = false) -> Text {
 test "tables that are written out read back with every name and cell" (drawn: DrawnTables) {
   var sources = List<Text>(), expected = List<(Int, Name, Order, List<Text>)>()
   for sheet in drawn {
-    titles = sheet.arrange(["First Name", "Surname", "Teacher", "Notes, if any"])
-    is_given_first = (titles.find("First Name") else 0) < (titles.find("Surname") else 0)
-    sources.push(sheet.write(titles))
+    heading_texts = sheet.arrange(["First Name", "Surname", "Teacher", "Notes, if any"])
+    is_given_first =
+      (heading_texts.find("First Name") else 0) < (heading_texts.find("Surname") else 0)
+    sources.push(sheet.write(heading_texts))
     for row in sheet.rows {
       name = Name { given: given_cells[row.given], family: family_cells[row.family] }
       texts = sheet.arrange([
@@ -266,7 +267,7 @@ test "tables that are written out read back with every name and cell" (drawn: Dr
         other_cells[row.others[1]],
       ])
       sources.push(sheet.write(texts, row.has_outer_bars))
-      paired = List.filled_by(4, column => "{titles[column]}={texts[column]}")
+      paired = List.filled_by(4, column => "{heading_texts[column]}={texts[column]}")
       expected.push(
         (sources.size, name, if is_given_first { :given_first } else { :family_first }, paired)
       )
@@ -371,8 +372,8 @@ test "a few known family names don't quietly turn a table around" {
 test "a jumbled row keeps every letter in its cells, and only its name cells give its name" (
   rows: [Jumble; 3],
 ) {
-  for titles in ["Last\tFirst", "First|Bus|Last", "Bus,Name"] {
-    text = "{titles}\n{rows.map(picks => jumbled(picks)).join("\n")}"
+  for heading_texts in ["Last\tFirst", "First|Bus|Last", "Bus,Name"] {
+    text = "{heading_texts}\n{rows.map(picks => jumbled(picks)).join("\n")}"
     for child in read_table(text, ["Paz"]).pupils.filter(each => not each.cells.is_empty()) {
       expect not child.name.given.is_empty()
       expect letters(child.cells.map(cell => cell.text).join(""))

@@ -8,8 +8,8 @@ import ./spelling { is_dash, is_padding, trim }
 pub type Kind =
   | word
   | comma
-  // A tab or a bar, as between the cells of a table.
-  | column
+  // As between the cells of a table.
+  | tab_or_bar
   | quoted
   | parenthesized
   | bracketed
@@ -128,7 +128,7 @@ fn cut_token(line: Str, first: Char) -> (Kind, Str, Str) {
 
   after = line[first.utf8_size()..]
   match first {
-    '\t' | '|' => (:column, "", after)
+    '\t' | '|' => (:tab_or_bar, "", after)
     '(' | '（' => cut_aside(:parenthesized, after, "(（", ")）")
     '[' | '{' | '<' => cut_aside(:bracketed, after, "[\{<", "]}>")
     '"' | '“' | '”' | '„' | '«' | '「' => cut_aside(:quoted, after, "", `"“”»」`)

@@ -15,7 +15,9 @@ test "hyphens and apostrophes stay in their words" {
   expect shown("'Alisi Ala' Tu'i") == "'Alisi/Ala'/Tu'i"
 }
 
-test "commas and tabs separate" { expect shown("Lee,Ann \tBo") == "Lee/comma=/Ann/column=/Bo" }
+test "commas and tabs separate" {
+  expect shown("Lee,Ann \tBo") == "Lee/comma=/Ann/tab_or_bar=/Bo"
+}
 
 test "quotes and brackets enclose" {
   expect shown("Rob {each(`"Bo"`, "“Bo”", "„Bo“", "« Bo »", "'Bo'", "‘Bo’")} Hall")

@@ -1,41 +1,41 @@
-// Finds the order of names that a list's heading gives.
+// Finds the lines that say in which order a list writes its names, such as "(last name first)".
 
 import unicode
 import ./clues { Order }
 import ./vocabulary { word_set }
 
-const family_headings = word_set("family last lastname surname")
+const family_words = word_set("family last lastname surname")
 
-const given_headings = word_set("first firstname forename given")
+const given_words = word_set("first firstname forename given")
 
-pub data OrderHeading {
+pub data OrderHint {
   order: Order,
-  // The heading without "first grade", or the words that stand before both names alike.
+  // The line without "first grade", or the words that stand before both names alike.
   plain_form: Text,
 }
 
 // "Last Name, First Name" and "Legal First,Legal Last" give an order, but "last year's first week"
 // doesn't.
-pub fn read(heading: Str) -> OrderHeading? {
+pub fn read(line: Str) -> OrderHint? {
   // Every line with a note is tried, so most are ruled out before they're cut into words.
-  lowered = heading.lower_ascii()
-  if not family_headings.any(word => lowered.contains(word)) { return none }
+  lowered = line.lower_ascii()
+  if not family_words.any(word => lowered.contains(word)) { return none }
 
-  text = without_first_grade(heading)
+  text = without_first_grade(line)
   words =
     words_of(text).filter(word => word.key is not "name" | "names" | "pupil" | "student" | "s")
   keys = words.map(word => word.key)
   left = try keys.find_where(is_part_of_name)
   shared = try keys[left + 1..].find_where(is_part_of_name)
   right = left + 1 + shared
-  is_family_first = family_headings.has(keys[left])
-  if is_family_first == family_headings.has(keys[right])
+  is_family_first = family_words.has(keys[left])
+  if is_family_first == family_words.has(keys[right])
       or not keys[..left].ends_with(keys[left + 1..right]) {
     return none
   }
 
   starts = words.map(word => word.start)
-  OrderHeading {
+  OrderHint {
     order: if is_family_first { :family_first } else { :given_first },
     plain_form: text[..starts[left - shared]]
       + text[starts[left]..starts[right - shared]]
@@ -43,21 +43,21 @@ pub fn read(heading: Str) -> OrderHeading? {
   }
 }
 
-fn is_part_of_name(key: Str) -> Bool { family_headings.has(key) or given_headings.has(key) }
+fn is_part_of_name(key: Str) -> Bool { family_words.has(key) or given_words.has(key) }
 
-fn without_first_grade(heading: Str) -> Text {
-  words = words_of(heading)
+fn without_first_grade(line: Str) -> Text {
+  words = words_of(line)
   var kept = "", from: Size = 0
   for at in 1..words.size {
     if words[at - 1].key != "first" or words[at].key != "grade" { continue }
-    gap = heading[words[at - 1].end()..words[at].start]
-    if makes_phrase(gap, follows_family: at >= 2 and family_headings.has(words[at - 2].key)) {
-      kept.add(heading[from..words[at - 1].start])
+    gap = line[words[at - 1].end()..words[at].start]
+    if makes_phrase(gap, follows_family: at >= 2 and family_words.has(words[at - 2].key)) {
+      kept.add(line[from..words[at - 1].start])
       from = words[at].end()
     }
   }
 
-  kept + heading[from..]
+  kept + line[from..]
 }
 
 // First and Grade are two columns in "Last,First,Grade", and where wide gaps line the three up.

@@ -1,5 +1,5 @@
-fn shown(heading: Str) -> Text? {
-  read(heading).map(found => "{found.order.name}: {found.plain_form}")
+fn shown(line: Str) -> Text? {
+  read(line).map(found => "{found.order.name}: {found.plain_form}")
 }
 
 test shown {
