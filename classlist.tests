@@ -1,5 +1,9 @@
 import unicode
 import ./src/helpers { cubbies, letters, read_both_ways, records, shown, skipped_numbers, typed }
+import ./src/samples {
+  Casing, Child, FewFamilies, FewPicks, Known, LongFamily, LongGiven, LongName, Pick, Scrap,
+  family_names, given_names, long_family_names, long_given_names, markers, scraps,
+}
 
 test "a line becomes a record" {
   source = `2) Hall Jr., Robert F. "Bobby" - peanut allergy`
@@ -35,46 +39,6 @@ test "matching names are flagged, however they were written" {
     == ["Zoë/Lee=Zoë Lee !same_name", "Zoe\u{308}/LEE=Zoe\u{308} LEE !same_name"]
 }
 
-const given_names: List<Text> = [
-  "Zoë",
-  "Jose\u{301}",
-  "Jean-Luc",
-  "ʻIolani",
-  "D'Arcy",
-  "Taylor",
-  "Søren",
-  "Дарья",
-]
-
-const family_names: List<Text> = [
-  "O’Neil", "Nguyễn", "de la Cruz", "Ray-Fox", "McCoy", "Li", "al-Amin", "Иванова",
-]
-
-type Pick = Int where 0 <= it < 8
-
-data Child { given: Pick, family: Pick?, has_comma: Bool, has_nickname: Bool, has_note: Bool }
-
-fn Child.name(self) -> Name {
-  Name {
-    given: given_names[@given],
-    family: if @family is some(at) { family_names[at] } else { "" },
-  }
-}
-
-fn Child.written(self, order: Order) -> Text {
-  given = @name().given + if @has_nickname { " “Bo”" } else { "" }
-  family = @name().family
-  name = if @has_comma {
-    "{family}, {given}"
-  } else if order is :family_first {
-    "{family} {given}"
-  } else {
-    "{given} {family}"
-  }
-
-  name + if @has_note { " - bus 4" } else { "" }
-}
-
 test "a class that's written out reads back the same" (
   children: List<Child>,
   order: Order,
@@ -93,39 +57,6 @@ test "a class that's written out reads back the same" (
     expect pupils[at].notes.join("") == if child.has_note { "bus 4" } else { "" }
   }
 }
-
-const scraps: List<Text> = [
-  "Zoë",
-  "LEE",
-  "de",
-  "Jr.",
-  "F.",
-  "new",
-  "Class",
-  "Thanks",
-  "the",
-  "王",
-  "7",
-  "@",
-  " ",
-  " ",
-  " ",
-  " ",
-  "\n",
-  "\t",
-  ",",
-  ";",
-  ":",
-  "-",
-  "(",
-  ")",
-  "\"",
-  "'",
-  "*",
-  "\u{200b}",
-]
-
-type Scrap = Int where 0 <= it < 28
 
 test "no letter of a jumbled paste is lost, changed or repeated" (picks: List<Scrap>) {
   text = picks.map(pick => scraps[pick]).join("")
@@ -169,14 +100,6 @@ test "family first is clear from half of the names, or from capitals alone" {
   )
   expect list.pattern == Pattern { order: :family_first, support: :clear }
   expect list.pupils.all(child => child.concerns.is_empty())
-}
-
-// Which of a child's names the office has as some family's name.
-table Known | written: Str {
-  neither   | "Emma Stone"
-  given     | "Mason Stone"
-  family    | "Emma Taylor"
-  both      | "Mason Taylor"
 }
 
 test "a minority of known names never turns a child around unflagged" (
@@ -434,42 +357,6 @@ test "a footer is skipped whole whatever follows it, and changes nothing else" (
     == ClassList { ..read_list(class, []), skipped: [SkippedLine { line_number: 3, source }] }
 }
 
-const long_given_names: List<Text> = [
-  "Ana", "Mary Ann", "Min Jun", "John F.", "J. Robert", "Ana Luz M.", "La Toya", "Taylor", "An Van",
-  "María de Jesús", "Al", "Jean-Luc",
-]
-
-// Several of these are also a part of another, or a child's given name.
-const long_family_names: List<Text> = [
-  "Soto", "Paz Soto", "Paz", "Cruz", "de la Cruz", "De La Cruz", "De Los Santos", "Van", "Van Dyke",
-  "van der Berg", "Ortega y Gasset", "Soto de Paz", "St. John", "O Brien", "Taylor", "Ray-Fox",
-]
-
-type LongGiven = Int where 0 <= it < 12
-type LongFamily = Int where 0 <= it < 16
-type FewFamilies = List<LongFamily> where it.size <= 3
-
-type Casing = as_spelled | family_in_capitals | all_capitals | all_small
-
-data LongName { given: LongGiven, family: LongFamily, order: Order, casing: Casing }
-
-// Returns the given name and the family name, as they're typed.
-fn LongName.parts(self) -> (Text, Text) {
-  given = long_given_names[@given]
-  family = long_family_names[@family]
-  match @casing {
-    :as_spelled => (given, family)
-    :family_in_capitals => (given, unicode.upper(family))
-    :all_capitals => (unicode.upper(given), unicode.upper(family))
-    :all_small => (unicode.lower(given), unicode.lower(family))
-  }
-}
-
-fn LongName.written(self) -> Text {
-  (given, family) = @parts()
-  if @order is :family_first { "{family} {given}" } else { "{given} {family}" }
-}
-
 // Returns the names of three or more words that get the wrong family name, and no flag for that.
 fn quietly_misread(names: [LongName], others: Str, known: [Text]) -> List<Text> {
   pupils = read_list(names.map(name => "{name.written()}\n").join("") + others, known).pupils
@@ -544,8 +431,6 @@ test "just the lines that aren't blank come back, in order and with their own nu
   expect (read + skipped).all(((number, source)) => sources[number - 1].contains(source))
 }
 
-const markers: List<Text> = ["", "", "7. ", "12) ", "- ", "> (3) ", "•\t", "\u{200e}b) "]
-
 test "a comma decides and one name is enough, whatever else was pasted" (
   child: Child,
   marker: Pick,
@@ -589,8 +474,6 @@ const signature_lines: List<Text> = [
   "Principal Li",
   "Springfield, Oregon",
 ]
-
-type FewPicks = List<Pick> where it.size <= 8
 
 test "the lines outside a list have no say in how its names are read" (
   children: List<(LongName, Bool)>,

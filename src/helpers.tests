@@ -2,6 +2,8 @@
 
 import unicode
 import /classlist { ClassList, Pupil, read_list, read_table }
+import ./lines
+import ./sifting { Sifted }
 
 // Lets a test write a paste on one line, with " / " between its lines and an arrow for a tab.
 pub fn typed(text: Str) -> Text { text.replace(" / ", "\n").replace("→", "\t") }
@@ -27,6 +29,15 @@ pub fn records(list: ClassList) -> List<Text> {
 pub fn shown(text: Str, known: [Text] = []) -> List<Text> { records(read_list(text, known)) }
 
 fn flags_of(child: Pupil) -> Text { child.concerns.map(doubt => " !{doubt.name}").join("") }
+
+pub fn sifted(text: Str) -> Sifted { sifting.sift(lines.split(text)) }
+
+// Shows the words of each name that sifting finds, and then any concerns.
+pub fn sifted_names(text: Str) -> List<Text> {
+  sifted(text).rows.map(row => {
+    (row.entry.words + row.entry.concerns.map(doubt => "!{doubt.name}")).join(" ")
+  })
+}
 
 pub fn skipped_numbers(list: ClassList) -> List<Int> { list.skipped.map(line => line.line_number) }
 

@@ -1,9 +1,4 @@
-// Shows each row's words, and then any concerns.
-fn shown(text: Str) -> List<Text> {
-  sift(lines.split(text)).rows.map(row => {
-    (row.entry.words + row.entry.concerns.map(doubt => "!{doubt.name}")).join(" ")
-  })
-}
+import ./helpers { sifted, sifted_names }
 
 const around_a_list = """
   From: Pat Jones <pat@example.org>
@@ -23,7 +18,7 @@ const around_a_list = """
 
 test "the email around a list is skipped, and reported" {
   source = each(around_a_list.lines())
-  expect sift(lines.split(source)) == Sifted { skipped: [SkippedLine { line_number: 1, source }] }
+  expect sifted(source) == Sifted { skipped: [SkippedLine { line_number: 1, source }] }
 }
 
 test "a child whose name is also a word isn't skipped" {
@@ -37,61 +32,61 @@ test "a child whose name is also a word isn't skipped" {
     "Sari - sits with Ann",
     "Ann Lee (thanks for the form)",
   )
-  expect sift(lines.split(line)).rows.map(row => row.entry.concerns) == [[]]
+  expect sifted(line).rows.map(row => row.entry.concerns) == [[]]
 }
 
 test "a doubtful line is kept, and flagged" {
-  expect shown("Anna List") == ["Anna List !may_not_be_pupil"]
-  expect shown("Sunflowers:") == ["Sunflowers !may_not_be_pupil"]
-  expect shown("1. Dear Anna") == ["Dear Anna !may_not_be_pupil"]
+  expect sifted_names("Anna List") == ["Anna List !may_not_be_pupil"]
+  expect sifted_names("Sunflowers:") == ["Sunflowers !may_not_be_pupil"]
+  expect sifted_names("1. Dear Anna") == ["Dear Anna !may_not_be_pupil"]
 }
 
 test "a name outside the list is flagged" {
   text = each("1. Ann\n2. Bo\nPat Jones", "Thanks for waiting!\nAnn\nBo\nBest,\nPat Jones")
-  expect shown(text) == ["Ann", "Bo", "Pat Jones !may_not_be_pupil"]
+  expect sifted_names(text) == ["Ann", "Bo", "Pat Jones !may_not_be_pupil"]
 }
 
 test "a bullet is doubted beside two names that are numbered or further left, even tagged ones" {
   others = each("1. Ann\nb) Bo", "1. NEW - Ann Lee\n2. Room 12 - Bo", "- 1. Ann\n - NEW - Bo Fox")
-  expect shown("  - Cy\n{others}")[0] == "Cy !may_not_be_pupil"
+  expect sifted_names("  - Cy\n{others}")[0] == "Cy !may_not_be_pupil"
 }
 
 test "a bullet isn't doubted for one other name, for titles, or if it has a number too" {
   others = each("1. Ann", "1. Ann\n- Bo", "1. Boys\n2. Girls", "- Boys:\n- Girls:", "1.\n2.")
-  expect shown("  - Cy\n{others}")[0] == "Cy"
-  expect shown("- Ann\n- Bo\n  - 1. Cy") == ["Ann", "Bo", "Cy"]
+  expect sifted_names("  - Cy\n{others}")[0] == "Cy"
+  expect sifted_names("- Ann\n- Bo\n  - 1. Cy") == ["Ann", "Bo", "Cy"]
 }
 
 test "full names on one line are each read, and flagged" {
   text = each("Ann Lee; Bo Fox; Cy Ray;", "Ann Lee, Bo Fox (new), and Cy Ray.")
-  expect shown(text) == ["Ann Lee !shared_line", "Bo Fox !shared_line", "Cy Ray !shared_line"]
-  expect sift(lines.split("Lee, Ann; Fox, Bo")).rows.map(row => row.source)
-    == ["Lee, Ann", "Fox, Bo"]
+  expect sifted_names(text)
+    == ["Ann Lee !shared_line", "Bo Fox !shared_line", "Cy Ray !shared_line"]
+  expect sifted("Lee, Ann; Fox, Bo").rows.map(row => row.source) == ["Lee, Ann", "Fox, Bo"]
 }
 
 test "one child's line isn't taken for several" {
-  expect shown(
+  expect sifted_names(
     each("Paz Soto, Ana Luz", "Paz Soto, Ana Luz, Peanut Allergy", "Paz Soto Ana Luz; very shy")
   ) == ["Paz Soto Ana Luz"]
 }
 
 test "a name after a title is read, and flagged" {
   text = "Teacher: Pat Jones\nNew student: Ann Lee"
-  expect shown(text) == ["Ann Lee !may_not_be_pupil"]
-  expect sift(lines.split(text)).skipped.map(line => line.source)
-    == ["Teacher: Pat Jones", "New student"]
+  expect sifted_names(text) == ["Ann Lee !may_not_be_pupil"]
+  expect sifted(text).skipped.map(line => line.source) == ["Teacher: Pat Jones", "New student"]
 }
 
 test "a tag is cut off a line with a number, and a title with a number is still skipped" {
-  expect shown("1. Room 12\tAnn Lee") == ["Ann Lee !may_not_be_pupil"]
-  expect sift(lines.split("1. NEW - Ann Lee")).skipped.map(line => line.source) == ["NEW"]
-  expect shown(each("1. Grade 3 - Room 12", "1. Teacher: Pat Jones", "Room 12 - Pat Jones")) == []
+  expect sifted_names("1. Room 12\tAnn Lee") == ["Ann Lee !may_not_be_pupil"]
+  expect sifted("1. NEW - Ann Lee").skipped.map(line => line.source) == ["NEW"]
+  expect sifted_names(each("1. Grade 3 - Room 12", "1. Teacher: Pat Jones", "Room 12 - Pat Jones"))
+    == []
 }
 
 test "any full name may follow a tag" {
   name = each("Anna New", "J Hall", "Hey Jin Park", "王 小明")
-  expect shown("{each("", "1. ")}IEP - {name}") == ["{name} !may_not_be_pupil"]
-  expect shown("Twins: Ann Lee; Bo Lee")
+  expect sifted_names("{each("", "1. ")}IEP - {name}") == ["{name} !may_not_be_pupil"]
+  expect sifted_names("Twins: Ann Lee; Bo Lee")
     == ["Ann Lee !shared_line !may_not_be_pupil", "Bo Lee !shared_line !may_not_be_pupil"]
 }
 
@@ -107,29 +102,30 @@ test "nothing is cut off without a known tag, a dash or a colon, and a full name
     "IEP - Speech Therapy",
     "IEP - First Name",
   )
-  expect sift(lines.split(line)).skipped == []
+  expect sifted(line).skipped == []
 }
 
 test "a title that begins with a tag's word is still skipped whole" {
   source = each("Class: Mrs. Jones", "Room - Mr. Pat Jones", "NEW - Class List", "NEW - see below")
-  expect sift(lines.split(source)) == Sifted { skipped: [SkippedLine { line_number: 1, source }] }
+  expect sifted(source) == Sifted { skipped: [SkippedLine { line_number: 1, source }] }
 }
 
 test "a title that begins with a tag is cut at its colon, if a name follows" {
   name = each("Ann Lee", "Sari")
-  expect shown("New student - Second Grade: {name}") == ["{name} !may_not_be_pupil"]
+  expect sifted_names("New student - Second Grade: {name}") == ["{name} !may_not_be_pupil"]
 }
 
 test "an \"and\" in a note doesn't separate children" {
   note = each("(Mom and Grandma)", "- nuts & eggs", "- sits with Ann and Bo")
-  expect shown("Ann Lee, Bo Fox, Cy Ray {note}")
+  expect sifted_names("Ann Lee, Bo Fox, Cy Ray {note}")
     == ["Ann Lee !shared_line", "Bo Fox !shared_line", "Cy Ray !shared_line"]
 }
 
 test "a word that isn't a name doesn't become a child" {
   word = each("IEP", "New", "shy", "van", "Jr.", "III", "F", "F.", "3B", "(Bo)")
-  expect shown(each("Ann Lee, Bo Fox, {word}, Cy Ray", "Ann Lee, Bo Fox, Cy Ray and {word}")).size
-    == 1
+  expect sifted_names(
+    each("Ann Lee, Bo Fox, {word}, Cy Ray", "Ann Lee, Bo Fox, Cy Ray and {word}")
+  ).size == 1
 }
 
 test "it takes two commas and three full names to separate children" {
@@ -140,8 +136,8 @@ test "it takes two commas and three full names to separate children" {
     "Ann Lee and Di Paz, Bo Fox, Cy Ray",
     "Ann Lee, Bo Fox, Cy Ray and",
   )
-  expect shown(line).size == 1
-  expect shown("Ann Lee, Bo Fox and Cy Ray,").size == 3
+  expect sifted_names(line).size == 1
+  expect sifted_names("Ann Lee, Bo Fox and Cy Ray,").size == 3
 }
 
 test "a line is only a footer if it has no number or bullet, and begins with those very words" {
@@ -153,5 +149,5 @@ test "a line is only a footer if it has no number or bullet, and begins with tho
     "Get Outlook Ford",
     "Ann Lee - sent from Room 4",
   )
-  expect shown(line).size == 1
+  expect sifted_names(line).size == 1
 }

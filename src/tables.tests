@@ -2,6 +2,7 @@ import /classlist { ClassList, Pupil, read_list, read_table }
 import ./helpers { cubbies, letters, records, skipped_numbers, typed }
 import ./labels { Name }
 import ./pattern { Pattern }
+import ./samples { Pick }
 
 fn pasted(text: Str, known: [Text] = []) -> ClassList { read_table(typed(text), known) }
 
@@ -192,8 +193,6 @@ test "one filled name cell only fits if it holds a single name" {
   pupils = pasted("First→Last / {cell}→").pupils
   expect not pupils.is_empty() and pupils.all(child => child.concerns.has(:row_does_not_fit))
 }
-
-type Pick = Int where 0 <= it < 8
 
 const given_cells: List<Text> = [
   "Zoë", "Mary Ann", "TAYLOR", "New", "Dear", "ana luz", "Ava GATE", "JR",
