@@ -313,50 +313,6 @@ test "a class on one line has the children that it has on a line each" (
   }
 }
 
-test "a mail program's footer isn't a pupil" {
-  text = "Emma Smith\nLiam Stone\nSent from my iPhone\nGet Outlook for iOS"
-  expect shown(text) == ["Emma/Smith=Emma", "Liam/Stone=Liam"]
-  expect read_list(text, []).skipped == [
-    SkippedLine { line_number: 3, source: "Sent from my iPhone" },
-    SkippedLine { line_number: 4, source: "Get Outlook for iOS" },
-  ]
-}
-
-const footer_starts: List<Text> = [
-  "Sent from",
-  "SENT FROM",
-  "sent From",
-  "> Sent\u{a0}from",
-  "Get Outlook for",
-  "get outlook for",
-  "GET OUTLOOK FOR",
-  "  Get  Outlook For",
-]
-
-const footer_ends: List<Text> = [
-  "",
-  " my iPhone",
-  " Yahoo Mail for iPad",
-  " Android<https://example.org/app>",
-  ": Pat Jones",
-  " the school office: Pat Jones",
-  " Ann Lee, Bo Fox, Cy Ray",
-  " my T-Mobile 5G Device",
-]
-
-test "a footer is skipped whole whatever follows it, and changes nothing else" (
-  start: Pick,
-  end: Pick,
-  picks: List<Scrap>,
-  is_numbered: Bool,
-) {
-  class = if is_numbered { "1. LI Wei\n2. Sato Ken" } else { "LI Wei\nSato Ken" }
-  rest = picks.map(pick => scraps[pick].replace("\n", " ")).join("")
-  source = "{footer_starts[start]}{footer_ends[end]} {rest}"
-  expect read_list("{class}\n{source}", [])
-    == ClassList { ..read_list(class, []), skipped: [SkippedLine { line_number: 3, source }] }
-}
-
 // Returns the names of three or more words that get the wrong family name, and no flag for that.
 fn quietly_misread(names: [LongName], others: Str, known: [Text]) -> List<Text> {
   pupils = read_list(names.map(name => "{name.written()}\n").join("") + others, known).pupils

@@ -9,6 +9,7 @@ import ./headings { Cell }
 import ./lines { Line }
 import ./order_hint
 import ./plain { Typed }
+import ./skipping { is_doubtful, is_skipped, may_be_order_hint }
 import ./spelling
 import ./tokens { Token }
 import ./vocabulary
@@ -155,27 +156,6 @@ pub spec fn Row.is_from(self, line: Line) -> Bool {
     and every typed: Typed {
       if typed.is_name() and line.content == typed.text() { @entry.is_just(typed) }
     }
-}
-
-// A number or a bullet is enough to keep a doubtful line, since a lost child costs more than a
-// flag.
-fn is_skipped(line: Line) -> Bool {
-  parsed = entry.parse(line.content)
-  parsed.words.is_empty()
-    or email.is_title(parsed.words)
-    or (words_in_plain_form(line.content, parsed) is some(words) and email.is_title(words))
-    or (not line.is_item() and email.is_correspondence(line.content, parsed))
-}
-
-// In "ID,Legal last name,Legal first name", the extra word makes the rest read as a note on a child
-// called ID Legal. So a line that gives an order is also judged by the name in its plain form.
-fn words_in_plain_form(content: Str, parsed: Entry) -> List<Text>? {
-  if parsed.notes.is_empty() { return none }
-  entry.parse((try order_hint.read(content)).plain_form, prefers_full_name: true).words
-}
-
-fn may_be_order_hint(content: Str, parsed: Entry) -> Bool {
-  words_in_plain_form(content, parsed) is some(words) and email.count_title_words(words) > 0
 }
 
 pub fn Sifted.skip(edit self, line_number: Int, source: Str) {
@@ -381,11 +361,4 @@ fn cut_tag(line: Line) -> (Str, Line)? {
   tag = spelling.trim(line.content[..line.content.size - mark.onward.size])
   after = Line { ..line, content: if mark.kind is :remark { mark.text } else { mark.onward } }
   if tag.is_empty() or is_skipped(after) { none } else { (tag, after) }
-}
-
-fn is_doubtful(content: Str, parsed: Entry) -> Bool {
-  content.ends_with(":")
-    or email.count_title_words(parsed.words) > 0
-    or may_be_order_hint(content, parsed)
-    or email.is_correspondence(content, parsed)
 }

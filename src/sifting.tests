@@ -1,46 +1,5 @@
 import ./helpers { sifted, sifted_names }
 
-const around_a_list = """
-  From: Pat Jones <pat@example.org>
-  ---------- Forwarded message ---------
-  Hi Dana,
-  Good morning,
-  Here is the list for next year:
-  Mrs. Jones's class
-  3rd Grade
-  Last Name, First Name
-  24 students
-  =====
-  Thanks, Pat
-  Kind regards,
-  Sent from my phone
-  """
-
-test "the email around a list is skipped, and reported" {
-  source = each(around_a_list.lines())
-  expect sifted(source) == Sifted { skipped: [SkippedLine { line_number: 1, source }] }
-}
-
-test "a child whose name is also a word isn't skipped" {
-  line = each(
-    "Dear, Anna",
-    "Best, George",
-    "Best",
-    "To Minh",
-    "The Anh",
-    "Will May",
-    "Sari - sits with Ann",
-    "Ann Lee (thanks for the form)",
-  )
-  expect sifted(line).rows.map(row => row.entry.concerns) == [[]]
-}
-
-test "a doubtful line is kept, and flagged" {
-  expect sifted_names("Anna List") == ["Anna List !may_not_be_pupil"]
-  expect sifted_names("Sunflowers:") == ["Sunflowers !may_not_be_pupil"]
-  expect sifted_names("1. Dear Anna") == ["Dear Anna !may_not_be_pupil"]
-}
-
 test "a name outside the list is flagged" {
   text = each("1. Ann\n2. Bo\nPat Jones", "Thanks for waiting!\nAnn\nBo\nBest,\nPat Jones")
   expect sifted_names(text) == ["Ann", "Bo", "Pat Jones !may_not_be_pupil"]
@@ -138,16 +97,4 @@ test "it takes two commas and three full names to separate children" {
   )
   expect sifted_names(line).size == 1
   expect sifted_names("Ann Lee, Bo Fox and Cy Ray,").size == 3
-}
-
-test "a line is only a footer if it has no number or bullet, and begins with those very words" {
-  line = each(
-    "1. Sent from my iPhone",
-    "- Get Outlook for iOS",
-    "Sent Fromm",
-    "Sent, From",
-    "Get Outlook Ford",
-    "Ann Lee - sent from Room 4",
-  )
-  expect sifted_names(line).size == 1
 }
