@@ -659,26 +659,6 @@ test "a letter beside each name never takes a given name's place unflagged" (
   }
 }
 
-test "a numbered child isn't skipped for a tag before the name" {
-  expect shown("1. NEW - Emma Smith\n2. Liam Stone")
-    == ["Emma/Smith=Emma !may_not_be_pupil", "Liam/Stone=Liam"]
-}
-
-const tags: List<Text> = ["NEW", "New student", "Room 12", "Grade 3", "Boys", "(new)", "???", "3B"]
-
-test "a child with a number or a bullet gets a record, whatever tag is set off before the name" (
-  child: Child,
-  tag: Pick,
-) {
-  name = Child { ..child, has_comma: child.family is not none }.written(:given_first)
-  for marker in ["7. ", "• "] {
-    for joint in [" - ", " — ", ": ", "; "] {
-      pupils = read_list("{marker}{tags[tag]}{joint}{name}", []).pupils
-      expect pupils.map(each => each.name) == [child.name()]
-    }
-  }
-}
-
 test "an initial or a nickname isn't taken for numbering" {
   expect read_list("A. Smith\nA. Wu\nB. Jones\nC. Brown", []).pupils.map(each => each.name.full())
     == ["A. Smith", "A. Wu", "B. Jones", "C. Brown"]
@@ -766,52 +746,6 @@ test "a name's order is flagged just where its comma goes against the list's hin
       known,
     ).pupils {
       expect child.basis is not :comma or not child.concerns.has(:order_guessed)
-    }
-  }
-}
-
-test "a tag doesn't take a child's place" {
-  text = """
-    Liam Webb
-    NEW - Emma Smith
-    IEP - Bo Fox
-    New student - Cy Ray
-    ELL: Cole, Ava
-    Room 12 - Pat Jones
-    """
-  expect shown(text) == [
-    "Liam/Webb=Liam",
-    "Emma/Smith=Emma !may_not_be_pupil",
-    "Bo/Fox=Bo !may_not_be_pupil",
-    "Cy/Ray=Cy !may_not_be_pupil",
-    "Ava/Cole=Ava !may_not_be_pupil",
-  ]
-  expect read_list(text, []).skipped.map(line => line.source)
-    == ["NEW", "IEP", "New student", "ELL", "Room 12 - Pat Jones"]
-  expect shown("1. IEP - Bo Fox") == ["Bo/Fox=Bo !may_not_be_pupil"]
-  expect read_list("1. IEP - Bo Fox", []).skipped == [SkippedLine { line_number: 1, source: "IEP" }]
-}
-
-const known_tags: List<Text> = [
-  "NEW", "New!", "IEP", "ell", "Twin", "Allergy", "New student", "NEW STUDENT",
-]
-
-test "a full name after a tag is read as it is without one, and only the tag is skipped" (
-  child: Child,
-  order: Order,
-  tag: Pick,
-  marker: Pick,
-) {
-  name = Child { ..child, family: child.family else 0 }.written(order)
-  for end in ["", " Jr.", " sits here", ": has glasses", " (mom: Pat Jones)"] {
-    [bare] = read_list(name + end, family_names).pupils else panic("one record")
-    for joint in [" - ", "- ", "—", " – ", "--", "\t-\t", ": ", ":", " : "] {
-      source = "{markers[marker]}{known_tags[tag]}{joint}{name}{end}"
-      list = read_list(source, family_names)
-      expect list.skipped is [skipped] and skipped.source.trim_suffix(" ") == known_tags[tag]
-      expect list.pupils.map(each => Pupil { ..each, concerns: bare.concerns })
-        == [Pupil { ..bare, source }]
-      expect Set.of(list.pupils[0].concerns) == Set.of(bare.concerns + [Concern.may_not_be_pupil])
     }
   }
 }

@@ -1,6 +1,5 @@
 // Sorts the lines of a paste into children and the rest.
 
-import unicode
 import ./clues { Order }
 import ./cutting { is_in }
 import ./email
@@ -11,6 +10,7 @@ import ./order_hint
 import ./plain { Typed }
 import ./skipping { is_doubtful, is_skipped, may_be_order_hint }
 import ./spelling
+import ./tags
 import ./tokens { Token }
 import ./vocabulary
 
@@ -44,9 +44,9 @@ pub fn sift(pasted: [Line]) -> Sifted {
 
     if not line.is_item() and email.is_footer(line.content) {
       sifted.skip(line.number, line.source)
-    } else if cut_before_name(line) is some((title, rest)) {
-      sifted.skip(line.number, title)
-      sifted.add_children(rest, is_stray: true)
+    } else if tags.cut(line) is some(tagged) {
+      sifted.skip(line.number, tagged.tag)
+      sifted.add_children(tagged.rest, is_stray: true)
     } else if is_skipped(line) {
       sifted.skip(line.number, line.source)
       if email.is_sign_off(line.content) and not sifted.rows.is_empty() { is_signed_off = true }
@@ -73,7 +73,7 @@ fn outline_of(pasted: [Line]) -> Outline {
     if not line.is_item() { continue }
 
     // "1. NEW - Ann Lee" reads as a title, but has a numbered name.
-    if not is_skipped(line) { untagged += 1 } else if cut_before_name(line) is none { continue }
+    if not is_skipped(line) { untagged += 1 } else if tags.cut(line) is none { continue }
     if line.is_numbered { numbered += 1 }
     if line.bullet_indent is some(indent) { indents.push(indent) }
   }
@@ -274,91 +274,4 @@ fn is_single_name(piece: Str) -> Bool {
     and entry.resembles_name(word.trim_suffix("."))
     and not spelling.is_lowercase(word)
     and not vocabulary.is_suffix(word)
-}
-
-// Returns the title or the tag that begins a child's line, and then the rest.
-fn cut_before_name(line: Line) -> (Str, Line)? {
-  claim if result is some((_, named)) { is_part_of(named, line) }
-  claim every typed: Typed {
-    if typed.is_plain() and line.content == typed.text() { result is none }
-  }
-
-  // The colon ends a title in "NEW - Blue Room: Ann Lee", but in "New student - Cy Ray: shy" it
-  // only begins a note.
-  at_colon = cut_title(line)
-  if at_colon is some((_, rest))
-      and entry.resembles_name(entry.parse(rest.content).words.join(" ")) {
-    return at_colon
-  }
-
-  cut_known_tag(line) else at_colon else cut_tag(line)
-}
-
-spec fn is_part_of(part: Line, line: Line) -> Bool {
-  part.number == line.number and part.source == line.source and is_in(part.content, line.content)
-}
-
-// Cuts a line such as "New student: Ann Lee" at its colon.
-fn cut_title(line: Line) -> (Str, Line)? {
-  claim if result is some((_, named)) { is_part_of(named, line) }
-  claim every typed: Typed {
-    if typed.is_plain() and line.content == typed.text() { result is none }
-  } by {
-    plain.text_has_no_punctuation(typed, 0)
-  }
-
-  (title, rest) = line.content.cut(':')
-  after = Line { ..line, content: spelling.trim(try rest) }
-  words = unicode.words(title).map(word => "{word}")
-  is_title =
-    not words.is_empty() and email.is_title(words) and not email.is_mail_header(line.content)
-  if is_title and not is_skipped(after) { (title, after) } else { none }
-}
-
-// Cuts a line such as "IEP - Ann Lee" or "ELL: Lee, Ann".
-fn cut_known_tag(line: Line) -> (Str, Line)? {
-  claim if result is some((_, named)) { is_part_of(named, line) }
-  claim every typed: Typed {
-    if typed.is_plain() and line.content == typed.text() { result is none }
-  }
-
-  found = tokens.scan(line.content)
-  mark = try found.first_where(token => token.kind is :remark)
-  tag = spelling.trim(line.content[..line.content.size - mark.onward.size])
-  if mark.onward.starts_with(";") or not vocabulary.is_tag(tag) { return none }
-  after = Line { ..line, content: mark.text }
-
-  // "Class: Mrs. Jones" is no child's line, with its first word or without it.
-  if not may_be_full_name(entry.parse(after.content, prefers_full_name: true).words)
-      or (is_skipped(line) and is_skipped(after)) {
-    return none
-  }
-
-  (tag, after)
-}
-
-// "Anna New" and "Ana de Paz" may be, but not "Peanut Allergy", "Starts today" or "First Name".
-fn may_be_full_name(words: [Text]) -> Bool {
-  words.size >= 2
-    and words.all(word => vocabulary.is_particle(word) or not spelling.is_lowercase(word))
-    and not vocabulary.is_note_word(words[0])
-    and not email.is_title(words)
-}
-
-// Cuts a line such as "7. Room 12 - Ann Lee", which has a number or a bullet and would be skipped.
-fn cut_tag(line: Line) -> (Str, Line)? {
-  claim if result is some((_, named)) { is_part_of(named, line) }
-  claim every typed: Typed {
-    if typed.is_plain() and line.content == typed.text() { result is none }
-  }
-
-  if not line.is_item() or not is_skipped(line) or email.is_mail_header(line.content) {
-    return none
-  }
-
-  found = tokens.scan(line.content)
-  mark = try found.first_where(token => token.kind is :remark | :tab_or_bar)
-  tag = spelling.trim(line.content[..line.content.size - mark.onward.size])
-  after = Line { ..line, content: if mark.kind is :remark { mark.text } else { mark.onward } }
-  if tag.is_empty() or is_skipped(after) { none } else { (tag, after) }
 }

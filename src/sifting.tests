@@ -29,51 +29,6 @@ test "one child's line isn't taken for several" {
   ) == ["Paz Soto Ana Luz"]
 }
 
-test "a name after a title is read, and flagged" {
-  text = "Teacher: Pat Jones\nNew student: Ann Lee"
-  expect sifted_names(text) == ["Ann Lee !may_not_be_pupil"]
-  expect sifted(text).skipped.map(line => line.source) == ["Teacher: Pat Jones", "New student"]
-}
-
-test "a tag is cut off a line with a number, and a title with a number is still skipped" {
-  expect sifted_names("1. Room 12\tAnn Lee") == ["Ann Lee !may_not_be_pupil"]
-  expect sifted("1. NEW - Ann Lee").skipped.map(line => line.source) == ["NEW"]
-  expect sifted_names(each("1. Grade 3 - Room 12", "1. Teacher: Pat Jones", "Room 12 - Pat Jones"))
-    == []
-}
-
-test "any full name may follow a tag" {
-  name = each("Anna New", "J Hall", "Hey Jin Park", "王 小明")
-  expect sifted_names("{each("", "1. ")}IEP - {name}") == ["{name} !may_not_be_pupil"]
-  expect sifted_names("Twins: Ann Lee; Bo Lee")
-    == ["Ann Lee !shared_line !may_not_be_pupil", "Bo Lee !shared_line !may_not_be_pupil"]
-}
-
-test "nothing is cut off without a known tag, a dash or a colon, and a full name" {
-  line = each(
-    "RSP - Bo Fox",
-    "IEP ELL - Bo Fox",
-    "Anna New - Bo Fox",
-    "IEP; Bo Fox",
-    "IEP-Bo Fox",
-    "IEP - Sari",
-    "IEP - Starts today",
-    "IEP - Speech Therapy",
-    "IEP - First Name",
-  )
-  expect sifted(line).skipped == []
-}
-
-test "a title that begins with a tag's word is still skipped whole" {
-  source = each("Class: Mrs. Jones", "Room - Mr. Pat Jones", "NEW - Class List", "NEW - see below")
-  expect sifted(source) == Sifted { skipped: [SkippedLine { line_number: 1, source }] }
-}
-
-test "a title that begins with a tag is cut at its colon, if a name follows" {
-  name = each("Ann Lee", "Sari")
-  expect sifted_names("New student - Second Grade: {name}") == ["{name} !may_not_be_pupil"]
-}
-
 test "an \"and\" in a note doesn't separate children" {
   note = each("(Mom and Grandma)", "- nuts & eggs", "- sits with Ann and Bo")
   expect sifted_names("Ann Lee, Bo Fox, Cy Ray {note}")
