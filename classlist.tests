@@ -255,64 +255,6 @@ test "capitals are spared where more than half of the other family names stand o
   expect code_flags("Park, Ava GATE\n{other}\n{other}\n{plain}") == 1
 }
 
-test "children on one line are read despite an \"and\" or a single name" {
-  expect shown("Emma Smith, Liam Stone, Sari, Ava Brown and Noah Lee") == [
-    "Emma/Smith=Emma !shared_line",
-    "Liam/Stone=Liam !shared_line",
-    "Sari/=Sari !shared_line",
-    "Ava/Brown=Ava !shared_line",
-    "Noah/Lee=Noah !shared_line",
-  ]
-  line = each(
-    "Emma Smith, Liam Stone, Ava Brown and Noah Lee",
-    "Emma Smith, Liam Stone, Sari, Ava Brown",
-  )
-  expect shown(line).size == 4
-}
-
-test "an \"and\" after just one comma begins a note" {
-  [child] = read_list("García López, Juan Carlos and Ana Sofía", []).pupils else panic("one record")
-  expect child.name == Name { given: "Juan Carlos", family: "García López" }
-  expect child.notes == ["and Ana Sofía"]
-  expect child.concerns == [:unclear_note, :name_in_note]
-}
-
-const remarks: List<Text> = [
-  "", "", "", " (new)", " “Bo”", " Jr.", " (nuts and eggs)", " - mom & dad",
-]
-
-data Listed { given: Pick, family: Pick?, remark: Pick }
-
-fn Listed.written(self) -> Text {
-  family = if @family is some(at) { " {family_names[at]}" } else { "" }
-  "{given_names[@given]}{family}{remarks[@remark]}"
-}
-
-test "a class on one line has the children that it has on a line each" (
-  before: List<Listed>,
-  last: Listed,
-  turn: Pick,
-) {
-  // Three full names are enough, wherever they stand.
-  names = before.map(child => child.written()) + ["Ann Lee", "Bo Fox", "Cy Ray"]
-  cut = turn % names.size
-  others = names[cut..] + names[..cut]
-  apart = read_list("{others.join("\n")}\n{last.written()}", []).pupils
-  for joint in [", ", " and ", ", and ", " & ", ", & ", " AND "] {
-    // In "Ann Lee - sits with Bo and Cy", Cy is part of the note.
-    if others[others.size - 1].contains(" - ") and last.family is none and not joint.has(',') {
-      continue
-    }
-
-    together = read_list("{others.join(", ")}{joint}{last.written()}", []).pupils
-    expect together == apart.map(child => Pupil {
-      ..child,
-      line_number: 1,
-      concerns: [Concern.shared_line] + child.concerns,
-    })
-  }
-}
-
 // Returns the names of three or more words that get the wrong family name, and no flag for that.
 fn quietly_misread(names: [LongName], others: Str, known: [Text]) -> List<Text> {
   pupils = read_list(names.map(name => "{name.written()}\n").join("") + others, known).pupils

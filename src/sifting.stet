@@ -8,11 +8,9 @@ import ./headings { Cell }
 import ./lines { Line }
 import ./order_hint
 import ./plain { Typed }
-import ./skipping { is_doubtful, is_skipped, may_be_order_hint }
-import ./spelling
+import ./shared_lines
+import ./skipping { is_doubtful, is_skipped }
 import ./tags
-import ./tokens { Token }
-import ./vocabulary
 
 pub data Row {
   line_number: Int,
@@ -169,7 +167,7 @@ fn Sifted.add_children(edit self, line: Line, is_stray: Bool) {
   claim @rows.get((old @rows).size) is some(row) and row.line_number == line.number
   claim every at in (old @rows).size..@rows.size { @rows[at].is_from(line) }
 
-  pieces = split_children(line.content)
+  pieces = shared_lines.split(line.content)
   is_shared = pieces.size > 1
   for piece in pieces {
     var child = entry.parse(piece)
@@ -178,100 +176,4 @@ fn Sifted.add_children(edit self, line: Line, is_stray: Bool) {
     source = if is_shared { piece } else { line.source }
     @rows.push(Row { line_number: line.number, source, entry: child })
   }
-}
-
-// One comma never separates children, since it means "Family, Given".
-fn split_children(content: Str) -> List<Str> {
-  claim result.size > 0
-  claim every typed: Typed {
-    if typed.is_plain() and content == typed.text() { result == [content] }
-  } by {
-    plain.text_is_plain(typed, 0)
-    plain.text_has_no_punctuation(typed, 0)
-  }
-
-  claim every piece in result { is_in(piece, content) }
-
-  by_semicolon = pieces_between(content, c => c == ';')
-  if by_semicolon.size >= 2 and by_semicolon.all(is_full_name) { return by_semicolon }
-  if not cutting.has_two(content, tokens.is_comma) { return [content] }
-
-  // This is tried first, since the "and" in "Cy Ray - sits with Ann and Bo" is part of a note.
-  by_comma = pieces_between(content, tokens.is_comma)
-  if are_children(by_comma) {
-    return if may_be_order_hint(content, entry.parse(content)) { [content] } else { by_comma }
-  }
-
-  if split_last_at_and(by_comma) is some(pieces) and are_children(pieces) {
-    pieces
-  } else {
-    [content]
-  }
-}
-
-fn are_children(pieces: [Str]) -> Bool {
-  others = pieces.filter(piece => not is_full_name(piece))
-  pieces.size - others.size >= 3 and others.all(is_single_name)
-}
-
-fn split_last_at_and(pieces: [Str]) -> List<Str>? {
-  claim if result is some(all) {
-    every each in all {
-      any piece in pieces { is_in(each, piece) }
-    }
-  }
-
-  last = try pieces.last()
-  joint = try find_and(last)
-  before = spelling.trim(last[..last.size - joint.onward.size])
-  var found: List<Str> = copy pieces[..pieces.size - 1]
-  if not before.is_empty() { found.push(before) }
-  found.push(spelling.trim(joint.onward[joint.text.size..]))
-  found
-}
-
-// Passes over an "and" in brackets or quotes. A note after a dash has nothing to close it, so its
-// last "and" may begin the next child.
-fn find_and(piece: Str) -> Token? {
-  claim if result is some(joint) { is_in(joint.onward, piece) }
-
-  found = tokens.scan(piece)
-  if found.first_where(is_and) is some(joint) { return joint }
-  remark = try found.first_where(token => token.kind is :remark)
-  tokens.scan(remark.text).filter(is_and).last()
-}
-
-fn is_and(token: Token) -> Bool {
-  token.kind is :word and token.text.lower_ascii() is "and" | "&"
-}
-
-fn pieces_between(content: Str, is_separator: fn(Char) -> Bool) -> List<Str> {
-  claim every piece in result { is_in(piece, content) }
-  claim if cutting.has_only(content, c => not is_separator(c)) { result.size <= 1 }
-
-  pieces = cutting.split(content, is_separator).map(trim_piece)
-  pieces.filter(piece => not piece.is_empty())
-}
-
-fn trim_piece(piece: Str) -> Str {
-  claim is_in(result, piece)
-
-  spelling.trim(piece).trim_prefix("and ")
-}
-
-fn is_full_name(piece: Str) -> Bool {
-  parsed = entry.parse(piece)
-  parsed.words.size >= 2
-    and parsed.concerns.is_empty()
-    and entry.resembles_name(parsed.words.join(" "))
-}
-
-// A note, a particle, a suffix or an initial may stand between commas too.
-fn is_single_name(piece: Str) -> Bool {
-  parsed = entry.parse(piece)
-  parsed.words is [word]
-    and parsed.concerns.is_empty()
-    and entry.resembles_name(word.trim_suffix("."))
-    and not spelling.is_lowercase(word)
-    and not vocabulary.is_suffix(word)
 }
