@@ -7,6 +7,7 @@ import ./entry { Entry }
 import ./headings { Cell }
 import ./lines { Line }
 import ./order_hint
+import ./outline { Outline }
 import ./plain { Typed }
 import ./shared_lines
 import ./skipping { is_doubtful, is_skipped }
@@ -35,7 +36,7 @@ pub fn sift(pasted: [Line]) -> Sifted {
 
   claim every line in pasted { result.has_line(line) }
 
-  outline = outline_of(pasted)
+  outline = Outline(pasted)
   var sifted = Sifted {}, is_signed_off = false
   for at, line in pasted {
     invariant every done in pasted[..at] { sifted.has_line(done) }
@@ -55,40 +56,6 @@ pub fn sift(pasted: [Line]) -> Sifted {
   }
 
   sifted
-}
-
-// How a list marks its names. It takes two lines to show any of these.
-data Outline {
-  is_itemized: Bool,
-  is_numbered: Bool,
-  // The indent of the second bullet from the left.
-  outer_indent: Int?,
-}
-
-fn outline_of(pasted: [Line]) -> Outline {
-  var untagged = 0, numbered = 0, indents = List<Int>()
-  for line in pasted {
-    if not line.is_item() { continue }
-
-    // "1. NEW - Ann Lee" reads as a title, but has a numbered name.
-    if not is_skipped(line) { untagged += 1 } else if tags.cut(line) is none { continue }
-    if line.is_numbered { numbered += 1 }
-    if line.bullet_indent is some(indent) { indents.push(indent) }
-  }
-
-  Outline {
-    is_itemized: untagged >= 2,
-    is_numbered: numbered >= 2,
-    outer_indent: indents.sorted().get(1),
-  }
-}
-
-// A name with no marker may be a title or a signature, and one with just a bullet may be a note on
-// the child above it.
-fn Outline.leaves_out(self, line: Line) -> Bool {
-  if line.is_numbered { return false }
-  indent = line.bullet_indent else return @is_itemized
-  @is_numbered or (@outer_indent is some(outer) and outer < indent)
 }
 
 // A hint such as "ID | Last | First" isn't skipped, but it's in doubt.
