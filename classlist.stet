@@ -80,9 +80,7 @@ export fn read_list(text: Str, known_family_names: [Text]) -> ClassList {
 
   claim every child in result.pupils { child.basis is not :columns and child.cells.is_empty() }
 
-  sifted = find_rows(text)
-  orders = sifted.hinted_orders()
-  read_rows(sifted, KnownNames(known_family_names), orders)
+  read_rows(find_rows(text), KnownNames(known_family_names))
 }
 
 // Reads one class's list, and each table in it by its headings. With no heading row, it gives the
@@ -136,8 +134,7 @@ export fn read_table(text: Str, known_family_names: [Text]) -> ClassList {
       or any line in result.skipped { line.line_number == at + 1 and line.source == source }
   }
 
-  (sifted, orders) = tables.sift(lines.sources_in(text))
-  read_rows(sifted, KnownNames(known_family_names), orders)
+  read_rows(tables.sift(lines.sources_in(text)), KnownNames(known_family_names))
 }
 
 // Like `read_list`, but with labels by nickname.
@@ -178,7 +175,7 @@ fn children_of(pupils: [Pupil]) -> List<nicknames.Child> {
   pupils.map(each => nicknames.Child { name: each.name, nickname: each.nickname })
 }
 
-fn read_rows(take sifted: Sifted, known: KnownNames, hinted_orders: [Order]) -> ClassList {
+fn read_rows(take sifted: Sifted, known: KnownNames) -> ClassList {
   proved require every row in sifted.rows { not row.entry.concerns.has(:same_name) }
 
   claim labels_differ(result.pupils)
@@ -200,7 +197,7 @@ fn read_rows(take sifted: Sifted, known: KnownNames, hinted_orders: [Order]) -> 
 
   rows = sifted.rows
   entries = rows.map(row => row.entry)
-  survey = pattern.find(entries, known, hinted_orders)
+  survey = pattern.find(entries, known, sifted.hinted_orders)
   var readings = entries.map(line => reading.read(line, known, survey))
   codes.flag(entries, edit readings, known)
   pupils = label_pupils(rows, readings)
@@ -413,7 +410,7 @@ fn find_rows(text: Str) -> Sifted {
     }
   }
 
-  sifting.sift(lines.split(text))
+  sifting.sift(lines.split(text), is_beside_table: false)
 }
 
 fn label_pupils(rows: [Row], readings: [Reading]) -> List<Pupil> {

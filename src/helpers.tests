@@ -30,7 +30,7 @@ pub fn shown(text: Str, known: [Text] = []) -> List<Text> { records(read_list(te
 
 fn flags_of(child: Pupil) -> Text { child.concerns.map(doubt => " !{doubt.name}").join("") }
 
-pub fn sifted(text: Str) -> Sifted { sifting.sift(lines.split(text)) }
+pub fn sifted(text: Str) -> Sifted { sifting.sift(lines.split(text), is_beside_table: false) }
 
 // Shows the words of each name that sifting finds, and then any concerns.
 pub fn sifted_names(text: Str) -> List<Text> {

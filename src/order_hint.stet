@@ -14,6 +14,8 @@ pub data OrderHint {
   plain_form: Text,
 }
 
+pub fn orders_in(texts: [Str]) -> List<Order> { texts.filter_map(text => read(text)?.order) }
+
 // "Last Name, First Name" and "Legal First,Legal Last" give an order, but "last year's first week"
 // doesn't.
 pub fn read(line: Str) -> OrderHint? {

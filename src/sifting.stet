@@ -22,12 +22,18 @@ pub data Row {
   middle_cell: Text = "",
 }
 
-// A line that wasn't taken for a child's.
+// A whole line that gave no record, or just the tag that was cut off a child's line.
 pub data SkippedLine { line_number: Int, source: Text }
 
-pub data Sifted { rows: List<Row> = [], skipped: List<SkippedLine> = [] }
+pub data Sifted {
+  rows: List<Row> = [],
+  skipped: List<SkippedLine> = [],
+  // What any lines such as "Last Name, First Name" say. A table's heading row isn't among them.
+  hinted_orders: List<Order> = [],
+}
 
-pub fn sift(pasted: [Line]) -> Sifted {
+// Where a table holds the class, any name beside it may not be a pupil.
+pub fn sift(pasted: [Line], is_beside_table: Bool) -> Sifted {
   proved require every line in pasted { is_in(line.content, line.source) }
 
   claim every row in result.rows {
@@ -50,23 +56,47 @@ pub fn sift(pasted: [Line]) -> Sifted {
       sifted.skip(line.number, line.source)
       if email.is_sign_off(line.content) and not sifted.rows.is_empty() { is_signed_off = true }
     } else {
-      is_stray = outline.leaves_out(line) or (is_signed_off and not line.is_item())
+      is_stray =
+        is_beside_table or outline.leaves_out(line) or (is_signed_off and not line.is_item())
       sifted.add_children(line, is_stray)
     }
   }
 
+  sifted.hinted_orders = order_hint.orders_in(sifted.texts_in_doubt())
   sifted
 }
 
-// A hint such as "ID | Last | First" isn't skipped, but it's in doubt.
-pub fn Sifted.hinted_orders(self) -> List<Order> {
-  in_doubt = @rows.filter_map(row => if row.entry.is_surely_pupil() {
-    none
-  } else {
-    order_hint.read(row.source)?.order
-  })
+// Only these may be hints. "ID | Last | First" is one that's flagged, and not skipped.
+fn Sifted.texts_in_doubt(self) -> List<Str> {
+  var texts = List<Str>()
+  for line in @skipped { texts.push(line.source) }
+  for row in @rows {
+    if not row.entry.is_surely_pupil() { texts.push(row.source) }
+  }
 
-  @skipped.filter_map(line => order_hint.read(line.source)?.order) + in_doubt
+  texts
+}
+
+pub fn Sifted.skip(edit self, line_number: Int, source: Str) {
+  @skipped.push(SkippedLine { line_number, source })
+}
+
+fn Sifted.add_children(edit self, line: Line, is_stray: Bool) {
+  proved require is_in(line.content, line.source)
+
+  claim @skipped == old @skipped and (old @rows).is_prefix_of(@rows)
+  claim @rows.get((old @rows).size) is some(row) and row.line_number == line.number
+  claim every at in (old @rows).size..@rows.size { @rows[at].is_from(line) }
+
+  pieces = shared_lines.split(line.content)
+  is_shared = pieces.size > 1
+  for piece in pieces {
+    var child = entry.parse(piece)
+    if is_shared { child.concerns.push(:shared_line) }
+    if is_stray or is_doubtful(piece, child) { child.concerns.push(:may_not_be_pupil) }
+    source = if is_shared { piece } else { line.source }
+    @rows.push(Row { line_number: line.number, source, entry: child })
+  }
 }
 
 pub spec fn Sifted.has_line(self, line: Line) -> Bool {
@@ -121,26 +151,4 @@ pub spec fn Row.is_from(self, line: Line) -> Bool {
     and every typed: Typed {
       if typed.is_name() and line.content == typed.text() { @entry.is_just(typed) }
     }
-}
-
-pub fn Sifted.skip(edit self, line_number: Int, source: Str) {
-  @skipped.push(SkippedLine { line_number, source })
-}
-
-fn Sifted.add_children(edit self, line: Line, is_stray: Bool) {
-  proved require is_in(line.content, line.source)
-
-  claim @skipped == old @skipped and (old @rows).is_prefix_of(@rows)
-  claim @rows.get((old @rows).size) is some(row) and row.line_number == line.number
-  claim every at in (old @rows).size..@rows.size { @rows[at].is_from(line) }
-
-  pieces = shared_lines.split(line.content)
-  is_shared = pieces.size > 1
-  for piece in pieces {
-    var child = entry.parse(piece)
-    if is_shared { child.concerns.push(:shared_line) }
-    if is_stray or is_doubtful(piece, child) { child.concerns.push(:may_not_be_pupil) }
-    source = if is_shared { piece } else { line.source }
-    @rows.push(Row { line_number: line.number, source, entry: child })
-  }
 }

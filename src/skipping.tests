@@ -1,7 +1,7 @@
 import /classlist { ClassList, read_list }
 import ./helpers { shown, sifted, sifted_names }
 import ./samples { Pick, Scrap, scraps }
-import ./sifting { Sifted, SkippedLine }
+import ./sifting { SkippedLine }
 
 const around_a_list = """
   From: Pat Jones <pat@example.org>
@@ -21,7 +21,8 @@ const around_a_list = """
 
 test "the email around a list is skipped, and reported" {
   source = each(around_a_list.lines())
-  expect sifted(source) == Sifted { skipped: [SkippedLine { line_number: 1, source }] }
+  found = sifted(source)
+  expect found.rows == [] and found.skipped == [SkippedLine { line_number: 1, source }]
 }
 
 test "a child whose name is also a word isn't skipped" {

@@ -9,17 +9,15 @@ import ./lines { Line }
 import ./plain { Typed }
 import ./sifting { Row, Sifted, is_just_name }
 
-// Also returns the orders that any hints give.
-pub fn sift(sources: [Str]) -> (Sifted, List<Order>) {
-  claim every row in result.0.rows { is_from(row, sources, headings.roles_of(sources)) }
-  claim every at, source in sources { keeps(result.0, at + 1, source) }
-  claim has_plain_names(result.0.rows, sources)
+pub fn sift(sources: [Str]) -> Sifted {
+  claim every row in result.rows { is_from(row, sources, headings.roles_of(sources)) }
+  claim every at, source in sources { keeps(result, at + 1, source) }
+  claim has_plain_names(result.rows, sources)
 
   roles = headings.roles_of(sources)
-  (inside, orders) = sift_tables(sources, roles)
-  outside = sift_outside(sources, roles, is_doubted: not inside.rows.is_empty())
-  all_orders = orders + outside.hinted_orders()
-  (merge(inside, outside), all_orders)
+  inside = sift_tables(sources, roles)
+  outside = sift_outside(sources, roles, is_beside_table: not inside.rows.is_empty())
+  merge(inside, outside)
 }
 
 pub spec fn is_from(row: Row, sources: [Str], roles: [Role]) -> Bool {
@@ -61,13 +59,14 @@ fn merge(take first: Sifted, take second: Sifted) -> Sifted {
   var all = first
   all.rows.append(take second.rows)
   all.skipped.append(take second.skipped)
+  all.hinted_orders.append(take second.hinted_orders)
   all.rows.sort_by_int(row => row.line_number)
   all.skipped.sort_by_int(line => line.line_number)
   all
 }
 
 // The tables' lines are blanked, so that the others keep their numbers.
-fn sift_outside(sources: [Str], roles: [Role], is_doubted: Bool) -> Sifted {
+fn sift_outside(sources: [Str], roles: [Role], is_beside_table: Bool) -> Sifted {
   proved require roles.size == sources.size
   proved require every at, source in sources {
     if cells.has_no_separator(source) { roles[at] is :outside }
@@ -86,9 +85,7 @@ fn sift_outside(sources: [Str], roles: [Role], is_doubted: Bool) -> Sifted {
     plain_line_has_no_separator(typed, source)
   }
 
-  var sifted = sifting.sift(lines.read_all(others))
-  if is_doubted { doubt_all(edit sifted.rows) }
-  sifted
+  sifting.sift(lines.read_all(others), is_beside_table)
 }
 
 proof fn plain_line_has_no_separator(typed: Typed, source: Str) {
@@ -108,27 +105,16 @@ proof fn plain_text_has_no_separator(typed: Typed, at: Int) {
   if at + 1 < typed.words.size { plain_text_has_no_separator(typed, at + 1) }
 }
 
-fn doubt_all(edit rows: List<Row>) {
-  claim rows.size == (old rows).size
-  claim every at, row in rows {
-    before = (old rows)[at]
-    row == Row { ..before, entry: Entry { ..before.entry, concerns: row.entry.concerns } }
-      and row.entry.concerns.has(:same_name) == before.entry.concerns.has(:same_name)
-  }
-
-  for edit row in rows { row.entry.concerns.push_unique(:may_not_be_pupil) }
-}
-
-fn sift_tables(sources: [Str], roles: [Role]) -> (Sifted, List<Order>) {
+fn sift_tables(sources: [Str], roles: [Role]) -> Sifted {
   proved require roles.size == sources.size
   proved require every at, role in roles {
     if role is :row(row, _) { row.are_in(sources[at]) }
   }
 
-  claim every row in result.0.rows { is_from(row, sources, roles) }
-  claim every at, source in sources { roles[at] is :outside or keeps(result.0, at + 1, source) }
+  claim every row in result.rows { is_from(row, sources, roles) }
+  claim every at, source in sources { roles[at] is :outside or keeps(result, at + 1, source) }
 
-  var sifted = Sifted {}, orders = List<Order>()
+  var sifted = Sifted {}
   for at, source in sources {
     // Rows and skipped lines are only added, so a line that has been kept stays kept.
     invariant every done in 0..at {
@@ -140,22 +126,16 @@ fn sift_tables(sources: [Str], roles: [Role]) -> (Sifted, List<Order>) {
       :heading(_) => sifted.skip(at + 1, source)
       :row(row, heading_at) => {
         :heading(above) = roles[heading_at] else panic("each row is under a heading row")
-        orders.append(add_row(edit sifted, at + 1, source, row, above))
+        add_row(edit sifted, at + 1, source, row, above)
       }
     }
   }
 
-  (sifted, orders)
+  sifted
 }
 
-// Adds a row's children, or else skips it. Returns any order that its name cell hints at.
-fn add_row(
-  edit sifted: Sifted,
-  number: Int,
-  source: Str,
-  row: Cells,
-  above: Headings,
-) -> List<Order> {
+// Adds a row's children, or else skips it.
+fn add_row(edit sifted: Sifted, number: Int, source: Str, row: Cells, above: Headings) {
   proved require row.are_in(source)
 
   claim (old sifted.rows).is_prefix_of(sifted.rows)
@@ -167,14 +147,13 @@ fn add_row(
   }
 
   named = sift_name(number, source, row, above)
+  sifted.hinted_orders.extend(named.hinted_orders)
   if not named.rows.is_empty() {
     sifted.rows.append(named.rows.map(child => with_rest_of_row(child, source, row, above)))
     sifted.skipped.extend(named.skipped)
   } else if lines.read_line(number, source) is not none {
     sifted.skip(number, source)
   }
-
-  named.hinted_orders()
 }
 
 // Reads just the cells of a row that hold its name.
@@ -209,7 +188,10 @@ fn sift_whole_name(number: Int, cell: Str) -> Sifted {
       and row.is_spelled_as_source()
   }
 
-  sifting.sift([Line { number, source: cell, content: without_marker(cell), is_numbered: true }])
+  // A name column vouches for a child as a number does. So the cell counts as numbered, which
+  // keeps a name such as "Hey Jin Park" from being skipped as a part of the email.
+  line = Line { number, source: cell, content: without_marker(cell), is_numbered: true }
+  sifting.sift([line], is_beside_table: false)
 }
 
 fn without_marker(cell: Str) -> Str {

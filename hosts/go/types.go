@@ -6,7 +6,7 @@ import "C"
 // List is what was read from a paste, in the order that it was pasted.
 type List struct {
 	Pupils []Pupil
-	// Skipped has the lines that weren't taken for a child's. Show them, in case one was.
+	// Skipped has the lines and tags that gave no record. Show them, in case one was a child.
 	Skipped []SkippedLine
 	Pattern Pattern
 }
@@ -44,7 +44,8 @@ type Child struct {
 	Nickname string // It isn't used if it has no letter, or is "N/A" or "none" in any case.
 }
 
-// SkippedLine is a line that isn't blank, and gave no record.
+// SkippedLine is a whole line that isn't blank and gave no record, or just the tag that was cut off
+// a child's line. A tag has the same LineNumber as that child.
 type SkippedLine struct {
 	LineNumber int
 	Source     string
