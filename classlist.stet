@@ -267,7 +267,7 @@ spec fn is_read_from(child: Pupil, row: Row) -> Bool {
     and (child.basis is :columns) == row.entry.is_by_columns()
     and (not row.is_spelled_as_source() or is_spelled_as_in(child.name, child.source))
     and every typed: Typed {
-      if typed.is_plain() and row.is_just(typed) { is_read_as_typed(child.name, typed) }
+      if typed.is_plain() and row.entry.is_just(typed) { is_read_as_typed(child.name, typed) }
     }
 }
 
@@ -405,7 +405,7 @@ fn find_rows(text: Str) -> Sifted {
   claim every at, source in lines.sources_in(text) {
     every typed: Typed {
       if is_just_name(source, typed) {
-        any row in result.rows { row.line_number == at + 1 and row.is_just(typed) }
+        any row in result.rows { row.line_number == at + 1 and row.entry.is_just(typed) }
       }
     }
   }
@@ -426,40 +426,23 @@ fn label_pupils(rows: [Row], readings: [Reading]) -> List<Pupil> {
   claim result.size == rows.size
   claim every at in 0..rows.size { is_record_of(result[at], rows[at], readings[at]) }
 
-  names = List.filled_by(rows.size, at => name_of(rows[at], readings[at]))
+  names = readings.map(found => found.name)
   written = labels.assign(names)
   pupils = List.filled_by(rows.size, at => pupil(rows[at], readings[at], written[at]))
   prove names_of(pupils) == names
   pupils
 }
 
-fn name_of(row: Row, found: Reading) -> Name {
-  claim if row.is_spelled_as_source() and is_spelled_as_in(found.name, row.source) {
-    is_spelled_as_in(result, row.source)
-  } by {
-    whole: List<Text> = [row.middle_cell]
-    prove row.middle_cell == whole.join(" ")
-  }
-
-  if row.middle_cell.is_empty() {
-    found.name
-  } else {
-    Name { ..found.name, middle: row.middle_cell }
-  }
-}
-
-// All that was read reaches the caller, and only the labels and a joined note add a flag.
+// All that was read reaches the caller, and only the labels add a flag.
 spec fn is_record_of(child: Pupil, row: Row, found: Reading) -> Bool {
   child.line_number == row.line_number
     and child.source == row.source
-    and child.name == name_of(row, found)
+    and child.name == found.name
     and child.cells == row.cells
     and child.order == found.order
     and child.basis == found.basis
     and every doubt: Concern {
-      is_due = row.entry.concerns.has(doubt)
-        or found.concerns.has(doubt)
-        or (doubt is :unclear_note and codes.has_joined_note(child.name))
+      is_due = row.entry.concerns.has(doubt) or found.concerns.has(doubt)
       doubt is :same_name or child.concerns.has(doubt) == is_due
     }
 }
@@ -469,16 +452,14 @@ fn pupil(row: Row, found: Reading, label: Label) -> Pupil {
   claim result.concerns.has(:same_name)
     == (label.has_namesake or row.entry.concerns.has(:same_name) or found.concerns.has(:same_name))
 
-  name = name_of(row, found)
   var concerns = row.entry.concerns
   for doubt in found.concerns { concerns.push_unique(doubt) }
 
-  if codes.has_joined_note(name) { concerns.push_unique(:unclear_note) }
   if label.has_namesake { concerns.push(:same_name) }
   Pupil {
     line_number: row.line_number,
     source: row.source,
-    name,
+    name: found.name,
     nickname: row.entry.nickname,
     notes: row.entry.notes,
     order: found.order,

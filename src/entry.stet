@@ -21,6 +21,8 @@ pub data Entry {
   // In the order that they were written.
   words: List<Text> = [],
   divider: Divider? = none,
+  // Only a table's middle cell gives this. It takes the place of any middle initials in `words`.
+  middle: Text = "",
   suffix: Text = "",
   nickname: Text = "",
   notes: List<Text> = [],
@@ -32,11 +34,14 @@ pub fn Entry.is_surely_pupil(self) -> Bool { not @concerns.has(:may_not_be_pupil
 pub fn Entry.is_by_columns(self) -> Bool { @divider is some(:columns(_, _)) }
 
 pub spec fn Entry.is_spelled_as_in(self, text: Str) -> Bool {
-  is_in(@suffix, text) and every word in @words { is_in(word, text) }
+  is_in(@middle, text) and is_in(@suffix, text) and every word in @words { is_in(word, text) }
 }
 
 pub spec fn Entry.is_just(self, typed: Typed) -> Bool {
-  @words == typed.words and @suffix == "" and @divider == comma_if(typed.comma > 0, typed.comma)
+  @words == typed.words
+    and @middle == ""
+    and @suffix == ""
+    and @divider == comma_if(typed.comma > 0, typed.comma)
 }
 
 spec fn comma_if(is_there: Bool, before: Size) -> Divider? {
@@ -54,7 +59,7 @@ pub fn parse(content: Str, prefers_full_name: Bool = false) -> Entry {
 
   claim result.is_spelled_as_in(content)
   claim not result.concerns.has(:same_name)
-  claim not result.is_by_columns()
+  claim not result.is_by_columns() and result.middle == ""
 
   var entry = Entry {}, asides = List<Token>()
   var divider: Divider? = none
@@ -124,7 +129,7 @@ pub fn parse(content: Str, prefers_full_name: Bool = false) -> Entry {
 pub fn parse_columns(left: Str, right: Str, order: Order) -> Entry {
   claim is_in(result.suffix, left) or is_in(result.suffix, right)
   claim every word in result.words { is_in(word, left) or is_in(word, right) }
-  claim not result.concerns.has(:same_name)
+  claim not result.concerns.has(:same_name) and result.middle == ""
 
   var entry = Entry {}
   left_text = unquote_cell(left)

@@ -31,21 +31,22 @@ pub fn read(line: Entry, known: KnownNames, survey: Survey) -> Reading {
   // A comma decides, whatever the list's pattern and the known names are.
   claim if line.divider is some(:comma(before)) {
     result.order is :family_first
-      and is_made_of(result.name, line.words[before..], line.words[..before])
+      and is_made_of(result.name, line.words[before..], line.words[..before], line.middle)
   }
 
   // One name is enough.
   claim if line.words.size == 1 and line.divider is none {
     result.name.given == line.words[0]
-      and result.name.middle == ""
+      and result.name.middle == line.middle
       and result.name.family == ""
       and result.concerns.is_empty()
   }
 
-  // Every word ends up in one part of the name, as it was spelled.
+  // Every word ends up in one part of the name, as it was spelled, unless a middle cell replaces
+  // it.
   claim any cut in 0..=line.words.size {
-    is_made_of(result.name, line.words[..cut], line.words[cut..])
-      or is_made_of(result.name, line.words[cut..], line.words[..cut])
+    is_made_of(result.name, line.words[..cut], line.words[cut..], line.middle)
+      or is_made_of(result.name, line.words[cut..], line.words[..cut], line.middle)
   }
 
   claim every typed: Typed {
@@ -81,11 +82,15 @@ pub fn read(line: Entry, known: KnownNames, survey: Survey) -> Reading {
   }
 }
 
-// Only initials go to the middle name, and never the first word.
-spec fn is_made_of(name: Name, given: [Text], family: [Text]) -> Bool {
+// Only initials go to the middle name, and never the first word. A middle cell takes their place.
+spec fn is_made_of(name: Name, given: [Text], family: [Text], middle_cell: Str) -> Bool {
   name.family == family.join(" ") and any at in min(1, given.size)..=given.size {
     name.given == given[..at].join(" ")
-      and name.middle == given[at..].join(" ")
+      and (if middle_cell == "" {
+        name.middle == given[at..].join(" ")
+      } else {
+        name.middle == middle_cell
+      })
       and every word in given[at..] { is_initial(word) }
   }
 }
@@ -98,9 +103,10 @@ pub spec fn is_read_as_typed(name: Name, typed: Typed) -> Bool {
   if words is [only] { return name == Name { given: only } }
   name.suffix == "" and any cut in 0..=words.size {
     if typed.comma > 0 {
-      cut == typed.comma and is_made_of(name, words[cut..], words[..cut])
+      cut == typed.comma and is_made_of(name, words[cut..], words[..cut], "")
     } else {
-      is_made_of(name, words[cut..], words[..cut]) or is_made_of(name, words[..cut], words[cut..])
+      is_made_of(name, words[cut..], words[..cut], "")
+        or is_made_of(name, words[..cut], words[cut..], "")
     }
   }
 }
@@ -217,13 +223,18 @@ fn Split.is_marked_by_capitals(self, found: Clues) -> Bool {
 }
 
 fn name_of(line: Entry, split: Split) -> Name {
-  claim is_made_of(result, split.given_words(line.words), split.family_words(line.words))
+  claim is_made_of(
+    result,
+    split.given_words(line.words),
+    split.family_words(line.words),
+    line.middle,
+  )
 
   given = split.given_words(line.words)
   middle_at = start_of_initials(given)
   Name {
     given: given[..middle_at].join(" "),
-    middle: given[middle_at..].join(" "),
+    middle: if line.middle.is_empty() { given[middle_at..].join(" ") } else { line.middle },
     family: split.family_words(line.words).join(" "),
     suffix: line.suffix,
   }

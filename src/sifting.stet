@@ -19,7 +19,6 @@ pub data Row {
   entry: Entry,
   // Only a table's row has these.
   cells: List<Cell> = [],
-  middle_cell: Text = "",
 }
 
 // A whole line that gave no record, or just the tag that was cut off a child's line.
@@ -132,15 +131,11 @@ pub spec fn reads_as_email(content: Str) -> Bool {
   email.is_footer(content) or email.is_correspondence(content, entry.parse(content))
 }
 
-pub spec fn Row.is_spelled_as_source(self) -> Bool {
-  @entry.is_spelled_as_in(@source) and is_in(@middle_cell, @source)
-}
+pub spec fn Row.is_spelled_as_source(self) -> Bool { @entry.is_spelled_as_in(@source) }
 
 pub spec fn Row.is_outside_tables(self) -> Bool {
-  @cells.is_empty() and @middle_cell == "" and not @entry.is_by_columns()
+  @cells.is_empty() and @entry.middle == "" and not @entry.is_by_columns()
 }
-
-pub spec fn Row.is_just(self, typed: Typed) -> Bool { @entry.is_just(typed) and @middle_cell == "" }
 
 pub spec fn Row.is_from(self, line: Line) -> Bool {
   @line_number == line.number

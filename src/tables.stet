@@ -43,7 +43,7 @@ pub spec fn has_plain_names(rows: [Row], sources: [Str]) -> Bool {
   every at, source in sources {
     every typed: Typed {
       if is_just_name(source, typed) {
-        any row in rows { row.line_number == at + 1 and row.is_just(typed) }
+        any row in rows { row.line_number == at + 1 and row.entry.is_just(typed) }
       }
     }
   }
@@ -211,7 +211,7 @@ fn with_rest_of_row(named: Row, source: Str, row: Cells, above: Headings) -> Row
   var child = named
   child.source = source
   child.cells = above.pair_with(row)
-  if above.middle is some(column) { child.middle_cell = row.text_at(column) }
+  if above.middle is some(column) { child.entry.middle = row.text_at(column) }
   if above.nickname is some(column) and not row.text_at(column).is_empty() {
     child.entry.nickname = row.text_at(column)
   }
