@@ -1,9 +1,14 @@
 import unicode
-import ./src/helpers { letters, read_both_ways, records, shown }
+import ./src/answer { Pupil }
+import ./src/clues { Order }
+import ./src/concern { Concern }
+import ./src/helpers { letters, names_and_labels, read_both_ways, shown }
+import ./src/pattern { Pattern }
 import ./src/samples {
   Casing, Child, FewFamilies, FewPicks, Known, LongFamily, LongGiven, LongName, Pick, Scrap,
   family_names, given_names, long_family_names, long_given_names, markers, scraps,
 }
+import ./src/sifting { SkippedLine }
 
 test "a line becomes a record" {
   source = `2) Hall Jr., Robert F. "Bobby" - peanut allergy`
@@ -629,7 +634,7 @@ test "a child with one name isn't skipped in a table with bars" {
 
 test "a child with one name doesn't get a note in capitals for a cubby" {
   text = "Emma Smith, IEP\nSari, IEP\nLiam Stone, ELL\nDewi\tELL"
-  expect records(read_both_ways(text)) == [
+  expect names_and_labels(read_both_ways(text)) == [
     "Emma/Smith=Emma",
     "Sari/=Sari !unclear_note",
     "Liam/Stone=Liam",
@@ -640,13 +645,16 @@ test "a child with one name doesn't get a note in capitals for a cubby" {
 }
 
 test "any other note word after a comma is a given name, with a flag" {
-  expect records(read_both_ways("Smith, Emma\nAyu, Vegetarian\nKim, Am\nBUDI, IEP\nLee, AJ")) == [
-    "Emma/Smith=Emma",
-    "Vegetarian/Ayu=Vegetarian !unclear_note",
-    "Am/Kim=Am !unclear_note",
-    "IEP/BUDI=IEP !unclear_note",
-    "AJ/Lee=AJ",
-  ]
+  expect names_and_labels(
+    read_both_ways("Smith, Emma\nAyu, Vegetarian\nKim, Am\nBUDI, IEP\nLee, AJ")
+  )
+    == [
+      "Emma/Smith=Emma",
+      "Vegetarian/Ayu=Vegetarian !unclear_note",
+      "Am/Kim=Am !unclear_note",
+      "IEP/BUDI=IEP !unclear_note",
+      "AJ/Lee=AJ",
+    ]
 }
 
 const single_names: List<Text> = [

@@ -1,8 +1,8 @@
 // Ways to read a paste and show its answer, for the tests of several modules.
 
 import unicode
-import /classlist { ClassList, Pupil, read_list, read_table }
-import ./lines
+import /classlist { read_list, read_table }
+import ./answer { ClassList, Pupil }
 import ./sifting { Sifted }
 
 // Lets a test write a paste on one line, with " / " between its lines and an arrow for a tab.
@@ -21,16 +21,18 @@ pub fn cubbies(list: ClassList) -> List<Text> {
 }
 
 // Shows each pupil as "given/family=label", and then any concerns.
-pub fn records(list: ClassList) -> List<Text> {
+pub fn names_and_labels(list: ClassList) -> List<Text> {
   list.pupils.map(child => "{child.name.given}/{child.name.family}={child.label}{flags_of(child)}")
 }
 
 // Reads a paste as a list, and shows its records.
-pub fn shown(text: Str, known: [Text] = []) -> List<Text> { records(read_list(text, known)) }
+pub fn shown(text: Str, known: [Text] = []) -> List<Text> {
+  names_and_labels(read_list(text, known))
+}
 
 fn flags_of(child: Pupil) -> Text { child.concerns.map(doubt => " !{doubt.name}").join("") }
 
-pub fn sifted(text: Str) -> Sifted { sifting.sift(lines.split(text), is_beside_table: false) }
+pub fn sifted(text: Str) -> Sifted { sifting.sift_list(text) }
 
 // Shows the words of each name that sifting finds, and then any concerns.
 pub fn sifted_names(text: Str) -> List<Text> {

@@ -1,4 +1,5 @@
-import /classlist { ClassList, Pupil, label_by_nickname, label_names }
+import /classlist { label_by_nickname, label_names }
+import ./answer { ClassList, Pupil }
 import ./helpers { cubbies, read_both_ways, typed }
 
 // Takes children as "given/family/nickname", and marks the namesakes.

@@ -1,6 +1,7 @@
-import /classlist { Pupil, read_list }
+import /classlist { read_list }
+import ./answer { Pupil }
 import ./concern { Concern }
-import ./helpers { cubbies, read_both_ways, records, shown, skipped_numbers, typed }
+import ./helpers { cubbies, names_and_labels, read_both_ways, shown, skipped_numbers, typed }
 import ./labels { Name }
 import ./pattern { Pattern }
 import ./samples { Child, Known, Pick, family_names }
@@ -121,18 +122,19 @@ test "a hint with other words in it still puts family names first" {
     "First Grade - Last Name, First Name\n1. Smith Emma\n2. Stone Liam",
     "Legal Last Name\tLegal First Name\nSmith\tEmma\nStone\tLiam",
   )
-  expect records(read_both_ways(text))
+  expect names_and_labels(read_both_ways(text))
     == ["Emma/Smith=Emma !order_guessed", "Liam/Stone=Liam !order_guessed"]
   list = read_list(text, [])
   expect list.pattern == Pattern { order: :family_first, support: :weak }
   expect list.skipped == [SkippedLine { line_number: 1, source: text.lines()[0] }]
-  expect records(read_both_ways("Last year's first grade:\nEmma Smith\nLiam Stone"))
+  expect names_and_labels(read_both_ways("Last year's first grade:\nEmma Smith\nLiam Stone"))
     == ["Emma/Smith=Emma", "Liam/Stone=Liam"]
 }
 
 test "a hint with other words in it still puts commas in doubt" {
-  expect records(read_both_ways("Child's First Name,Child's Last Name\nEmma,Smith\nLiam,Stone"))
-    == ["Smith/Emma=Smith !order_guessed", "Stone/Liam=Stone !order_guessed"]
+  expect names_and_labels(
+    read_both_ways("Child's First Name,Child's Last Name\nEmma,Smith\nLiam,Stone")
+  ) == ["Smith/Emma=Smith !order_guessed", "Stone/Liam=Stone !order_guessed"]
 }
 
 const qualifiers: List<Text> = [

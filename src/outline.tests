@@ -1,5 +1,5 @@
 import /classlist { read_list }
-import ./helpers { cubbies, read_both_ways, records, sifted_names, typed }
+import ./helpers { cubbies, names_and_labels, read_both_ways, sifted_names, typed }
 import ./labels { Name }
 import ./pattern { Pattern }
 import ./samples { Child, FewPicks }
@@ -32,19 +32,22 @@ test "notes on bullets don't turn a numbered class around" {
   )
   expect read_list(text, []).pattern == Pattern { order: :given_first, support: :assumed }
   [emma, first_note, liam, second_note, ava] =
-    records(read_both_ways(text)) else panic("five records")
+    names_and_labels(read_both_ways(text)) else panic("five records")
   expect [emma, liam, ava] == ["Emma/Smith=Emma", "Liam/Stone=Liam", "Ava/Cole=Ava"]
   expect first_note.contains("!may_not_be_pupil") and second_note.contains("!may_not_be_pupil")
 }
 
 test "a bullet is flagged if two others are indented less" {
-  expect records(read_both_ways("- Emma Smith\n    - peanut allergy\n- Liam Stone\n    - IEP")) == [
-    "Emma/Smith=Emma",
-    "peanut/allergy=peanut !may_not_be_pupil",
-    "Liam/Stone=Liam",
-    "IEP/=IEP !may_not_be_pupil",
-  ]
-  expect records(read_both_ways("- Emma Smith\n  - Liam Stone\n  - Ava Cole"))
+  expect names_and_labels(
+    read_both_ways("- Emma Smith\n    - peanut allergy\n- Liam Stone\n    - IEP")
+  )
+    == [
+      "Emma/Smith=Emma",
+      "peanut/allergy=peanut !may_not_be_pupil",
+      "Liam/Stone=Liam",
+      "IEP/=IEP !may_not_be_pupil",
+    ]
+  expect names_and_labels(read_both_ways("- Emma Smith\n  - Liam Stone\n  - Ava Cole"))
     == ["Emma/Smith=Emma", "Liam/Stone=Liam", "Ava/Cole=Ava"]
 }
 

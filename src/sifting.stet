@@ -31,6 +31,33 @@ pub data Sifted {
   hinted_orders: List<Order> = [],
 }
 
+// Sifts a whole paste as a list, whatever tables it has.
+pub fn sift_list(text: Str) -> Sifted {
+  claim every row in result.rows {
+    lines.sources_in(text).get(row.line_number - 1) is some(source)
+      and is_in(row.source, source)
+      and row.is_spelled_as_source()
+      and row.is_outside_tables()
+      and not row.entry.concerns.has(:same_name)
+  }
+
+  claim every at, source in lines.sources_in(text) {
+    lines.is_blank(source)
+      or (any row in result.rows { row.line_number == at + 1 })
+      or any line in result.skipped { line.line_number == at + 1 and line.source == source }
+  }
+
+  claim every at, source in lines.sources_in(text) {
+    every typed: Typed {
+      if is_just_name(source, typed) {
+        any row in result.rows { row.line_number == at + 1 and row.entry.is_just(typed) }
+      }
+    }
+  }
+
+  sift(lines.split(text), is_beside_table: false)
+}
+
 // Where a table holds the class, any name beside it may not be a pupil.
 pub fn sift(pasted: [Line], is_beside_table: Bool) -> Sifted {
   proved require every line in pasted { is_in(line.content, line.source) }

@@ -1,4 +1,5 @@
-import /classlist { ClassList, read_list }
+import /classlist { read_list }
+import ./answer { ClassList }
 import ./helpers { shown, sifted, sifted_names }
 import ./samples { Pick, Scrap, scraps }
 import ./sifting { SkippedLine }

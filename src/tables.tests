@@ -1,5 +1,6 @@
-import /classlist { ClassList, Pupil, read_list, read_table }
-import ./helpers { cubbies, letters, records, skipped_numbers, typed }
+import /classlist { read_list, read_table }
+import ./answer { ClassList, Pupil }
+import ./helpers { cubbies, letters, names_and_labels, skipped_numbers, typed }
 import ./labels { Name }
 import ./pattern { Pattern }
 import ./samples { Pick }
@@ -101,7 +102,7 @@ test "a row's number or bullet isn't a part of its name" {
 }
 
 test "initials in cells aren't lettering, even if they run A, B, C" {
-  expect records(pasted("Name→Bus / A. Lee→1 / B. Fox→2 / C. Ray→3"))
+  expect names_and_labels(pasted("Name→Bus / A. Lee→1 / B. Fox→2 / C. Ray→3"))
     == ["A./Lee=A.", "B./Fox=B.", "C./Ray=C."]
 }
 
@@ -357,7 +358,8 @@ test "a line below a table can give the order of the names outside it" {
   list = pasted("First→Last / Emma→Smith / Legal Last Name, Legal First Name / Stone Liam")
   expect skipped_numbers(list) == [1, 3]
   expect list.pattern == Pattern { order: :family_first, support: :weak }
-  expect records(list) == ["Emma/Smith=Emma", "Liam/Stone=Liam !may_not_be_pupil !order_guessed"]
+  expect names_and_labels(list)
+    == ["Emma/Smith=Emma", "Liam/Stone=Liam !may_not_be_pupil !order_guessed"]
   expect list.pupils[1].cells == []
 }
 

@@ -1,4 +1,5 @@
-import /classlist { Pupil, read_list }
+import /classlist { read_list }
+import ./answer { Pupil }
 import ./clues { Order }
 import ./concern { Concern }
 import ./helpers { shown, sifted, sifted_names }
