@@ -5,6 +5,10 @@ import ./clues { Order }
 import ./concern { Concern }
 import ./cutting { is_in }
 import ./lines
+import ./name_words {
+  has_only_likely_words, has_only_particles_before_last, is_likely_name_token, is_likely_name_word,
+  is_possible_name_token,
+}
 import ./plain { Typed }
 import ./spelling { could_be_name, has_capital, is_lowercase }
 import ./tokens { Token }
@@ -150,7 +154,7 @@ fn unquote_cell(cell: Str) -> Text {
     if is_in(word, result) and not word.has(' ') { is_in(word, cell) }
   }
 
-  if tokens.scan(cell).any(is_bare_name) { cell } else { unquote_name(cell) }
+  if tokens.scan(cell).any(is_possible_name_token) { cell } else { unquote_name(cell) }
 }
 
 // Adds the words of a given or family cell, and returns its asides. The heading says that these are
@@ -166,7 +170,7 @@ fn Entry.add_cell(edit self, cell: Str) -> List<Token> {
   var asides = List<Token>(), has_divider = false
   start = @words.size
   found = tokens.scan(cell)
-  has_several_names = found.count(is_bare_name) > 1
+  has_several_names = found.count(is_possible_name_token) > 1
   for token in found {
     has_begun = @words.size > start
     match token.kind {
@@ -195,7 +199,7 @@ fn Entry.add_cell(edit self, cell: Str) -> List<Token> {
 
 // Reports whether the line has a full name, from which a word in capitals would stand out.
 fn has_name_in_small_letters(line: [Token]) -> Bool {
-  names = line.filter(is_name_token)
+  names = line.filter(is_likely_name_token)
   names.size >= 2 and names.any(token => spelling.has_small_letter(token.text))
 }
 
@@ -247,38 +251,32 @@ fn unquote_name(content: Str) -> Text {
 // Reports whether the first quotes on a line hold the name, as in `"Lee, Ann",F`, or its second
 // half, as in `de Paz, "Ann"`.
 fn is_name_in_quotes(line: [Token]) -> Bool {
-  at = line.find_where(token => token.kind is :quoted) else return not line.any(is_bare_name)
+  at = line.find_where(token => token.kind is :quoted)
+    else return not line.any(is_possible_name_token)
   name_goes_on = line.get(at + 1) is some(next)
-    and is_bare_name(next)
+    and is_possible_name_token(next)
     and not is_note_word(next.text)
     and not vocabulary.is_suffix(next.text)
-  before = line[..at].filter(is_bare_name).map(token => token.text)
+  before = line[..at].filter(is_possible_name_token).map(token => token.text)
   if before.is_empty() { return not name_goes_on }
-  is_one_name(before) and line[at - 1].kind is :comma | :tab_or_bar and not name_goes_on
-}
-
-fn is_bare_name(token: Token) -> Bool { token.kind is :word and could_be_name(token.text) }
-
-// Such as "Lee" or "de la Cruz". A particle with a capital may be a name itself.
-fn is_one_name(words: [Str]) -> Bool {
-  words[..words.size - 1].all(word => is_lowercase(word) and is_particle(word))
+  has_only_particles_before_last(before)
+    and line[at - 1].kind is :comma | :tab_or_bar
+    and not name_goes_on
 }
 
 // Reports whether the first of these tokens is the name's suffix. In "de Paz, JR" it's the only
 // given name that there is.
 fn Entry.takes_as_suffix(self, rest: [Token]) -> Bool {
   if not @has_room_for_suffix() or not vocabulary.is_suffix(rest[0].text) { return false }
-  not (is_one_name(@words) and may_be_initials(rest))
+  not (has_only_particles_before_last(@words) and may_be_initials(rest))
 }
 
 fn Entry.has_room_for_suffix(self) -> Bool { not @words.is_empty() and @suffix.is_empty() }
 
 // JR could be a given name, unless one follows it.
 fn may_be_initials(rest: [Token]) -> Bool {
-  rest[0].text is "JR" | "SR" and not rest[1..].any(is_name_token)
+  rest[0].text is "JR" | "SR" and not rest[1..].any(is_likely_name_token)
 }
-
-fn is_name_token(token: Token) -> Bool { token.kind is :word and is_plain_name(token.text) }
 
 pub fn Entry.is_particle_at(self, at: Size) -> Bool {
   follows_divider = @divider is some(:comma(before) | :tab_or_bar(before)) and before == at
@@ -356,7 +354,7 @@ fn Entry.add_aside(edit self, aside: Token) {
     return
   }
 
-  if resembles_name(aside.text) or has_full_name(aside.text) or has_listed_name(aside.text) {
+  if has_only_likely_words(aside.text) or has_full_name(aside.text) or has_listed_name(aside.text) {
     @concerns.push_unique(:name_in_note)
   }
 
@@ -373,17 +371,11 @@ fn Entry.nickname_in(self, aside: Token) -> Text? {
 
   is_nickname = match aside.kind {
     :quoted => could_be_name(aside.text)
-    :parenthesized => phrase.is_empty() and resembles_name(last) and not @is_acronym(last)
+    :parenthesized => phrase.is_empty() and has_only_likely_words(last) and not @is_acronym(last)
     else => false
   }
 
   if is_nickname { aside.text } else { none }
-}
-
-// A single letter is more likely a code, such as M or F.
-pub fn resembles_name(text: Str) -> Bool {
-  words = unicode.words(text).map(word => unicode.trim_where(word, tokens.is_comma))
-  text.size > 1 and words.all(is_plain_name)
 }
 
 // A second child can end up in a note, as in "Ann Lee 2. Bo Fox".
@@ -391,7 +383,7 @@ fn has_full_name(note: Str) -> Bool {
   var run = 0
   for word in unicode.words(note) {
     bare = unicode.trim_where(word, unicode.is_punctuation_or_symbol)
-    if not is_plain_name(bare) { run = 0 } else if not is_lowercase(bare) { run += 1 }
+    if not is_likely_name_word(bare) { run = 0 } else if not is_lowercase(bare) { run += 1 }
     if run == 2 { return true }
   }
 
@@ -418,17 +410,10 @@ fn has_listed_name(note: Str) -> Bool {
 fn begins_with_name(text: Str) -> Bool {
   found = tokens.scan(text)
   first = found.first() else return false
-  if first.kind is not :word or not resembles_name(first.text) { return false }
+  if first.kind is not :word or not has_only_likely_words(first.text) { return false }
   next = found.get(1) else return true
   next.kind is not :word
     or next.text is "&" | "and"
     or has_capital(next.text)
     or is_particle(next.text)
-}
-
-fn is_plain_name(word: Str) -> Bool {
-  could_be_name(word)
-    and word.char_list().all(spelling.is_name_character)
-    and not is_note_word(word)
-    and (is_particle(word) or not is_lowercase(word))
 }

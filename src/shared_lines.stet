@@ -2,6 +2,7 @@
 
 import ./cutting { is_in }
 import ./entry
+import ./name_words { has_only_likely_words }
 import ./plain { Typed }
 import ./skipping { may_be_order_hint }
 import ./spelling
@@ -47,7 +48,7 @@ fn is_child_with_full_name(piece: Str) -> Bool {
   parsed = entry.parse(piece)
   parsed.words.size >= 2
     and parsed.concerns.is_empty()
-    and entry.resembles_name(parsed.words.join(" "))
+    and has_only_likely_words(parsed.words.join(" "))
 }
 
 // A note, a particle, a suffix or an initial may stand between commas too.
@@ -55,7 +56,7 @@ fn is_child_with_one_name(piece: Str) -> Bool {
   parsed = entry.parse(piece)
   parsed.words is [word]
     and parsed.concerns.is_empty()
-    and entry.resembles_name(word.trim_suffix("."))
+    and has_only_likely_words(word.trim_suffix("."))
     and not spelling.is_lowercase(word)
     and not vocabulary.is_suffix(word)
 }

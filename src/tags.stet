@@ -6,6 +6,7 @@ import ./cutting { is_in }
 import ./email
 import ./entry
 import ./lines { Line }
+import ./name_words { has_only_likely_words }
 import ./plain { Typed }
 import ./skipping { is_skipped }
 import ./spelling
@@ -22,7 +23,7 @@ pub fn cut(line: Line) -> Tagged? {
   // only begins a note.
   titled = cut_title_at_colon(line)
   if titled is some(found)
-      and entry.resembles_name(entry.parse(found.rest.content).words.join(" ")) {
+      and has_only_likely_words(entry.parse(found.rest.content).words.join(" ")) {
     return titled
   }
 
