@@ -1,7 +1,6 @@
 import unicode
 import ./src/answer { Pupil }
 import ./src/clues { Order }
-import ./src/concern { Concern }
 import ./src/helpers { letters, names_and_labels, read_both_ways, shown }
 import ./src/pattern { Pattern }
 import ./src/samples {
@@ -373,64 +372,6 @@ test "any two initials are a given name, unless they spell a note word" {
           or (family == "Paz Soto" and not child.concerns.is_empty())
       }
     }
-  }
-}
-
-test "a name in a spreadsheet's quotes isn't a nickname" {
-  line = each(
-    `"Smith, Emma",F`,
-    `"Emma Smith",IEP`,
-    `"Smith",Emma`,
-    `Smith, "Emma"`,
-    `"Smith, Emma" new`,
-  )
-  expect read_list(line, []).pupils.map(each => each.name)
-    == [Name { given: "Emma", family: "Smith" }]
-}
-
-const extra_cells: List<Text> = ["F", "M", "IEP", "Yes", "3", "Blue Team", "bus 4", "a@example.org"]
-
-test "quoting some of a row's cells doesn't change whose row it is" (
-  child: (Pick, Pick),
-  extras: FewPicks,
-  quoted: [Bool; 2],
-) {
-  (given, family) = (given_names[child.0], family_names[child.1])
-  layouts: List<List<Text>> = [["{family}, {given}"], ["{given} {family}"], [family, given]]
-  for name in layouts {
-    cells = name + extras.map(pick => extra_cells[pick])
-    for divider in [",", ", ", "\t"] {
-      // After a full name, quotes are just how a nickname is written.
-      written = List.filled_by(cells.size, at => {
-        if at < name.size and quoted[at] { "\"{cells[at]}\"" } else { cells[at] }
-      })
-
-      bare = read_list(cells.join(divider), []).pupils
-
-      // Without its quotes, a row with "Blue Team" over and over is a line of several children.
-      if bare.all(each => each.concerns.has(:shared_line)) and bare.size >= 3 { continue }
-      expect read_list(written.join(divider), []).pupils.map(each => each.name)
-        == bare.map(each => each.name)
-    }
-  }
-}
-
-test "a second child with one name doesn't vanish into a note" {
-  line = each("1. Emma Smith\t14. Sari", "Emma Smith; Sari (new)", "Twins - Emma & Ava")
-  expect read_list(line, []).pupils.map(each => each.concerns) == [[Concern.name_in_note]]
-}
-
-test "a line with two children never gives just one record with no flag" (
-  first: Child,
-  second: Child,
-  order: Order,
-) {
-  left = Child { ..first, family: first.family else 0 }.written(order)
-  right =
-    Child { ..second, has_comma: second.has_comma and second.family is not none }.written(order)
-  for joint in ["; ", "\t14. ", "\t14\t", "   14) ", " 2.", "\tb) ", "\t• ", " | #14 "] {
-    pupils = read_list("{left}{joint}{right}", []).pupils
-    expect pupils.size == 2 or not pupils[0].concerns.is_empty()
   }
 }
 

@@ -4,12 +4,13 @@ import unicode
 import ./clues { Order }
 import ./concern { Concern }
 import ./cutting { is_in }
-import ./lines
 import ./name_words {
-  has_only_likely_words, has_only_particles_before_last, is_likely_name_token, is_likely_name_word,
+  has_only_likely_words, has_only_particles_before_last, is_likely_name_token,
   is_possible_name_token,
 }
 import ./plain { Typed }
+import ./quoted_names { unquote_cell, unquote_name }
+import ./second_child
 import ./spelling { could_be_name, has_capital, is_lowercase }
 import ./tokens { Token }
 import ./vocabulary { is_note_word, is_particle }
@@ -148,15 +149,6 @@ pub fn parse_columns(left: Str, right: Str, order: Order) -> Entry {
   entry
 }
 
-// Quotes only hold a nickname if the cell has a name without them.
-fn unquote_cell(cell: Str) -> Text {
-  claim every word: Text {
-    if is_in(word, result) and not word.has(' ') { is_in(word, cell) }
-  }
-
-  if tokens.scan(cell).any(is_possible_name_token) { cell } else { unquote_name(cell) }
-}
-
 // Adds the words of a given or family cell, and returns its asides. The heading says that these are
 // names, so no word begins a note by its meaning or its capitals.
 fn Entry.add_cell(edit self, cell: Str) -> List<Token> {
@@ -223,45 +215,6 @@ fn without_full_stop(word: Str) -> Str {
   } else {
     word
   }
-}
-
-// Spreadsheets and address books quote names, or a part of one, and those aren't nicknames.
-fn unquote_name(content: Str) -> Text {
-  claim every word: Text {
-    if is_in(word, result) and not word.has(' ') { is_in(word, content) }
-  }
-
-  claim every typed: Typed {
-    if typed.is_plain() and content == typed.text() { result == content }
-  }
-
-  if not is_name_in_quotes(tokens.scan(content)) { return content }
-
-  pieces = cutting.split(content, c => c is '"' | '“' | '”')
-  joined = pieces.join(" ")
-  prove every word: Text {
-    if is_in(word, joined) and not word.has(' ') { is_in(word, content) }
-  } by {
-    cutting.spaces_make_no_word(word, pieces, content)
-  }
-
-  joined
-}
-
-// Reports whether the first quotes on a line hold the name, as in `"Lee, Ann",F`, or its second
-// half, as in `de Paz, "Ann"`.
-fn is_name_in_quotes(line: [Token]) -> Bool {
-  at = line.find_where(token => token.kind is :quoted)
-    else return not line.any(is_possible_name_token)
-  name_goes_on = line.get(at + 1) is some(next)
-    and is_possible_name_token(next)
-    and not is_note_word(next.text)
-    and not vocabulary.is_suffix(next.text)
-  before = line[..at].filter(is_possible_name_token).map(token => token.text)
-  if before.is_empty() { return not name_goes_on }
-  has_only_particles_before_last(before)
-    and line[at - 1].kind is :comma | :tab_or_bar
-    and not name_goes_on
 }
 
 // Reports whether the first of these tokens is the name's suffix. In "de Paz, JR" it's the only
@@ -354,10 +307,7 @@ fn Entry.add_aside(edit self, aside: Token) {
     return
   }
 
-  if has_only_likely_words(aside.text) or has_full_name(aside.text) or has_listed_name(aside.text) {
-    @concerns.push_unique(:name_in_note)
-  }
-
+  if second_child.may_be_in(aside.text) { @concerns.push_unique(:name_in_note) }
   @notes.push(aside.text)
 }
 
@@ -376,44 +326,4 @@ fn Entry.nickname_in(self, aside: Token) -> Text? {
   }
 
   if is_nickname { aside.text } else { none }
-}
-
-// A second child can end up in a note, as in "Ann Lee 2. Bo Fox".
-fn has_full_name(note: Str) -> Bool {
-  var run = 0
-  for word in unicode.words(note) {
-    bare = unicode.trim_where(word, unicode.is_punctuation_or_symbol)
-    if not is_likely_name_word(bare) { run = 0 } else if not is_lowercase(bare) { run += 1 }
-    if run == 2 { return true }
-  }
-
-  false
-}
-
-// A child with one name only stands out at the start of a cell, or after a number or a bullet.
-fn has_listed_name(note: Str) -> Bool {
-  if cutting.split(note, c => c is '\t' | '|' | ';').any(begins_with_name) { return true }
-
-  words = unicode.words(note)
-  for at in 0..words.size {
-    if lines.split(words[at..].first_items(3).join(" ")) is [item]
-        and item.is_item()
-        and begins_with_name(item.content) {
-      return true
-    }
-  }
-
-  false
-}
-
-// "Sari (new)", "Sari & Bo" and "Ann Lee" do, but "Loves drawing" and "March 2019" don't.
-fn begins_with_name(text: Str) -> Bool {
-  found = tokens.scan(text)
-  first = found.first() else return false
-  if first.kind is not :word or not has_only_likely_words(first.text) { return false }
-  next = found.get(1) else return true
-  next.kind is not :word
-    or next.text is "&" | "and"
-    or has_capital(next.text)
-    or is_particle(next.text)
 }

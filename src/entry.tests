@@ -1,4 +1,4 @@
-fn ann_lee() -> Entry { Entry { words: ["Ann", "Lee"] } }
+import ./samples { ann_lee }
 
 test "a nickname is found in quotes, in parentheses, or after a phrase" {
   line = each(
@@ -39,11 +39,6 @@ test "a note that isn't set off is flagged" {
   expect parse("Ann 3B Lee").concerns == [:unclear_note]
 }
 
-test "a note that may be a name is flagged" {
-  expect parse(each("Ann Lee - Fox", "Lee, Ann, Marie", "Ann Lee (Bo Fox)")).concerns
-    == [:name_in_note]
-}
-
 test "a name isn't mistaken for a note" {
   line = each("Anna New", "Ann lee", "ann marie lee", "Ana de la Cruz", "Naomasa Ii", "王 小明")
   expect parse(line) == Entry { words: line.words().map(word => "{word}") }
@@ -76,34 +71,6 @@ test "JR is a suffix beside two other names, and is flagged where it may be the 
 test "a garbled name is kept, and flagged" {
   word = each("Em1ly", "JosÃ©", "\u{fffd}mile", "Ann?")
   expect parse("{word} Lee") == Entry { words: [word, "Lee"], concerns: [:odd_characters] }
-}
-
-test "taking the quotes off a name doesn't run its words together" {
-  expect parse(`"Ann""Lee"`) == ann_lee()
-  expect parse(`"a”」`).words == ["a"]
-}
-
-test "quotes hold a nickname where the name is whole without them" {
-  line = each(`"Bo" Ann Lee`, `Ann Lee, "Bo"`, "Ann Lee\t\"Bo\"")
-  expect parse(line) == Entry { ..ann_lee(), nickname: "Bo" }
-  expect parse(`Lee, "Bo" Ann`).nickname == "Bo"
-  expect parse(`Sari "Bo"`) == Entry { words: ["Sari"], nickname: "Bo" }
-  expect parse(`"Bo" Lee`) == Entry { words: ["Lee"], nickname: "Bo", concerns: [:unclear_note] }
-}
-
-test "a second child doesn't vanish into a note" {
-  line = each(
-    "Ann Lee 2. Bo de Paz",
-    "Ann Lee\t2. Fox, Bo",
-    "Ann Lee - Bo Fox - bus 4",
-    "Ann Lee\t2. Anna New",
-  )
-  expect parse(line).concerns == [:name_in_note]
-}
-
-test "an ordinary note with a capital isn't taken for a second child" {
-  note = each("Loves drawing", "3 March 2019", "3\tF", "bus 4; Vegan", "sits with Bo and Cy")
-  expect parse("Ann Lee - {note}") == Entry { ..ann_lee(), notes: [note] }
 }
 
 test "a given name after a comma doesn't vanish into a note" {

@@ -2,6 +2,7 @@
 
 import unicode
 import ./clues { Order }
+import ./entry { Entry }
 import ./labels { Name }
 
 pub type Pick = Int where 0 <= it < 8
@@ -22,6 +23,8 @@ pub const given_names: List<Text> = [
 pub const family_names: List<Text> = [
   "O’Neil", "Nguyễn", "de la Cruz", "Ray-Fox", "McCoy", "Li", "al-Amin", "Иванова",
 ]
+
+pub fn ann_lee() -> Entry { Entry { words: ["Ann", "Lee"] } }
 
 pub data Child { given: Pick, family: Pick?, has_comma: Bool, has_nickname: Bool, has_note: Bool }
 
