@@ -38,6 +38,20 @@ pub fn Entry.is_surely_pupil(self) -> Bool { not @concerns.has(:may_not_be_pupil
 
 pub fn Entry.is_by_columns(self) -> Bool { @divider is some(:columns(_, _)) }
 
+pub fn Entry.is_particle_at(self, at: Size) -> Bool {
+  follows_divider = @divider is some(:comma(before) | :tab_or_bar(before)) and before == at
+  is_particle(@words[at])
+    or (at > 0 and not follows_divider and vocabulary.is_de_la(@words[at - 1], @words[at]))
+}
+
+pub fn Entry.count_leading_particles(self) -> Size {
+  for at in 0..@words.size {
+    if not @is_particle_at(at) { return at }
+  }
+
+  @words.size
+}
+
 pub spec fn Entry.is_spelled_as_in(self, text: Str) -> Bool {
   is_in(@middle, text) and is_in(@suffix, text) and every word in @words { is_in(word, text) }
 }
@@ -53,9 +67,8 @@ spec fn comma_if(is_there: Bool, before: Size) -> Divider? {
   if is_there { :comma(before) } else { none }
 }
 
-// "Sari, IEP" is one name and a note, unless the caller prefers a full name. That's for asking
-// whether a text is shaped like a child's name, and not for reading one.
-pub fn parse(content: Str, prefers_full_name: Bool = false) -> Entry {
+// Parses a child's line, without its number or bullet.
+pub fn parse(content: Str) -> Entry {
   claim every typed: Typed {
     if typed.is_name() and content == typed.text() {
       result.is_just(typed) and result.notes.is_empty()
@@ -66,68 +79,46 @@ pub fn parse(content: Str, prefers_full_name: Bool = false) -> Entry {
   claim not result.concerns.has(:same_name)
   claim not result.is_by_columns() and result.middle == ""
 
-  var entry = Entry {}, asides = List<Token>()
-  var divider: Divider? = none
   line = unquote_name(content)
   found = tokens.scan(line)
-  allows_tags = has_name_in_small_letters(found)
+  allows_leading_note = has_name_in_small_letters(found)
+  var draft = Draft {}
   for at, token in found {
-    invariant not entry.concerns.has(:same_name) and entry.notes.is_empty()
-
-    // A comma waits in `divider` until the next word has been added.
+    invariant not draft.entry.concerns.has(:same_name) and draft.entry.notes.is_empty()
     invariant every typed: Typed {
-      if typed.is_name() and content == typed.text() {
-        typed.words_before(at) <= typed.words.size
-          and entry.words == typed.words[..typed.words_before(at)]
-          and entry.suffix == ""
-          and asides.is_empty()
-          and divider == comma_if(typed.is_comma(at - 1), typed.comma)
-          and entry.divider == comma_if(0 < typed.comma < at - 1, typed.comma)
-      }
+      if typed.is_name() and content == typed.text() { draft.has_read(typed, at) }
     }
 
-    match token.kind {
-      :comma => divider = :comma(entry.words.size)
-      :tab_or_bar => if divider is none { divider = :tab_or_bar(entry.words.size) }
-      :word if entry.takes_as_suffix(found[at..]) => {
-        entry.suffix = token.text
-        if divider is some(:comma(_)) and entry.divider is none and may_be_initials(found[at..]) {
-          entry.concerns.push_unique(:uncertain_split)
-        }
-      }
-      :word if entry.words.is_empty() and precedes_name(found, at, allows_tags) => {
-        asides.push(token)
-        entry.concerns.push_unique(:unclear_note)
-      }
-      :word
-          if entry.ends_before(token.text, divider)
-            or (not prefers_full_name and entry.ends_at_one_name(token.text, divider)) => {
-        asides.push(Token { ..token, kind: :remark, text: token.onward })
-        if not entry.clearly_ends_before(token, divider) {
-          entry.concerns.push_unique(:unclear_note)
-        }
-
-        break
-      }
-      :word => entry.add_word(token.text, divider.take())
-      else => asides.push(token)
+    if draft.is_note_after_one_name(token) {
+      draft.end_name_at(token)
+      break
     }
+
+    if not draft.add_token(found[at..], allows_leading_note) { break }
   }
 
-  for aside in asides {
-    // Without this, the proof that a plain name has no note takes a long search.
-    invariant if asides.is_empty() { entry.notes.is_empty() }
-
-    entry.add_aside(aside)
-  }
+  var entry = draft.finish()
 
   // In `"Bobby" Hall`, what's left may be just a family name.
   if entry.words.size == 1 and found.first()?.kind is some(:quoted) {
     entry.concerns.push_unique(:unclear_note)
   }
 
-  if entry.words.pop() is some(last) { entry.words.push(without_full_stop(last)) }
   entry
+}
+
+// Returns the words that could be a name, for judging whether a text is shaped like one. That's
+// both words of "Sari, IEP", which `parse` reads as one name and a note.
+pub fn widest_name(content: Str) -> List<Text> {
+  line = unquote_name(content)
+  found = tokens.scan(line)
+  allows_leading_note = has_name_in_small_letters(found)
+  var draft = Draft {}
+  for at in 0..found.size {
+    if not draft.add_token(found[at..], allows_leading_note) { break }
+  }
+
+  draft.finish().words
 }
 
 // Parses a row's given and family cells, in the order that they stand.
@@ -136,57 +127,140 @@ pub fn parse_columns(left: Str, right: Str, order: Order) -> Entry {
   claim every word in result.words { is_in(word, left) or is_in(word, right) }
   claim not result.concerns.has(:same_name) and result.middle == ""
 
-  var entry = Entry {}
   left_text = unquote_cell(left)
   right_text = unquote_cell(right)
-  left_asides = entry.add_cell(left_text)
-  before = entry.words.size
-  right_asides = entry.add_cell(right_text)
-  for aside in left_asides + right_asides { entry.add_aside(aside) }
-
-  if entry.words.pop() is some(last) { entry.words.push(without_full_stop(last)) }
-  entry.divider = :columns(before, order)
-  entry
+  var draft = Draft {}
+  draft.add_cell(left_text)
+  before = draft.entry.words.size
+  draft.add_cell(right_text)
+  draft.entry.divider = :columns(before, order)
+  draft.finish()
 }
 
-// Adds the words of a given or family cell, and returns its asides. The heading says that these are
-// names, so no word begins a note by its meaning or its capitals.
-fn Entry.add_cell(edit self, cell: Str) -> List<Token> {
-  claim @suffix == old @suffix or (is_in(@suffix, cell) and not @suffix.has(' '))
-  claim every word in @words {
-    (old @words).has(word) or (is_in(word, cell) and not word.has(' '))
+// An entry that's being read, a token at a time.
+data Draft {
+  entry: Entry = Entry {},
+  // These wait until the name is known, since that decides whether "(ASD)" is a nickname.
+  asides: List<Token> = [],
+  // A comma, a tab or a bar waits here until the next word has been added.
+  next_divider: Divider? = none,
+}
+
+// The draft holds just this many tokens of a plainly typed name.
+spec fn Draft.has_read(self, typed: Typed, count: Int) -> Bool {
+  typed.words_before(count) <= typed.words.size
+    and @entry.words == typed.words[..typed.words_before(count)]
+    and @entry.suffix == ""
+    and @asides.is_empty()
+    and @next_divider == comma_if(typed.is_comma(count - 1), typed.comma)
+    and @entry.divider == comma_if(0 < typed.comma < count - 1, typed.comma)
+}
+
+// Adds the first of a line's remaining tokens. Returns false if the name ended there.
+fn Draft.add_token(edit self, rest: [Token], allows_leading_note: Bool) -> Bool {
+  from rest
+
+  token = rest[0]
+  match token.kind {
+    :comma => @next_divider = :comma(@entry.words.size)
+    :tab_or_bar => if @next_divider is none { @next_divider = :tab_or_bar(@entry.words.size) }
+    :word if @entry.takes_as_suffix(rest) => {
+      @entry.suffix = token.text
+      if @next_divider is some(:comma(_)) and @entry.divider is none and may_be_initials(rest) {
+        @entry.concerns.push_unique(:uncertain_split)
+      }
+    }
+    :word if @entry.words.is_empty() and precedes_name(rest, allows_leading_note) =>
+      @add_word_before_name(token)
+    :word if @entry.ends_before(token.text, @next_divider) => {
+      @end_name_at(token)
+      return false
+    }
+    :word => @entry.add_word(token.text, @next_divider.take())
+    else => @asides.push(token)
   }
 
-  claim @concerns.has(:same_name) == (old @concerns).has(:same_name)
+  true
+}
 
-  var asides = List<Token>(), has_divider = false
-  start = @words.size
+// Adds a given or family cell. Its heading says that it holds names, so no word begins a note by
+// its meaning or its capitals.
+fn Draft.add_cell(edit self, cell: Str) {
+  from cell
+
+  claim @entry.suffix == old @entry.suffix
+    or (is_in(@entry.suffix, cell) and not @entry.suffix.has(' '))
+  claim every word in @entry.words {
+    (old @entry.words).has(word) or (is_in(word, cell) and not word.has(' '))
+  }
+
+  claim @entry.concerns.has(:same_name) == (old @entry.concerns).has(:same_name)
+
+  var has_divider = false
+  start = @entry.words.size
   found = tokens.scan(cell)
   has_several_names = found.count(is_possible_name_token) > 1
   for token in found {
-    has_begun = @words.size > start
+    has_begun = @entry.words.size > start
     match token.kind {
       :comma | :tab_or_bar => has_divider = has_begun
-      :word if has_several_names and @has_room_for_suffix() and vocabulary.is_suffix(token.text) =>
-        @suffix = token.text
+      :word
+        if has_several_names
+          and @entry.has_room_for_suffix()
+          and vocabulary.is_suffix(token.text) => @entry.suffix = token.text
       :word if could_be_name(token.text) => {
-        if has_divider { @concerns.push_unique(:unclear_note) }
-        @add_word(token.text, none)
+        if has_divider { @entry.concerns.push_unique(:unclear_note) }
+        @entry.add_word(token.text, none)
       }
       :word if has_begun => {
-        asides.push(Token { ..token, kind: :remark, text: token.onward })
-        if not @clearly_ends_before(token, none) { @concerns.push_unique(:unclear_note) }
+        @end_name_at(token)
         break
       }
-      :word => {
-        asides.push(token)
-        @concerns.push_unique(:unclear_note)
-      }
-      else => asides.push(token)
+      :word => @add_word_before_name(token)
+      else => @asides.push(token)
     }
   }
+}
 
-  asides
+// Nothing sets it off, so it may have been a part of the name.
+fn Draft.add_word_before_name(edit self, token: Token) {
+  from token
+
+  @asides.push(token)
+  @entry.concerns.push_unique(:unclear_note)
+}
+
+// Makes a note of this word and all that follows it.
+fn Draft.end_name_at(edit self, token: Token) {
+  from token
+
+  @asides.push(Token { ..token, kind: :remark, text: token.onward })
+  if not @entry.clearly_ends_before(token, @next_divider) {
+    @entry.concerns.push_unique(:unclear_note)
+  }
+}
+
+// A note word in capitals stands out in "Sari, IEP", but not in "BUDI, IEP".
+fn Draft.is_note_after_one_name(self, token: Token) -> Bool {
+  claim if plain.is_name_word(token.text) { not result }
+
+  token.kind is :word
+    and @next_divider is not none
+    and @entry.words is [only]
+    and spelling.is_in_capitals(token.text.trim_suffix("."))
+    and spelling.has_small_letter(only)
+    and is_note_word(token.text)
+}
+
+// Sorts the asides into a nickname and notes, and takes a sentence's period off the name.
+fn Draft.finish(take self) -> Entry {
+  claim if @asides.is_empty() { result.notes == @entry.notes }
+
+  var entry = take @entry
+  for aside in @asides { entry.add_aside(aside) }
+
+  if entry.words.pop() is some(last) { entry.words.push(without_full_stop(last)) }
+  entry
 }
 
 // Reports whether the line has a full name, from which a word in capitals would stand out.
@@ -195,12 +269,12 @@ fn has_name_in_small_letters(line: [Token]) -> Bool {
   names.size >= 2 and names.any(token => spelling.has_small_letter(token.text))
 }
 
-// IEP is a tag in "IEP Ann Lee", but the comma in "MALE, John Paul" makes MALE a family name.
-fn precedes_name(line: [Token], at: Size, allows_tags: Bool) -> Bool {
-  word = line[at].text
-  has_comma = line.get(at + 1)?.kind is some(:comma)
-  is_tag = allows_tags and spelling.is_in_capitals(word) and is_note_word(word) and not has_comma
-  is_tag or not could_be_name(word)
+// IEP is a note in "IEP Ann Lee", but the comma in "MALE, John Paul" makes MALE a family name.
+fn precedes_name(rest: [Token], allows_note: Bool) -> Bool {
+  word = rest[0].text
+  has_comma = rest.get(1)?.kind is some(:comma)
+  is_note = allows_note and spelling.is_in_capitals(word) and is_note_word(word) and not has_comma
+  is_note or not could_be_name(word)
 }
 
 // Leaves the period of an initial or an abbreviation, as in "F.", "Ma." and "A.J."
@@ -231,21 +305,7 @@ fn may_be_initials(rest: [Token]) -> Bool {
   rest[0].text is "JR" | "SR" and not rest[1..].any(is_likely_name_token)
 }
 
-pub fn Entry.is_particle_at(self, at: Size) -> Bool {
-  follows_divider = @divider is some(:comma(before) | :tab_or_bar(before)) and before == at
-  is_particle(@words[at])
-    or (at > 0 and not follows_divider and vocabulary.is_de_la(@words[at - 1], @words[at]))
-}
-
 fn Entry.has_two_names(self) -> Bool { @count_leading_particles() < @words.size - 1 }
-
-pub fn Entry.count_leading_particles(self) -> Size {
-  for at in 0..@words.size {
-    if not @is_particle_at(at) { return at }
-  }
-
-  @words.size
-}
 
 // Reports whether a note begins at `word`, which may have a divider just before it.
 fn Entry.ends_before(self, word: Str, divider: Divider?) -> Bool {
@@ -262,17 +322,6 @@ fn Entry.ends_before(self, word: Str, divider: Divider?) -> Bool {
   drops_capitals = is_lowercase(word) and not is_particle(word) and has_capital(previous)
   (drops_capitals and is_note_word(word))
     or ((drops_capitals or is_note_word(word)) and @has_two_names())
-}
-
-// A note word in capitals stands out in "Sari, IEP", but not in "BUDI, IEP".
-fn Entry.ends_at_one_name(self, word: Str, divider: Divider?) -> Bool {
-  claim if plain.is_name_word(word) { not result }
-
-  divider is not none
-    and @words is [only]
-    and spelling.is_in_capitals(word.trim_suffix("."))
-    and spelling.has_small_letter(only)
-    and is_note_word(word)
 }
 
 fn Entry.clearly_ends_before(self, token: Token, divider: Divider?) -> Bool {

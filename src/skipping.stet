@@ -31,5 +31,5 @@ pub fn may_be_order_hint(content: Str, parsed: Entry) -> Bool {
 // called ID Legal. So a line that gives an order is also judged by the name in its plain form.
 fn words_in_plain_form(content: Str, parsed: Entry) -> List<Text>? {
   if parsed.notes.is_empty() { return none }
-  entry.parse((try order_hint.read(content)).plain_form, prefers_full_name: true).words
+  entry.widest_name((try order_hint.read(content)).plain_form)
 }

@@ -63,8 +63,8 @@ fn cut_note_word_before_full_name(line: Line) -> Tagged? {
 
   found = tokens.scan(line.content)
   tagged = cut_at(line, try found.first_where(is_dash_or_colon))
-  is_tag = vocabulary.is_tag(tagged.tag)
-    and may_be_full_name(entry.parse(tagged.rest.content, prefers_full_name: true).words)
+  is_tag =
+    vocabulary.is_tag(tagged.tag) and may_be_full_name(entry.widest_name(tagged.rest.content))
 
   // "Class: Mrs. Jones" is no child's line, with its first word or without it.
   if is_tag and not (is_skipped(line) and is_skipped(tagged.rest)) { tagged } else { none }
