@@ -37,7 +37,7 @@ table Separator.mark(self) -> Str {
 
 // Returns the separator that a line would have as a heading row.
 pub fn separator_of(line: Str) -> Separator {
-  var found = Separator.comma, rest = unframe(line, "\t")
+  var found = Separator.comma, rest = without_outer_bars(trim_margins(line, "\t"))
   loop {
     after = cut_cell(rest, "\t|,").after
     if after.is_empty() { return found }
@@ -47,10 +47,35 @@ pub fn separator_of(line: Str) -> Separator {
   }
 }
 
-// Returns how many bars a heading row has, or 0 if it begins with one or isn't split by them.
-pub fn count_open_bars(line: Str, separator: Separator) -> Int {
+// Drops an email's quote marks and any outer bars. Returns none unless the separator splits the
+// rest.
+pub fn split(line: Str, separator: Separator) -> Cells? {
+  claim if result is some(row) { row.are_in(line) }
+  claim if has_no_separator(line) { result is none }
+
+  mark = separator.mark()
+  cut_cells(without_outer_bars(trim_margins(line, mark)), mark)
+}
+
+// A table is *open* if bars separate its cells, but its heading row doesn't begin with one. Returns
+// how many bars such a heading row has, and none for any other.
+pub fn count_bars_if_open(heading_row: Str, separator: Separator) -> Int? {
+  trimmed = trim_margins(heading_row, "|")
+  if separator is :bar and not trimmed.starts_with("|") { count_bars(trimmed) } else { none }
+}
+
+// Like `split`, for a row of an open table. There a bar at the start ends an empty first cell, as
+// in "|Emma|Smith" under "ID|First|Last". It's only an outer bar if the row has bars to spare.
+pub fn split_open_row(line: Str, heading_bars: Int) -> Cells? {
+  claim if result is some(row) { row.are_in(line) }
+  claim if has_no_separator(line) { result is none }
+
   trimmed = trim_margins(line, "|")
-  if separator is :bar and not trimmed.starts_with("|") { count_bars(trimmed) } else { 0 }
+  has_empty_cell = trimmed.starts_with("|") and count_bars(trimmed) <= heading_bars
+  cut_cells(
+    if has_empty_cell { trimmed.trim_suffix("|") } else { without_outer_bars(trimmed) },
+    "|",
+  )
 }
 
 // Leaves out those that quotes protect.
@@ -64,14 +89,10 @@ fn count_bars(line: Str) -> Int {
   count
 }
 
-// Returns none unless the separator splits the line. In a line with no more bars than `open_bars`,
-// one at the start ends an empty cell.
-pub fn split(line: Str, separator: Separator, open_bars: Int = 0) -> Cells? {
+fn cut_cells(line: Str, mark: Str) -> Cells? {
   claim if result is some(row) { row.are_in(line) }
-  claim if has_no_separator(line) { result is none }
 
-  mark = separator.mark()
-  var next = cut_cell(unframe(line, mark, open_bars), mark)
+  var next = cut_cell(line, mark)
   if next.after.is_empty() or begins_with_prose_comma(next.after) { return none }
 
   var found = Cells {}
@@ -91,16 +112,13 @@ fn begins_with_prose_comma(text: Str) -> Bool {
     and (rest.is_empty() or spelling.starts_with(rest, c => c.is_space()))
 }
 
-// Drops an email's quote marks and the outer bars.
-fn unframe(line: Str, separators: Str, open_bars: Int = 0) -> Str {
+fn without_outer_bars(line: Str) -> Str {
   claim is_in(result, line)
 
-  trimmed = trim_margins(line, separators)
-  has_empty_cell = open_bars > 0 and trimmed.starts_with("|") and count_bars(trimmed) <= open_bars
-  opened = if has_empty_cell { trimmed } else { trimmed.trim_prefix("|") }
-  opened.trim_suffix("|")
+  line.trim_prefix("|").trim_suffix("|")
 }
 
+// Drops an email's quote marks, and the padding at both ends.
 fn trim_margins(line: Str, separators: Str) -> Str {
   claim is_in(result, line)
 

@@ -8,8 +8,8 @@ pub type NameColumns = given_and_family(Size, Size) | whole(Size)
 
 pub data Headings {
   separator: Separator,
-  // A row with more bars than this has an outer one, if it begins with a bar.
-  open_bars: Int,
+  // How many bars the heading row has, if they separate its cells and it doesn't begin with one.
+  bars_if_open: Int?,
   // As they were written.
   texts: List<Text>,
   names: NameColumns,
@@ -18,7 +18,12 @@ pub data Headings {
 }
 
 // Returns none unless the line is a row under these headings.
-fn Headings.split(self, line: Str) -> Cells? { cells.split(line, @separator, @open_bars) }
+fn Headings.split(self, line: Str) -> Cells? {
+  match @bars_if_open {
+    some(bars) => cells.split_open_row(line, bars)
+    none => cells.split(line, @separator)
+  }
+}
 
 type Kind = given | family | middle | nickname | whole
 
@@ -65,7 +70,7 @@ pub fn read(line: Str) -> Headings? {
 
   Headings {
     separator,
-    open_bars: cells.count_open_bars(line, separator),
+    bars_if_open: cells.count_bars_if_open(line, separator),
     texts,
     names,
     middle: kinds.find(:middle),
