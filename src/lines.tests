@@ -1,3 +1,5 @@
+import /classlist { read_list }
+
 fn contents(text: Str) -> List<Str> { split(text).map(line => line.content) }
 
 test "numbering and bullets are taken off" {
@@ -37,6 +39,12 @@ test "a letter and a period are numbering only where the list runs a, b, c" {
   expect contents("A. Jo Lee\nB. Al Fox\n\nC. Cy Ray") == ["Jo Lee", "Al Fox", "Cy Ray"]
   expect contents("i. Jo\nii. Al\niii. Cy") == ["Jo", "Al", "Cy"]
   expect contents("A. Lee\nB. Fox\nJ. Ray") == ["A. Lee", "B. Fox", "J. Ray"]
+}
+
+test "an initial or a nickname isn't taken for numbering" {
+  expect read_list("A. Smith\nA. Wu\nB. Jones\nC. Brown", []).pupils.map(each => each.name.full())
+    == ["A. Smith", "A. Wu", "B. Jones", "C. Brown"]
+  expect read_list("(Vi) Violet Smith", []).pupils[0].nickname == "Vi"
 }
 
 test "any line break will do, and blank lines are counted" {

@@ -370,21 +370,6 @@ test "a few known family names don't quietly turn a table around" {
   expect list.pupils.size == 5 and list.pupils.all(child => child.concerns == [:order_guessed])
 }
 
-test "a jumbled row keeps every letter in its cells, and only its name cells give its name" (
-  rows: [Jumble; 3],
-) {
-  for heading_texts in ["Last\tFirst", "First|Bus|Last", "Bus,Name"] {
-    text = "{heading_texts}\n{rows.map(picks => jumbled(picks)).join("\n")}"
-    for child in read_table(text, ["Paz"]).pupils.filter(each => not each.cells.is_empty()) {
-      expect not child.name.given.is_empty()
-      expect letters(child.cells.map(cell => cell.text).join(""))
-        == letters(text.lines()[child.line_number - 1])
-      named = child.cells.filter(cell => cell.is_name)
-      expect child.name.full().split(' ').all(word => named.any(cell => cell.text.contains(word)))
-    }
-  }
-}
-
 test "an empty first cell doesn't shift a row with bars" {
   list =
     pasted("ID|First|Last|Bus / 7|Liam|Stone|Red / |Emma|Smith|Blue / |Ava|Cole| / |9|Bo|Fox|Red|")
@@ -410,4 +395,19 @@ test "a first cell may be an empty name cell, or be inside outer bars" {
   )
   [child] = pasted(text).pupils else panic("one record")
   expect child.name == name and cells_of(child).join(" ") == row and child.concerns == []
+}
+
+test "a jumbled row keeps every letter in its cells, and only its name cells give its name" (
+  rows: [Jumble; 3],
+) {
+  for heading_texts in ["Last\tFirst", "First|Bus|Last", "Bus,Name"] {
+    text = "{heading_texts}\n{rows.map(picks => jumbled(picks)).join("\n")}"
+    for child in read_table(text, ["Paz"]).pupils.filter(each => not each.cells.is_empty()) {
+      expect not child.name.given.is_empty()
+      expect letters(child.cells.map(cell => cell.text).join(""))
+        == letters(text.lines()[child.line_number - 1])
+      named = child.cells.filter(cell => cell.is_name)
+      expect child.name.full().split(' ').all(word => named.any(cell => cell.text.contains(word)))
+    }
+  }
 }
