@@ -48,6 +48,8 @@ pub fn build(take sifted: Sifted, known: KnownNames) -> ClassList {
     if rows[at].is_spelled_as_source() { is_spelled_as_in(child.name, child.source) }
   } by {
     prove readings[at].name == reading.read(rows[at].entry, known, survey).name
+    middle_cell: List<Text> = [rows[at].entry.middle]
+    prove rows[at].entry.middle == middle_cell.join(" ")
     prove is_spelled_as_in(readings[at].name, child.source)
   }
 
