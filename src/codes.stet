@@ -25,12 +25,8 @@ pub fn flag(entries: [Entry], edit readings: List<Reading>, known: KnownNames) {
   in_capitals = readings.count(each => each.basis is not :columns and each.family_stands_out)
   for at, line in entries {
     others_in_capitals = in_capitals - if readings[at].family_stands_out { 1 } else { 0 }
-    if may_hold_note(
-      line,
-      readings[at],
-      known,
-      are_capitals_usual: 2 * others_in_capitals > names - 1,
-    ) {
+    are_capitals_usual = 2 * others_in_capitals > names - 1
+    if may_hold_note(line, readings[at], known, are_capitals_usual) {
       readings[at].concerns.push_unique(:unclear_note)
     }
   }

@@ -39,7 +39,7 @@ spec fn is_cut_from(tagged: Tagged?, line: Line) -> Bool {
     and every typed: Typed { not typed.is_plain() or line.content != typed.text() }
 }
 
-// As in "Second Grade: Ann Lee".
+// As in "Boys: Bo Fox" and "New student: Sari".
 fn cut_title_at_colon(line: Line) -> Tagged? {
   claim is_cut_from(result, line)
 
